@@ -1,0 +1,113 @@
+// Divides a text into the characters that a person sees (Unicode's grapheme clusters). The rest of
+// the package counts in these characters and not in bytes, so it has no way to name half of one.
+
+import unicode
+
+// A run of characters, by their positions in the text. `end` is the first one that's left out.
+pub data Span { start: Size, end: Size } where start <= end
+
+pub fn Span.size(self) -> Size { @end - @start }
+
+pub fn Span.has(self, at: Int) -> Bool { @start <= at < @end }
+
+// The part that a character plays in finding words and tidying spaces.
+pub table Role | is_blank: Bool | is_word: Bool {
+  space        | true           | false
+  hard_break   | true           | false  // A line break or a tab, which is never tidied away.
+  invisible    | true           | false  // A direction mark or a zero-width space.
+  letter       | false          | true   // Also a digit, or the apostrophe in "don't".
+  standalone   | false          | true   // A word by itself, such as an ideograph or an emoji.
+  opening      | false          | false  // Punctuation that leans on the next word.
+  closing      | false          | false  // Punctuation that leans on the previous word.
+  symbol       | false          | false
+}
+
+// `offsets` has the byte offset at which each character starts, and then the size of the text.
+pub type Characters {
+  pub readonly text: Text,
+  pub readonly offsets: List<Size>,
+  pub readonly roles: List<Role>,
+}
+
+pub fn Characters.new(text: Str) -> Characters {
+  var offsets: List<Size> = [0], leads = List<Char>(), end = 0
+  for character in unicode.graphemes(text) {
+    var rest = character
+    leads.push(rest.next_char() else panic("a grapheme is never empty"))
+    end += character.size
+    offsets.push(end)
+  }
+
+  var roles = List<Role>()
+  for at, lead in leads {
+    roles.push(if is_inside_word(leads, at) { :letter } else { role_of(lead, roles.last()) })
+  }
+
+  Characters { text, offsets, roles }
+}
+
+pub fn Characters.count(self) -> Size { @roles.size }
+
+pub fn Characters.slice(self, span: Span) -> Str { @text[@offsets[span.start]..@offsets[span.end]] }
+
+// Returns the word that has the character at this position. Anything but a letter stands alone.
+pub fn Characters.word_at(self, at: Size) -> Span {
+  itself = Span { start: at, end: at + 1 }
+  if @roles[at] is :letter { @widen(itself, over: :letter) } else { itself }
+}
+
+// Extends a span in both directions, for as long as the characters have the given role.
+pub fn Characters.widen(self, span: Span, over: Role) -> Span {
+  var start = span.start, end = span.end
+  while start > 0 and @roles[start - 1] == over { start -= 1 }
+  while end < @roles.size and @roles[end] == over { end += 1 }
+  Span { start, end }
+}
+
+// Finds the punctuation that doesn't end a word, as in "don't" and "3.14", and soft hyphens.
+fn is_inside_word(leads: [Char], at: Size) -> Bool {
+  before = leads.get(at - 1) else return false
+  after = leads.get(at + 1) else return false
+  match leads[at] {
+    '\'' | '’' | '\u{ad}' => is_letter(before) and is_letter(after)
+    '.' | ',' => unicode.is_digit(before) and unicode.is_digit(after)
+    else => false
+  }
+}
+
+fn is_letter(lead: Char) -> Bool { role_of(lead, none) is :letter }
+
+fn role_of(lead: Char, previous: Role?) -> Role {
+  match lead {
+    'a'..='z' | 'A'..='Z' | '0'..='9' | '_' => return :letter
+    '\t'..='\r' | '\u{85}' | '\u{2028}' | '\u{2029}' => return :hard_break
+    '"' | '\'' | '“' | '”' | '‘' | '’' | '«' | '»' | '‹' | '›' => return quote_role(previous)
+    '¿' | '¡' => return :opening
+    '.' | ',' | ';' | ':' | '!' | '?' | '…' | '،' | '؛' | '؟' | '।' => return :closing
+    '。' | '、' | '，' | '；' | '：' | '！' | '？' => return :closing
+    else => {}
+  }
+
+  match unicode.category(lead) {
+    :space_separator => :space
+    :control | :format => :invisible
+    :open_punctuation => :opening
+    :close_punctuation => :closing
+    :other_symbol => :standalone
+    :uppercase_letter | :lowercase_letter | :titlecase_letter | :modifier_letter | :other_letter
+      | :decimal_number | :letter_number | :other_number
+      | :spacing_mark => if is_written_without_spaces(lead) { :standalone } else { :letter }
+    else => :symbol
+  }
+}
+
+// Languages disagree about which quotation mark opens, so that's judged by what comes before it.
+fn quote_role(previous: Role?) -> Role {
+  if previous is some(:letter | :standalone | :closing) { :closing } else { :opening }
+}
+
+// Words in these scripts can't be found without a dictionary, so each character counts as one.
+fn is_written_without_spaces(lead: Char) -> Bool {
+  lead == 'ー'
+    or unicode.script(lead) is :han | :hiragana | :katakana | :thai | :lao | :khmer | :myanmar
+}

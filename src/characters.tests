@@ -1,0 +1,32 @@
+fn words_of(text: Str) -> List<Text> {
+  characters = Characters.new(text)
+  var words = List<Text>(), at = 0
+  while at < characters.count() {
+    word = characters.word_at(at)
+    if not characters.roles[at].is_blank { words.push(characters.slice(word)) }
+    at = word.end
+  }
+
+  words
+}
+
+expect Characters.new("").offsets == [0]
+expect Characters.new("e\u{301}🇸🇪👩‍👩‍👧\r\n").offsets == [0, 3, 11, 29, 31]
+
+expect words_of("Don't pay 3.14, señor.") == ["Don't", "pay", "3.14", ",", "señor", "."]
+expect words_of("a well-known 'fact'") == ["a", "well", "-", "known", "'", "fact", "'"]
+expect words_of("co\u{ad}op\u{200b}shop") == ["co\u{ad}op", "shop"]
+expect words_of("猫がdog🙂 שלום") == ["猫", "が", "dog", "🙂", "שלום"]
+
+test "a quotation mark opens or closes by its place" {
+  text = each("\"a\"", "“a”", "„a“", "»a«")
+  expect Characters.new(text).roles == [:opening, :letter, :closing]
+}
+
+test "the characters add up to the text" (text: Text) {
+  characters = Characters.new(text)
+  pieces =
+    List.filled_by(characters.count(), at => characters.slice(Span { start: at, end: at + 1 }))
+  expect pieces == unicode.graphemes(text).list()
+  expect pieces.join("") == text
+}
