@@ -58,6 +58,9 @@ pub fn Characters.word_at(self, at: Size) -> Span {
 
 // Extends a span in both directions, for as long as the characters have the given role.
 pub fn Characters.widen(self, span: Span, over: Role) -> Span {
+  claim result.start <= span.start and span.end <= result.end
+  claim every at in result.start..result.end { span.has(at) or @roles.get(at) == over }
+
   var start = span.start, end = span.end
   while start > 0 and @roles[start - 1] == over { start -= 1 }
   while end < @roles.size and @roles[end] == over { end += 1 }

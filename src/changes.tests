@@ -1,0 +1,80 @@
+// Reads a text in which each | is a position, and returns it without them.
+fn parse(pattern: Str) -> (Characters, List<Size>) {
+  var text = "", positions = List<Size>()
+  for index, part in pattern.split('|').list() {
+    if index > 0 { positions.push(unicode.grapheme_count(text)) }
+    text.add(part)
+  }
+
+  (Characters.new(text), positions)
+}
+
+fn changed(characters: Characters, request: Request) -> Text? {
+  change = try change_for(characters, request)
+  characters.text[..change.range.start] + change.replacement + characters.text[change.range.end..]
+}
+
+fn deleted(pattern: Str) -> Text? {
+  (characters, at) = parse(pattern)
+  changed(characters, :delete(Span { start: at[0], end: at[1] }))
+}
+
+fn joined(pattern: Str) -> Text? {
+  (characters, at) = parse(pattern)
+  changed(characters, :join(Span { start: at[0], end: at[1] }))
+}
+
+fn split(pattern: Str) -> Text? {
+  (characters, at) = parse(pattern)
+  changed(characters, :split(at[0]))
+}
+
+fn swapped(pattern: Str) -> Text? {
+  (characters, at) = parse(pattern)
+  changed(characters, :swap(Span { start: at[0], end: at[1] }, Span { start: at[2], end: at[3] }))
+}
+
+test "a deletion leaves one space between words" {
+  expect deleted("the |big| cat") == "the cat"
+  expect deleted("the   |big|  cat") == "the cat"
+  expect deleted("Hello|,| world") == "Hello world"
+  expect deleted("one|, (|two") == "one two"
+  expect deleted("one|—two—|three") == "one three"
+  expect deleted("use |the| .NET") == "use .NET"
+}
+
+test "a deletion leaves no space inside punctuation" {
+  expect deleted("it sat |down|.") == "it sat."
+  expect deleted("a (|big| cat)") == "a (cat)"
+  expect deleted("say \"hi |there|\" now") == "say \"hi\" now"
+  expect deleted("say \"|oh| hi\" now") == "say \"hi\" now"
+}
+
+test "a deletion keeps line breaks, tabs and indentation" {
+  expect deleted("|The| cat") == "cat"
+  expect deleted("the |cat| ") == "the"
+  expect deleted("one\n  |two| three") == "one\n  three"
+  expect deleted("one |two|\r\nthree") == "one\r\nthree"
+  expect deleted("one\n  |two| \nthree") == "one\n\nthree"
+  expect deleted("a\t|b|\tc") == "a\t\tc"
+}
+
+test "deleting part of a word leaves its spaces alone" {
+  expect deleted("walk|ing| home") == "walk home"
+  expect deleted("to |un|do") == "to do"
+  expect deleted("ba|na|nana") == "banana"
+  expect deleted("to|-|day") == "today"
+  expect deleted("黒い|大きな|猫") == "黒い猫"
+}
+
+expect split("the|cat") == "the cat"
+expect joined("to|  |day") == "today"
+expect swapped("a |crème|, |👩‍👩‍👧| b") == "a 👩‍👩‍👧, crème b"
+
+test "a change that would regroup characters is refused" {
+  expect joined("🇺| |🇸🇪") is none
+  expect joined("\u{1100}| |\u{1161}") is none
+  expect deleted("a\r|b|\nc") is none
+  expect swapped("|a| |🇺|b🇸🇪") == "🇺 ab🇸🇪"
+  expect swapped("|🇺| |a|🇸🇪") is none
+}

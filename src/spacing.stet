@@ -1,0 +1,47 @@
+// Decides which spaces go along with deleted text, so that what's left reads as if it were typed.
+
+import ./characters { Characters, Role, Span }
+
+// Returns the marked characters, together with the spaces that they would leave stranded.
+pub fn with_stranded_spaces(characters: Characters, marked: Span) -> Span {
+  // All that was marked goes, and nothing else but spaces.
+  claim result.start <= marked.start and marked.end <= result.end
+  claim every at in result.start..result.end {
+    marked.has(at) or characters.roles.get(at) == :space
+  }
+
+  spaced = characters.widen(marked, over: :space)
+  has_space_before = spaced.start < marked.start
+  has_space_after = spaced.end > marked.end
+  previous = role_at(characters, spaced.start - 1)
+  next = role_at(characters, spaced.end)
+
+  if previous is :hard_break {
+    // The line keeps its indentation, unless there's nothing left to indent.
+    if next is :hard_break { spaced } else { Span { start: marked.start, end: spaced.end } }
+  } else if has_space_before {
+    if next is :hard_break or (next is :closing and not has_space_after) {
+      spaced
+    } else if has_space_after {
+      Span { start: spaced.start + 1, end: spaced.end }
+    } else {
+      marked
+    }
+  } else if previous is :opening {
+    spaced
+  } else {
+    marked
+  }
+}
+
+// Returns true if removing a span would run two words together. Removing letters from inside a
+// word, or one hyphen, is meant to close up.
+pub fn needs_a_space(characters: Characters, removed: Span) -> Bool {
+  role_at(characters, removed.start - 1) is :letter
+    and role_at(characters, removed.end) is :letter
+    and removed.size() > 1
+    and characters.roles[removed.start..removed.end].any(role => role is not :letter)
+}
+
+// Each end of the text counts as a line break.
+fn role_at(characters: Characters, at: Int) -> Role { characters.roles.get(at) else :hard_break }
