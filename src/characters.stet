@@ -29,6 +29,8 @@ pub type Characters {
   pub readonly roles: List<Role>,
 }
 
+pub Characters is Equal
+
 pub fn Characters.new(text: Str) -> Characters {
   var offsets: List<Size> = [0], leads = List<Char>(), end = 0
   for character in unicode.graphemes(text) {

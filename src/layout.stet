@@ -1,0 +1,128 @@
+// A text as it's shown: its characters, and the lines that their rectangles make.
+
+import unicode
+import ./characters { Characters, Span }
+import ./geometry { Rect }
+
+// Where the character at a UTF-8 byte offset is drawn. The rectangle should be as tall as the
+// line's text, like one that highlights a selection.
+pub data CharRect { offset: Int, rect: Rect }
+
+// Each case holds the position of the faulty item in the caller's list.
+pub type LayoutError = bad_offset(Int) | bad_rect(Int)
+
+LayoutError is Shown {
+  fn text(self) -> Text {
+    match self {
+      :bad_offset(index) => "rectangle {index} isn't at the start of a code point in the text"
+      :bad_rect(index) => "rectangle {index} is inside out, or isn't finite"
+    }
+  }
+}
+
+// A character that's drawn and isn't blank. Spaces are just the gaps between cells.
+pub data Cell { at: Size, rect: Rect }
+
+// Consecutive characters that are side by side. The cells go from left to right, which is not the
+// text's order in Arabic or Hebrew. A tab starts a new Line.
+pub data Line { span: Span, bounds: Rect, cells: List<Cell> }
+
+type Page { characters: Characters, lines: List<Line> }
+
+Page is Equal
+
+// A layout never changes, and is cheap to copy. Two are equal if they show the same text in the
+// same places.
+pub type Layout { page: Frozen<Page> }
+
+pub Layout is Equal
+
+// The rectangles may come in any order, and those within one character are merged. A character
+// that has none, or only one with no height, isn't on show and can't be marked.
+pub fn Layout.new(text: Str, rects: [CharRect]) -> Layout fails LayoutError {
+  characters = Characters.new(text)
+  var cells = List<Cell>()
+  for index, CharRect { offset, rect } in rects {
+    if offset >= text.size or not text.is_boundary(offset) { fail :bad_offset(index) }
+    if not rect.is_valid() { fail :bad_rect(index) }
+    at = characters.offsets.partition_point(start => start <= offset) - 1
+    if rect.height() > 0.0 and not characters.roles[at].is_blank { cells.push(Cell { at, rect }) }
+  }
+
+  lines = into_lines(characters, one_for_each_character(cells))
+  Layout { page: Frozen.of(Page { characters, lines }) }
+}
+
+// Lays a text out from the left on a grid, as a terminal does, with a corner at (0, 0). Lines break
+// only at \n or \r\n, and a tab takes one column.
+pub fn Layout.monospace(text: Str, column_width: F64, line_height: F64) -> Layout
+    fails LayoutError {
+  var rects = List<CharRect>(), offset = 0, column = 0, row = 0
+  for character in unicode.graphemes(text) {
+    if character.ends_with("\n") {
+      column = 0
+      row += 1
+    } else {
+      left = F64(column) * column_width
+      top = F64(row) * line_height
+      column += if character == "\t" { 1 } else { unicode.display_width(character) }
+      rect = Rect { left, top, right: F64(column) * column_width, bottom: top + line_height }
+      rects.push(CharRect { offset, rect })
+    }
+
+    offset += character.size
+  }
+
+  Layout.new(text, rects)
+}
+
+pub fn Layout.text(self) -> Str { @page.characters.text }
+
+internal fn Layout.characters(self) -> read Characters { @page.characters }
+
+internal fn Layout.lines(self) -> [Line] { @page.lines }
+
+fn one_for_each_character(take cells: List<Cell>) -> List<Cell> {
+  cells.sort_by_int(cell => cell.at)
+  var merged = List<Cell>()
+  for cell in cells {
+    if edit merged.last() is some(last) and last.at == cell.at {
+      last.rect = last.rect.union(cell.rect)
+    } else {
+      merged.push(cell)
+    }
+  }
+
+  merged
+}
+
+fn into_lines(characters: Characters, cells: [Cell]) -> List<Line> {
+  var lines = List<Line>(), start = 0
+  for end in 1..=cells.size {
+    if end == cells.size or not share_a_line(characters, cells[end - 1], cells[end]) {
+      lines.push(line_of(cells[start..end]))
+      start = end
+    }
+  }
+
+  lines
+}
+
+fn share_a_line(characters: Characters, first: Cell, second: Cell) -> Bool {
+  overlap = min(first.rect.bottom, second.rect.bottom) - max(first.rect.top, second.rect.top)
+  overlap > min(first.rect.height(), second.rect.height()) / 2.0
+    and not characters.roles[first.at..second.at].has(:hard_break)
+}
+
+// A line takes its height from its median cell, so that a drop cap or a superscript doesn't move
+// it.
+fn line_of(cells: [Cell]) -> Line {
+  typical = cells.sorted_by(cell => cell.rect.height())[cells.size / 2].rect
+  var all = typical
+  for cell in cells { all = all.union(cell.rect) }
+  Line {
+    span: Span { start: cells[0].at, end: cells[cells.size - 1].at + 1 },
+    bounds: Rect { ..typical, left: all.left, right: all.right },
+    cells: cells.sorted_by(cell => cell.rect.center().x),
+  }
+}
