@@ -2,8 +2,11 @@
 
 pub module
 
+import ./src/changes
 import ./src/geometry
 import ./src/layout
+import ./src/marks
+import ./src/targets
 
 pub type Point = geometry.Point
 pub type Rect = geometry.Rect
@@ -11,3 +14,14 @@ pub type Rect = geometry.Rect
 pub type CharRect = layout.CharRect
 pub type Layout = layout.Layout
 pub type LayoutError = layout.LayoutError
+
+pub type Kind = changes.Kind
+pub type Range = changes.Range
+pub type Reason = targets.Reason
+pub type Reading = marks.Reading
+pub type Mark = marks.Mark
+pub type Edit = marks.Edit
+pub type Outdated = marks.Outdated
+
+// Reads a stroke by itself, against the layout that was on show while it was drawn.
+pub fn read_stroke(shown: Layout, points: [Point]) -> Reading { marks.read_stroke(shown, points) }

@@ -2,6 +2,8 @@
 
 pub data Point { x: F64, y: F64 }
 
+internal fn Point.distance_to(self, other: Point) -> F64 { (other.x - @x).hypot(other.y - @y) }
+
 pub data Rect { left: F64, top: F64, right: F64, bottom: F64 }
 
 pub fn Rect.width(self) -> F64 { @right - @left }
@@ -24,4 +26,55 @@ internal fn Rect.union(self, other: Rect) -> Rect {
     right: max(@right, other.right),
     bottom: max(@bottom, other.bottom),
   }
+}
+
+// Returns 0 if the rectangles touch.
+internal fn Rect.distance_to(self, other: Rect) -> F64 {
+  across = max(max(other.left - @right, @left - other.right), 0.0)
+  down = max(max(other.top - @bottom, @top - other.bottom), 0.0)
+  across.hypot(down)
+}
+
+internal fn Point.as_rect(self) -> Rect { Rect { left: @x, top: @y, right: @x, bottom: @y } }
+
+// Returns none if there are no points, or one of them isn't finite.
+pub fn bounds_of(points: [Point]) -> Rect? {
+  var bounds = (try points.first()).as_rect()
+  for point in points {
+    if not point.as_rect().is_valid() { return none }
+    bounds = bounds.union(point.as_rect())
+  }
+
+  if bounds.is_valid() { bounds } else { none }
+}
+
+// Returns the bounds of the part of a path that lies between two heights.
+pub fn bounds_between(path: [Point], top: F64, bottom: F64) -> Rect? {
+  var inside = List<Point>()
+  for index, point in path {
+    if top <= point.y <= bottom { inside.push(point) }
+    next = path.get(index + 1) else break
+    for y in [top, bottom] {
+      if (point.y < y) != (next.y < y) { inside.push(crossing(point, next, y)) }
+    }
+  }
+
+  bounds_of(inside)
+}
+
+// Returns where a segment passes a height. Its ends have to be on opposite sides of it.
+pub fn crossing(from: Point, to: Point, y: F64) -> Point {
+  Point { x: from.x + (to.x - from.x) * ((y - from.y) / (to.y - from.y)), y }
+}
+
+// Returns the area between a path and the straight line that joins its ends. Parts on opposite
+// sides of that line cancel, so a tremor adds almost nothing.
+pub fn bulge_area(path: [Point]) -> F64 {
+  var doubled = 0.0
+  for index in 2..path.size { doubled += cross(path[0], path[index - 1], path[index]) }
+  doubled.abs() / 2.0
+}
+
+fn cross(origin: Point, a: Point, b: Point) -> F64 {
+  (a.x - origin.x) * (b.y - origin.y) - (a.y - origin.y) * (b.x - origin.x)
 }

@@ -27,6 +27,15 @@ pub data Cell { at: Size, rect: Rect }
 // text's order in Arabic or Hebrew. A tab starts a new Line.
 pub data Line { span: Span, bounds: Rect, cells: List<Cell> }
 
+pub fn Line.middle(self) -> F64 { @bounds.center().y }
+
+pub fn Line.height(self) -> F64 { @bounds.height() }
+
+// Returns the positions of the characters whose centers are in a stretch, in the text's order.
+pub fn Line.positions_between(self, left: F64, right: F64) -> List<Size> {
+  @cells.filter(cell => left <= cell.rect.center().x <= right).map(cell => cell.at).sorted()
+}
+
 type Page { characters: Characters, lines: List<Line> }
 
 Page is Equal
@@ -81,6 +90,31 @@ pub fn Layout.text(self) -> Str { @page.characters.text }
 internal fn Layout.characters(self) -> read Characters { @page.characters }
 
 internal fn Layout.lines(self) -> [Line] { @page.lines }
+
+// Returns the height of the text nearest to a stroke, which is the unit that it's measured in.
+internal fn Layout.line_height_near(self, bounds: Rect) -> F64? {
+  center = bounds.center().as_rect()
+  (try @lines().min_by(line => line.bounds.distance_to(center))).height()
+}
+
+// Returns a rectangle for each unbroken stretch of a span on a line.
+internal fn Layout.rects_of(self, span: Span) -> List<Rect> {
+  var rects = List<Rect>()
+  for line in @lines() {
+    if line.span.end <= span.start or span.end <= line.span.start { continue }
+    for run in line.cells.chunks_by(cell => span.has(cell.at)) {
+      if span.has(run[0].at) {
+        rects.push(Rect {
+          ..line.bounds,
+          left: run[0].rect.left,
+          right: run[run.size - 1].rect.right,
+        })
+      }
+    }
+  }
+
+  rects
+}
 
 fn one_for_each_character(take cells: List<Cell>) -> List<Cell> {
   cells.sort_by_int(cell => cell.at)

@@ -1,0 +1,92 @@
+// Reads one stroke as a mark, and applies a mark to the layout that it was made against.
+
+import ./changes { Kind, Range }
+import ./geometry { Point, Rect }
+import ./layout { Layout }
+import ./shapes
+import ./targets { Reason, Target }
+
+pub type Reading = mark(Mark) | ink(Reason)
+
+// A preview of an edit: the bytes in `range` would become `replacement`. `highlights` shows where.
+pub type Mark {
+  pub readonly kind: Kind,
+  pub readonly range: Range,
+  pub readonly replacement: Text,
+  pub readonly highlights: List<Rect>,
+  internal readonly layout: Layout,
+}
+  claim changes.is_safe(@layout.characters(), @kind, @range, @replacement)
+
+// `range` counts in the old text. `text` is the whole new text, and `selection` counts in that. An
+// empty selection is a cursor.
+pub data Edit { kind: Kind, range: Range, replacement: Text, text: Text, selection: Range }
+
+pub data Outdated {}
+
+Outdated is Shown {
+  fn text(self) -> Text { "the text has changed or moved since the mark was made" }
+}
+
+// Reads a stroke by itself, against the layout that was on show while it was drawn.
+pub fn read_stroke(layout: Layout, points: [Point]) -> Reading {
+  claim if result is :mark(mark) { identical(mark.layout, layout) }
+
+  target = target_of(layout, points) catch reason { return :ink(reason) }
+  change =
+    changes.change_for(layout.characters(), target.request) else return :ink(:breaks_character)
+
+  :mark(Mark {
+    kind: change.kind,
+    range: change.range,
+    replacement: change.replacement,
+    highlights: target.highlights,
+    layout,
+  })
+}
+
+fn target_of(layout: Layout, points: [Point]) -> Target fails Reason {
+  bounds = geometry.bounds_of(points) else fail :malformed
+  line_height = layout.line_height_near(bounds) else fail :off_text
+  match shapes.shapes_of(points, bounds, line_height) {
+    [] => fail :handwriting
+    [:scribble] => targets.under_scribble(layout, points, bounds)
+    else => fail :ambiguous
+  }
+}
+
+// Returns the edit that this mark previews. `current` is the layout that's on show now.
+pub fn Mark.apply(self, current: Layout) -> Edit fails Outdated {
+  claim fails == (current != @layout)
+
+  // The edit is the one that was previewed, and the rest of the text stays as it was.
+  spec before = current.text().bytes
+  claim if succeeds {
+    result.kind == @kind and result.range == @range and result.replacement == @replacement
+  }
+
+  claim if succeeds {
+    result.text.bytes == before[..@range.start] + @replacement.bytes + before[@range.end..]
+  }
+
+  // It never starts or ends inside a character.
+  spec starts = current.characters().offsets
+  claim if succeeds {
+    starts.has(result.range.start) and starts.has(result.range.end)
+  }
+
+  // A swap loses nothing and adds nothing, and pointing at text doesn't change it.
+  claim if succeeds and @kind is :swap { is_permutation(result.text.bytes, before) }
+  claim if succeeds and @kind is :selection | :insertion_point { result.text.bytes == before }
+
+  if current != @layout { fail Outdated {} }
+  text = @layout.text()
+  end = @range.start + @replacement.size
+  Edit {
+    kind: @kind,
+    range: @range,
+    replacement: @replacement,
+    text: text[..@range.start] + @replacement + text[@range.end..],
+    selection: Range { start: if @kind is :selection { @range.start } else { end }, end },
+  }
+}

@@ -1,0 +1,79 @@
+// Tells editing marks from handwriting by their turns and closure. Every length here is in line
+// heights, so a mark reads the same at any zoom.
+
+import ./geometry { Point, Rect }
+
+pub type Shape = scribble
+
+// Returns each shape that a stroke could be. Handwriting has none.
+pub fn shapes_of(points: [Point], bounds: Rect, line_height: F64) -> List<Shape> {
+  path = normalized(points, bounds.center(), line_height)
+  size = Extent { width: bounds.width() / line_height, height: bounds.height() / line_height }
+  Shape.all.filter(shape => match shape {
+    :scribble => is_scribble(path, size)
+  })
+}
+
+type Extent { width: F64, height: F64 }
+
+// Centers a stroke on (0, 0), and drops the points that a slow or resting pen piles up.
+fn normalized(points: [Point], center: Point, line_height: F64) -> List<Point> {
+  var path = List<Point>()
+  for point in points {
+    scaled = Point { x: (point.x - center.x) / line_height, y: (point.y - center.y) / line_height }
+    if path.last() is some(last) and last.distance_to(scaled) < 0.05 { continue }
+    path.push(scaled)
+  }
+
+  path
+}
+
+// A scribble goes up and down, or from side to side, more often than a letter does: W and Σ have
+// four legs. No letter is as flat as a word, though, so four flat ones are enough.
+fn is_scribble(path: [Point], size: Extent) -> Bool {
+  fewest_sideways = if size.width >= 2.0 * size.height { 4 } else { 6 }
+  is_zigzag(path, turns_along(path, point => point.y), 6)
+    or is_zigzag(path, turns_along(path, point => point.x), fewest_sideways)
+}
+
+// Joined-up writing also goes up and down, but in short, curved legs of mixed lengths.
+fn is_zigzag(path: [Point], turns: [Size], fewest_legs: Int) -> Bool {
+  if turns.size <= fewest_legs { return false }
+  legs = List.filled_by(turns.size - 1, index => path[turns[index]..=turns[index + 1]])
+  typical = legs.map(leg => chord(leg)).sorted()[legs.size / 2]
+  regular = legs.count(leg => 0.6 * typical <= chord(leg) <= 1.5 * typical and is_taut(leg))
+  typical >= 0.45 and regular >= fewest_legs and regular * 4 >= legs.size * 3
+}
+
+// The limit on the bulge itself keeps out the two sides of a long, flat loop.
+fn is_taut(leg: [Point]) -> Bool {
+  mean_bulge = geometry.bulge_area(leg) / chord(leg)
+  mean_bulge <= 0.07 * chord(leg) and mean_bulge <= 0.18
+}
+
+fn chord(path: [Point]) -> F64 { path[0].distance_to(path[path.size - 1]) }
+
+// Returns the positions at which a path starts, turns back along one axis, and ends. A turn counts
+// once the pen has come back far enough that it can't be a tremor.
+fn turns_along(path: [Point], axis: fn(Point) -> F64) -> List<Size> {
+  var turns = List<Size>(), lowest = 0, highest = 0, is_rising: Bool? = none
+  for index, point in path {
+    if axis(point) < axis(path[lowest]) { lowest = index }
+    if axis(point) > axis(path[highest]) { highest = index }
+    if is_rising != true and axis(point) - axis(path[lowest]) >= 0.2 {
+      turns.push(lowest)
+      is_rising = true
+      highest = index
+    } else if is_rising != false and axis(path[highest]) - axis(point) >= 0.2 {
+      turns.push(highest)
+      is_rising = false
+      lowest = index
+    }
+  }
+
+  if is_rising is some(rising) {
+    turns.push(if rising { highest } else { lowest })
+  }
+
+  turns
+}

@@ -1,0 +1,48 @@
+// Finds what a shape points at, from its position on the line and the words beneath it.
+
+import ./changes { Request }
+import ./characters { Span }
+import ./geometry { Point, Rect }
+import ./layout { Layout }
+import ./words
+
+// Why a stroke is ink and not a mark.
+pub type Reason =
+  | handwriting       // It doesn't have a mark's shape.
+  | off_text          // It has a mark's shape, but isn't where that mark would go.
+  | ambiguous         // It could mean more than one thing.
+  | breaks_character  // Its edit would fuse or regroup characters.
+  | malformed         // It has no points, or one that isn't finite.
+
+pub data Target { request: Request, highlights: List<Rect> }
+
+pub fn under_scribble(layout: Layout, points: [Point], bounds: Rect) -> Target fails Reason {
+  var covered = List<Size>()
+  for line in layout.lines() {
+    // A flat scribble may run along the letters without ever crossing their middle.
+    is_along = (bounds.center().y - line.middle()).abs() <= 0.25 * line.height()
+    if not (is_along or bounds.top <= line.middle() <= bounds.bottom) { continue }
+    part = geometry.bounds_between(points, line.bounds.top, line.bounds.bottom) else continue
+    covered.append(line.positions_between(part.left, part.right))
+  }
+
+  (span, highlights) = marked_text(layout, covered, bounds)
+  Target { request: :delete(span), highlights }
+}
+
+fn marked_text(layout: Layout, covered: [Size], bounds: Rect) -> (Span, List<Rect>) fails Reason {
+  if covered.is_empty() { fail :off_text }
+  span = words.words_or_letters(layout.characters(), covered) else fail :ambiguous
+  highlights = layout.rects_of(span)
+  if not is_snug(bounds, highlights) { fail :ambiguous }
+  (span, highlights)
+}
+
+// A stroke that's much larger than the text that it touches is more likely a drawing.
+fn is_snug(bounds: Rect, highlights: [Rect]) -> Bool {
+  var text = highlights[0]
+  for rect in highlights { text = text.union(rect) }
+  line_height = highlights[0].height()
+  bounds.width() <= 2.0 * text.width() + 1.5 * line_height
+    and bounds.height() <= text.height() + 2.0 * line_height
+}

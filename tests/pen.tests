@@ -1,0 +1,96 @@
+// Draws strokes for the tests, over text on a grid. x counts columns and y counts rows, so (4, 0.5)
+// is halfway down the first line, after its fourth character.
+
+import proofmarks { Layout, Point, Rect }
+import random
+
+pub const column_width = 10.0
+pub const line_height = 20.0
+
+pub fn grid(text: Str) -> Layout {
+  Layout.monospace(text, column_width, line_height) catch e { panic("{e}") }
+}
+
+pub fn at(column: F64, row: F64) -> Point {
+  Point { x: column * column_width, y: row * line_height }
+}
+
+// Goes straight from each corner to the next.
+pub fn through(corners: [Point]) -> List<Point> {
+  var points: List<Point> = [corners[0]]
+  for index in 1..corners.size {
+    (from, to) = (corners[index - 1], corners[index])
+    for step in 1..=12 {
+      part = F64(step) / 12.0
+      points.push(Point { x: from.x + (to.x - from.x) * part, y: from.y + (to.y - from.y) * part })
+    }
+  }
+
+  points
+}
+
+// Goes up and down on its way across.
+pub fn zigzag(
+  from: F64,
+  to: F64,
+  top: F64 = 0.15,
+  bottom: F64 = 0.85,
+  legs: Size = 9,
+) -> List<Point> {
+  through(List.filled_by(legs + 1, index => {
+    at(from + (to - from) * F64(index) / F64(legs), if index % 2 == 0 { bottom } else { top })
+  }))
+}
+
+// Goes from side to side on its way down.
+pub fn scratch(
+  from: F64,
+  to: F64,
+  top: F64 = 0.3,
+  bottom: F64 = 0.7,
+  legs: Size = 6,
+) -> List<Point> {
+  through(List.filled_by(legs + 1, index => {
+    at(if index % 2 == 0 { from } else { to }, top + (bottom - top) * F64(index) / F64(legs))
+  }))
+}
+
+// Redraws a stroke as a person might: slanted, a little out of place, with a tremor, at another
+// sampling rate, and perhaps from its other end.
+pub fn by_hand(points: [Point], seed: Int) -> List<Point> {
+  var rng = random.new(seed)
+  center_y = points.sum(point => point.y) / F64(points.size)
+  slant = 0.3 * (rng.float() - 0.5)
+  shift = Point { x: 2.0 * (rng.float() - 0.5), y: 2.0 * (rng.float() - 0.5) }
+  step = rng.between(1, 3)
+  var drawn = List<Point>()
+  for index in 0..points.size by step {
+    point = points[index]
+    for _ in 0..rng.between(1, 2) {
+      drawn.push(Point {
+        x: point.x + shift.x + slant * (point.y - center_y) + 0.8 * (rng.float() - 0.5),
+        y: point.y + shift.y + 0.8 * (rng.float() - 0.5),
+      })
+    }
+  }
+
+  if rng.chance(0.5) { drawn.reverse() }
+  drawn
+}
+
+// Returns the text after a stroke's edit with its selection in brackets, or why the stroke is ink.
+pub fn outcome(shown: Layout, points: [Point]) -> Text {
+  match proofmarks.read_stroke(shown, points) {
+    :ink(reason) => "ink: {reason.name}"
+    :mark(mark) => {
+      done = mark.apply(shown) catch e { panic("{e}") }
+      (start, end) = (done.selection.start, done.selection.end)
+      "{done.kind.name}: {done.text[..start]}[{done.text[start..end]}]{done.text[end..]}"
+    }
+  }
+}
+
+pub fn highlights(shown: Layout, points: [Point]) -> List<Rect> {
+  :mark(mark) = proofmarks.read_stroke(shown, points) else return []
+  mark.highlights
+}

@@ -1,0 +1,66 @@
+import proofmarks { Outdated, Point, Range, Rect }
+import ./pen { at, by_hand, grid, highlights, outcome, scratch, through, zigzag }
+
+test "a scribble deletes the words under it, whoever draws it" {
+  stroke =
+    each(zigzag(4.0, 10.0), scratch(4.0, 10.0), scratch(4.5, 9.0, legs: 4), zigzag(3.0, 11.2))
+  for seed in 0..200 {
+    expect outcome(grid("the little cat"), by_hand(stroke, seed)) == "deletion: the []cat"
+  }
+}
+
+test "a scribble can delete one narrow word, a few letters or several lines" {
+  expect outcome(grid("not a cat"), scratch(3.8, 5.2)) == "deletion: not []cat"
+  expect outcome(grid("walking home"), zigzag(4.0, 7.0)) == "deletion: walk[] home"
+  expect outcome(grid("one\ntwo\nsix\nten"), zigzag(0.0, 3.0, 1.1, 2.9)) == "deletion: one\n[]\nten"
+}
+
+test "a scribble deletes whole characters" {
+  expect outcome(grid("a cafe\u{301} 👩‍👩‍👧 b"), zigzag(2.0, 8.6)) == "deletion: a []b"
+}
+
+test "a scribble leaves alone the lines that it only grazes" {
+  expect outcome(grid("one\ntwo\nsix"), zigzag(0.0, 3.0, 0.7, 2.3)) == "deletion: one\n[]\nsix"
+}
+
+test "a scribble that misses the text is ink" {
+  expect outcome(grid("the cat"), zigzag(9.0, 14.0)) == "ink: off_text"
+  expect outcome(grid("the cat"), scratch(0.0, 7.0, 0.9, 1.1)) == "ink: off_text"
+  expect outcome(grid("the      cat"), zigzag(4.0, 8.0)) == "ink: off_text"
+  expect outcome(grid(""), zigzag(0.0, 3.0)) == "ink: off_text"
+}
+
+test "a scribble that has no clear range is ink" {
+  expect outcome(grid("the little cat"), zigzag(0.0, 7.0)) == "ink: ambiguous"
+  expect outcome(grid("one two\nsix ten"), zigzag(0.0, 3.0, 0.1, 1.9)) == "ink: ambiguous"
+  expect outcome(grid("the cat"), zigzag(4.0, 30.0, legs: 40)) == "ink: ambiguous"
+}
+
+test "a W, a Z and a straight line aren't scribbles" {
+  stroke = each(
+    zigzag(0.0, 3.0, legs: 4),
+    scratch(0.0, 3.0, legs: 3),
+    through([at(0.0, 0.5), at(3.0, 0.5)]),
+  )
+  expect outcome(grid("the cat"), stroke) == "ink: handwriting"
+}
+
+test "a stroke with no points, or one that isn't finite, is ink" {
+  bad = Point { x: 5.0, y: each(F64.nan(), F64.infinity()) }
+  expect outcome(grid("the cat"), zigzag(0.0, 3.0) + [bad]) == "ink: malformed"
+  expect outcome(grid("the cat"), []) == "ink: malformed"
+}
+
+test "a preview shows the words, and its range has the spaces too" {
+  :mark(mark) = proofmarks.read_stroke(grid("the big cat"), zigzag(4.0, 7.0)) else panic("no mark")
+  expect mark.highlights == [Rect { left: 40.0, top: 0.0, right: 70.0, bottom: 20.0 }]
+  expect mark.range == Range { start: 4, end: 8 } and mark.replacement == ""
+  expect highlights(grid("one\ntwo"), zigzag(0.0, 3.0, 0.1, 1.9)).size == 2
+}
+
+test "a mark isn't applied once the text has changed or moved" {
+  :mark(mark) = proofmarks.read_stroke(grid("the big cat"), zigzag(4.0, 7.0)) else panic("no mark")
+  expect mark.apply(grid("the fat cat")) fails Outdated {}
+  expect mark.apply(proofmarks.Layout.monospace("the big cat", 12.0, 20.0)) fails Outdated {}
+  expect mark.apply(grid("the big cat")).text == "the cat"
+}
