@@ -4,6 +4,14 @@ pub data Point { x: F64, y: F64 }
 
 internal fn Point.distance_to(self, other: Point) -> F64 { (other.x - @x).hypot(other.y - @y) }
 
+internal fn Point.distance_to_segment(self, from: Point, to: Point) -> F64 {
+  (across, down) = (to.x - from.x, to.y - from.y)
+  along = ((@x - from.x) * across + (@y - from.y) * down) / (across * across + down * down)
+  if not (along > 0.0) { return @distance_to(from) }  // A segment with no length gives NaN.
+  if along >= 1.0 { return @distance_to(to) }
+  @distance_to(Point { x: from.x + across * along, y: from.y + down * along })
+}
+
 pub data Rect { left: F64, top: F64, right: F64, bottom: F64 }
 
 pub fn Rect.width(self) -> F64 { @right - @left }
@@ -73,6 +81,12 @@ pub fn bulge_area(path: [Point]) -> F64 {
   var doubled = 0.0
   for index in 2..path.size { doubled += cross(path[0], path[index - 1], path[index]) }
   doubled.abs() / 2.0
+}
+
+// Returns the angle from one point to another as seen from a third, in degrees from -180 to 180.
+pub fn angle_at(origin: Point, a: Point, b: Point) -> F64 {
+  dot = (a.x - origin.x) * (b.x - origin.x) + (a.y - origin.y) * (b.y - origin.y)
+  cross(origin, a, b).atan2(dot).to_degrees()
 }
 
 fn cross(origin: Point, a: Point, b: Point) -> F64 {

@@ -51,6 +51,7 @@ fn target_of(layout: Layout, points: [Point]) -> Target fails Reason {
   match shapes.shapes_of(points, bounds, line_height) {
     [] => fail :handwriting
     [:scribble] => targets.under_scribble(layout, points, bounds)
+    [:loop_around] => targets.inside_loop(layout, points, bounds)
     else => fail :ambiguous
   }
 }

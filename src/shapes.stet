@@ -3,7 +3,7 @@
 
 import ./geometry { Point, Rect }
 
-pub type Shape = scribble
+pub type Shape = scribble | loop_around
 
 // Returns each shape that a stroke could be. Handwriting has none.
 pub fn shapes_of(points: [Point], bounds: Rect, line_height: F64) -> List<Shape> {
@@ -11,6 +11,7 @@ pub fn shapes_of(points: [Point], bounds: Rect, line_height: F64) -> List<Shape>
   size = Extent { width: bounds.width() / line_height, height: bounds.height() / line_height }
   Shape.all.filter(shape => match shape {
     :scribble => is_scribble(path, size)
+    :loop_around => is_loop(path, size)
   })
 }
 
@@ -49,6 +50,26 @@ fn is_zigzag(path: [Point], turns: [Size], fewest_legs: Int) -> Bool {
 fn is_taut(leg: [Point]) -> Bool {
   mean_bulge = geometry.bulge_area(leg) / chord(leg)
   mean_bulge <= 0.07 * chord(leg) and mean_bulge <= 0.18
+}
+
+// A loop goes all the way around its center, once or a few times, and keeps clear of it. That rules
+// out C, e and 8, and it's taller than an o.
+fn is_loop(path: [Point], size: Extent) -> Bool {
+  if not (size.height >= 0.8 and size.width >= 0.4) { return false }
+
+  // Stretching the loop to a circle lets one test serve for a letter and for a whole line.
+  round = path.map(point => Point { x: 2.0 * point.x / size.width, y: 2.0 * point.y / size.height })
+  center = Point { x: 0.0, y: 0.0 }
+  var swept = 0.0, least = 0.0, most = 0.0
+  for index in 1..round.size {
+    if center.distance_to_segment(round[index - 1], round[index]) < 0.45 { return false }
+    swept += geometry.angle_at(center, round[index - 1], round[index])
+    least = min(least, swept)
+    most = max(most, swept)
+  }
+
+  doubled_back = most - least - swept.abs()
+  swept.abs() >= 320.0 and doubled_back <= 45.0
 }
 
 fn chord(path: [Point]) -> F64 { path[0].distance_to(path[path.size - 1]) }

@@ -30,6 +30,19 @@ pub fn under_scribble(layout: Layout, points: [Point], bounds: Rect) -> Target f
   Target { request: :delete(span), highlights }
 }
 
+pub fn inside_loop(layout: Layout, points: [Point], bounds: Rect) -> Target fails Reason {
+  closed = points + [points[0]]
+  var covered = List<Size>()
+  for line in layout.lines() {
+    if not (bounds.top < line.middle() < bounds.bottom) { continue }
+    part = geometry.bounds_between(closed, line.middle(), line.middle()) else continue
+    covered.append(line.positions_between(part.left, part.right))
+  }
+
+  (span, highlights) = marked_text(layout, covered, bounds)
+  Target { request: :select(span), highlights }
+}
+
 fn marked_text(layout: Layout, covered: [Size], bounds: Rect) -> (Span, List<Rect>) fails Reason {
   if covered.is_empty() { fail :off_text }
   span = words.words_or_letters(layout.characters(), covered) else fail :ambiguous

@@ -1,6 +1,7 @@
 // Draws strokes for the tests, over text on a grid. x counts columns and y counts rows, so (4, 0.5)
 // is halfway down the first line, after its fourth character.
 
+import math { tau }
 import proofmarks { Layout, Point, Rect }
 import random
 
@@ -53,6 +54,23 @@ pub fn scratch(
   through(List.filled_by(legs + 1, index => {
     at(if index % 2 == 0 { from } else { to }, top + (bottom - top) * F64(index) / F64(legs))
   }))
+}
+
+// Goes around an ellipse, starting from its top.
+pub fn oval(
+  from: F64,
+  to: F64,
+  top: F64 = -0.1,
+  bottom: F64 = 1.1,
+  turns: F64 = 1.05,
+) -> List<Point> {
+  List.filled_by(97, index => {
+    angle = tau * turns * F64(index) / 96.0
+    at(
+      from + (to - from) * (1.0 - angle.sin()) / 2.0,
+      top + (bottom - top) * (1.0 - angle.cos()) / 2.0,
+    )
+  })
 }
 
 // Redraws a stroke as a person might: slanted, a little out of place, with a tremor, at another
