@@ -31,6 +31,11 @@ pub fn Line.middle(self) -> F64 { @bounds.center().y }
 
 pub fn Line.height(self) -> F64 { @bounds.height() }
 
+// Returns a rectangle that's as tall as the line.
+pub fn Line.stretch(self, from: F64, to: F64) -> Rect {
+  Rect { ..@bounds, left: min(from, to), right: max(from, to) }
+}
+
 // Returns the positions of the characters whose centers are in a stretch, in the text's order.
 pub fn Line.positions_between(self, left: F64, right: F64) -> List<Size> {
   @cells.filter(cell => left <= cell.rect.center().x <= right).map(cell => cell.at).sorted()
@@ -104,11 +109,7 @@ internal fn Layout.rects_of(self, span: Span) -> List<Rect> {
     if line.span.end <= span.start or span.end <= line.span.start { continue }
     for run in line.cells.chunks_by(cell => span.has(cell.at)) {
       if span.has(run[0].at) {
-        rects.push(Rect {
-          ..line.bounds,
-          left: run[0].rect.left,
-          right: run[run.size - 1].rect.right,
-        })
+        rects.push(line.stretch(run[0].rect.left, run[run.size - 1].rect.right))
       }
     }
   }

@@ -52,6 +52,7 @@ fn target_of(layout: Layout, points: [Point]) -> Target fails Reason {
     [] => fail :handwriting
     [:scribble] => targets.under_scribble(layout, points, bounds)
     [:loop_around] => targets.inside_loop(layout, points, bounds)
+    [:slash] => targets.across_slash(layout, points, bounds)
     else => fail :ambiguous
   }
 }

@@ -3,7 +3,7 @@
 
 import ./geometry { Point, Rect }
 
-pub type Shape = scribble | loop_around
+pub type Shape = scribble | loop_around | slash
 
 // Returns each shape that a stroke could be. Handwriting has none.
 pub fn shapes_of(points: [Point], bounds: Rect, line_height: F64) -> List<Shape> {
@@ -12,6 +12,7 @@ pub fn shapes_of(points: [Point], bounds: Rect, line_height: F64) -> List<Shape>
   Shape.all.filter(shape => match shape {
     :scribble => is_scribble(path, size)
     :loop_around => is_loop(path, size)
+    :slash => is_slash(path, size)
   })
 }
 
@@ -70,6 +71,20 @@ fn is_loop(path: [Point], size: Extent) -> Bool {
 
   doubled_back = most - least - swept.abs()
   swept.abs() >= 320.0 and doubled_back <= 45.0
+}
+
+// A slash may lean either way, by up to about 40 degrees.
+fn is_slash(path: [Point], size: Extent) -> Bool {
+  size.height >= 0.75
+    and size.width <= 0.85 * size.height
+    and is_straight(path)
+    and turns_along(path, point => point.y).size == 2
+}
+
+// This allows for a slight curve, and for the hook that a pen leaves as it lands or lifts.
+fn is_straight(path: [Point]) -> Bool {
+  tolerance = 0.05 + 0.06 * chord(path)
+  path.all(point => point.distance_to_segment(path[0], path[path.size - 1]) <= tolerance)
 }
 
 fn chord(path: [Point]) -> F64 { path[0].distance_to(path[path.size - 1]) }

@@ -2,8 +2,9 @@
 
 import ./changes { Request }
 import ./characters { Span }
+import ./gaps
 import ./geometry { Point, Rect }
-import ./layout { Layout }
+import ./layout { Layout, Line }
 import ./words
 
 // Why a stroke is ink and not a mark.
@@ -41,6 +42,46 @@ pub fn inside_loop(layout: Layout, points: [Point], bounds: Rect) -> Target fail
 
   (span, highlights) = marked_text(layout, covered, bounds)
   Target { request: :select(span), highlights }
+}
+
+// A slash splits characters that touch, and joins those that have spaces between them.
+pub fn across_slash(layout: Layout, points: [Point], bounds: Rect) -> Target fails Reason {
+  (line, x) = only_crossing(layout, points, bounds)
+
+  // An l or a 1 stops at the baseline, but a slash goes right through.
+  reach = min(line.middle() - bounds.top, bounds.bottom - line.middle())
+  if reach < 0.38 * line.height() { fail :handwriting }
+
+  gap = gaps.nearest(layout.characters(), line, x) else fail :ambiguous
+  if gap.is_line_end { fail :off_text }
+  roles = layout.characters().roles[gap.blanks.start..gap.blanks.end]
+  if not roles.has(:space) {
+    Target {
+      request: :split(gap.blanks.start),
+      highlights: [line.stretch(gap.start_x, gap.start_x)],
+    }
+  } else if roles.all(role => role is :space) {
+    Target { request: :join(gap.blanks), highlights: [line.stretch(gap.start_x, gap.end_x)] }
+  } else {
+    fail :ambiguous
+  }
+}
+
+// Returns the line whose middle a stroke crosses, and where it does.
+fn only_crossing(layout: Layout, points: [Point], bounds: Rect) -> (read Line, F64) fails Reason {
+  var crossings = List<(Size, F64)>()
+  for index, line in layout.lines() {
+    if not (bounds.top < line.middle() < bounds.bottom) { continue }
+    part = geometry.bounds_between(points, line.middle(), line.middle()) else continue
+    x = part.center().x
+    if line.bounds.left <= x <= line.bounds.right { crossings.push((index, x)) }
+  }
+
+  match crossings {
+    [] => fail :off_text
+    [(index, x)] => (layout.lines()[index], x)
+    else => fail :ambiguous
+  }
 }
 
 fn marked_text(layout: Layout, covered: [Size], bounds: Rect) -> (Span, List<Rect>) fails Reason {

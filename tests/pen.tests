@@ -2,14 +2,33 @@
 // is halfway down the first line, after its fourth character.
 
 import math { tau }
-import proofmarks { Layout, Point, Rect }
+import proofmarks { CharRect, Layout, Point, Rect }
 import random
+import unicode
 
 pub const column_width = 10.0
 pub const line_height = 20.0
 
 pub fn grid(text: Str) -> Layout {
   Layout.monospace(text, column_width, line_height) catch e { panic("{e}") }
+}
+
+// Lays out one line, with each character in the column and of the width that's given for it.
+pub fn placed(text: Str, columns: [(F64, F64)]) -> Layout {
+  var rects = List<CharRect>(), offset = 0
+  for index, character in unicode.graphemes(text).list() {
+    (column, width) = columns[index]
+    (left, right) = (column * column_width, (column + width) * column_width)
+    rects.push(CharRect { offset, rect: Rect { left, top: 0.0, right, bottom: line_height } })
+    offset += character.size
+  }
+
+  Layout.new(text, rects) catch e { panic("{e}") }
+}
+
+pub fn right_to_left(text: Str) -> Layout {
+  count = unicode.grapheme_count(text)
+  placed(text, List.filled_by(count, index => (F64(count - 1 - index), 1.0)))
 }
 
 pub fn at(column: F64, row: F64) -> Point {
@@ -71,6 +90,10 @@ pub fn oval(
       top + (bottom - top) * (1.0 - angle.cos()) / 2.0,
     )
   })
+}
+
+pub fn slash(column: F64, lean: F64 = 0.0, top: F64 = -0.1, bottom: F64 = 1.1) -> List<Point> {
+  through([at(column + lean, top), at(column - lean, bottom)])
 }
 
 // Redraws a stroke as a person might: slanted, a little out of place, with a tremor, at another

@@ -1,0 +1,68 @@
+// Finds the gap between characters that a pen was aimed at.
+
+import ./characters { Characters, Span }
+import ./layout { Cell, Line }
+
+pub data Gap {
+  blanks: Span,  // The blank characters in the gap. Inside a word there are none.
+  start_x: F64,  // Where `blanks` starts on the page, which is on the right in Arabic or Hebrew.
+  end_x: F64,
+  is_line_end: Bool,
+}
+
+// `gap` is none for a place that isn't one position in the text.
+type Candidate { gap: Gap?, distance: F64 }
+
+// Both are in line heights. Most marks go between words, so those gaps count as a little nearer
+// than they are.
+const word_gap_pull = 0.1
+const winning_margin = 0.06
+
+// Returns none if two gaps are about equally near, or the nearest isn't one position in the text.
+pub fn nearest(characters: Characters, line: Line, x: F64) -> Gap? {
+  var candidates = List<Candidate>()
+  for index in 0..=line.cells.size {
+    left = line.cells.get(index - 1)?.rect.right else -F64.infinity()
+    right = line.cells.get(index)?.rect.left else F64.infinity()
+    gap = gap_before(characters, line, index)
+    is_in_word = gap is some(inner) and inner.blanks.size() == 0 and not inner.is_line_end
+    distance = max(max(left - x, x - right), 0.0) / line.height()
+    candidates.push(Candidate {
+      gap,
+      distance: if is_in_word { distance } else { distance - word_gap_pull },
+    })
+  }
+
+  candidates.sort_by(candidate => candidate.distance)
+  if candidates[1].distance - candidates[0].distance >= winning_margin {
+    candidates[0].gap
+  } else {
+    none
+  }
+}
+
+// Returns the gap on the left of a cell, or after the last one.
+fn gap_before(characters: Characters, line: Line, index: Size) -> Gap? {
+  if index == 0 { return line_end(line, line.cells[0], is_left: true) }
+  if index == line.cells.size { return line_end(line, line.cells[index - 1], is_left: false) }
+
+  (left, right) = (line.cells[index - 1], line.cells[index])
+  blanks = Span { start: min(left.at, right.at) + 1, end: max(left.at, right.at) }
+
+  // Neighbors on the page are apart in the text where its direction changes, or some is hidden.
+  if characters.roles[blanks.start..blanks.end].any(role => not role.is_blank) { return none }
+  var start_x = left.rect.right, end_x = right.rect.left
+  if left.at > right.at { swap(edit start_x, edit end_x) }
+  Gap { blanks, start_x, end_x, is_line_end: false }
+}
+
+fn line_end(line: Line, outermost: Cell, is_left: Bool) -> Gap? {
+  is_first = outermost.at == line.span.start
+  is_last = outermost.at + 1 == line.span.end
+  if not (is_first or is_last) { return none }
+
+  // A line of one character doesn't show its direction, and is taken to go from left to right.
+  at = if is_first and (is_left or not is_last) { line.span.start } else { line.span.end }
+  x = if is_left { outermost.rect.left } else { outermost.rect.right }
+  Gap { blanks: Span { start: at, end: at }, start_x: x, end_x: x, is_line_end: true }
+}
