@@ -53,6 +53,7 @@ fn target_of(layout: Layout, points: [Point]) -> Target fails Reason {
     [:scribble] => targets.under_scribble(layout, points, bounds)
     [:loop_around] => targets.inside_loop(layout, points, bounds)
     [:slash] => targets.across_slash(layout, points, bounds)
+    [:caret] => targets.above_caret(layout, points, bounds)
     else => fail :ambiguous
   }
 }

@@ -3,7 +3,7 @@
 
 import ./geometry { Point, Rect }
 
-pub type Shape = scribble | loop_around | slash
+pub type Shape = scribble | loop_around | slash | caret
 
 // Returns each shape that a stroke could be. Handwriting has none.
 pub fn shapes_of(points: [Point], bounds: Rect, line_height: F64) -> List<Shape> {
@@ -13,6 +13,7 @@ pub fn shapes_of(points: [Point], bounds: Rect, line_height: F64) -> List<Shape>
     :scribble => is_scribble(path, size)
     :loop_around => is_loop(path, size)
     :slash => is_slash(path, size)
+    :caret => is_caret(path, size)
   })
 }
 
@@ -79,6 +80,19 @@ fn is_slash(path: [Point], size: Extent) -> Bool {
     and size.width <= 0.85 * size.height
     and is_straight(path)
     and turns_along(path, point => point.y).size == 2
+}
+
+// A caret is two straight legs of about the same height that meet at the top. That rules out v, n,
+// a tick and a 7.
+fn is_caret(path: [Point], size: Extent) -> Bool {
+  [_, turn, _] = turns_along(path, point => point.y) else return false
+  (first, apex, last) = (path[0], path[turn], path[path.size - 1])
+  size.height <= 1.5
+    and min(first.y, last.y) - apex.y >= 0.45 * size.height
+    and (first.x < apex.x) != (last.x < apex.x)
+    and 20.0 <= geometry.angle_at(apex, first, last).abs() <= 120.0
+    and is_straight(path[..=turn])
+    and is_straight(path[turn..])
 }
 
 // This allows for a slight curve, and for the hook that a pen leaves as it lands or lifts.

@@ -67,6 +67,34 @@ pub fn across_slash(layout: Layout, points: [Point], bounds: Rect) -> Target fai
   }
 }
 
+// Between two words, the insertion point is at the end of the first, where a comma would go.
+pub fn above_caret(layout: Layout, points: [Point], bounds: Rect) -> Target fails Reason {
+  apex = points.min_by(point => point.y) else panic("a caret has points")
+  line = line_at_apex(layout, apex, bounds)
+  gap = gaps.nearest(layout.characters(), line, apex.x) else fail :ambiguous
+  Target {
+    request: :point_at(gap.blanks.start),
+    highlights: [line.stretch(gap.start_x, gap.start_x)],
+  }
+}
+
+// A caret's tip is in the lower part of its line or just under it, and its feet are below the
+// baseline, unlike those of an A.
+fn line_at_apex(layout: Layout, apex: Point, bounds: Rect) -> read Line fails Reason {
+  var nearby = List<(F64, Size)>()
+  for index, line in layout.lines() {
+    tip = (apex.y - line.middle()) / line.height()
+    feet = (bounds.bottom - line.middle()) / line.height()
+    beside = max(max(line.bounds.left - apex.x, apex.x - line.bounds.right), 0.0) / line.height()
+    if -0.2 <= tip <= 0.7 and feet >= 0.4 and beside <= 1.0 { nearby.push((beside, index)) }
+  }
+
+  nearby.sort()
+  (distance, index) = nearby.first() else fail :off_text
+  if nearby.get(1) is some(rival) and rival.0 - distance < 0.1 { fail :ambiguous }
+  layout.lines()[index]
+}
+
 // Returns the line whose middle a stroke crosses, and where it does.
 fn only_crossing(layout: Layout, points: [Point], bounds: Rect) -> (read Line, F64) fails Reason {
   var crossings = List<(Size, F64)>()

@@ -96,6 +96,10 @@ pub fn slash(column: F64, lean: F64 = 0.0, top: F64 = -0.1, bottom: F64 = 1.1) -
   through([at(column + lean, top), at(column - lean, bottom)])
 }
 
+pub fn caret(column: F64, tip: F64 = 0.7, height: F64 = 0.6) -> List<Point> {
+  through([at(column - 0.7, tip + height), at(column, tip), at(column + 0.7, tip + height)])
+}
+
 // Redraws a stroke as a person might: slanted, a little out of place, with a tremor, at another
 // sampling rate, and perhaps from its other end.
 pub fn by_hand(points: [Point], seed: Int) -> List<Point> {
