@@ -54,6 +54,7 @@ fn target_of(layout: Layout, points: [Point]) -> Target fails Reason {
     [:loop_around] => targets.inside_loop(layout, points, bounds)
     [:slash] => targets.across_slash(layout, points, bounds)
     [:caret] => targets.above_caret(layout, points, bounds)
+    [:wave] => targets.along_wave(layout, points, bounds)
     else => fail :ambiguous
   }
 }

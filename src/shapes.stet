@@ -2,8 +2,9 @@
 // heights, so a mark reads the same at any zoom.
 
 import ./geometry { Point, Rect }
+import ./lobes
 
-pub type Shape = scribble | loop_around | slash | caret
+pub type Shape = scribble | loop_around | slash | caret | wave
 
 // Returns each shape that a stroke could be. Handwriting has none.
 pub fn shapes_of(points: [Point], bounds: Rect, line_height: F64) -> List<Shape> {
@@ -14,6 +15,7 @@ pub fn shapes_of(points: [Point], bounds: Rect, line_height: F64) -> List<Shape>
     :loop_around => is_loop(path, size)
     :slash => is_slash(path, size)
     :caret => is_caret(path, size)
+    :wave => is_wave(path, size)
   })
 }
 
@@ -93,6 +95,16 @@ fn is_caret(path: [Point], size: Extent) -> Bool {
     and 20.0 <= geometry.angle_at(apex, first, last).abs() <= 120.0
     and is_straight(path[..=turn])
     and is_straight(path[turn..])
+}
+
+// A wave is two arches side by side, one up and one down. That rules out S, N and a sloping line.
+fn is_wave(path: [Point], size: Extent) -> Bool {
+  if not (size.height >= 0.65 and size.width >= size.height) { return false }
+  (left, right) = lobes.pair(path, 0.0) else return false
+  overlap = left.bounds.right - right.bounds.left
+  overlap.abs() <= 0.5
+    and [left, right].all(lobe => lobe.is_arched() and lobe.bounds.width() >= 0.35)
+    and turns_along(path, point => point.y).size <= 4
 }
 
 // This allows for a slight curve, and for the hook that a pen leaves as it lands or lifts.

@@ -5,6 +5,7 @@ import ./characters { Span }
 import ./gaps
 import ./geometry { Point, Rect }
 import ./layout { Layout, Line }
+import ./lobes
 import ./words
 
 // Why a stroke is ink and not a mark.
@@ -93,6 +94,23 @@ fn line_at_apex(layout: Layout, apex: Point, bounds: Rect) -> read Line fails Re
   (distance, index) = nearby.first() else fail :off_text
   if nearby.get(1) is some(rival) and rival.0 - distance < 0.1 { fail :ambiguous }
   layout.lines()[index]
+}
+
+pub fn along_wave(layout: Layout, points: [Point], bounds: Rect) -> Target fails Reason {
+  (line, _) = only_crossing(layout, points, bounds)
+  (left, right) = lobes.pair(points, line.middle()) else fail :off_text
+
+  // Each arch has to clear its word.
+  if min(left.bounds.height(), right.bounds.height()) < 0.25 * line.height() { fail :off_text }
+
+  divide = (left.bounds.right + right.bounds.left) / 2.0
+  on_left = line.positions_between(left.bounds.left, divide)
+  on_right = line.positions_between(divide, right.bounds.right)
+  if on_left.is_empty() or on_right.is_empty() { fail :off_text }
+  (first, second) = words.pair_to_swap(layout.characters(), on_left, on_right) else fail :ambiguous
+  highlights = layout.rects_of(first) + layout.rects_of(second)
+  if not is_snug(bounds, highlights) { fail :ambiguous }
+  Target { request: :swap(first, second), highlights }
 }
 
 // Returns the line whose middle a stroke crosses, and where it does.

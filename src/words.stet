@@ -45,6 +45,25 @@ pub fn whole_words(characters: Characters, covered: [Size]) -> Span? {
   span
 }
 
+// Returns the two runs of words to swap, in the text's order. Punctuation at their edges stays
+// where it is, so "red, green" becomes "green, red".
+pub fn pair_to_swap(characters: Characters, one: [Size], other: [Size]) -> (Span, Span)? {
+  var first = try movable_words(characters, one), second = try movable_words(characters, other)
+  if second.start < first.start { swap(edit first, edit second) }
+  between = try characters.roles.slice(first.end, second.start)
+  if between.any(role => role.is_word) { none } else { (first, second) }
+}
+
+// Words with punctuation among them can't move, or a bracket could end up past its partner.
+fn movable_words(characters: Characters, covered: [Size]) -> Span? {
+  span = try whole_words(characters, covered)
+  roles = characters.roles[span.start..span.end]
+  first = try roles.find_where(role => role.is_word)
+  last = try roles.find_last_where(role => role.is_word)
+  if roles[first..last].any(role => role is :opening | :closing) { return none }
+  Span { start: span.start + first, end: span.start + last + 1 }
+}
+
 fn touched_words(characters: Characters, covered: [Size]) -> List<Touched> {
   var touched = List<Touched>()
   for at in covered {

@@ -100,6 +100,20 @@ pub fn caret(column: F64, tip: F64 = 0.7, height: F64 = 0.6) -> List<Point> {
   through([at(column - 0.7, tip + height), at(column, tip), at(column + 0.7, tip + height)])
 }
 
+// Arches over the first stretch and under the second, or the other way if `rise` is negative.
+pub fn wave(from: F64, divide: F64, to: F64, middle: F64 = 0.5, rise: F64 = 0.55) -> List<Point> {
+  List.filled_by(49, index => {
+    part = F64(index) / 24.0
+    column = if part <= 1.0 {
+      from + (divide - from) * part
+    } else {
+      divide + (to - divide) * (part - 1.0)
+    }
+
+    at(column, middle - rise * (part * tau / 2.0).sin())
+  })
+}
+
 // Redraws a stroke as a person might: slanted, a little out of place, with a tremor, at another
 // sampling rate, and perhaps from its other end.
 pub fn by_hand(points: [Point], seed: Int) -> List<Point> {

@@ -1,0 +1,58 @@
+import ./pen { at, by_hand, grid, highlights, outcome, right_to_left, through, wave }
+
+test "a wave swaps two words, whoever draws it" {
+  square = [at(3.6, 0.0), at(7.5, 0.0), at(7.5, 1.0), at(13.4, 1.0)]
+  stroke = each(
+    wave(4.0, 7.5, 13.0),
+    wave(3.5, 7.5, 13.5, rise: -0.55),
+    wave(4.4, 8.2, 12.0, rise: 0.42),
+    through(square),
+    through([at(3.6, 0.9)] + square + [at(13.4, 0.1)]),
+    through([at(3.6, 0.1), at(7.8, 0.0), at(7.2, 1.0), at(13.4, 0.9)]),
+  )
+
+  for seed in 0..100 {
+    expect outcome(grid("the cat black sat"), by_hand(stroke, seed)) == "swap: the black cat[] sat"
+  }
+}
+
+test "a wave swaps short words, phrases and whole characters" {
+  expect outcome(grid("a is"), wave(-0.2, 1.5, 4.0)) == "swap: is a[]"
+  expect outcome(grid("to boldly go on"), wave(3.0, 9.5, 15.0)) == "swap: to go on boldly[]"
+  expect outcome(grid("cafe\u{301} 🇸🇪"), wave(0.0, 4.5, 7.0)) == "swap: 🇸🇪 cafe\u{301}[]"
+  expect outcome(right_to_left("אבג דה"), wave(0.0, 2.5, 6.0)) == "swap: דה אבג[]"
+}
+
+test "a swap leaves punctuation and spaces where they are" {
+  expect outcome(grid("(red,  green)."), wave(0.0, 6.0, 14.0)) == "swap: (green,  red[])."
+}
+
+test "a swap's preview shows each word" {
+  rects = highlights(grid("one three"), wave(0.0, 3.5, 9.0))
+  expect rects.map(rect => (rect.left, rect.right)) == [(0.0, 30.0), (40.0, 90.0)]
+}
+
+test "a wave that doesn't divide two words is ink" {
+  expect outcome(grid("wonderful"), wave(0.0, 4.0, 9.0)) == "ink: ambiguous"
+  expect outcome(grid("cats or dogs"), wave(0.0, 6.0, 12.0)) == "ink: ambiguous"
+  expect outcome(grid("a (big) cat"), wave(0.0, 7.5, 11.0)) == "ink: ambiguous"
+  expect outcome(grid("yes ... no"), wave(0.0, 3.5, 7.0)) == "ink: ambiguous"
+}
+
+test "a wave that misses a word is ink" {
+  expect outcome(grid("the cat"), wave(4.0, 7.5, 10.0)) == "ink: off_text"
+  expect outcome(grid("the cat"), wave(0.0, 3.5, 7.0, middle: 1.2)) == "ink: off_text"
+}
+
+test "an N, an S, a tilde and a sloping line aren't waves" {
+  stroke = each(
+    through([at(0.0, 1.0), at(2.0, 0.0), at(5.0, 1.0), at(7.0, 0.0)]),
+    through([at(5.0, 0.0), at(2.0, 0.0), at(2.0, 0.5), at(5.0, 0.5), at(5.0, 1.0), at(2.0, 1.0)]),
+    wave(0.0, 3.5, 7.0, rise: 0.15),
+    through([at(0.0, 0.0), at(7.0, 1.0)]),
+  )
+
+  for seed in 0..100 {
+    expect outcome(grid("the cat"), by_hand(stroke, seed)) == "ink: handwriting"
+  }
+}
