@@ -6,6 +6,7 @@ import ./src/changes
 import ./src/geometry
 import ./src/layout
 import ./src/marks
+import ./src/proofreader
 import ./src/targets
 
 pub type Point = geometry.Point
@@ -22,6 +23,9 @@ pub type Reading = marks.Reading
 pub type Mark = marks.Mark
 pub type Edit = marks.Edit
 pub type Outdated = marks.Outdated
+
+pub type Proofreader = proofreader.Proofreader
+pub type Outcome = proofreader.Outcome
 
 // Reads a stroke by itself, against the layout that was on show while it was drawn.
 pub fn read_stroke(shown: Layout, points: [Point]) -> Reading { marks.read_stroke(shown, points) }

@@ -10,10 +10,12 @@ import ./words
 
 // Why a stroke is ink and not a mark.
 pub type Reason =
-  | handwriting       // It doesn't have a mark's shape.
+  | handwriting       // It doesn't have a mark's shape, or is one of a quick run of strokes.
   | off_text          // It has a mark's shape, but isn't where that mark would go.
   | ambiguous         // It could mean more than one thing.
   | breaks_character  // Its edit would fuse or regroup characters.
+  | outdated          // The text changed or moved before it could be applied.
+  | interrupted       // It was canceled, or the pen came down again without having lifted.
   | malformed         // It has no points, or one that isn't finite.
 
 pub data Target { request: Request, highlights: List<Rect> }

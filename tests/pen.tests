@@ -2,7 +2,7 @@
 // is halfway down the first line, after its fourth character.
 
 import math { tau }
-import proofmarks { CharRect, Layout, Point, Rect }
+import proofmarks { CharRect, Layout, Point, Proofreader, Rect }
 import random
 import unicode
 
@@ -135,6 +135,18 @@ pub fn by_hand(points: [Point], seed: Int) -> List<Point> {
 
   if rng.chance(0.5) { drawn.reverse() }
   drawn
+}
+
+// Puts the pen down, and leaves it there at the stroke's end.
+pub fn begin(edit reader: Proofreader, points: [Point], now: Duration) {
+  reader.pen_down(points[0], now)
+  for point in points[1..] { reader.pen_move(point) }
+}
+
+// A stroke takes 200ms.
+pub fn draw(edit reader: Proofreader, points: [Point], now: Duration) {
+  begin(edit reader, points, now)
+  reader.pen_up(now + 200ms)
 }
 
 // Returns the text after a stroke's edit with its selection in brackets, or why the stroke is ink.

@@ -1,0 +1,155 @@
+// Follows a pen over time. The first stroke of an A is a caret and an O is a loop, so a mark is
+// only previewed until the pen has paused for long enough to show that it isn't writing.
+
+import ./geometry { Point, Rect }
+import ./layout { Layout }
+import ./marks { Edit, Mark, Reading }
+import ./targets { Reason }
+
+// Each stroke has one outcome, and they come in the order that the strokes were drawn.
+pub type Outcome = edited(Edit) | ink(List<Point>, Reason)
+
+// A stroke that's being drawn. `veto` is why it will be ink, even if it has a mark's shape.
+type Drawing { points: List<Point>, veto: Reason? }
+
+// A finished stroke that hasn't been handed back. If it's a mark, it waits until `due`.
+type Held { points: List<Point>, reading: Reading, due: Duration }
+
+// Where and until when a new stroke would be a continuation of the last one.
+type Trail { bounds: Rect, reach: F64, until: Duration }
+
+// How far apart the strokes of a handwritten phrase can be, in line heights.
+const writing_reach = 1.5
+
+// Every `now` is the time since some fixed moment of the caller's choosing.
+pub type Proofreader {
+  pause: Duration,
+  layout: Layout,
+  is_current: Bool = true,  // False from an edit of the text until the next `set_layout`.
+  drawing: Drawing? = none,
+  held: Deque<Held> = Deque(),
+  trail: Trail? = none,
+}
+  // No mark is waiting unless it was made against the layout that's on show.
+  claim every stroke in @held {
+    if stroke.reading is :mark(mark) { @is_current and identical(mark.layout, @layout) }
+  }
+
+// `pause` is how long a mark is previewed before it's applied.
+pub fn Proofreader.new(shown: Layout, pause: Duration = 500ms) -> Proofreader {
+  Proofreader { pause, layout: shown }
+}
+
+// Call this whenever the text changes or moves, and after each edit that changes the text, even
+// one that you turn down. If the layout differs, every mark so far becomes ink.
+pub fn Proofreader.set_layout(edit self, shown: Layout) {
+  claim if shown != old @layout { identical(@layout, shown) and @preview() is none }
+
+  if shown != @layout {
+    outdate(edit @held, edit @drawing)
+    @layout = shown
+  }
+
+  @is_current = true
+}
+
+// If the pen was already down, its earlier stroke becomes ink.
+pub fn Proofreader.pen_down(edit self, point: Point, now: Duration) {
+  @pen_cancel()
+  is_writing = @trail is some(trail)
+    and now < trail.until
+    and trail.bounds.distance_to(point.as_rect()) <= trail.reach
+
+  if is_writing and edit @held.last() is some(previous) { previous.demote(:handwriting) }
+  veto: Reason? = if is_writing { :handwriting } else if @is_current { none } else { :outdated }
+  @drawing = Drawing { points: [point], veto }
+}
+
+// This does nothing while the pen is up, so a hovering pen can be reported too.
+pub fn Proofreader.pen_move(edit self, point: Point) {
+  if edit @drawing is some(drawing) { drawing.points.push(point) }
+}
+
+pub fn Proofreader.pen_up(edit self, now: Duration) {
+  drawing = @drawing.take() else return
+  reading = @reading_of(drawing)
+  due = now + @pause
+  @trail = trail_of(@layout, drawing.points, due)
+  @held.push_back(Held { points: drawing.points, reading, due })
+}
+
+// Ends the stroke as ink, for when the system takes the pen away.
+pub fn Proofreader.pen_cancel(edit self) {
+  drawing = @drawing.take() else return
+  @trail = none
+  @held.push_back(Held { points: drawing.points, reading: :ink(:interrupted), due: 0s })
+}
+
+// Returns the mark that will be applied next if nothing else happens. If none is waiting, it's
+// what the stroke under the pen would mean if it ended here.
+pub fn Proofreader.preview(self) -> Mark? {
+  for stroke in @held {
+    if stroke.reading is :mark(mark) { return mark }
+  }
+
+  if @reading_of(try @drawing) is :mark(mark) { mark } else { none }
+}
+
+// Returns how long it is until `poll` has something, or none if no stroke is waiting.
+pub fn Proofreader.time_to_next(self, now: Duration) -> Duration? {
+  stroke = try @held.first()
+  if stroke.reading is :mark(_) and now < stroke.due { stroke.due - now } else { 0s }
+}
+
+// Hands back the oldest stroke, once it's settled. Call it until it returns none.
+pub fn Proofreader.poll(edit self, now: Duration) -> Outcome? {
+  // An edit is the one in the preview, and was made against the layout that's on show.
+  claim if result is some(:edited(done)) {
+    (old self).preview() is some(mark)
+      and old @is_current
+      and identical(mark.layout, old @layout)
+      and done.kind == mark.kind
+      and done.range == mark.range
+      and done.replacement == mark.replacement
+  }
+
+  // Once the text has changed, no other mark is applied to the old layout.
+  claim if result is some(:edited(done)) and done.text != @layout.text() { not @is_current }
+
+  if @time_to_next(now) != 0s { return none }
+  stroke = try @held.pop_front()
+  match stroke.reading {
+    :ink(reason) => :ink(stroke.points, reason)
+    :mark(mark) => {
+      done = mark.apply(@layout) catch _ { panic("a waiting mark is never outdated") }
+      if done.text != @layout.text() {
+        outdate(edit @held, edit @drawing)
+        @is_current = false
+      }
+
+      :edited(done)
+    }
+  }
+}
+
+fn Proofreader.reading_of(self, drawing: Drawing) -> Reading {
+  if drawing.veto is some(reason) { return :ink(reason) }
+  if @is_current { marks.read_stroke(@layout, drawing.points) } else { :ink(:outdated) }
+}
+
+fn trail_of(shown: Layout, points: [Point], until: Duration) -> Trail? {
+  bounds = try geometry.bounds_of(points)
+  Trail { bounds, reach: writing_reach * try shown.line_height_near(bounds), until }
+}
+
+// This is done at once, and not when a stroke is settled, since the text may scroll away and back.
+fn outdate(edit held: Deque<Held>, edit drawing: Drawing?) {
+  claim every stroke in held { stroke.reading is :ink(_) }
+
+  for edit stroke in held { stroke.demote(:outdated) }
+  if edit drawing is some(stroke) and stroke.veto is none { stroke.veto = :outdated }
+}
+
+fn Held.demote(edit self, reason: Reason) {
+  if @reading is :mark(_) { @reading = :ink(reason) }
+}
