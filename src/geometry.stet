@@ -75,12 +75,12 @@ pub fn crossing(from: Point, to: Point, y: F64) -> Point {
   Point { x: from.x + (to.x - from.x) * ((y - from.y) / (to.y - from.y)), y }
 }
 
-// Returns the area between a path and the straight line that joins its ends. Parts on opposite
-// sides of that line cancel, so a tremor adds almost nothing.
+// Returns the area between a path and the straight line that joins its ends, with a sign that
+// tells which side it's on. Parts on opposite sides cancel, so a tremor adds almost nothing.
 pub fn bulge_area(path: [Point]) -> F64 {
   var doubled = 0.0
   for index in 2..path.size { doubled += cross(path[0], path[index - 1], path[index]) }
-  doubled.abs() / 2.0
+  doubled / 2.0
 }
 
 // Returns the angle from one point to another as seen from a third, in degrees from -180 to 180.

@@ -40,5 +40,9 @@ fn lobe_of(part: [Point], level: F64) -> Lobe {
   end = Point { x: part[part.size - 1].x, y: level }
   var bounds = start.as_rect()
   for point in part { bounds = bounds.union(point.as_rect()) }
-  Lobe { is_above: bounds.top < level, bounds, area: geometry.bulge_area([start] + part + [end]) }
+  Lobe {
+    is_above: bounds.top < level,
+    bounds,
+    area: geometry.bulge_area([start] + part + [end]).abs(),
+  }
 }

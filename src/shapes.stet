@@ -33,28 +33,37 @@ fn normalized(points: [Point], center: Point, line_height: F64) -> List<Point> {
   path
 }
 
-// A scribble goes up and down, or from side to side, more often than a letter does: W and Σ have
-// four legs. No letter is as flat as a word, though, so four flat ones are enough.
+// A scribble goes up and down, or from side to side, more often than a letter does: Σ has four legs
+// and m has six. No letter is as flat as a word, though, so four flat ones are enough.
 fn is_scribble(path: [Point], size: Extent) -> Bool {
   fewest_sideways = if size.width >= 2.0 * size.height { 4 } else { 6 }
-  is_zigzag(path, turns_along(path, point => point.y), 6)
-    or is_zigzag(path, turns_along(path, point => point.x), fewest_sideways)
+  is_zigzag(path, point => point.y, 7) or is_zigzag(path, point => point.x, fewest_sideways)
 }
 
-// Joined-up writing also goes up and down, but in short, curved legs of mixed lengths.
-fn is_zigzag(path: [Point], turns: [Size], fewest_legs: Int) -> Bool {
+// Joined-up writing goes up and down too. But a scribble repeats one motion, in legs that are tall,
+// even and nearly straight, while letters have tall stems and change from one curve to another.
+fn is_zigzag(path: [Point], axis: fn(Point) -> F64, fewest_legs: Int) -> Bool {
+  turns = turns_along(path, axis)
   if turns.size <= fewest_legs { return false }
   legs = List.filled_by(turns.size - 1, index => path[turns[index]..=turns[index + 1]])
-  typical = legs.map(leg => chord(leg)).sorted()[legs.size / 2]
-  regular = legs.count(leg => 0.6 * typical <= chord(leg) <= 1.5 * typical and is_taut(leg))
-  typical >= 0.45 and regular >= fewest_legs and regular * 4 >= legs.size * 3
+
+  swings = legs.map(leg => (axis(leg[leg.size - 1]) - axis(leg[0])).abs())
+  typical = swings.sorted()[legs.size / 2]
+  full_legs = swings.count(swing => swing >= 0.6 * typical)
+  is_even = full_legs >= fewest_legs
+    and full_legs * 4 >= legs.size * 3
+    and swings.all(swing => swing <= 1.6 * typical)
+
+  // A bend is how far a leg bows out on average, as a share of its length. The limit on the
+  // distance itself keeps out the two sides of a long, flat loop.
+  bends = legs.map(leg => geometry.bulge_area(leg) / chord(leg).powi(2))
+  bend = mean_size(bends)
+  change = mean_size(List.filled_by(legs.size - 2, index => bends[index + 2] - bends[index]))
+  is_taut = bend <= 0.055 and bend + change <= 0.07 and bend * typical <= 0.18
+  typical >= 0.45 and is_even and is_taut
 }
 
-// The limit on the bulge itself keeps out the two sides of a long, flat loop.
-fn is_taut(leg: [Point]) -> Bool {
-  mean_bulge = geometry.bulge_area(leg) / chord(leg)
-  mean_bulge <= 0.07 * chord(leg) and mean_bulge <= 0.18
-}
+fn mean_size(values: [F64]) -> F64 { values.sum(value => value.abs()) / F64(values.size) }
 
 // A loop goes all the way around its center, once or a few times, and keeps clear of it. That rules
 // out C, e and 8, and it's taller than an o.

@@ -1,4 +1,6 @@
+import math { pi }
 import proofmarks { Outdated, Point, Range, Rect }
+import random
 import ./pen { at, by_hand, grid, highlights, outcome, scratch, through, zigzag }
 
 test "a scribble deletes the words under it, whoever draws it" {
@@ -7,6 +9,39 @@ test "a scribble deletes the words under it, whoever draws it" {
   for seed in 0..200 {
     expect outcome(grid("the little cat"), by_hand(stroke, seed)) == "deletion: the []cat"
   }
+}
+
+// Swings like a wrist, with round turns, uneven legs and a path that's a little different each way.
+fn hurried(from: F64, to: F64, seed: Int) -> List<Point> {
+  var rng = random.new(seed), points = List<Point>()
+  legs = rng.between(8, 16)
+  is_sideways = rng.chance(0.5)
+  reaches = List.filled_by(legs + 2, _ => 0.75 + 0.25 * rng.float())
+  openness = 0.04 * rng.float()
+  for step in 0..=legs * 12 {
+    time = F64(step) / 12.0
+    swing = reaches[(step + 6) / 12] * (time * pi).cos()
+    progress = time / F64(legs) + openness * (time * pi).sin() * if is_sideways { 3.0 } else { 0.5 }
+    points.push(
+      if is_sideways {
+        at((from + to + swing * (to - from)) / 2.0, 0.25 + 0.5 * progress)
+      } else {
+        at(from + (to - from) * progress, 0.5 + 0.42 * swing)
+      }
+    )
+  }
+
+  points
+}
+
+// The loosest of these have the shape of joined-up writing, and doubt has to leave the text alone.
+test "a hurried scribble deletes 9 times in 10, and is otherwise ink" {
+  outcomes = List.filled_by(
+    1000,
+    seed => outcome(grid("the little cat"), by_hand(hurried(4.0, 10.0, seed), seed)),
+  )
+  missed = outcomes.filter(reading => reading != "deletion: the []cat")
+  expect missed.size <= 100 and missed.all(reading => reading == "ink: handwriting")
 }
 
 test "a scribble can delete one narrow word, a few letters or several lines" {
