@@ -1,0 +1,33 @@
+// Lays out a book of a million characters, and marks it with short strokes and with huge ones.
+
+import math { tau }
+import proofmarks { Layout, Point }
+
+fn check(layout: Layout, name: Str, points: [Point], removed: Int) {
+  started = Clock.monotonic()
+  :mark(mark) = proofmarks.read_stroke(layout, points) else panic("the stroke was read as ink")
+  was_read = Clock.monotonic()
+  if mark.apply(layout).text.size != layout.text().size - removed {
+    panic("the wrong text was deleted")
+  }
+
+  Console.print("{name}: read in {was_read - started}, applied in {Clock.monotonic() - was_read}")
+}
+
+fn scribble(size: Size, turns: F64, right: F64, bottom: F64) -> List<Point> {
+  List.filled_by(size + 1, index => {
+    t = F64(index) / F64(size)
+    Point { x: right * t, y: bottom * (0.5 + 0.5 * (turns * tau * t).cos()) }
+  })
+}
+
+fn main() {
+  text = "the quick brown fox jumps over the lazy dog again\n".repeat(20_000)
+  started = Clock.monotonic()
+  layout = Layout.monospace(text, 10.0, 20.0)
+  Console.print("laid out in {Clock.monotonic() - started}")
+
+  check(layout, "one word", scribble(200, 5.0, 30.0, 20.0), removed: 4)
+  check(layout, "a million points", scribble(1_000_000, 20_000.0, 490.0, 20.0), removed: 49)
+  check(layout, "the whole book", scribble(2000, 100.0, 490.0, 400_000.0), removed: text.size - 1)
+}
