@@ -59,6 +59,10 @@ test "a deletion keeps line breaks, tabs and indentation" {
   expect deleted("a\t|b|\tc") == "a\t\tc"
 }
 
+test "a deletion keeps an accent that sits on a space" {
+  expect deleted("the |big| \u{301} sign") == "the  \u{301} sign"
+}
+
 test "deleting part of a word leaves its spaces alone" {
   expect deleted("walk|ing| home") == "walk home"
   expect deleted("to |un|do") == "to do"

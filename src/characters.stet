@@ -34,8 +34,7 @@ pub Characters is Equal
 pub fn Characters.new(text: Str) -> Characters {
   var offsets: List<Size> = [0], leads = List<Char>(), end = 0
   for character in unicode.graphemes(text) {
-    var rest = character
-    leads.push(rest.next_char() else panic("a grapheme is never empty"))
+    leads.push(lead_of(character))
     end += character.size
     offsets.push(end)
   }
@@ -67,6 +66,15 @@ pub fn Characters.widen(self, span: Span, over: Role) -> Span {
   while start > 0 and @roles[start - 1] == over { start -= 1 }
   while end < @roles.size and @roles[end] == over { end += 1 }
   Span { start, end }
+}
+
+// Returns the code point that decides a character's role. That's the first one that isn't blank, so
+// that an accent which sits on a space isn't tidied away with it.
+fn lead_of(character: Str) -> Char {
+  var rest = character
+  first = rest.next_char() else panic("a grapheme is never empty")
+  if rest.is_empty() { return first }
+  character.char_list().first_where(code => not role_of(code, none).is_blank) else first
 }
 
 // Finds the punctuation that doesn't end a word, as in "don't" and "3.14", and soft hyphens.

@@ -47,7 +47,8 @@ const pieces: List<Text> = [
 fn graphemes(text: Str) -> List<Text> { unicode.graphemes(text).map(character => copy character) }
 
 fn without_spaces(text: Str) -> List<Text> {
-  graphemes(text).filter(character => not character.chars.any(c => c is ' ' | '\u{a0}'))
+  graphemes(text)
+    .filter(character => not character.chars.all(c => c is ' ' | '\u{a0}' | '\u{200d}'))
 }
 
 fn any_mark(edit rng: random.Rng, from: F64, to: F64) -> List<Point> {
