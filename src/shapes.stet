@@ -54,13 +54,16 @@ fn is_zigzag(path: [Point], axis: fn(Point) -> F64, fewest_legs: Int) -> Bool {
     and full_legs * 4 >= legs.size * 3
     and swings.all(swing => swing <= 1.6 * typical)
 
-  // A bend is how far a leg bows out on average, as a share of its length. The limit on the
-  // distance itself keeps out the two sides of a long, flat loop.
+  // A bend is how far a leg bows out on average, as a share of its length.
   bends = legs.map(leg => geometry.bulge_area(leg) / chord(leg).powi(2))
   bend = mean_size(bends)
   change = mean_size(List.filled_by(legs.size - 2, index => bends[index + 2] - bends[index]))
-  is_taut = bend <= 0.055 and bend + change <= 0.07 and bend * typical <= 0.18
-  typical >= 0.45 and is_even and is_taut
+  is_taut = bend <= 0.055 and bend + change <= 0.07
+
+  // The sides of a long, flat loop are taut as well. But they bow apart, and legs that follow the
+  // arc of a wrist bow together, so that their bends cancel.
+  is_hollow = (bends.sum() / F64(bends.size)).abs() * typical > 0.18
+  typical >= 0.45 and is_even and is_taut and not is_hollow
 }
 
 fn mean_size(values: [F64]) -> F64 { values.sum(value => value.abs()) / F64(values.size) }

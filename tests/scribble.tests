@@ -44,6 +44,14 @@ test "a hurried scribble deletes 9 times in 10, and is otherwise ink" {
   expect missed.size <= 100 and missed.all(reading => reading == "ink: handwriting")
 }
 
+test "a long scribble may follow the arc of a wrist" {
+  stroke = scratch(0.0, 28.0, top: 0.15, bottom: 0.5).map(point => {
+    Point { x: point.x, y: point.y + 8.0 * (point.x / 280.0 * pi).sin() }
+  })
+
+  expect outcome(grid("every word of this goes away now"), stroke) == "deletion: []now"
+}
+
 test "a scribble can delete one narrow word, a few letters or several lines" {
   expect outcome(grid("not a cat"), scratch(3.8, 5.2)) == "deletion: not []cat"
   expect outcome(grid("walking home"), zigzag(4.0, 7.0)) == "deletion: walk[] home"
