@@ -43,6 +43,13 @@ pub fn change_for(characters: Characters, request: Request) -> Change? {
     is_safe(characters, change.kind, change.range, change.replacement)
   }
 
+  // A deletion takes what was marked and the spaces beside it, and nothing else.
+  claim if request is :delete(marked) and result is some(change) {
+    removed = spacing.with_stranded_spaces(characters, marked)
+    change.range.start == characters.offsets[removed.start]
+      and change.range.end == characters.offsets[removed.end]
+  }
+
   (kind, span, pieces) = plan(characters, request)
   if not stay_apart(characters, span, pieces) { return none }
   range = Range { start: characters.offsets[span.start], end: characters.offsets[span.end] }

@@ -113,6 +113,11 @@ pub fn Proofreader.poll(edit self, now: Duration) -> Outcome? {
       and done.replacement == mark.replacement
   }
 
+  // Ink comes back with the points that it had when the pen lifted.
+  claim if result is some(:ink(points, _)) {
+    (old @held).first() is some(oldest) and identical(points, oldest.points)
+  }
+
   // Once the text has changed, no other mark is applied to the old layout.
   claim if result is some(:edited(done)) and done.text != @layout.text() { not @is_current }
 
