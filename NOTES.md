@@ -11,3 +11,18 @@
 4. A mark that I made against an outdated layout is never applied.
 5. An edit changes only what I marked and the spaces beside it.
 6. The edit that I get is the one that its preview showed.
+
+## Other rules
+- A character is a Unicode grapheme cluster. A word is a run of letters and digits, and takes in the punctuation in "don't" and "3.14". A hyphen ends it. Each emoji is a word, and so is each character of a script that's written without spaces, such as Chinese or Thai.
+- Covering two thirds of a word marks all of it. Covering less of a single word scribbles out or selects just those letters.
+- Running a letter or up to a third of the way into the next word is ignored, if that's small beside the marked words. Going further, but not two thirds, is ambiguous.
+- A scribble or a loop may cover several lines, but is ambiguous if it skips a word on the way, even a hidden one, or is far larger than the text that it covers.
+- A scribble needs seven legs up and down, or six from side to side, or four if it's flat. A coil is handwriting.
+- A deletion leaves one space between words, and none before closing punctuation, after opening punctuation or at the end of a line. It keeps indentation unless the line is left empty, and keeps tabs and line breaks that aren't between the deleted words. Deleting letters from a word, or a lone hyphen, closes up.
+- A caret points up. Under a space, it gives the end of the word before. It may be up to a line's height beyond either end of a line, and a line with nothing on it takes no marks.
+- A slash has to go right through one line, which an l doesn't. A join removes every space in the gap. It never removes a tab or a line break, and doesn't work where a line wraps.
+- A slash or a caret is ambiguous in the middle of a letter, and where the text changes direction.
+- A wave swaps whole words or phrases on one line, and never letters. Punctuation between or around them stays put, and a phrase with a comma, a bracket or a quotation mark inside it is ambiguous.
+- After an edit of the text, the cursor is at the end of what changed.
+- A stroke that starts within the pause, and within one and a half line heights of the last stroke, makes both of them ink. So wait for a caret to settle before writing the missing word.
+- An edit of the text outdates every other mark that's waiting or being drawn. Laying out the same text in the same places outdates nothing.
