@@ -35,6 +35,11 @@ pub type Proofreader {
     if stroke.reading is :mark(mark) { @is_current and identical(mark.layout, @layout) }
   }
 
+  // Only the caller can say what's on show.
+  claim every pub method except [set_layout] {
+    identical(@layout, old @layout) and (old @is_current or not @is_current)
+  }
+
 // `pause` is how long a mark is previewed before it's applied.
 pub fn Proofreader.new(shown: Layout, pause: Duration = 500ms) -> Proofreader {
   Proofreader { pause, layout: shown }
@@ -108,9 +113,7 @@ pub fn Proofreader.poll(edit self, now: Duration) -> Outcome? {
     (old self).preview() is some(mark)
       and old @is_current
       and identical(mark.layout, old @layout)
-      and done.kind == mark.kind
-      and done.range == mark.range
-      and done.replacement == mark.replacement
+      and mark.apply(old @layout) == done
   }
 
   // Ink comes back with the points that it had when the pen lifted.
