@@ -114,6 +114,27 @@ pub fn wave(from: F64, divide: F64, to: F64, middle: F64 = 0.5, rise: F64 = 0.55
   })
 }
 
+// Returns a line's layout, and a wave over its first piece between bars and under its second, as in
+// "the |cat| |black| sat". The bars aren't part of the line.
+pub fn waved(pattern: Str) -> (Layout, List<Point>) {
+  var text = "", columns = List<F64>()
+  for part in pattern.split('|') {
+    text.add(part)
+    columns.push(F64(unicode.display_width(text)))
+  }
+
+  (grid(text), wave(columns[0], (columns[1] + columns[2]) / 2.0, columns[3]))
+}
+
+// Returns the text after the wave that `waved` draws, or why that's ink.
+pub fn swapped(pattern: Str) -> Text {
+  (shown, points) = waved(pattern)
+  match proofmarks.read_stroke(shown, points) {
+    :ink(reason) => "ink: {reason.name}"
+    :mark(mark) => mark.apply(shown).text catch e { panic("{e}") }
+  }
+}
+
 // Redraws a stroke as a person might: slanted, a little out of place, with a tremor, at another
 // sampling rate, and perhaps from its other end.
 pub fn by_hand(points: [Point], seed: Int) -> List<Point> {
