@@ -1,7 +1,9 @@
 // What becomes of the signs beside a word, such as € and %, when the word is marked.
 
 import proofmarks { Range }
-import ./pen { caret, grid, outcome, oval, scratch, slash, swapped, waved }
+import random
+import unicode
+import ./pen { caret, grid, outcome, oval, scratch, slash, swapped, wave, waved }
 
 test "a sign moves with its word" {
   expect swapped("(|€20|, |£15|)") == "(£15, €20)"
@@ -50,4 +52,95 @@ test "other marks treat a sign as a character of its own" {
   expect outcome(grid("at 200°C now"), oval(3.0, 6.0)) == "selection: at [200]°C now"
   expect outcome(grid("pay $500 now"), caret(5.0)) == "insertion_point: pay $[]500 now"
   expect outcome(grid("only 50% now"), slash(7.0)) == "split: only 50 []% now"
+}
+
+const words: List<Text> = ["20", "3.14", "٧٥", "cat", "Dove", "猫"]
+const signs: List<Text> = ["$", "€", "£", "₹", "＄", "%", "‰", "°", "#", "@", "+", "−"]
+
+fn any_signs(edit rng: random.Rng) -> Text {
+  List.filled_by(max(rng.between(-1, 2), 0), _ => signs[rng.below(signs.size)]).join("")
+}
+
+// A word, with the signs that are written against it and no other word.
+data Signed { before: Text, word: Text, after: Text }
+
+fn Signed.text(self) -> Text { @before + @word + @after }
+
+fn any_signed(edit rng: random.Rng, word: Str) -> Signed {
+  is_negative = unicode.is_digit(word.char_list()[0]) and rng.chance(0.3)
+  Signed {
+    before: if is_negative { "-" } else { any_signs(edit rng) },
+    word,
+    after: any_signs(edit rng),
+  }
+}
+
+// Marks a word for `waved`, with or without the signs on each side.
+fn any_reach(edit rng: random.Rng, signed: Signed) -> Text {
+  (if rng.chance(0.5) { "|{signed.before}" } else { "{signed.before}|" })
+    + signed.word
+    + (if rng.chance(0.5) { "{signed.after}|" } else { "|{signed.after}" })
+}
+
+test "two words change places with all of their signs, however far the wave reaches" {
+  var rng = random.new(4)
+  for _ in 0..3000 {
+    (one, other) = (
+      any_signed(edit rng, words[rng.below(words.size)]),
+      any_signed(edit rng, words[rng.below(words.size)]),
+    )
+    (head, tail) =
+      [("", ""), ("so ", " now"), ("(", ")."), ("a “", "”"), ("$ ", " %")][rng.below(5)]
+    between = [" ", ", ", " ("][rng.below(3)]
+    pattern = head + any_reach(edit rng, one) + between + any_reach(edit rng, other) + tail
+    expect (pattern, swapped(pattern))
+      == (pattern, head + other.text() + between + one.text() + tail)
+  }
+}
+
+test "no wave takes a sign from its word, or parts two words that a sign ties" {
+  var rng = random.new(5), swaps = 0
+  for _ in 0..10_000 {
+    var order = copy words
+    rng.shuffle(edit order)
+
+    // Each word is tied to the one before it by one sign, or else set apart from it.
+    var text = "", units = List<Signed>(), ties = List<(Size, Text)>()
+    for index, word in order {
+      var signed = any_signed(edit rng, word)
+      if edit units.last() is some(previous) {
+        if rng.chance(0.25) {
+          tie = signs[rng.below(signs.size)]
+          (previous.after, signed.before) = ("", "")
+          text.add(previous.text() + tie)
+          ties.push((index, tie))
+        } else {
+          text.add(previous.text() + [" ", " ", ", ", " + ", " ("][rng.below(5)])
+        }
+      }
+
+      units.push(signed)
+    }
+
+    text.add(units[units.size - 1].text())
+    from = 25.0 * rng.float() - 1.0
+    divide = from + 2.0 + 6.0 * rng.float()
+    stroke = wave(from, divide, divide + 2.0 + 6.0 * rng.float())
+    :mark(mark) = proofmarks.read_stroke(grid(text), stroke) else continue
+    after = mark.apply(grid(text)).text
+    swaps += 1
+
+    for unit in units { expect after.contains(unit.text()) }
+    for (index, tie) in ties {
+      // A tie is only undone by swapping what's on its two sides.
+      (left, right) = (units[index - 1].word, units[index].word)
+      if after.contains(left + tie + right) { continue }
+      at = (text.find_bytes(left + tie + right) else panic("the tie is in the text")) + left.size
+      expect mark.range.start < at < mark.range.end
+      expect mark.replacement
+        == text[at + tie.size..mark.range.end] + tie + text[mark.range.start..at]
+    }
+  }
+
+  expect swaps >= 1000
 }
