@@ -7,10 +7,11 @@
 ## Rules that must always hold
 1. A stroke that's handwriting, is ambiguous or misses the text changes nothing, and I get it back as I drew it.
 2. An edit never splits a character, be it an accented letter, a flag or a joined emoji.
-3. Swapping two words keeps every letter.
+3. Swapping two words keeps every letter and sign.
 4. A mark that I made against an outdated layout is never applied.
-5. An edit changes only what I marked and the spaces beside it.
+5. An edit changes only what I marked and the spaces beside it, and in a swap, the signs of the words that I marked.
 6. The edit that I get is the one that its preview showed.
+7. A swap never takes a sign away from its word and leaves it on another, or on none.
 
 ## Other rules
 - A character is a Unicode grapheme cluster. A word is a run of letters and digits, and takes in the punctuation in "don't" and "3.14". A hyphen ends it. Each emoji is a word, and so is each character of a script that's written without spaces, such as Chinese or Thai.
@@ -22,7 +23,10 @@
 - A caret points up. Under a space, it gives the end of the word before. It may be up to a line's height beyond either end of a line, and a line with nothing on it takes no marks.
 - A slash has to go right through one line, which an l doesn't. A join removes every space in the gap. It never removes a tab or a line break, and doesn't work where a line wraps.
 - A slash or a caret is ambiguous in the middle of a letter, and where the text changes direction.
-- A wave swaps whole words or phrases on one line, and never letters. Punctuation between or around them stays put, and a phrase with a comma, a bracket or a quotation mark inside it is ambiguous.
+- A wave swaps whole words or phrases on one line, and never letters. Punctuation between or around them stays put unless it's a word's sign, and a phrase with a comma, a bracket or a quotation mark inside it is ambiguous.
+- A sign is any currency symbol, or one of `% ‰ ° # @ + −`. So is a hyphen (also U+2010 or U+2011) that has a digit after it, and before it a blank, opening punctuation or the start of the text. For this, a quotation mark opens unless it follows a letter or a digit, or is a `”`, `’`, `»` or `›` that follows a word or closing punctuation.
+- Signs that are written against just one word move with it in a swap, whether or not the wave reaches them, and the preview takes them in. Those that touch both of the things being swapped stay between them, as in `cat+dog`. If signs tie a word that would move to one that wouldn't, as in `20°C`, the wave is ambiguous.
+- A sign that touches no word is like any other punctuation, except that such a `°` is a word. Every mark but the wave takes a sign for a character of its own.
 - After an edit of the text, the cursor is at the end of what changed.
 - A stroke that starts within the pause, and within one and a half line heights of the last stroke, makes both of them ink. So wait for a caret to settle before writing the missing word.
 - An edit of the text outdates every other mark that's waiting or being drawn. Laying out the same text in the same places outdates nothing.

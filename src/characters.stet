@@ -19,6 +19,7 @@ pub table Role | is_blank: Bool | is_word: Bool {
   standalone   | false          | true   // A word by itself, such as an ideograph or an emoji.
   opening      | false          | false  // Punctuation that leans on the next word.
   closing      | false          | false  // Punctuation that leans on the previous word.
+  sign         | false          | false  // Belongs to a word that it touches, as in "$5" or "C++".
   symbol       | false          | false
 }
 
@@ -44,6 +45,7 @@ pub fn Characters.new(text: Str) -> Characters {
     roles.push(if is_inside_word(leads, at) { :letter } else { role_of(lead, roles.last()) })
   }
 
+  mark_signs(leads, edit roles)
   Characters { text, offsets, roles }
 }
 
@@ -74,6 +76,9 @@ fn lead_of(character: Str) -> Char {
   var rest = character
   first = rest.next_char() else panic("a grapheme is never empty")
   if rest.is_empty() { return first }
+
+  // The emoji of a # key isn't a sign, so it goes by its keycap.
+  if first == '#' and rest.ends_with("\u{20e3}") { return '\u{20e3}' }
   character.char_list().first_where(code => not role_of(code, none).is_blank) else first
 }
 
@@ -86,6 +91,43 @@ fn is_inside_word(leads: [Char], at: Size) -> Bool {
     '.' | ',' => unicode.is_digit(before) and unicode.is_digit(after)
     else => false
   }
+}
+
+// Gives the role of a sign to each run of signs that touches a word. Any other keeps the role that
+// it has, so a ° by itself is still a word.
+fn mark_signs(leads: [Char], edit roles: List<Role>) {
+  var start = 0
+  while start < roles.size {
+    var end = start
+    while end < roles.size and is_sign(leads, roles, end) { end += 1 }
+    if end > start and (is_word_at(roles, start - 1) or is_word_at(roles, end)) {
+      for at in start..end { roles[at] = :sign }
+    }
+
+    start = end + 1
+  }
+}
+
+fn is_word_at(roles: [Role], at: Int) -> Bool { roles.get(at) is some(role) and role.is_word }
+
+fn is_sign(leads: [Char], roles: [Role], at: Size) -> Bool {
+  if roles[at] is not :symbol | :standalone { return false }
+  match leads[at] {
+    '%' | '‰' | '°' | '#' | '@' | '+' | '−' => true
+    '-' | '\u{2010}' | '\u{2011}' => is_minus(leads, roles, at)
+    else => unicode.category(leads[at]) is :currency_symbol
+  }
+}
+
+// Tells the hyphen in "-5" from those in "3-5" and "-v".
+fn is_minus(leads: [Char], roles: [Role], at: Size) -> Bool {
+  next = leads.get(at + 1) else return false
+  if not unicode.is_digit(next) { return false }
+  if at == 0 or roles[at - 1].is_blank or roles[at - 1] is :opening { return true }
+
+  // A quotation mark has the role of a closing one after a colon or an ideograph, where it may well
+  // open.
+  leads[at - 1] is '"' | '\'' | '“' | '‘' | '«' | '‹' and roles.get(at - 2) != :letter
 }
 
 fn is_letter(lead: Char) -> Bool { role_of(lead, none) is :letter }

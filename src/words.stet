@@ -2,6 +2,7 @@
 // short of a word's end or runs past it, so the two are seldom the same.
 
 import ./characters { Characters, Span }
+import ./signs
 
 // A word, and how many of its characters are covered.
 type Touched { span: Span, covered: Size }
@@ -45,13 +46,14 @@ pub fn whole_words(characters: Characters, covered: [Size]) -> Span? {
   span
 }
 
-// Returns the two runs of words to swap, in the text's order. Punctuation at their edges stays
-// where it is, so "red, green" becomes "green, red".
+// Returns the two runs of words to swap, with their signs, in the text's order. Other punctuation
+// at their edges stays where it is, so "red, green" becomes "green, red".
 pub fn pair_to_swap(characters: Characters, one: [Size], other: [Size]) -> (Span, Span)? {
   var first = try movable_words(characters, one), second = try movable_words(characters, other)
   if second.start < first.start { swap(edit first, edit second) }
   between = try characters.roles.slice(first.end, second.start)
-  if between.any(role => role.is_word) { none } else { (first, second) }
+  if between.any(role => role.is_word) { return none }
+  signs.take_along(characters, first, second)
 }
 
 // Words with punctuation among them can't move, or a bracket could end up past its partner.

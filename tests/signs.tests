@@ -38,6 +38,15 @@ test "signs that touch both words stay between them" {
   expect swapped("so |$50|+|tax| here") == "so tax+$50 here"
 }
 
+test "a hyphen is a sign only where it starts a number" {
+  (head, hyphen) = (each("", "a ", "a\u{200b}", "(", "a \"", "t:\"", "说“"), each("-", "\u{2011}"))
+  expect swapped("{head}{hyphen}|50| |only|") == "{head}only {hyphen}50"
+  expect swapped("pages 30{hyphen}|50| |only|") == "pages 30{hyphen}only 50"
+  expect swapped("the \"top\"{hyphen}|50| |only|") == "the \"top\"{hyphen}only 50"
+  expect swapped("(a){hyphen}|50| |only|") == "(a){hyphen}only 50"
+  expect swapped("run {hyphen}|all| |now|") == "run {hyphen}now all"
+}
+
 test "a sign that touches no word is left as it is, and so is other punctuation" {
   expect swapped("|cat| + |dog|") == "dog + cat"
   expect swapped("|cat| |20| %") == "20 cat %"
