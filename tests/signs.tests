@@ -38,6 +38,13 @@ test "signs that touch both words stay between them" {
   expect swapped("so |$50|+|tax| here") == "so tax+$50 here"
 }
 
+test "it's unclear whose signs are whose when different ones touch both words" {
+  expect swapped("so |€20|+|£15| here") == "ink: ambiguous"
+  expect swapped("so |50%|+|20%| here") == "ink: ambiguous"
+  expect swapped("so |@ann|+|@bob| here") == "ink: ambiguous"
+  expect swapped("|so| |€20+£15| here") == "€20+£15 so here"
+}
+
 test "a hyphen is a sign only where it starts a number" {
   (head, hyphen) = (each("", "a ", "a\u{200b}", "(", "a \"", "t:\"", "说“"), each("-", "\u{2011}"))
   expect swapped("{head}{hyphen}|50| |only|") == "{head}only {hyphen}50"
