@@ -27,6 +27,7 @@
 - A wave swaps whole words or phrases on one line, and never letters. Punctuation between or around them stays put unless it's a word's sign, and a phrase with a comma, a bracket or a quotation mark inside it is ambiguous.
 - A sign is any currency symbol, or one of `% ‰ ° # @ + −`. So is a hyphen (also U+2010 or U+2011) that has a digit after it, and before it a blank, opening punctuation or the start of the text. For this, a quotation mark opens unless it follows a letter or a digit, or is a `”`, `’`, `»` or `›` that follows a word or closing punctuation.
 - Signs that are written against just one word move with it in a swap, whether or not the wave reaches them, and the preview takes them in. Those that touch both of the things being swapped stay between them, as in `cat+dog`, but are ambiguous if they differ, as in `€20+£15`. If signs tie a word that would move to one that wouldn't, as in `20°C`, the wave is ambiguous.
+- A direction mark or a word joiner doesn't part a sign from its word, but a zero-width space does.
 - A sign that touches no word is like any other punctuation, except that such a `°` is a word. Every mark but the wave takes a sign for a character of its own.
 - After an edit of the text, the cursor is at the end of what changed.
 - A stroke that starts within the pause, and within one and a half line heights of the last stroke, makes both of them ink. So wait for a caret to settle before writing the missing word.

@@ -14,7 +14,8 @@ pub fn Span.has(self, at: Int) -> Bool { @start <= at < @end }
 pub table Role | is_blank: Bool | is_word: Bool {
   space        | true           | false
   hard_break   | true           | false  // A line break or a tab, which is never tidied away.
-  invisible    | true           | false  // A direction mark or a zero-width space.
+  word_break   | true           | false  // A zero-width space.
+  invisible    | true           | false  // A direction mark or a word joiner.
   letter       | false          | true   // Also a digit, or the apostrophe in "don't".
   standalone   | false          | true   // A word by itself, such as an ideograph or an emoji.
   opening      | false          | false  // Punctuation that leans on the next word.
@@ -93,15 +94,17 @@ fn is_inside_word(leads: [Char], at: Size) -> Bool {
   }
 }
 
-// Gives the role of a sign to each run of signs that touches a word. Any other keeps the role that
-// it has, so a ° by itself is still a word.
+// Gives the role of a sign to each run of signs that touches a word, or would but for invisible
+// characters. Any other keeps the role that it has, so a ° by itself is still a word.
 fn mark_signs(leads: [Char], edit roles: List<Role>) {
   var start = 0
   while start < roles.size {
     var end = start
-    while end < roles.size and is_sign(leads, roles, end) { end += 1 }
+    while end < roles.size and (roles[end] is :invisible or is_sign(leads, roles, end)) { end += 1 }
     if end > start and (is_word_at(roles, start - 1) or is_word_at(roles, end)) {
-      for at in start..end { roles[at] = :sign }
+      for edit role in roles[start..end] {
+        if role is not :invisible { role = :sign }
+      }
     }
 
     start = end + 1
@@ -137,6 +140,7 @@ fn role_of(lead: Char, previous: Role?) -> Role {
     'a'..='z' | 'A'..='Z' | '0'..='9' | '_' => return :letter
     '\t'..='\r' | '\u{85}' | '\u{2028}' | '\u{2029}' => return :hard_break
     '"' | '\'' | '“' | '”' | '‘' | '’' | '«' | '»' | '‹' | '›' => return quote_role(previous)
+    '\u{200b}' => return :word_break
     '¿' | '¡' => return :opening
     '.' | ',' | ';' | ':' | '!' | '?' | '…' | '،' | '؛' | '؟' | '।' => return :closing
     '。' | '、' | '，' | '；' | '：' | '！' | '？' => return :closing

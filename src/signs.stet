@@ -1,6 +1,5 @@
 // Decides which signs go along with swapped words, so that "€20, £15" becomes "£15, €20".
 
-import unicode
 import ./characters { Characters, Role, Span }
 
 // Extends two runs of words over their signs, except for those that touch both. Returns none if
@@ -9,7 +8,7 @@ pub fn take_along(characters: Characters, first: Span, second: Span) -> (Span, S
   roles = characters.roles
   start = try start_with_signs(roles, first.start)
   end = try end_with_signs(roles, second.end)
-  if roles[first.end..second.start].all(role => role is :sign) {
+  if roles[first.end..second.start].all(role => role is :sign | :invisible) {
     if is_mixed(characters, Span { start: first.end, end: second.start }) { return none }
     return (Span { start, end: first.end }, Span { start: second.start, end })
   }
@@ -22,17 +21,23 @@ pub fn take_along(characters: Characters, first: Span, second: Span) -> (Span, S
 
 // Where different signs run together, as in "€20+£15", some belong to one word and not to the gap.
 // Leaving them all there would put the £ on the 20.
-fn is_mixed(characters: Characters, signs: Span) -> Bool {
-  Set.of(unicode.graphemes(characters.slice(signs)).list()).size > 1
+fn is_mixed(characters: Characters, gap: Span) -> Bool {
+  var signs = Set<Text>()
+  for at in gap.start..gap.end {
+    if characters.roles[at] is :sign {
+      signs.add(characters.slice(Span { start: at, end: at + 1 }))
+    }
+  }
+
+  signs.size > 1
 }
 
 // Returns none if the signs before a word also touch another word.
 fn start_with_signs(roles: [Role], word_start: Size) -> Size? {
   var start = word_start
-  while start > 0 {
-    if roles[start - 1].is_word and start < word_start { return none }
-    if roles[start - 1] is not :sign { break }
-    start -= 1
+  for at in reverse 0..word_start {
+    if roles[at].is_word and start < word_start { return none }
+    if roles[at] is :sign { start = at } else if roles[at] is not :invisible { break }
   }
 
   start
@@ -41,10 +46,9 @@ fn start_with_signs(roles: [Role], word_start: Size) -> Size? {
 // Returns none if the signs after a word also touch another word.
 fn end_with_signs(roles: [Role], word_end: Size) -> Size? {
   var end = word_end
-  while end < roles.size {
-    if roles[end].is_word and end > word_end { return none }
-    if roles[end] is not :sign { break }
-    end += 1
+  for at in word_end..roles.size {
+    if roles[at].is_word and end > word_end { return none }
+    if roles[at] is :sign { end = at + 1 } else if roles[at] is not :invisible { break }
   }
 
   end

@@ -3,7 +3,7 @@
 import proofmarks { Range }
 import random
 import unicode
-import ./pen { caret, grid, outcome, oval, scratch, slash, swapped, wave, waved }
+import ./pen { caret, grid, outcome, oval, right_to_left, scratch, slash, swapped, wave, waved }
 
 test "a sign moves with its word" {
   expect swapped("(|€20|, |£15|)") == "(£15, €20)"
@@ -43,6 +43,23 @@ test "it's unclear whose signs are whose when different ones touch both words" {
   expect swapped("so |50%|+|20%| here") == "ink: ambiguous"
   expect swapped("so |@ann|+|@bob| here") == "ink: ambiguous"
   expect swapped("|so| |€20+£15| here") == "€20+£15 so here"
+}
+
+// Numbers are often formatted like this in Arabic and Hebrew.
+test "a direction mark or a word joiner doesn't part a sign from its word" {
+  hidden = each("\u{200e}", "\u{61c}\u{200f}", "\u{2060}")
+  expect swapped("|50|{hidden}%{hidden} |only|") == "only{hidden} 50{hidden}%"
+  expect swapped("|only| {hidden}${hidden}|50|") == "${hidden}50 {hidden}only"
+  expect swapped("|to| |20|{hidden}°{hidden}C") == "ink: ambiguous"
+  expect swapped("|cat|{hidden}+|dog|") == "dog{hidden}+cat"
+}
+
+test "a zero-width space parts a sign from a word" {
+  expect swapped("|50%|\u{200b}|off|") == "off\u{200b}50%"
+}
+
+test "a swap works the same from right to left" {
+  expect outcome(right_to_left("אבג ₪20"), wave(0.0, 3.5, 7.0)) == "swap: ₪20 אבג[]"
 }
 
 test "a hyphen is a sign only where it starts a number" {
