@@ -1,4 +1,4 @@
-import ./pen { at, by_hand, grid, highlights, outcome, right_to_left, through, wave }
+import ./pen { at, by_hand, grid, highlights, outcome, right_to_left, swapped, through, wave }
 
 test "a wave swaps two words, whoever draws it" {
   square = [at(3.6, 0.0), at(7.5, 0.0), at(7.5, 1.0), at(13.4, 1.0)]
@@ -25,6 +25,18 @@ test "a wave swaps short words, phrases and whole characters" {
 
 test "a swap leaves punctuation and spaces where they are" {
   expect outcome(grid("(red,  green)."), wave(0.0, 6.0, 14.0)) == "swap: (green,  red[])."
+}
+
+test "a wave on a word that may be a plural possessive is ink" {
+  expect swapped("the |dogs'| |big| bowl") == "ink: ambiguous"
+  expect swapped("the |big| |dogs|’ bowl") == "ink: ambiguous"
+  expect swapped("a '|black| |cats|' here") == "ink: ambiguous"
+}
+
+test "other apostrophes and quotation marks don't stop a swap" {
+  expect swapped("a '|cat| |black|' here") == "a 'black cat' here"
+  expect swapped("the |dog's| |big| bowl") == "the big dog's bowl"
+  expect swapped("the dogs' |big| |red| bowl") == "the dogs' red big bowl"
 }
 
 test "a swap's preview shows each word" {
