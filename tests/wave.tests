@@ -39,6 +39,35 @@ test "other apostrophes and quotation marks don't stop a swap" {
   expect swapped("the dogs' |big| |red| bowl") == "the dogs' red big bowl"
 }
 
+test "a swap is refused exactly when it would part a final s from an apostrophe" {
+  // Each ending, and whether it could be a plural's.
+  endings = [
+    ("s", true),
+    ("S", true),
+    ("ss", true),
+    ("t", false),
+    ("s\u{301}", false),
+    ("s%", false),
+  ]
+  for (ending, is_plural) in endings {
+    for mark in ["'", "’", "\"", "”", ".", " '", ""] {
+      for start in ["dog", "old dog", "#dog", "1990"] {
+        piece = start + ending
+        is_possessive = is_plural and (mark == "'" or mark == "’")
+        for (pattern, wanted) in [
+          ("a |{piece}|{mark} |big| b", "a big{mark} {piece} b"),
+          ("a |{piece}{mark}| |big| b", "a big{mark} {piece} b"),
+          ("a |big| |{piece}|{mark} b", "a {piece} big{mark} b"),
+          ("a |big| |{piece}{mark}|", "a {piece} big{mark}"),
+        ] {
+          expect (pattern, swapped(pattern))
+            == (pattern, if is_possessive { "ink: ambiguous" } else { wanted })
+        }
+      }
+    }
+  }
+}
+
 test "a swap's preview shows each word" {
   rects = highlights(grid("one three"), wave(0.0, 3.5, 9.0))
   expect rects.map(rect => (rect.left, rect.right)) == [(0.0, 30.0), (40.0, 90.0)]
