@@ -29,6 +29,7 @@
 - Signs that are written against just one word move with it in a swap, whether or not the wave reaches them, and the preview takes them in. Those that touch both of the things being swapped stay between them, as in `cat+dog`, but are ambiguous if they differ, as in `€20+£15`. If signs tie a word that would move to one that wouldn't, as in `20°C`, the wave is ambiguous.
 - A direction mark or a word joiner doesn't part a sign from its word, but a zero-width space does.
 - A sign that touches no word is like any other punctuation, except that such a `°` is a word. Every mark but the wave takes a sign for a character of its own.
+- A wave is ambiguous if a word that would move ends in s or S, and `'` or `’` comes straight after it.
 - After an edit of the text, the cursor is at the end of what changed.
 - A stroke that starts within the pause, and within one and a half line heights of the last stroke, makes both of them ink. So wait for a caret to settle before writing the missing word.
 - An edit of the text outdates every other mark that's waiting or being drawn. Laying out the same text in the same places outdates nothing.

@@ -63,7 +63,16 @@ fn movable_words(characters: Characters, covered: [Size]) -> Span? {
   first = try roles.find_where(role => role.is_word)
   last = try roles.find_last_where(role => role.is_word)
   if roles[first..last].any(role => role is :opening | :closing) { return none }
-  Span { start: span.start + first, end: span.start + last + 1 }
+  words = Span { start: span.start + first, end: span.start + last + 1 }
+  if may_be_possessive(characters, words) { none } else { words }
+}
+
+// The apostrophe in "dogs'" can't be told from a closing quotation mark, so there's no knowing
+// whether it should move.
+fn may_be_possessive(characters: Characters, words: Span) -> Bool {
+  words.end < characters.count()
+    and characters.slice(Span { start: words.end - 1, end: words.end }) is "s" | "S"
+    and characters.slice(Span { start: words.end, end: words.end + 1 }) is "'" | "’"
 }
 
 fn touched_words(characters: Characters, covered: [Size]) -> List<Touched> {
