@@ -2,6 +2,7 @@
 
 import unicode
 import ./characters { Characters, Span }
+import ./signs
 import ./spacing
 
 pub type Kind = deletion | selection | split | join | swap | insertion_point
@@ -36,9 +37,17 @@ pub spec fn is_safe(characters: Characters, kind: Kind, range: Range, replacemen
     }
 }
 
+// What every request has to satisfy.
+pub spec fn keeps_signs(characters: Characters, request: Request) -> Bool {
+  :swap(first, second) = request else return true
+  signs.strands_no_sign(characters.roles, first, second)
+}
+
 // Returns none if the change would fuse characters that are now separate, or regroup them, as when
 // half of a flag ends up beside a whole one.
 pub fn change_for(characters: Characters, request: Request) -> Change? {
+  proved require keeps_signs(characters, request)
+
   claim if result is some(change) {
     is_safe(characters, change.kind, change.range, change.replacement)
   }

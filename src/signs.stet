@@ -2,9 +2,51 @@
 
 import ./characters { Characters, Role, Span }
 
+// A swap cuts the text in four places. It may only cut at a sign if signs are all that's between
+// the two pieces, and then only there.
+pub spec fn strands_no_sign(roles: [Role], first: Span, second: Span) -> Bool {
+  is_clean_cut(roles, first.start)
+    and is_clean_cut(roles, second.end)
+    and ((every at in first.end..second.start { roles.get(at) is some(:sign | :invisible) })
+      or (is_clean_cut(roles, first.end) and is_clean_cut(roles, second.start)))
+}
+
+// The cut doesn't part a sign from a word or a sign that it's seen to touch.
+spec fn is_clean_cut(roles: [Role], cut: Int) -> Bool {
+  every before in 0..min(cut, roles.size) {
+    every after in max(cut, 0)..roles.size {
+      if every at in before + 1..after { roles[at] is :invisible } {
+        not holds_to(roles[before], roles[after]) and not holds_to(roles[after], roles[before])
+      }
+    }
+  }
+}
+
+spec fn holds_to(role: Role, neighbor: Role) -> Bool {
+  role is :sign and (neighbor is :sign or neighbor.is_word)
+}
+
+pub spec fn has_words_at_ends(roles: [Role], span: Span) -> Bool {
+  span.start < span.end <= roles.size and roles[span.start].is_word and roles[span.end - 1].is_word
+}
+
+spec fn adds_only_signs(roles: [Role], words: Span, moved: Span) -> Bool {
+  moved.start <= words.start and words.end <= moved.end and every at in moved.start..moved.end {
+    words.has(at) or roles.get(at) is some(:sign | :invisible)
+  }
+}
+
 // Extends two runs of words over their signs, except for those that touch both. Returns none if
 // signs tie either of them to some other word, or if it's unclear whose they are.
 pub fn take_along(characters: Characters, first: Span, second: Span) -> (Span, Span)? {
+  proved require has_words_at_ends(characters.roles, first)
+  proved require has_words_at_ends(characters.roles, second)
+  claim if result is some((one, other)) { strands_no_sign(characters.roles, one, other) }
+  claim if result is some((one, other)) {
+    adds_only_signs(characters.roles, first, one)
+      and adds_only_signs(characters.roles, second, other)
+  }
+
   roles = characters.roles
   start = try start_with_signs(roles, first.start)
   end = try end_with_signs(roles, second.end)
@@ -34,8 +76,14 @@ fn is_mixed(characters: Characters, gap: Span) -> Bool {
 
 // Returns none if the signs before a word also touch another word.
 fn start_with_signs(roles: [Role], word_start: Size) -> Size? {
+  proved require word_start < roles.size and roles[word_start].is_word
+  claim if result is some(cut) { is_clean_cut(roles, cut) }
+
   var start = word_start
   for at in reverse 0..word_start {
+    invariant at <= start <= word_start and (start == word_start or roles[start] is :sign)
+    invariant every skipped in at..start { roles[skipped] is :invisible }
+
     if roles[at].is_word and start < word_start { return none }
     if roles[at] is :sign { start = at } else if roles[at] is not :invisible { break }
   }
@@ -45,8 +93,14 @@ fn start_with_signs(roles: [Role], word_start: Size) -> Size? {
 
 // Returns none if the signs after a word also touch another word.
 fn end_with_signs(roles: [Role], word_end: Size) -> Size? {
+  proved require 0 < word_end <= roles.size and roles[word_end - 1].is_word
+  claim if result is some(cut) { is_clean_cut(roles, cut) }
+
   var end = word_end
   for at in word_end..roles.size {
+    invariant word_end <= end <= at and (end == word_end or roles[end - 1] is :sign)
+    invariant every skipped in end..at { roles[skipped] is :invisible }
+
     if roles[at].is_word and end > word_end { return none }
     if roles[at] is :sign { end = at + 1 } else if roles[at] is not :invisible { break }
   }

@@ -49,6 +49,10 @@ pub fn whole_words(characters: Characters, covered: [Size]) -> Span? {
 // Returns the two runs of words to swap, with their signs, in the text's order. Other punctuation
 // at their edges stays where it is, so "red, green" becomes "green, red".
 pub fn pair_to_swap(characters: Characters, one: [Size], other: [Size]) -> (Span, Span)? {
+  claim if result is some((first, second)) {
+    signs.strands_no_sign(characters.roles, first, second)
+  }
+
   var first = try movable_words(characters, one), second = try movable_words(characters, other)
   if second.start < first.start { swap(edit first, edit second) }
   between = try characters.roles.slice(first.end, second.start)
@@ -58,6 +62,8 @@ pub fn pair_to_swap(characters: Characters, one: [Size], other: [Size]) -> (Span
 
 // Words with punctuation among them can't move, or a bracket could end up past its partner.
 fn movable_words(characters: Characters, covered: [Size]) -> Span? {
+  claim if result is some(words) { signs.has_words_at_ends(characters.roles, words) }
+
   span = try whole_words(characters, covered)
   roles = characters.roles[span.start..span.end]
   first = try roles.find_where(role => role.is_word)
