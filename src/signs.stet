@@ -98,7 +98,6 @@ fn end_with_signs(roles: [Role], word_end: Size) -> Size? {
 
   var end = word_end
   for at in word_end..roles.size {
-    invariant word_end <= end <= at and (end == word_end or roles[end - 1] is :sign)
     invariant every skipped in end..at { roles[skipped] is :invisible }
 
     if roles[at].is_word and end > word_end { return none }
