@@ -21,6 +21,21 @@ fn scribble(size: Size, turns: F64, right: F64, bottom: F64) -> List<Point> {
   })
 }
 
+// Waves over "cat" and under "dog", and doesn't reach the signs.
+fn check_swap_with_a_million_signs() {
+  signs = "+".repeat(1_000_000)
+  layout = Layout.monospace("cat dog{signs}", 10.0, 20.0)
+  wave = List.filled_by(49, index => {
+    t = F64(index) / 48.0
+    Point { x: 70.0 * t, y: 10.0 - 11.0 * (tau * t).sin() }
+  })
+
+  started = Clock.monotonic()
+  :mark(mark) = proofmarks.read_stroke(layout, wave) else panic("the wave was read as ink")
+  Console.print("a million signs: read in {Clock.monotonic() - started}")
+  if mark.apply(layout).text != "dog{signs} cat" { panic("the signs didn't move with their word") }
+}
+
 fn main() {
   text = "the quick brown fox jumps over the lazy dog again\n".repeat(20_000)
   started = Clock.monotonic()
@@ -30,4 +45,5 @@ fn main() {
   check(layout, "one word", scribble(200, 5.0, 30.0, 20.0), removed: 4)
   check(layout, "a million points", scribble(1_000_000, 20_000.0, 490.0, 20.0), removed: 49)
   check(layout, "the whole book", scribble(2000, 100.0, 490.0, 400_000.0), removed: text.size - 1)
+  check_swap_with_a_million_signs()
 }
