@@ -2,8 +2,7 @@
 
 ## Open questions
 - What should swapping the two halves of `€20+£15` do? Leaving the signs that touch both between them would give `15+£€20`, which takes the `£` from its word. So where different signs run together between the two, the wave is ink, as ambiguous.
-- SPEC.md names four shapes and six results, and doesn't pair them. Here a scribble deletes, a loop selects, a caret gives an insertion point, and a slash splits a word or joins across a space. A swap has no shape in SPEC.md, so it's the proofreader's wave, over one word and under the next.
-- Should a straight line through a word delete it? SPEC.md doesn't list one, and it's hard to tell from a dash or an underline, so it stays ink.
+- Should more count as signs? The hyphens in `-$5`, `$-5` and `-.5` don't meet the rule below, and `٪` and `％` aren't on its list, so a swap leaves them behind. It also leaves the `$` of `$-5` or `$.50`, which touches no word.
 
 ## Rules that must always hold
 1. A stroke that's handwriting, is ambiguous or misses the text changes nothing, and I get it back as I drew it.
@@ -21,6 +20,7 @@
 - A scribble or a loop may cover several lines, but is ambiguous if it skips a word on the way, even a hidden one, or is far larger than the text that it covers.
 - A scribble needs seven legs up and down, or six from side to side, or four if it's flat. A coil is handwriting.
 - A deletion leaves one space between words, and none before closing punctuation, after opening punctuation or at the end of a line. It keeps indentation unless the line is left empty, and keeps tabs and line breaks that aren't between the deleted words. Deleting letters from a word, or a lone hyphen, closes up.
+- A straight line through a word is ink.
 - A caret points up. Under a space, it gives the end of the word before. It may be up to a line's height beyond either end of a line, and a line with nothing on it takes no marks.
 - A slash has to go right through one line, which an l doesn't. A join removes every space in the gap. It never removes a tab or a line break, and doesn't work where a line wraps.
 - A slash or a caret is ambiguous in the middle of a letter, and where the text changes direction.
@@ -29,7 +29,6 @@
 - Signs that are written against just one word move with it in a swap, whether or not the wave reaches them, and the preview takes them in. Those that touch both of the things being swapped stay between them, as in `cat+dog`, but are ambiguous if they differ, as in `€20+£15`. If signs tie a word that would move to one that wouldn't, as in `20°C`, the wave is ambiguous.
 - A direction mark or a word joiner doesn't part a sign from its word, but a zero-width space does.
 - A sign that touches no word is like any other punctuation, except that such a `°` is a word. Every mark but the wave takes a sign for a character of its own.
-- A wave is ambiguous if a word that would move ends in s or S, and `'` or `’` comes straight after it.
 - After an edit of the text, the cursor is at the end of what changed.
 - A stroke that starts within the pause, and within one and a half line heights of the last stroke, makes both of them ink. So wait for a caret to settle before writing the missing word.
 - An edit of the text outdates every other mark that's waiting or being drawn. Laying out the same text in the same places outdates nothing.
