@@ -1,6 +1,8 @@
 // Divides a text into the characters that a person sees (Unicode's grapheme clusters). The rest of
 // the package counts in these characters and not in bytes, so it has no way to name half of one.
 
+must not panic
+
 import unicode
 
 // A run of characters, by their positions in the text. `end` is the first one that's left out.
@@ -30,12 +32,30 @@ pub type Characters {
   pub readonly offsets: List<Size>,
   pub readonly roles: List<Role>,
 }
+  // The characters follow one another, none is empty, and together they're the whole text.
+  claim @offsets.size == @roles.size + 1 and @offsets[0] == 0
+  claim @offsets[@roles.size] == @text.size
+  claim every later in 0..@offsets.size {
+    every earlier in 0..later { @offsets[earlier] < @offsets[later] }
+  }
+
+  claim every offset in @offsets { @text.is_boundary(offset) }
 
 pub Characters is Equal
 
 pub fn Characters.new(text: Str) -> Characters {
+  claim result.text == text
+
   var offsets: List<Size> = [0], leads = List<Char>(), end = 0
-  for character in unicode.graphemes(text) {
+  while end < text.size {
+    invariant offsets.size == leads.size + 1 and offsets[0] == 0 and offsets[leads.size] == end
+    invariant every later in 0..offsets.size {
+      every earlier in 0..later { offsets[earlier] < offsets[later] }
+    }
+
+    invariant every offset in offsets { text.is_boundary(offset) }
+
+    character = unicode.first_graphemes(text[end..], 1)
     leads.push(lead_of(character))
     end += character.size
     offsets.push(end)
@@ -43,6 +63,8 @@ pub fn Characters.new(text: Str) -> Characters {
 
   var roles = List<Role>()
   for at, lead in leads {
+    invariant roles.size == at
+
     roles.push(if is_inside_word(leads, at) { :letter } else { role_of(lead, roles.last()) })
   }
 
@@ -52,16 +74,23 @@ pub fn Characters.new(text: Str) -> Characters {
 
 pub fn Characters.count(self) -> Size { @roles.size }
 
-pub fn Characters.slice(self, span: Span) -> Str { @text[@offsets[span.start]..@offsets[span.end]] }
+pub fn Characters.slice(self, span: Span) -> Str {
+  require span.end <= @count()
+
+  @text[@offsets[span.start]..@offsets[span.end]]
+}
 
 // Returns the word that has the character at this position. Anything but a letter stands alone.
 pub fn Characters.word_at(self, at: Size) -> Span {
+  require at < @count()
+
   itself = Span { start: at, end: at + 1 }
   if @roles[at] is :letter { @widen(itself, over: :letter) } else { itself }
 }
 
 // Extends a span in both directions, for as long as the characters have the given role.
 pub fn Characters.widen(self, span: Span, over: Role) -> Span {
+  require span.end <= @count()
   claim result.start <= span.start and span.end <= result.end
   claim every at in result.start..result.end { span.has(at) or @roles.get(at) == over }
 
@@ -74,8 +103,10 @@ pub fn Characters.widen(self, span: Span, over: Role) -> Span {
 // Returns the code point that decides a character's role. That's the first one that isn't blank, so
 // that an accent which sits on a space isn't tidied away with it.
 fn lead_of(character: Str) -> Char {
+  require not character.is_empty()
+
   var rest = character
-  first = rest.next_char() else panic("a grapheme is never empty")
+  first = rest.next_char() else never
   if rest.is_empty() { return first }
 
   // The emoji of a # key isn't a sign, so it goes by its keycap.
@@ -97,6 +128,9 @@ fn is_inside_word(leads: [Char], at: Size) -> Bool {
 // Gives the role of a sign to each run of signs that touches a word, or would but for invisible
 // characters. Any other keeps the role that it has, so a ° by itself is still a word.
 fn mark_signs(leads: [Char], edit roles: List<Role>) {
+  require roles.size == leads.size
+  claim roles.size == leads.size
+
   var start = 0
   while start < roles.size {
     var end = start
@@ -114,6 +148,8 @@ fn mark_signs(leads: [Char], edit roles: List<Role>) {
 fn is_word_at(roles: [Role], at: Int) -> Bool { roles.get(at) is some(role) and role.is_word }
 
 fn is_sign(leads: [Char], roles: [Role], at: Size) -> Bool {
+  require at < roles.size and roles.size == leads.size
+
   if roles[at] is not :symbol | :standalone { return false }
   match leads[at] {
     '%' | '‰' | '°' | '#' | '@' | '+' | '−' => true
@@ -124,6 +160,8 @@ fn is_sign(leads: [Char], roles: [Role], at: Size) -> Bool {
 
 // Tells the hyphen in "-5" from those in "3-5" and "-v".
 fn is_minus(leads: [Char], roles: [Role], at: Size) -> Bool {
+  require at < roles.size and roles.size == leads.size
+
   next = leads.get(at + 1) else return false
   if not unicode.is_digit(next) { return false }
   if at == 0 or roles[at - 1].is_blank or roles[at - 1] is :opening { return true }

@@ -30,3 +30,21 @@ test "the characters add up to the text" (text: Text) {
   expect pieces == unicode.graphemes(text).list()
   expect pieces.join("") == text
 }
+
+// Where these end depends on their neighbors, and for flags and conjuncts, on more than one.
+test "characters are found as they are in one pass over the whole text" {
+  codes = ["a", "\r", "\n", "\u{301}", "🇸", "👩", "\u{200d}", "\u{1100}", "\u{600}", "क", "\u{94d}"]
+  var texts: List<Text> = [""]
+  for _ in 0..4 {
+    texts = texts.flat_map(text => codes.map(code => text + code))
+  }
+
+  for text in texts {
+    var offsets: List<Size> = [0]
+    for character in unicode.graphemes(text) {
+      offsets.push(offsets[offsets.size - 1] + character.size)
+    }
+
+    expect (text, Characters.new(text).offsets) == (text, offsets)
+  }
+}

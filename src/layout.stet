@@ -1,5 +1,7 @@
 // A text as it's shown: its characters, and the lines that their rectangles make.
 
+must not panic
+
 import unicode
 import ./characters { Characters, Span }
 import ./geometry { Rect }
@@ -27,6 +29,16 @@ pub data Cell { at: Size, rect: Rect }
 // text's order in Arabic or Hebrew. A tab starts a new Line.
 pub data Line { span: Span, bounds: Rect, cells: List<Cell> }
 
+// A line has some of the text's characters, and none of them twice.
+pub spec fn Line.fits(self, characters: Characters) -> Bool {
+  @span.end <= characters.count()
+    and not @cells.is_empty()
+    and (every cell in @cells { @span.has(cell.at) })
+    and every later in 0..@cells.size {
+      every earlier in 0..later { @cells[earlier].at != @cells[later].at }
+    }
+}
+
 pub fn Line.middle(self) -> F64 { @bounds.center().y }
 
 pub fn Line.height(self) -> F64 { @bounds.height() }
@@ -38,10 +50,19 @@ pub fn Line.stretch(self, from: F64, to: F64) -> Rect {
 
 // Returns the positions of the characters whose centers are in a stretch, in the text's order.
 pub fn Line.positions_between(self, left: F64, right: F64) -> List<Size> {
+  claim result.is_sorted()
+  claim every at in result { @cells.any(cell => cell.at == at) }
+
   @cells.filter(cell => left <= cell.rect.center().x <= right).map(cell => cell.at).sorted()
 }
 
 type Page { characters: Characters, lines: List<Line> }
+  claim every line in @lines { line.fits(@characters) }
+
+  // The lines are in the text's order.
+  claim every later in 0..@lines.size {
+    every earlier in 0..later { @lines[earlier].span.end <= @lines[later].span.start }
+  }
 
 Page is Equal
 
@@ -54,9 +75,13 @@ pub Layout is Equal
 // The rectangles may come in any order, and those within one character are merged. A character
 // that has none, or only one with no height, isn't on show and can't be marked.
 pub fn Layout.new(text: Str, rects: [CharRect]) -> Layout fails LayoutError {
+  claim if succeeds { result.text() == text }
+
   characters = Characters.new(text)
   var cells = List<Cell>()
   for index, CharRect { offset, rect } in rects {
+    invariant every cell in cells { cell.at < characters.count() }
+
     if offset >= text.size or not text.is_boundary(offset) { fail :bad_offset(index) }
     if not rect.is_valid() { fail :bad_rect(index) }
     at = characters.offsets.partition_point(start => start <= offset) - 1
@@ -71,16 +96,16 @@ pub fn Layout.new(text: Str, rects: [CharRect]) -> Layout fails LayoutError {
 // only at \n or \r\n, and a tab takes one column.
 pub fn Layout.monospace(text: Str, column_width: F64, line_height: F64) -> Layout
     fails LayoutError {
-  var rects = List<CharRect>(), offset = 0, column = 0, row = 0
+  var rects = List<CharRect>(), offset = 0, column = 0.0, row = 0
   for character in unicode.graphemes(text) {
     if character.ends_with("\n") {
-      column = 0
+      column = 0.0
       row += 1
     } else {
-      left = F64(column) * column_width
+      left = column * column_width
       top = F64(row) * line_height
-      column += if character == "\t" { 1 } else { unicode.display_width(character) }
-      rect = Rect { left, top, right: F64(column) * column_width, bottom: top + line_height }
+      column += if character == "\t" { 1.0 } else { F64(unicode.display_width(character)) }
+      rect = Rect { left, top, right: column * column_width, bottom: top + line_height }
       rects.push(CharRect { offset, rect })
     }
 
@@ -117,10 +142,22 @@ internal fn Layout.rects_of(self, span: Span) -> List<Rect> {
   rects
 }
 
+spec fn is_in_text_order(cells: [Cell]) -> Bool {
+  every later in 0..cells.size {
+    every earlier in 0..later { cells[earlier].at < cells[later].at }
+  }
+}
+
 fn one_for_each_character(take cells: List<Cell>) -> List<Cell> {
+  claim is_in_text_order(result)
+  claim every kept in result { (old cells).any(cell => cell.at == kept.at) }
+
   cells.sort_by_int(cell => cell.at)
   var merged = List<Cell>()
-  for cell in cells {
+  for index, cell in cells {
+    invariant is_in_text_order(merged)
+    invariant every kept in merged { cells[..index].any(done => done.at == kept.at) }
+
     if edit merged.last() is some(last) and last.at == cell.at {
       last.rect = last.rect.union(cell.rect)
     } else {
@@ -132,8 +169,21 @@ fn one_for_each_character(take cells: List<Cell>) -> List<Cell> {
 }
 
 fn into_lines(characters: Characters, cells: [Cell]) -> List<Line> {
+  proved require is_in_text_order(cells) and every cell in cells { cell.at < characters.count() }
+  claim every line in result { line.fits(characters) }
+  claim every later in 0..result.size {
+    every earlier in 0..later { result[earlier].span.end <= result[later].span.start }
+  }
+
   var lines = List<Line>(), start = 0
   for end in 1..=cells.size {
+    invariant start < end
+    invariant every line in lines { line.fits(characters) }
+    invariant every line in lines { start > 0 and line.span.end <= cells[start - 1].at + 1 }
+    invariant every later in 0..lines.size {
+      every earlier in 0..later { lines[earlier].span.end <= lines[later].span.start }
+    }
+
     if end == cells.size or not share_a_line(characters, cells[end - 1], cells[end]) {
       lines.push(line_of(cells[start..end]))
       start = end
@@ -144,6 +194,8 @@ fn into_lines(characters: Characters, cells: [Cell]) -> List<Line> {
 }
 
 fn share_a_line(characters: Characters, first: Cell, second: Cell) -> Bool {
+  require first.at <= second.at <= characters.count()
+
   overlap = min(first.rect.bottom, second.rect.bottom) - max(first.rect.top, second.rect.top)
   overlap > min(first.rect.height(), second.rect.height()) / 2.0
     and not characters.roles[first.at..second.at].has(:hard_break)
@@ -152,6 +204,15 @@ fn share_a_line(characters: Characters, first: Cell, second: Cell) -> Bool {
 // A line takes its height from its median cell, so that a drop cap or a superscript doesn't move
 // it.
 fn line_of(cells: [Cell]) -> Line {
+  proved require not cells.is_empty() and is_in_text_order(cells)
+  proved require cells[cells.size - 1].at < 1 << 56
+  claim result.span.start == cells[0].at and result.span.end == cells[cells.size - 1].at + 1
+  claim not result.cells.is_empty()
+  claim every cell in result.cells { result.span.has(cell.at) }
+  claim every later in 0..result.cells.size {
+    every earlier in 0..later { result.cells[earlier].at != result.cells[later].at }
+  }
+
   typical = cells.sorted_by(cell => cell.rect.height())[cells.size / 2].rect
   var all = typical
   for cell in cells { all = all.union(cell.rect) }

@@ -36,6 +36,8 @@ fn cut_at(path: [Point], level: F64) -> List<Lobe> {
 }
 
 fn lobe_of(part: [Point], level: F64) -> Lobe {
+  require not part.is_empty()
+
   start = Point { x: part[0].x, y: level }
   end = Point { x: part[part.size - 1].x, y: level }
   var bounds = start.as_rect()

@@ -1,6 +1,8 @@
 // Tells editing marks from handwriting by their turns and closure. Every length here is in line
 // heights, so a mark reads the same at any zoom.
 
+must not panic
+
 import ./geometry { Point, Rect }
 import ./lobes
 
@@ -43,6 +45,8 @@ fn is_scribble(path: [Point], size: Extent) -> Bool {
 // Joined-up writing goes up and down too. But a scribble repeats one motion, in legs that are tall,
 // even and nearly straight, while letters have tall stems and change from one curve to another.
 fn is_zigzag(path: [Point], axis: fn(Point) -> F64, fewest_legs: Int) -> Bool {
+  require fewest_legs >= 2
+
   turns = turns_along(path, axis)
   if turns.size <= fewest_legs { return false }
   legs = List.filled_by(turns.size - 1, index => path[turns[index]..=turns[index + 1]])
@@ -92,8 +96,8 @@ fn is_loop(path: [Point], size: Extent) -> Bool {
 fn is_slash(path: [Point], size: Extent) -> Bool {
   size.height >= 0.75
     and size.width <= 0.85 * size.height
-    and is_straight(path)
     and turns_along(path, point => point.y).size == 2
+    and is_straight(path)
 }
 
 // A caret is two straight legs of about the same height that meet at the top. That rules out v, n,
@@ -121,17 +125,32 @@ fn is_wave(path: [Point], size: Extent) -> Bool {
 
 // This allows for a slight curve, and for the hook that a pen leaves as it lands or lifts.
 fn is_straight(path: [Point]) -> Bool {
+  require not path.is_empty()
+
   tolerance = 0.05 + 0.06 * chord(path)
   path.all(point => point.distance_to_segment(path[0], path[path.size - 1]) <= tolerance)
 }
 
-fn chord(path: [Point]) -> F64 { path[0].distance_to(path[path.size - 1]) }
+fn chord(path: [Point]) -> F64 {
+  require not path.is_empty()
+
+  path[0].distance_to(path[path.size - 1])
+}
 
 // Returns the positions at which a path starts, turns back along one axis, and ends. A turn counts
 // once the pen has come back far enough that it can't be a tremor.
 fn turns_along(path: [Point], axis: fn(Point) -> F64) -> List<Size> {
+  claim result.is_sorted() and result.all(turn => turn < path.size)
+
   var turns = List<Size>(), lowest = 0, highest = 0, is_rising: Bool? = none
   for index, point in path {
+    invariant turns.is_sorted()
+    invariant match is_rising {
+      none => turns.is_empty()
+      some(true) => highest < index and turns.all(turn => turn <= highest)
+      some(false) => lowest < index and turns.all(turn => turn <= lowest)
+    }
+
     if axis(point) < axis(path[lowest]) { lowest = index }
     if axis(point) > axis(path[highest]) { highest = index }
     if is_rising != true and axis(point) - axis(path[lowest]) >= 0.2 {

@@ -36,6 +36,14 @@ fn check_swap_with_a_million_signs() {
   if mark.apply(layout).text != "dog{signs} cat" { panic("the signs didn't move with their word") }
 }
 
+// Whether a flag starts here depends on how many halves came before, which mustn't be counted anew.
+fn check_a_million_flags() {
+  started = Clock.monotonic()
+  layout = Layout.monospace("🇸🇪".repeat(1_000_000), 10.0, 20.0)
+  Console.print("a million flags: laid out in {Clock.monotonic() - started}")
+  check(layout, "two flags", scribble(200, 5.0, 40.0, 20.0), removed: 16)
+}
+
 fn main() {
   text = "the quick brown fox jumps over the lazy dog again\n".repeat(20_000)
   started = Clock.monotonic()
@@ -46,4 +54,5 @@ fn main() {
   check(layout, "a million points", scribble(1_000_000, 20_000.0, 490.0, 20.0), removed: 49)
   check(layout, "the whole book", scribble(2000, 100.0, 490.0, 400_000.0), removed: text.size - 1)
   check_swap_with_a_million_signs()
+  check_a_million_flags()
 }
