@@ -38,15 +38,20 @@ pub spec fn is_safe(characters: Characters, kind: Kind, range: Range, replacemen
 }
 
 // What every request has to satisfy.
-pub spec fn keeps_signs(characters: Characters, request: Request) -> Bool {
-  :swap(first, second) = request else return true
-  signs.strands_no_sign(characters.roles, first, second)
+pub spec fn is_allowed(characters: Characters, request: Request) -> Bool {
+  match request {
+    :delete(span) | :select(span) | :join(span) => span.end <= characters.count()
+    :split(at) | :point_at(at) => at <= characters.count()
+    :swap(first, second) => first.end <= second.start
+      and second.end <= characters.count()
+      and signs.strands_no_sign(characters.roles, first, second)
+  }
 }
 
 // Returns none if the change would fuse characters that are now separate, or regroup them, as when
 // half of a flag ends up beside a whole one.
 pub fn change_for(characters: Characters, request: Request) -> Change? {
-  proved require keeps_signs(characters, request)
+  proved require is_allowed(characters, request)
 
   claim if result is some(change) {
     is_safe(characters, change.kind, change.range, change.replacement)
@@ -67,6 +72,8 @@ pub fn change_for(characters: Characters, request: Request) -> Change? {
 
 // Returns the span to replace, and the pieces to put there.
 fn plan(characters: Characters, request: Request) -> (Kind, Span, [Str; 3]) {
+  proved require is_allowed(characters, request)
+
   match request {
     :delete(marked) => {
       removed = spacing.with_stranded_spaces(characters, marked)
@@ -88,6 +95,8 @@ fn plan(characters: Characters, request: Request) -> (Kind, Span, [Str; 3]) {
 // One character on each side is enough to look at, since where a character ends never depends on
 // the text before its start.
 fn stay_apart(characters: Characters, replaced: Span, pieces: [Str]) -> Bool {
+  require replaced.end <= characters.count()
+
   before = Span { start: max(replaced.start - 1, 0), end: replaced.start }
   after = Span { start: replaced.end, end: min(replaced.end + 1, characters.count()) }
   parts = [characters.slice(before)] + pieces + [characters.slice(after)]

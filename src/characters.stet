@@ -1,8 +1,6 @@
 // Divides a text into the characters that a person sees (Unicode's grapheme clusters). The rest of
 // the package counts in these characters and not in bytes, so it has no way to name half of one.
 
-must not panic
-
 import unicode
 
 // A run of characters, by their positions in the text. `end` is the first one that's left out.
@@ -80,9 +78,22 @@ pub fn Characters.slice(self, span: Span) -> Str {
   @text[@offsets[span.start]..@offsets[span.end]]
 }
 
+// A whole run of letters, or one character of any other kind.
+pub spec fn is_whole_word(roles: [Role], span: Span) -> Bool {
+  span.start < span.end <= roles.size
+    and if roles[span.start] is :letter {
+      (every at in span.start..span.end { roles[at] is :letter })
+        and roles.get(span.start - 1) != :letter
+        and roles.get(span.end) != :letter
+    } else {
+      span.end == span.start + 1
+    }
+}
+
 // Returns the word that has the character at this position. Anything but a letter stands alone.
 pub fn Characters.word_at(self, at: Size) -> Span {
   require at < @count()
+  claim result.has(at) and is_whole_word(@roles, result)
 
   itself = Span { start: at, end: at + 1 }
   if @roles[at] is :letter { @widen(itself, over: :letter) } else { itself }
@@ -91,7 +102,8 @@ pub fn Characters.word_at(self, at: Size) -> Span {
 // Extends a span in both directions, for as long as the characters have the given role.
 pub fn Characters.widen(self, span: Span, over: Role) -> Span {
   require span.end <= @count()
-  claim result.start <= span.start and span.end <= result.end
+  claim result.start <= span.start and span.end <= result.end <= @count()
+  claim @roles.get(result.start - 1) != over and @roles.get(result.end) != over
   claim every at in result.start..result.end { span.has(at) or @roles.get(at) == over }
 
   var start = span.start, end = span.end

@@ -20,8 +20,15 @@ const winning_margin = 0.06
 
 // Returns none if two gaps are about equally near, or the nearest isn't one position in the text.
 pub fn nearest(characters: Characters, line: Line, x: F64) -> Gap? {
+  proved require line.fits(characters)
+  claim if result is some(gap) { gap.blanks.end <= characters.count() }
+
   var candidates = List<Candidate>()
   for index in 0..=line.cells.size {
+    invariant every candidate in candidates {
+      if candidate.gap is some(found) { found.blanks.end <= characters.count() }
+    }
+
     left = line.cells.get(index - 1)?.rect.right else -F64.infinity()
     right = line.cells.get(index)?.rect.left else F64.infinity()
     gap = gap_before(characters, line, index)
@@ -43,6 +50,10 @@ pub fn nearest(characters: Characters, line: Line, x: F64) -> Gap? {
 
 // Returns the gap on the left of a cell, or after the last one.
 fn gap_before(characters: Characters, line: Line, index: Size) -> Gap? {
+  require index <= line.cells.size
+  proved require line.fits(characters)
+  claim if result is some(gap) { gap.blanks.end <= characters.count() }
+
   if index == 0 { return line_end(line, line.cells[0], is_left: true) }
   if index == line.cells.size { return line_end(line, line.cells[index - 1], is_left: false) }
 

@@ -1,7 +1,5 @@
 // A text as it's shown: its characters, and the lines that their rectangles make.
 
-must not panic
-
 import unicode
 import ./characters { Characters, Span }
 import ./geometry { Rect }
@@ -121,6 +119,13 @@ internal fn Layout.characters(self) -> read Characters { @page.characters }
 
 internal fn Layout.lines(self) -> [Line] { @page.lines }
 
+// The character at this position is drawn, and isn't blank.
+internal spec fn Layout.shows(self, at: Int) -> Bool {
+  any line in @lines() {
+    any cell in line.cells { cell.at == at }
+  }
+}
+
 // Returns the height of the text nearest to a stroke, which is the unit that it's measured in.
 internal fn Layout.line_height_near(self, bounds: Rect) -> F64? {
   center = bounds.center().as_rect()
@@ -129,10 +134,28 @@ internal fn Layout.line_height_near(self, bounds: Rect) -> F64? {
 
 // Returns a rectangle for each unbroken stretch of a span on a line.
 internal fn Layout.rects_of(self, span: Span) -> List<Rect> {
+  claim every at in span.start..span.end {
+    if @shows(at) { not result.is_empty() }
+  }
+
   var rects = List<Rect>()
-  for line in @lines() {
+  for index, line in @lines() {
+    invariant not rects.is_empty() or every done in @lines()[..index] {
+      every cell in done.cells { not span.has(cell.at) }
+    }
+
     if line.span.end <= span.start or span.end <= line.span.start { continue }
-    for run in line.cells.chunks_by(cell => span.has(cell.at)) {
+    runs = line.cells.chunks_by(cell => span.has(cell.at))
+    spec before = rects.size
+    prove every cell in line.cells {
+      any run in runs { span.has(run[0].at) == span.has(cell.at) }
+    }
+
+    for done, run in runs {
+      invariant rects.size >= before
+      invariant not rects.is_empty()
+        or every skipped in runs[..done] { not span.has(skipped[0].at) }
+
       if span.has(run[0].at) {
         rects.push(line.stretch(run[0].rect.left, run[run.size - 1].rect.right))
       }

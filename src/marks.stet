@@ -46,7 +46,7 @@ pub fn read_stroke(layout: Layout, points: [Point]) -> Reading {
 }
 
 fn target_of(layout: Layout, points: [Point]) -> Target fails Reason {
-  claim if succeeds { changes.keeps_signs(layout.characters(), result.request) }
+  claim if succeeds { changes.is_allowed(layout.characters(), result.request) }
 
   bounds = geometry.bounds_of(points) else fail :malformed
   line_height = layout.line_height_near(bounds) else fail :off_text

@@ -41,7 +41,12 @@ spec fn adds_only_signs(roles: [Role], words: Span, moved: Span) -> Bool {
 pub fn take_along(characters: Characters, first: Span, second: Span) -> (Span, Span)? {
   proved require has_words_at_ends(characters.roles, first)
   proved require has_words_at_ends(characters.roles, second)
+  proved require first.end <= second.start
   claim if result is some((one, other)) { strands_no_sign(characters.roles, one, other) }
+  claim if result is some((one, other)) {
+    one.end <= other.start and other.end <= characters.count()
+  }
+
   claim if result is some((one, other)) {
     adds_only_signs(characters.roles, first, one)
       and adds_only_signs(characters.roles, second, other)
@@ -64,6 +69,8 @@ pub fn take_along(characters: Characters, first: Span, second: Span) -> (Span, S
 // Where different signs run together, as in "€20+£15", some belong to one word and not to the gap.
 // Leaving them all there would put the £ on the 20.
 fn is_mixed(characters: Characters, gap: Span) -> Bool {
+  require gap.end <= characters.count()
+
   var signs = Set<Text>()
   for at in gap.start..gap.end {
     if characters.roles[at] is :sign {

@@ -4,8 +4,10 @@ import ./characters { Characters, Role, Span }
 
 // Returns the marked characters, together with the spaces that they would leave stranded.
 pub fn with_stranded_spaces(characters: Characters, marked: Span) -> Span {
+  require marked.end <= characters.count()
+
   // All that was marked goes, and nothing else but spaces.
-  claim result.start <= marked.start and marked.end <= result.end
+  claim result.start <= marked.start and marked.end <= result.end <= characters.count()
   claim every at in result.start..result.end {
     marked.has(at) or characters.roles.get(at) == :space
   }

@@ -1,5 +1,7 @@
 // Finds what a shape points at, from its position on the line and the words beneath it.
 
+must not panic
+
 import ./changes { Request }
 import ./characters { Span }
 import ./gaps
@@ -21,8 +23,13 @@ pub type Reason =
 pub data Target { request: Request, highlights: List<Rect> }
 
 pub fn under_scribble(layout: Layout, points: [Point], bounds: Rect) -> Target fails Reason {
+  claim if succeeds { changes.is_allowed(layout.characters(), result.request) }
+
   var covered = List<Size>()
-  for line in layout.lines() {
+  for index, line in layout.lines() {
+    invariant is_on_show(layout, covered)
+    invariant every at in covered { index > 0 and at < layout.lines()[index - 1].span.end }
+
     // A flat scribble may run along the letters without ever crossing their middle.
     is_along = (bounds.center().y - line.middle()).abs() <= 0.25 * line.height()
     if not (is_along or bounds.top <= line.middle() <= bounds.bottom) { continue }
@@ -35,9 +42,15 @@ pub fn under_scribble(layout: Layout, points: [Point], bounds: Rect) -> Target f
 }
 
 pub fn inside_loop(layout: Layout, points: [Point], bounds: Rect) -> Target fails Reason {
+  require not points.is_empty()
+  claim if succeeds { changes.is_allowed(layout.characters(), result.request) }
+
   closed = points + [points[0]]
   var covered = List<Size>()
-  for line in layout.lines() {
+  for index, line in layout.lines() {
+    invariant is_on_show(layout, covered)
+    invariant every at in covered { index > 0 and at < layout.lines()[index - 1].span.end }
+
     if not (bounds.top < line.middle() < bounds.bottom) { continue }
     part = geometry.bounds_between(closed, line.middle(), line.middle()) else continue
     covered.append(line.positions_between(part.left, part.right))
@@ -49,6 +62,8 @@ pub fn inside_loop(layout: Layout, points: [Point], bounds: Rect) -> Target fail
 
 // A slash splits characters that touch, and joins those that have spaces between them.
 pub fn across_slash(layout: Layout, points: [Point], bounds: Rect) -> Target fails Reason {
+  claim if succeeds { changes.is_allowed(layout.characters(), result.request) }
+
   (line, x) = only_crossing(layout, points, bounds)
 
   // An l or a 1 stops at the baseline, but a slash goes right through.
@@ -72,7 +87,10 @@ pub fn across_slash(layout: Layout, points: [Point], bounds: Rect) -> Target fai
 
 // Between two words, the insertion point is at the end of the first, where a comma would go.
 pub fn above_caret(layout: Layout, points: [Point], bounds: Rect) -> Target fails Reason {
-  apex = points.min_by(point => point.y) else panic("a caret has points")
+  require not points.is_empty()
+  claim if succeeds { changes.is_allowed(layout.characters(), result.request) }
+
+  apex = points.min_by(point => point.y) else never
   line = line_at_apex(layout, apex, bounds)
   gap = gaps.nearest(layout.characters(), line, apex.x) else fail :ambiguous
   Target {
@@ -99,6 +117,8 @@ fn line_at_apex(layout: Layout, apex: Point, bounds: Rect) -> read Line fails Re
 }
 
 pub fn along_wave(layout: Layout, points: [Point], bounds: Rect) -> Target fails Reason {
+  claim if succeeds { changes.is_allowed(layout.characters(), result.request) }
+
   (line, _) = only_crossing(layout, points, bounds)
   (left, right) = lobes.pair(points, line.middle()) else fail :off_text
 
@@ -110,6 +130,7 @@ pub fn along_wave(layout: Layout, points: [Point], bounds: Rect) -> Target fails
   on_right = line.positions_between(divide, right.bounds.right)
   if on_left.is_empty() or on_right.is_empty() { fail :off_text }
   (first, second) = words.pair_to_swap(layout.characters(), on_left, on_right) else fail :ambiguous
+  prove any at in on_left { layout.shows(at) and (first.has(at) or second.has(at)) }
   highlights = layout.rects_of(first) + layout.rects_of(second)
   if not is_snug(bounds, highlights) { fail :ambiguous }
   Target { request: :swap(first, second), highlights }
@@ -117,6 +138,10 @@ pub fn along_wave(layout: Layout, points: [Point], bounds: Rect) -> Target fails
 
 // Returns the line whose middle a stroke crosses, and where it does.
 fn only_crossing(layout: Layout, points: [Point], bounds: Rect) -> (read Line, F64) fails Reason {
+  claim if succeeds {
+    any line in layout.lines() { identical(line, result.0) }
+  }
+
   var crossings = List<(Size, F64)>()
   for index, line in layout.lines() {
     if not (bounds.top < line.middle() < bounds.bottom) { continue }
@@ -132,7 +157,13 @@ fn only_crossing(layout: Layout, points: [Point], bounds: Rect) -> (read Line, F
   }
 }
 
+spec fn is_on_show(layout: Layout, covered: [Size]) -> Bool {
+  words.is_coverage(layout.characters(), covered) and every at in covered { layout.shows(at) }
+}
+
 fn marked_text(layout: Layout, covered: [Size], bounds: Rect) -> (Span, List<Rect>) fails Reason {
+  proved require is_on_show(layout, covered)
+
   if covered.is_empty() { fail :off_text }
   span = words.words_or_letters(layout.characters(), covered) else fail :ambiguous
   highlights = layout.rects_of(span)
@@ -142,6 +173,8 @@ fn marked_text(layout: Layout, covered: [Size], bounds: Rect) -> (Span, List<Rec
 
 // A stroke that's much larger than the text that it touches is more likely a drawing.
 fn is_snug(bounds: Rect, highlights: [Rect]) -> Bool {
+  require not highlights.is_empty()
+
   var text = highlights[0]
   for rect in highlights { text = text.union(rect) }
   line_height = highlights[0].height()

@@ -1,7 +1,7 @@
 // Works out which words were meant, from the characters that a mark happens to cover. A hand stops
 // short of a word's end or runs past it, so the two are seldom the same.
 
-import ./characters { Characters, Span }
+import ./characters { Characters, Role, Span, is_whole_word }
 import ./signs
 
 // A word, and how many of its characters are covered.
@@ -13,9 +13,30 @@ fn Touched.is_meant(self) -> Bool { @covered * 3 >= @size() * 2 }
 
 fn Touched.is_grazed(self) -> Bool { @covered == 1 or @covered * 3 <= @size() }
 
+// What a mark covers: positions in the text, in rising order.
+pub spec fn is_coverage(characters: Characters, covered: [Size]) -> Bool {
+  covered.is_sorted() and every at in covered { at < characters.count() }
+}
+
+// A span has something that the mark covers, and no word that it missed.
+pub spec fn has_only_touched_words(roles: [Role], covered: [Size], span: Span) -> Bool {
+  span.end <= roles.size
+    and (any at in covered { span.has(at) })
+    and every at in span.start..span.end {
+      roles[at].is_blank or any hit in covered { span.has(hit) and share_a_word(roles, at, hit) }
+    }
+}
+
+spec fn share_a_word(roles: [Role], one: Int, other: Int) -> Bool {
+  one == other or every at in min(one, other)..=max(one, other) { roles.get(at) == :letter }
+}
+
 // Returns the words that were meant or, for a mark on a small part of one word, just those letters.
 // `covered` has positions in rising order, and no blanks.
 pub fn words_or_letters(characters: Characters, covered: [Size]) -> Span? {
+  proved require is_coverage(characters, covered)
+  claim if result is some(span) { has_only_touched_words(characters.roles, covered, span) }
+
   if whole_words(characters, covered) is some(words) { return words }
   letters = Span { start: try covered.first(), end: covered[covered.size - 1] + 1 }
   is_in_one_word = letters.end <= characters.word_at(letters.start).end
@@ -24,23 +45,32 @@ pub fn words_or_letters(characters: Characters, covered: [Size]) -> Span? {
 
 // Returns none if it's unclear whether a word was meant, or if the words aren't consecutive.
 pub fn whole_words(characters: Characters, covered: [Size]) -> Span? {
+  proved require is_coverage(characters, covered)
+  claim if result is some(span) { has_only_touched_words(characters.roles, covered, span) }
+
   touched = touched_words(characters, covered)
   first = try touched.find_where(word => word.is_meant())
   last = try touched.find_last_where(word => word.is_meant())
   meant = touched[first..=last]
   span = Span { start: touched[first].span.start, end: touched[last].span.end }
 
+  // Nothing in between was skipped, as hidden text or the rest of a line would be.
+  var meant_size = meant[0].size()
+  for index in 1..meant.size {
+    invariant 0 <= meant_size <= meant[index - 1].span.end
+    invariant every at in span.start..meant[index - 1].span.end {
+      characters.roles[at].is_blank or any word in meant { word.span.has(at) }
+    }
+
+    between = characters.roles[meant[index - 1].span.end..meant[index].span.start]
+    if not (meant[index].is_meant() and between.all(role => role.is_blank)) { return none }
+    meant_size += meant[index].size()
+  }
+
   // An overshoot is small beside the word that it runs into, and beside the words that were meant.
-  meant_size = meant.sum(word => word.size())
   for overshoot in [touched[..first], touched[last + 1..]] {
     if overshoot.size > 1 { return none }
     if overshoot.any(word => not word.is_grazed() or word.covered * 2 > meant_size) { return none }
-  }
-
-  // Nothing in between was skipped, as hidden text or the rest of a line would be.
-  for index in 1..meant.size {
-    between = characters.roles[meant[index - 1].span.end..meant[index].span.start]
-    if not (meant[index].is_meant() and between.all(role => role.is_blank)) { return none }
   }
 
   span
@@ -49,8 +79,17 @@ pub fn whole_words(characters: Characters, covered: [Size]) -> Span? {
 // Returns the two runs of words to swap, with their signs, in the text's order. Other punctuation
 // at their edges stays where it is, so "red, green" becomes "green, red".
 pub fn pair_to_swap(characters: Characters, one: [Size], other: [Size]) -> (Span, Span)? {
+  proved require is_coverage(characters, one) and is_coverage(characters, other)
   claim if result is some((first, second)) {
     signs.strands_no_sign(characters.roles, first, second)
+  }
+
+  claim if result is some((first, second)) {
+    first.end <= second.start and second.end <= characters.count()
+  }
+
+  claim if result is some((first, second)) {
+    any at in one { first.has(at) or second.has(at) }
   }
 
   var first = try movable_words(characters, one), second = try movable_words(characters, other)
@@ -62,7 +101,9 @@ pub fn pair_to_swap(characters: Characters, one: [Size], other: [Size]) -> (Span
 
 // Words with punctuation among them can't move, or a bracket could end up past its partner.
 fn movable_words(characters: Characters, covered: [Size]) -> Span? {
+  proved require is_coverage(characters, covered)
   claim if result is some(words) { signs.has_words_at_ends(characters.roles, words) }
+  claim if result is some(words) { has_only_touched_words(characters.roles, covered, words) }
 
   span = try whole_words(characters, covered)
   roles = characters.roles[span.start..span.end]
@@ -76,14 +117,37 @@ fn movable_words(characters: Characters, covered: [Size]) -> Span? {
 // The apostrophe in "dogs'" can't be told from a closing quotation mark, so there's no knowing
 // whether it should move.
 fn may_be_possessive(characters: Characters, words: Span) -> Bool {
+  require words.size() > 0
+
   words.end < characters.count()
     and characters.slice(Span { start: words.end - 1, end: words.end }) is "s" | "S"
     and characters.slice(Span { start: words.end, end: words.end + 1 }) is "'" | "’"
 }
 
+spec fn are_in_order(words: [Touched]) -> Bool {
+  every later in 0..words.size {
+    every earlier in 0..later { words[earlier].span.end <= words[later].span.start }
+  }
+}
+
 fn touched_words(characters: Characters, covered: [Size]) -> List<Touched> {
+  proved require is_coverage(characters, covered)
+  claim every word in result {
+    is_whole_word(characters.roles, word.span) and any at in covered { word.span.has(at) }
+  }
+
+  claim are_in_order(result)
+
   var touched = List<Touched>()
-  for at in covered {
+  for index, at in covered {
+    invariant every word in touched {
+      is_whole_word(characters.roles, word.span)
+        and word.covered <= index
+        and any hit in covered[..index] { word.span.has(hit) }
+    }
+
+    invariant are_in_order(touched)
+
     if edit touched.last() is some(last) and last.span.has(at) {
       last.covered += 1
     } else {
