@@ -2,6 +2,9 @@
 
 pub module
 
+must not panic
+must terminate
+
 import ./src/changes
 import ./src/geometry
 import ./src/layout

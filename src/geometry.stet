@@ -22,8 +22,14 @@ pub fn Rect.center(self) -> Point {
   Point { x: @left + @width() / 2.0, y: @top + @height() / 2.0 }
 }
 
+internal spec fn Rect.has_no_nan(self) -> Bool {
+  not (@left.is_nan() or @top.is_nan() or @right.is_nan() or @bottom.is_nan())
+}
+
 // Returns false if a side is NaN or infinite, or the rectangle is inside out.
 internal fn Rect.is_valid(self) -> Bool {
+  claim if result { @has_no_nan() }
+
   [@width(), @height()].all(size => size.is_finite() and size >= 0.0)
 }
 

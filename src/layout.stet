@@ -37,6 +37,10 @@ pub spec fn Line.fits(self, characters: Characters) -> Bool {
     }
 }
 
+spec fn Line.has_no_nan(self) -> Bool {
+  @bounds.has_no_nan() and every cell in @cells { cell.rect.has_no_nan() }
+}
+
 pub fn Line.middle(self) -> F64 { @bounds.center().y }
 
 pub fn Line.height(self) -> F64 { @bounds.height() }
@@ -56,6 +60,9 @@ pub fn Line.positions_between(self, left: F64, right: F64) -> List<Size> {
 
 type Page { characters: Characters, lines: List<Line> }
   claim every line in @lines { line.fits(@characters) }
+
+  // A NaN would make a layout differ from itself, and so outdate every mark that's made on it.
+  claim every line in @lines { line.has_no_nan() }
 
   // The lines are in the text's order.
   claim every later in 0..@lines.size {
@@ -78,7 +85,7 @@ pub fn Layout.new(text: Str, rects: [CharRect]) -> Layout fails LayoutError {
   characters = Characters.new(text)
   var cells = List<Cell>()
   for index, CharRect { offset, rect } in rects {
-    invariant every cell in cells { cell.at < characters.count() }
+    invariant every cell in cells { cell.at < characters.count() and cell.rect.has_no_nan() }
 
     if offset >= text.size or not text.is_boundary(offset) { fail :bad_offset(index) }
     if not rect.is_valid() { fail :bad_rect(index) }
@@ -172,13 +179,14 @@ spec fn is_in_text_order(cells: [Cell]) -> Bool {
 }
 
 fn one_for_each_character(take cells: List<Cell>) -> List<Cell> {
-  claim is_in_text_order(result)
+  proved require every cell in cells { cell.rect.has_no_nan() }
+  claim is_in_text_order(result) and every cell in result { cell.rect.has_no_nan() }
   claim every kept in result { (old cells).any(cell => cell.at == kept.at) }
 
   cells.sort_by_int(cell => cell.at)
   var merged = List<Cell>()
   for index, cell in cells {
-    invariant is_in_text_order(merged)
+    invariant is_in_text_order(merged) and every kept in merged { kept.rect.has_no_nan() }
     invariant every kept in merged { cells[..index].any(done => done.at == kept.at) }
 
     if edit merged.last() is some(last) and last.at == cell.at {
@@ -192,8 +200,9 @@ fn one_for_each_character(take cells: List<Cell>) -> List<Cell> {
 }
 
 fn into_lines(characters: Characters, cells: [Cell]) -> List<Line> {
-  proved require is_in_text_order(cells) and every cell in cells { cell.at < characters.count() }
-  claim every line in result { line.fits(characters) }
+  proved require is_in_text_order(cells)
+  proved require every cell in cells { cell.at < characters.count() and cell.rect.has_no_nan() }
+  claim every line in result { line.fits(characters) and line.has_no_nan() }
   claim every later in 0..result.size {
     every earlier in 0..later { result[earlier].span.end <= result[later].span.start }
   }
@@ -201,7 +210,7 @@ fn into_lines(characters: Characters, cells: [Cell]) -> List<Line> {
   var lines = List<Line>(), start = 0
   for end in 1..=cells.size {
     invariant start < end
-    invariant every line in lines { line.fits(characters) }
+    invariant every line in lines { line.fits(characters) and line.has_no_nan() }
     invariant every line in lines { start > 0 and line.span.end <= cells[start - 1].at + 1 }
     invariant every later in 0..lines.size {
       every earlier in 0..later { lines[earlier].span.end <= lines[later].span.start }
@@ -228,9 +237,9 @@ fn share_a_line(characters: Characters, first: Cell, second: Cell) -> Bool {
 // it.
 fn line_of(cells: [Cell]) -> Line {
   proved require not cells.is_empty() and is_in_text_order(cells)
-  proved require cells[cells.size - 1].at < 1 << 56
+  proved require every cell in cells { cell.at < Size.largest() and cell.rect.has_no_nan() }
   claim result.span.start == cells[0].at and result.span.end == cells[cells.size - 1].at + 1
-  claim not result.cells.is_empty()
+  claim not result.cells.is_empty() and result.has_no_nan()
   claim every cell in result.cells { result.span.has(cell.at) }
   claim every later in 0..result.cells.size {
     every earlier in 0..later { result.cells[earlier].at != result.cells[later].at }
@@ -238,7 +247,12 @@ fn line_of(cells: [Cell]) -> Line {
 
   typical = cells.sorted_by(cell => cell.rect.height())[cells.size / 2].rect
   var all = typical
-  for cell in cells { all = all.union(cell.rect) }
+  for cell in cells {
+    invariant all.has_no_nan()
+
+    all = all.union(cell.rect)
+  }
+
   Line {
     span: Span { start: cells[0].at, end: cells[cells.size - 1].at + 1 },
     bounds: Rect { ..typical, left: all.left, right: all.right },

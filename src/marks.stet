@@ -64,6 +64,7 @@ fn target_of(layout: Layout, points: [Point]) -> Target fails Reason {
 // Returns the edit that this mark previews. `current` is the layout that's on show now.
 pub fn Mark.apply(self, current: Layout) -> Edit fails Outdated {
   claim fails == (current != @layout)
+  claim if identical(current, @layout) { succeeds }
 
   // The edit is the one that was previewed, and the rest of the text stays as it was.
   spec before = current.text().bytes

@@ -129,7 +129,7 @@ pub fn Proofreader.poll(edit self, now: Duration) -> Outcome? {
   match stroke.reading {
     :ink(reason) => :ink(stroke.points, reason)
     :mark(mark) => {
-      done = mark.apply(@layout) catch _ { panic("a waiting mark is never outdated") }
+      done = mark.apply(@layout) catch _ { never }
       if done.text != @layout.text() {
         outdate(edit @held, edit @drawing)
         @is_current = false

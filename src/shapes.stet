@@ -1,8 +1,6 @@
 // Tells editing marks from handwriting by their turns and closure. Every length here is in line
 // heights, so a mark reads the same at any zoom.
 
-must not panic
-
 import ./geometry { Point, Rect }
 import ./lobes
 

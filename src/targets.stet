@@ -1,7 +1,5 @@
 // Finds what a shape points at, from its position on the line and the words beneath it.
 
-must not panic
-
 import ./changes { Request }
 import ./characters { Span }
 import ./gaps
