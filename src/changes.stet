@@ -1,7 +1,7 @@
 // Turns what a mark asks for into a change of the text.
 
 import unicode
-import ./characters { Characters, Span }
+import ./characters { Characters, Span, is_whole_gap }
 import ./signs
 import ./spacing
 
@@ -40,11 +40,47 @@ pub spec fn is_safe(characters: Characters, kind: Kind, range: Range, replacemen
 // What every request has to satisfy.
 pub spec fn is_allowed(characters: Characters, request: Request) -> Bool {
   match request {
-    :delete(span) | :select(span) | :join(span) => span.end <= characters.count()
-    :split(at) | :point_at(at) => at <= characters.count()
+    :delete(span) | :select(span) => span.start < span.end <= characters.count()
+    :split(at) => 0 < at < characters.count()
+      and characters.roles[at] is not :space
+      and characters.roles[at - 1] is not :space
+    :join(spaces) => spaces.size() > 0
+      and is_whole_gap(characters.roles, spaces)
+      and every at in spaces.start..spaces.end { characters.roles[at] is :space }
+    :point_at(at) => at <= characters.count()
     :swap(first, second) => first.end <= second.start
       and second.end <= characters.count()
       and signs.strands_no_sign(characters.roles, first, second)
+  }
+}
+
+// A change does what a request asks for.
+pub spec fn carries_out(
+  characters: Characters,
+  request: Request,
+  kind: Kind,
+  range: Range,
+) -> Bool {
+  match request {
+    :delete(marked) => kind is :deletion and removes_with_spaces(characters, marked, range)
+    :select(span) => kind is :selection and is_range_of(characters, span.start, span.end, range)
+    :split(at) => kind is :split and is_range_of(characters, at, at, range)
+    :join(spaces) => kind is :join and is_range_of(characters, spaces.start, spaces.end, range)
+    :swap(first, second) =>
+      kind is :swap and is_range_of(characters, first.start, second.end, range)
+    :point_at(at) => kind is :insertion_point and is_range_of(characters, at, at, range)
+  }
+}
+
+spec fn is_range_of(characters: Characters, start: Int, end: Int, range: Range) -> Bool {
+  characters.offsets.get(start) == range.start and characters.offsets.get(end) == range.end
+}
+
+// The range has every marked character, and no other that isn't a space.
+pub spec fn removes_with_spaces(characters: Characters, marked: Span, range: Range) -> Bool {
+  every at in 0..characters.count() {
+    is_removed = range.start <= characters.offsets[at] < range.end
+    if marked.has(at) { is_removed } else { not is_removed or characters.roles[at] is :space }
   }
 }
 
@@ -55,6 +91,7 @@ pub fn change_for(characters: Characters, request: Request) -> Change? {
 
   claim if result is some(change) {
     is_safe(characters, change.kind, change.range, change.replacement)
+      and carries_out(characters, request, change.kind, change.range)
   }
 
   // A deletion takes what was marked and the spaces beside it, and nothing else.

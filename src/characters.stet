@@ -90,6 +90,15 @@ pub spec fn is_whole_word(roles: [Role], span: Span) -> Bool {
     }
 }
 
+// All the blanks between two characters that aren't blank. Inside a word there are none.
+pub spec fn is_whole_gap(roles: [Role], span: Span) -> Bool {
+  0 < span.start
+    and span.end < roles.size
+    and not roles[span.start - 1].is_blank
+    and not roles[span.end].is_blank
+    and every at in span.start..span.end { roles[at].is_blank }
+}
+
 // Returns the word that has the character at this position. Anything but a letter stands alone.
 pub fn Characters.word_at(self, at: Size) -> Span {
   require at < @count()

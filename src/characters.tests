@@ -48,3 +48,24 @@ test "characters are found as they are in one pass over the whole text" {
     expect (text, Characters.new(text).offsets) == (text, offsets)
   }
 }
+
+// The proofs take a character's role on trust, so these lists are written out from Unicode's.
+test "of all code points, just the spaces are spaces, and just tabs and line breaks are breaks" {
+  var spaces = List<Int>(), breaks = List<Int>()
+  for number in 0..=0x10ffff {
+    match role_of(Char.of(u32(number)) else continue, none) {
+      :space => spaces.push(number)
+      :hard_break => breaks.push(number)
+      else => {}
+    }
+  }
+
+  typographic = List.filled_by(11, index => 0x2000 + index)
+  expect spaces == [0x20, 0xa0, 0x1680] + typographic + [0x202f, 0x205f, 0x3000]
+  expect breaks == [0x9, 0xa, 0xb, 0xc, 0xd, 0x85, 0x2028, 0x2029]
+}
+
+test "a space that's part of a visible character isn't a space" {
+  character = each(" \u{301}", " \u{200d}\u{301}", "\u{a0}\u{20dd}", " \u{1f3fd}", "\u{d4e} ")
+  expect Characters.new(character).roles is [role] and not role.is_blank
+}

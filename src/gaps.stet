@@ -1,6 +1,6 @@
 // Finds the gap between characters that a pen was aimed at.
 
-import ./characters { Characters, Span }
+import ./characters { Characters, Role, Span, is_whole_gap }
 import ./layout { Cell, Line }
 
 pub data Gap {
@@ -8,6 +8,11 @@ pub data Gap {
   start_x: F64,  // Where `blanks` starts on the page, which is on the right in Arabic or Hebrew.
   end_x: F64,
   is_line_end: Bool,
+}
+
+// Unless it's at the end of a line, a gap has all the blanks between two other characters.
+pub spec fn Gap.fits(self, roles: [Role]) -> Bool {
+  @blanks.end <= roles.size and (@is_line_end or is_whole_gap(roles, @blanks))
 }
 
 // `gap` is none for a place that isn't one position in the text.
@@ -21,12 +26,12 @@ const winning_margin = 0.06
 // Returns none if two gaps are about equally near, or the nearest isn't one position in the text.
 pub fn nearest(characters: Characters, line: Line, x: F64) -> Gap? {
   proved require line.fits(characters)
-  claim if result is some(gap) { gap.blanks.end <= characters.count() }
+  claim if result is some(gap) { gap.fits(characters.roles) }
 
   var candidates = List<Candidate>()
   for index in 0..=line.cells.size {
     invariant every candidate in candidates {
-      if candidate.gap is some(found) { found.blanks.end <= characters.count() }
+      if candidate.gap is some(found) { found.fits(characters.roles) }
     }
 
     left = line.cells.get(index - 1)?.rect.right else -F64.infinity()
@@ -52,7 +57,7 @@ pub fn nearest(characters: Characters, line: Line, x: F64) -> Gap? {
 fn gap_before(characters: Characters, line: Line, index: Size) -> Gap? {
   require index <= line.cells.size
   proved require line.fits(characters)
-  claim if result is some(gap) { gap.blanks.end <= characters.count() }
+  claim if result is some(gap) { gap.fits(characters.roles) }
 
   if index == 0 { return line_end(line, line.cells[0], is_left: true) }
   if index == line.cells.size { return line_end(line, line.cells[index - 1], is_left: false) }

@@ -23,6 +23,10 @@ LayoutError is Shown {
 // A character that's drawn and isn't blank. Spaces are just the gaps between cells.
 pub data Cell { at: Size, rect: Rect }
 
+pub spec fn Cell.fits(self, characters: Characters) -> Bool {
+  @at < characters.count() and not characters.roles[@at].is_blank
+}
+
 // Consecutive characters that are side by side. The cells go from left to right, which is not the
 // text's order in Arabic or Hebrew. A tab starts a new Line.
 pub data Line { span: Span, bounds: Rect, cells: List<Cell> }
@@ -31,7 +35,7 @@ pub data Line { span: Span, bounds: Rect, cells: List<Cell> }
 pub spec fn Line.fits(self, characters: Characters) -> Bool {
   @span.end <= characters.count()
     and not @cells.is_empty()
-    and (every cell in @cells { @span.has(cell.at) })
+    and (every cell in @cells { @span.has(cell.at) and cell.fits(characters) })
     and every later in 0..@cells.size {
       every earlier in 0..later { @cells[earlier].at != @cells[later].at }
     }
@@ -85,7 +89,7 @@ pub fn Layout.new(text: Str, rects: [CharRect]) -> Layout fails LayoutError {
   characters = Characters.new(text)
   var cells = List<Cell>()
   for index, CharRect { offset, rect } in rects {
-    invariant every cell in cells { cell.at < characters.count() and cell.rect.has_no_nan() }
+    invariant every cell in cells { cell.fits(characters) and cell.rect.has_no_nan() }
 
     if offset >= text.size or not text.is_boundary(offset) { fail :bad_offset(index) }
     if not rect.is_valid() { fail :bad_rect(index) }
@@ -201,7 +205,7 @@ fn one_for_each_character(take cells: List<Cell>) -> List<Cell> {
 
 fn into_lines(characters: Characters, cells: [Cell]) -> List<Line> {
   proved require is_in_text_order(cells)
-  proved require every cell in cells { cell.at < characters.count() and cell.rect.has_no_nan() }
+  proved require every cell in cells { cell.fits(characters) and cell.rect.has_no_nan() }
   claim every line in result { line.fits(characters) and line.has_no_nan() }
   claim every later in 0..result.size {
     every earlier in 0..later { result[earlier].span.end <= result[later].span.start }
@@ -240,7 +244,10 @@ fn line_of(cells: [Cell]) -> Line {
   proved require every cell in cells { cell.at < Size.largest() and cell.rect.has_no_nan() }
   claim result.span.start == cells[0].at and result.span.end == cells[cells.size - 1].at + 1
   claim not result.cells.is_empty() and result.has_no_nan()
-  claim every cell in result.cells { result.span.has(cell.at) }
+  claim every cell in result.cells {
+    result.span.has(cell.at) and cells.any(given => given.at == cell.at)
+  }
+
   claim every later in 0..result.cells.size {
     every earlier in 0..later { result.cells[earlier].at != result.cells[later].at }
   }

@@ -1,6 +1,6 @@
 // Reads one stroke as a mark, and applies a mark to the layout that it was made against.
 
-import ./changes { Kind, Range }
+import ./changes { Kind, Range, Request }
 import ./geometry { Point, Rect }
 import ./layout { Layout }
 import ./shapes
@@ -15,8 +15,11 @@ pub type Mark {
   pub readonly replacement: Text,
   pub readonly highlights: List<Rect>,
   internal readonly layout: Layout,
+  internal readonly request: ProofOnly<Request>,
 }
   claim changes.is_safe(@layout.characters(), @kind, @range, @replacement)
+  claim changes.is_allowed(@layout.characters(), @request)
+  claim changes.carries_out(@layout.characters(), @request, @kind, @range)
 
 // `range` counts in the old text. `text` is the whole new text, and `selection` counts in that. An
 // empty selection is a cursor.
@@ -42,6 +45,7 @@ pub fn read_stroke(layout: Layout, points: [Point]) -> Reading {
     replacement: change.replacement,
     highlights: target.highlights,
     layout,
+    request: proof_only(target.request),
   })
 }
 
@@ -85,6 +89,27 @@ pub fn Mark.apply(self, current: Layout) -> Edit fails Outdated {
   // A swap loses nothing and adds nothing, and pointing at text doesn't change it.
   claim if succeeds and @kind is :swap { is_permutation(result.text.bytes, before) }
   claim if succeeds and @kind is :selection | :insertion_point { result.text.bytes == before }
+
+  // A split adds one space. A join removes some spaces, and never a letter, a tab or a line break.
+  spec roles = current.characters().roles
+  claim if succeeds and @kind is :split {
+    result.text.bytes == before[..@range.start] + [' '] + before[@range.start..]
+  }
+
+  claim if succeeds and @kind is :join {
+    @range.start < @range.end
+      and result.text.bytes == before[..@range.start] + before[@range.end..]
+      and every at, role in roles {
+        role is :space or not (@range.start <= starts[at] < @range.end)
+      }
+  }
+
+  // A deletion removes what was marked, and nothing else but spaces.
+  claim if succeeds and @kind is :deletion {
+    @request is :delete(marked)
+      and changes.removes_with_spaces(current.characters(), marked, result.range)
+      and (result.replacement == "" or result.replacement == " ")
+  }
 
   if current != @layout { fail Outdated {} }
   text = @layout.text()
