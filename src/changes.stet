@@ -4,6 +4,7 @@ import unicode
 import ./characters { Characters, Span, is_whole_gap }
 import ./signs
 import ./spacing
+import ./words
 
 pub type Kind = deletion | selection | split | join | swap | insertion_point
 
@@ -48,8 +49,7 @@ pub spec fn is_allowed(characters: Characters, request: Request) -> Bool {
       and is_whole_gap(characters.roles, spaces)
       and every at in spaces.start..spaces.end { characters.roles[at] is :space }
     :point_at(at) => at <= characters.count()
-    :swap(first, second) => first.end <= second.start
-      and second.end <= characters.count()
+    :swap(first, second) => words.is_swappable(characters.roles, first, second)
       and signs.strands_no_sign(characters.roles, first, second)
   }
 }
@@ -60,20 +60,29 @@ pub spec fn carries_out(
   request: Request,
   kind: Kind,
   range: Range,
+  replacement: Str,
 ) -> Bool {
   match request {
     :delete(marked) => kind is :deletion and removes_with_spaces(characters, marked, range)
     :select(span) => kind is :selection and is_range_of(characters, span.start, span.end, range)
     :split(at) => kind is :split and is_range_of(characters, at, at, range)
     :join(spaces) => kind is :join and is_range_of(characters, spaces.start, spaces.end, range)
-    :swap(first, second) =>
-      kind is :swap and is_range_of(characters, first.start, second.end, range)
+    :swap(first, second) => kind is :swap
+      and is_range_of(characters, first.start, second.end, range)
+      and replacement.bytes == exchanged(characters, first, second)
     :point_at(at) => kind is :insertion_point and is_range_of(characters, at, at, range)
   }
 }
 
 spec fn is_range_of(characters: Characters, start: Int, end: Int, range: Range) -> Bool {
   characters.offsets.get(start) == range.start and characters.offsets.get(end) == range.end
+}
+
+// The second piece, then what's between the two, and then the first.
+spec fn exchanged(characters: Characters, first: Span, second: Span) -> [u8] {
+  characters.bytes_of(second.start, second.end)
+    + characters.bytes_of(first.end, second.start)
+    + characters.bytes_of(first.start, first.end)
 }
 
 // The range has every marked character, and no other that isn't a space.
@@ -91,7 +100,7 @@ pub fn change_for(characters: Characters, request: Request) -> Change? {
 
   claim if result is some(change) {
     is_safe(characters, change.kind, change.range, change.replacement)
-      and carries_out(characters, request, change.kind, change.range)
+      and carries_out(characters, request, change.kind, change.range, change.replacement)
   }
 
   // A deletion takes what was marked and the spaces beside it, and nothing else.

@@ -78,6 +78,11 @@ pub fn Characters.slice(self, span: Span) -> Str {
   @text[@offsets[span.start]..@offsets[span.end]]
 }
 
+// The bytes from one character up to another.
+pub spec fn Characters.bytes_of(self, start: Int, end: Int) -> [u8] {
+  if 0 <= start <= end <= @count() { @text.bytes[@offsets[start]..@offsets[end]] } else { [] }
+}
+
 // A whole run of letters, or one character of any other kind.
 pub spec fn is_whole_word(roles: [Role], span: Span) -> Bool {
   span.start < span.end <= roles.size

@@ -5,6 +5,7 @@ import ./geometry { Point, Rect }
 import ./layout { Layout }
 import ./shapes
 import ./targets { Reason, Target }
+import ./words
 
 pub type Reading = mark(Mark) | ink(Reason)
 
@@ -19,7 +20,7 @@ pub type Mark {
 }
   claim changes.is_safe(@layout.characters(), @kind, @range, @replacement)
   claim changes.is_allowed(@layout.characters(), @request)
-  claim changes.carries_out(@layout.characters(), @request, @kind, @range)
+  claim changes.carries_out(@layout.characters(), @request, @kind, @range, @replacement)
 
 // `range` counts in the old text. `text` is the whole new text, and `selection` counts in that. An
 // empty selection is a cursor.
@@ -109,6 +110,19 @@ pub fn Mark.apply(self, current: Layout) -> Edit fails Outdated {
     @request is :delete(marked)
       and changes.removes_with_spaces(current.characters(), marked, result.range)
       and (result.replacement == "" or result.replacement == " ")
+  }
+
+  // In a swap, two runs of whole words change places, and what's between them is left there.
+  spec characters = current.characters()
+  claim if succeeds and @kind is :swap {
+    @request is :swap(first, second)
+      and words.is_swappable(roles, first, second)
+      and result.text.bytes
+        == characters.bytes_of(0, first.start)
+          + characters.bytes_of(second.start, second.end)
+          + characters.bytes_of(first.end, second.start)
+          + characters.bytes_of(first.start, first.end)
+          + characters.bytes_of(second.end, roles.size)
   }
 
   if current != @layout { fail Outdated {} }

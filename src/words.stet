@@ -31,6 +31,27 @@ spec fn share_a_word(roles: [Role], one: Int, other: Int) -> Bool {
   one == other or every at in min(one, other)..=max(one, other) { roles.get(at) == :letter }
 }
 
+// Two pieces can change places if they're in order, and no other word is between them.
+pub spec fn is_swappable(roles: [Role], first: Span, second: Span) -> Bool {
+  is_movable(roles, first)
+    and is_movable(roles, second)
+    and first.end <= second.start
+    and every at in first.end..second.start { not roles[at].is_word }
+}
+
+// A piece has whole words, and no comma, bracket or other mark that leans on a word.
+spec fn is_movable(roles: [Role], piece: Span) -> Bool {
+  piece.end <= roles.size
+    and (any at in piece.start..piece.end { roles[at].is_word })
+    and cuts_no_word(roles, piece)
+    and every at in piece.start..piece.end { roles[at] is not :opening | :closing }
+}
+
+spec fn cuts_no_word(roles: [Role], span: Span) -> Bool {
+  not (roles.get(span.start - 1) == :letter and roles.get(span.start) == :letter)
+    and not (roles.get(span.end - 1) == :letter and roles.get(span.end) == :letter)
+}
+
 // Returns the words that were meant or, for a mark on a small part of one word, just those letters.
 // `covered` has positions in rising order, and no blanks.
 pub fn words_or_letters(characters: Characters, covered: [Size]) -> Span? {
@@ -47,6 +68,7 @@ pub fn words_or_letters(characters: Characters, covered: [Size]) -> Span? {
 pub fn whole_words(characters: Characters, covered: [Size]) -> Span? {
   proved require is_coverage(characters, covered)
   claim if result is some(span) { has_only_touched_words(characters.roles, covered, span) }
+  claim if result is some(span) { cuts_no_word(characters.roles, span) }
 
   touched = touched_words(characters, covered)
   first = try touched.find_where(word => word.is_meant())
@@ -84,9 +106,7 @@ pub fn pair_to_swap(characters: Characters, one: [Size], other: [Size]) -> (Span
     signs.strands_no_sign(characters.roles, first, second)
   }
 
-  claim if result is some((first, second)) {
-    first.end <= second.start and second.end <= characters.count()
-  }
+  claim if result is some((first, second)) { is_swappable(characters.roles, first, second) }
 
   claim if result is some((first, second)) {
     any at in one { first.has(at) or second.has(at) }
@@ -104,6 +124,7 @@ fn movable_words(characters: Characters, covered: [Size]) -> Span? {
   proved require is_coverage(characters, covered)
   claim if result is some(words) { signs.has_words_at_ends(characters.roles, words) }
   claim if result is some(words) { has_only_touched_words(characters.roles, covered, words) }
+  claim if result is some(words) { is_movable(characters.roles, words) }
 
   span = try whole_words(characters, covered)
   roles = characters.roles[span.start..span.end]
