@@ -69,3 +69,12 @@ test "a space that's part of a visible character isn't a space" {
   character = each(" \u{301}", " \u{200d}\u{301}", "\u{a0}\u{20dd}", " \u{1f3fd}", "\u{d4e} ")
   expect Characters.new(character).roles is [role] and not role.is_blank
 }
+
+test "of all code points, just the listed ones are signs after a word" {
+  set_time_limit(120s)
+  for number in 0..=0x10ffff {
+    code = Char.of(u32(number)) else continue
+    is_listed = "%‰°#@+−".chars.has(code) or unicode.category(code) is :currency_symbol
+    expect (number, Characters.new("5{code}").roles.has(:sign)) == (number, is_listed)
+  }
+}

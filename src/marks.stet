@@ -4,6 +4,7 @@ import ./changes { Kind, Range, Request }
 import ./geometry { Point, Rect }
 import ./layout { Layout }
 import ./shapes
+import ./signs
 import ./targets { Reason, Target }
 import ./words
 
@@ -123,6 +124,11 @@ pub fn Mark.apply(self, current: Layout) -> Edit fails Outdated {
           + characters.bytes_of(first.end, second.start)
           + characters.bytes_of(first.start, first.end)
           + characters.bytes_of(second.end, roles.size)
+  }
+
+  // Neither of them is cut off from a sign of its own, or takes one from another word.
+  claim if succeeds and @kind is :swap {
+    @request is :swap(first, second) and signs.strands_no_sign(characters, first, second)
   }
 
   if current != @layout { fail Outdated {} }

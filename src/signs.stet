@@ -2,13 +2,33 @@
 
 import ./characters { Characters, Role, Span }
 
-// A swap cuts the text in four places. It may only cut at a sign if signs are all that's between
-// the two pieces, and then only there.
-pub spec fn strands_no_sign(roles: [Role], first: Span, second: Span) -> Bool {
+// A swap cuts the text in four places. It may only cut at a sign that the two pieces share.
+pub spec fn strands_no_sign(characters: Characters, first: Span, second: Span) -> Bool {
+  roles = characters.roles
   is_clean_cut(roles, first.start)
     and is_clean_cut(roles, second.end)
-    and ((every at in first.end..second.start { roles.get(at) is some(:sign | :invisible) })
+    and (is_shared(characters, first.end, second.start)
       or (is_clean_cut(roles, first.end) and is_clean_cut(roles, second.start)))
+}
+
+// One sign, or a run of the same one, reaches from a word to the next, as in "cat++dog".
+spec fn is_shared(characters: Characters, start: Int, end: Int) -> Bool {
+  roles = characters.roles
+  0 < start <= end < roles.size
+    and roles[start - 1].is_word
+    and roles[end].is_word
+    and (every at in start..end { roles[at] is :sign | :invisible })
+    and are_alike(characters, start, end)
+}
+
+spec fn are_alike(characters: Characters, start: Int, end: Int) -> Bool {
+  every one in start..end {
+    every other in start..end {
+      if characters.roles.get(one) == :sign and characters.roles.get(other) == :sign {
+        characters.bytes_of(one, one + 1) == characters.bytes_of(other, other + 1)
+      }
+    }
+  }
 }
 
 // The cut doesn't part a sign from a word or a sign that it's seen to touch.
@@ -42,7 +62,7 @@ pub fn take_along(characters: Characters, first: Span, second: Span) -> (Span, S
   proved require has_words_at_ends(characters.roles, first)
   proved require has_words_at_ends(characters.roles, second)
   proved require first.end <= second.start
-  claim if result is some((one, other)) { strands_no_sign(characters.roles, one, other) }
+  claim if result is some((one, other)) { strands_no_sign(characters, one, other) }
   claim if result is some((one, other)) {
     one.end <= other.start and other.end <= characters.count()
   }
@@ -70,15 +90,21 @@ pub fn take_along(characters: Characters, first: Span, second: Span) -> (Span, S
 // Leaving them all there would put the £ on the 20.
 fn is_mixed(characters: Characters, gap: Span) -> Bool {
   require gap.end <= characters.count()
+  claim result == not are_alike(characters, gap.start, gap.end)
 
-  var signs = Set<Text>()
-  for at in gap.start..gap.end {
-    if characters.roles[at] is :sign {
-      signs.add(characters.slice(Span { start: at, end: at + 1 }))
+  first = gap.start + (characters.roles[gap.start..gap.end].find(:sign) else return false)
+  sign = characters.slice(Span { start: first, end: first + 1 })
+  for at in first..gap.end {
+    invariant every seen in gap.start..at {
+      if characters.roles[seen] is :sign { characters.bytes_of(seen, seen + 1) == sign.bytes }
+    }
+
+    if characters.roles[at] is :sign and characters.slice(Span { start: at, end: at + 1 }) != sign {
+      return true
     }
   }
 
-  signs.size > 1
+  false
 }
 
 // Returns none if the signs before a word also touch another word.

@@ -102,9 +102,7 @@ pub fn whole_words(characters: Characters, covered: [Size]) -> Span? {
 // at their edges stays where it is, so "red, green" becomes "green, red".
 pub fn pair_to_swap(characters: Characters, one: [Size], other: [Size]) -> (Span, Span)? {
   proved require is_coverage(characters, one) and is_coverage(characters, other)
-  claim if result is some((first, second)) {
-    signs.strands_no_sign(characters.roles, first, second)
-  }
+  claim if result is some((first, second)) { signs.strands_no_sign(characters, first, second) }
 
   claim if result is some((first, second)) { is_swappable(characters.roles, first, second) }
 
