@@ -22,6 +22,7 @@ pub type Mark {
   claim changes.is_safe(@layout.characters(), @kind, @range, @replacement)
   claim changes.is_allowed(@layout.characters(), @request)
   claim changes.carries_out(@layout.characters(), @request, @kind, @range, @replacement)
+  claim targets.is_shown_by(@layout, @request, @highlights)
 
 // `range` counts in the old text. `text` is the whole new text, and `selection` counts in that. An
 // empty selection is a cursor.
@@ -52,7 +53,7 @@ pub fn read_stroke(layout: Layout, points: [Point]) -> Reading {
 }
 
 fn target_of(layout: Layout, points: [Point]) -> Target fails Reason {
-  claim if succeeds { changes.is_allowed(layout.characters(), result.request) }
+  claim if succeeds { result.fits(layout) }
 
   bounds = geometry.bounds_of(points) else fail :malformed
   line_height = layout.line_height_near(bounds) else fail :off_text

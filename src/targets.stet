@@ -20,8 +20,27 @@ pub type Reason =
 
 pub data Target { request: Request, highlights: List<Rect> }
 
+// What every target has to satisfy.
+pub spec fn Target.fits(self, layout: Layout) -> Bool {
+  changes.is_allowed(layout.characters(), @request) and is_shown_by(layout, @request, @highlights)
+}
+
+// A preview always has a highlight. If there's text to delete, select or move, it's on that text.
+pub spec fn is_shown_by(layout: Layout, request: Request, highlights: [Rect]) -> Bool {
+  not highlights.is_empty() and match request {
+    :delete(span) | :select(span) => if layout.rects_of(span) returns rects {
+      identical(highlights, rects)
+    }
+    :swap(first, second) => if layout.rects_of(first) returns one
+        and layout.rects_of(second) returns other {
+      identical(highlights, one + other)
+    }
+    :split(_) | :join(_) | :point_at(_) => true
+  }
+}
+
 pub fn under_scribble(layout: Layout, points: [Point], bounds: Rect) -> Target fails Reason {
-  claim if succeeds { changes.is_allowed(layout.characters(), result.request) }
+  claim if succeeds { result.fits(layout) }
 
   var covered = List<Size>()
   for index, line in layout.lines() {
@@ -41,7 +60,7 @@ pub fn under_scribble(layout: Layout, points: [Point], bounds: Rect) -> Target f
 
 pub fn inside_loop(layout: Layout, points: [Point], bounds: Rect) -> Target fails Reason {
   require not points.is_empty()
-  claim if succeeds { changes.is_allowed(layout.characters(), result.request) }
+  claim if succeeds { result.fits(layout) }
 
   closed = points + [points[0]]
   var covered = List<Size>()
@@ -60,7 +79,7 @@ pub fn inside_loop(layout: Layout, points: [Point], bounds: Rect) -> Target fail
 
 // A slash splits characters that touch, and joins those that have spaces between them.
 pub fn across_slash(layout: Layout, points: [Point], bounds: Rect) -> Target fails Reason {
-  claim if succeeds { changes.is_allowed(layout.characters(), result.request) }
+  claim if succeeds { result.fits(layout) }
 
   (line, x) = only_crossing(layout, points, bounds)
 
@@ -86,7 +105,7 @@ pub fn across_slash(layout: Layout, points: [Point], bounds: Rect) -> Target fai
 // Between two words, the insertion point is at the end of the first, where a comma would go.
 pub fn above_caret(layout: Layout, points: [Point], bounds: Rect) -> Target fails Reason {
   require not points.is_empty()
-  claim if succeeds { changes.is_allowed(layout.characters(), result.request) }
+  claim if succeeds { result.fits(layout) }
 
   apex = points.min_by(point => point.y) else never
   line = line_at_apex(layout, apex, bounds)
@@ -115,7 +134,7 @@ fn line_at_apex(layout: Layout, apex: Point, bounds: Rect) -> read Line fails Re
 }
 
 pub fn along_wave(layout: Layout, points: [Point], bounds: Rect) -> Target fails Reason {
-  claim if succeeds { changes.is_allowed(layout.characters(), result.request) }
+  claim if succeeds { result.fits(layout) }
 
   (line, _) = only_crossing(layout, points, bounds)
   (left, right) = lobes.pair(points, line.middle()) else fail :off_text

@@ -106,6 +106,15 @@ pub fn pair_to_swap(characters: Characters, one: [Size], other: [Size]) -> (Span
 
   claim if result is some((first, second)) { is_swappable(characters.roles, first, second) }
 
+  // No word moves that the wave missed.
+  claim if result is some((first, second)) {
+    every at, role in characters.roles {
+      if (first.has(at) or second.has(at)) and not role.is_blank and role is not :sign {
+        any hit in one + other { share_a_word(characters.roles, at, hit) }
+      }
+    }
+  }
+
   claim if result is some((first, second)) {
     any at in one { first.has(at) or second.has(at) }
   }
