@@ -31,4 +31,17 @@ pub type Proofreader = proofreader.Proofreader
 pub type Outcome = proofreader.Outcome
 
 // Reads a stroke by itself, against the layout that was on show while it was drawn.
-pub fn read_stroke(shown: Layout, points: [Point]) -> Reading { marks.read_stroke(shown, points) }
+pub fn read_stroke(shown: Layout, points: [Point]) -> Reading {
+  claim identical(result, marks.read_stroke(shown, points))
+
+  // A mark can be applied to the layout that it was read against, and to no other.
+  claim if result is :mark(mark) { mark.apply(shown) succeeds }
+  claim every other: Layout {
+    if result is :mark(mark) and other != shown { mark.apply(other) fails _ }
+  }
+
+  // A stroke that has no points, or a point that's nowhere, is never a mark.
+  claim if not geometry.is_well_formed(points) { result is :ink(:malformed) }
+
+  marks.read_stroke(shown, points)
+}

@@ -51,8 +51,14 @@ internal fn Rect.distance_to(self, other: Rect) -> F64 {
 
 internal fn Point.as_rect(self) -> Rect { Rect { left: @x, top: @y, right: @x, bottom: @y } }
 
+pub spec fn is_well_formed(points: [Point]) -> Bool {
+  not points.is_empty() and every point in points { point.x.is_finite() and point.y.is_finite() }
+}
+
 // Returns none if there are no points, or one of them isn't finite.
 pub fn bounds_of(points: [Point]) -> Rect? {
+  claim if result is not none { is_well_formed(points) }
+
   var bounds = (try points.first()).as_rect()
   for point in points {
     if not point.as_rect().is_valid() { return none }
