@@ -35,13 +35,31 @@ pub type Proofreader {
     if stroke.reading is :mark(mark) { @is_current and identical(mark.layout, @layout) }
   }
 
+  // A waiting mark is what its own stroke means.
+  claim every stroke in @held {
+    if stroke.reading is :mark(_) and marks.read_stroke(@layout, stroke.points) returns reading {
+      identical(stroke.reading, reading)
+    }
+  }
+
   // Only the caller can say what's on show.
   claim every pub method except [set_layout] {
     identical(@layout, old @layout) and (old @is_current or not @is_current)
   }
 
+// The points of each stroke that hasn't been handed back, oldest first. If the pen is down, the
+// last one is still being drawn.
+pub spec fn Proofreader.strokes(self) -> [List<Point>] {
+  finished = @held.items().map(stroke => stroke.points)
+  if @drawing is some(drawing) { finished + [drawing.points] } else { finished }
+}
+
+pub spec fn Proofreader.is_pen_down(self) -> Bool { @drawing is not none }
+
 // `pause` is how long a mark is previewed before it's applied.
 pub fn Proofreader.new(shown: Layout, pause: Duration = 500ms) -> Proofreader {
+  claim result.strokes().is_empty() and not result.is_pen_down()
+
   Proofreader { pause, layout: shown }
 }
 
@@ -49,6 +67,7 @@ pub fn Proofreader.new(shown: Layout, pause: Duration = 500ms) -> Proofreader {
 // one that you turn down. If the layout differs, every mark so far becomes ink.
 pub fn Proofreader.set_layout(edit self, shown: Layout) {
   claim if shown != old @layout { identical(@layout, shown) and @preview() is none }
+  claim identical(@strokes(), (old self).strokes()) and @is_pen_down() == (old self).is_pen_down()
 
   if shown != @layout {
     outdate(edit @held, edit @drawing)
@@ -60,6 +79,8 @@ pub fn Proofreader.set_layout(edit self, shown: Layout) {
 
 // If the pen was already down, its earlier stroke becomes ink.
 pub fn Proofreader.pen_down(edit self, point: Point, now: Duration) {
+  claim identical(@strokes(), (old self).strokes() + [[point]]) and @is_pen_down()
+
   @pen_cancel()
   is_writing = @trail is some(trail)
     and now < trail.until
@@ -72,10 +93,20 @@ pub fn Proofreader.pen_down(edit self, point: Point, now: Duration) {
 
 // This does nothing while the pen is up, so a hovering pen can be reported too.
 pub fn Proofreader.pen_move(edit self, point: Point) {
+  spec before = (old self).strokes()
+  spec last = before.size - 1
+  claim @is_pen_down() == (old self).is_pen_down()
+  claim identical(
+    @strokes(),
+    if @is_pen_down() { before.with_item_at(last, before[last] + [point]) } else { before },
+  )
+
   if edit @drawing is some(drawing) { drawing.points.push(point) }
 }
 
 pub fn Proofreader.pen_up(edit self, now: Duration) {
+  claim identical(@strokes(), (old self).strokes()) and not @is_pen_down()
+
   drawing = @drawing.take() else return
   reading = @reading_of(drawing)
   due = now + @pause
@@ -85,6 +116,8 @@ pub fn Proofreader.pen_up(edit self, now: Duration) {
 
 // Ends the stroke as ink, for when the system takes the pen away.
 pub fn Proofreader.pen_cancel(edit self) {
+  claim identical(@strokes(), (old self).strokes()) and not @is_pen_down()
+
   drawing = @drawing.take() else return
   @trail = none
   @held.push_back(Held { points: drawing.points, reading: :ink(:interrupted), due: 0s })
@@ -121,6 +154,15 @@ pub fn Proofreader.poll(edit self, now: Duration) -> Outcome? {
     (old @held).first() is some(oldest) and identical(points, oldest.points)
   }
 
+  // An outcome is for the oldest stroke, and no other stroke is touched.
+  spec before = (old self).strokes()
+  claim if result is none { identical(self, old self) } else { identical(@strokes(), before[1..]) }
+  claim @is_pen_down() == (old self).is_pen_down()
+
+  // A finished stroke comes back at once if it's ink, and otherwise exactly when its pause is over.
+  claim (result is not none)
+    == ((old @held).first() is some(oldest) and (oldest.reading is :ink(_) or now >= oldest.due))
+
   // Once the text has changed, no other mark is applied to the old layout.
   claim if result is some(:edited(done)) and done.text != @layout.text() { not @is_current }
 
@@ -153,6 +195,11 @@ fn trail_of(shown: Layout, points: [Point], until: Duration) -> Trail? {
 // This is done at once, and not when a stroke is settled, since the text may scroll away and back.
 fn outdate(edit held: Deque<Held>, edit drawing: Drawing?) {
   claim every stroke in held { stroke.reading is :ink(_) }
+  claim identical(
+    held.items().map(stroke => stroke.points),
+    (old held).items().map(stroke => stroke.points),
+  )
+  claim identical(drawing?.points, (old drawing)?.points)
 
   for edit stroke in held { stroke.demote(:outdated) }
   if edit drawing is some(stroke) and stroke.veto is none { stroke.veto = :outdated }
