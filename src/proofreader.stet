@@ -35,10 +35,20 @@ pub type Proofreader {
     if stroke.reading is :mark(mark) { @is_current and identical(mark.layout, @layout) }
   }
 
+  // Nor can the stroke under the pen become one while the layout is behind the text.
+  claim if @drawing is some(drawing) and drawing.veto is none { @is_current }
+
   // A waiting mark is what its own stroke means.
   claim every stroke in @held {
     if stroke.reading is :mark(_) and marks.read_stroke(@layout, stroke.points) returns reading {
       identical(stroke.reading, reading)
+    }
+  }
+
+  // A stroke that's been outdated stays so, even if its layout comes back.
+  claim every pub method except [poll] {
+    every index in 0..(old self).strokes().size {
+      if @may_edit(index) { (old self).may_edit(index) }
     }
   }
 
@@ -56,6 +66,12 @@ pub spec fn Proofreader.strokes(self) -> [List<Point>] {
 
 pub spec fn Proofreader.is_pen_down(self) -> Bool { @drawing is not none }
 
+// False if the stroke at this position in `strokes` is sure to come back as ink.
+pub spec fn Proofreader.may_edit(self, index: Int) -> Bool {
+  if @held.items().get(index) is some(stroke) { return stroke.reading is :mark(_) }
+  index == @held.size and @drawing is some(drawing) and drawing.veto is none
+}
+
 // `pause` is how long a mark is previewed before it's applied.
 pub fn Proofreader.new(shown: Layout, pause: Duration = 500ms) -> Proofreader {
   claim result.strokes().is_empty() and not result.is_pen_down()
@@ -67,6 +83,10 @@ pub fn Proofreader.new(shown: Layout, pause: Duration = 500ms) -> Proofreader {
 // one that you turn down. If the layout differs, every mark so far becomes ink.
 pub fn Proofreader.set_layout(edit self, shown: Layout) {
   claim if shown != old @layout { identical(@layout, shown) and @preview() is none }
+  claim if shown != old @layout {
+    every index: Int { not @may_edit(index) }
+  }
+
   claim identical(@strokes(), (old self).strokes()) and @is_pen_down() == (old self).is_pen_down()
 
   if shown != @layout {
@@ -164,7 +184,17 @@ pub fn Proofreader.poll(edit self, now: Duration) -> Outcome? {
     == ((old @held).first() is some(oldest) and (oldest.reading is :ink(_) or now >= oldest.due))
 
   // Once the text has changed, no other mark is applied to the old layout.
-  claim if result is some(:edited(done)) and done.text != @layout.text() { not @is_current }
+  claim if result is some(:edited(done)) and done.text != @layout.text() {
+    not @is_current and every index: Int { not @may_edit(index) }
+  }
+
+  // An outdated stroke is never an edit, now or later.
+  claim if result is some(:edited(_)) { (old self).may_edit(0) }
+  claim if result is not none {
+    every index in 0..@strokes().size {
+      if @may_edit(index) { (old self).may_edit(index + 1) }
+    }
+  }
 
   if @time_to_next(now) != 0s { return none }
   stroke = try @held.pop_front()
@@ -184,7 +214,7 @@ pub fn Proofreader.poll(edit self, now: Duration) -> Outcome? {
 
 fn Proofreader.reading_of(self, drawing: Drawing) -> Reading {
   if drawing.veto is some(reason) { return :ink(reason) }
-  if @is_current { marks.read_stroke(@layout, drawing.points) } else { :ink(:outdated) }
+  marks.read_stroke(@layout, drawing.points)
 }
 
 fn trail_of(shown: Layout, points: [Point], until: Duration) -> Trail? {
@@ -195,6 +225,7 @@ fn trail_of(shown: Layout, points: [Point], until: Duration) -> Trail? {
 // This is done at once, and not when a stroke is settled, since the text may scroll away and back.
 fn outdate(edit held: Deque<Held>, edit drawing: Drawing?) {
   claim every stroke in held { stroke.reading is :ink(_) }
+  claim if drawing is some(stroke) { stroke.veto is not none }
   claim identical(
     held.items().map(stroke => stroke.points),
     (old held).items().map(stroke => stroke.points),
