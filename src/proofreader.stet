@@ -66,6 +66,10 @@ pub spec fn Proofreader.strokes(self) -> [List<Point>] {
 
 pub spec fn Proofreader.is_pen_down(self) -> Bool { @drawing is not none }
 
+pub spec fn Proofreader.shown(self) -> Layout { @layout }
+
+pub spec fn Proofreader.is_behind(self) -> Bool { not @is_current }
+
 // False if the stroke at this position in `strokes` is sure to come back as ink.
 pub spec fn Proofreader.may_edit(self, index: Int) -> Bool {
   if @held.items().get(index) is some(stroke) { return stroke.reading is :mark(_) }

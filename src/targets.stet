@@ -121,6 +121,8 @@ pub fn above_caret(layout: Layout, points: [Point], bounds: Rect) -> Target fail
 fn line_at_apex(layout: Layout, apex: Point, bounds: Rect) -> read Line fails Reason {
   var nearby = List<(F64, Size)>()
   for index, line in layout.lines() {
+    invariant every found in nearby { found.1 < index }
+
     tip = (apex.y - line.middle()) / line.height()
     feet = (bounds.bottom - line.middle()) / line.height()
     beside = max(max(line.bounds.left - apex.x, apex.x - line.bounds.right), 0.0) / line.height()
