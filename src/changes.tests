@@ -82,3 +82,20 @@ test "a change that would regroup characters is refused" {
   expect swapped("|a| |🇺|b🇸🇪") == "🇺 ab🇸🇪"
   expect swapped("|🇺| |a|🇸🇪") is none
 }
+
+test "a deletion leaves no space before any closing punctuation" {
+  for mark in ".,;:!?…،؛؟।。、，；：！？)]\}」".chars {
+    expect deleted("it sat |down|{mark} so") == "it sat{mark} so"
+  }
+}
+
+test "a deletion leaves no space after any opening punctuation" {
+  for mark in "¿¡([\{「".chars { expect deleted("so {mark}|big| cat") == "so {mark}cat" }
+}
+
+test "a deletion leaves no space inside any kind of quotation mark" {
+  for mark in "\"'“”‘’«»‹›".chars {
+    expect deleted("so {mark}|big| cat") == "so {mark}cat"
+    expect deleted("it sat |down|{mark} so") == "it sat{mark} so"
+  }
+}

@@ -14,6 +14,8 @@ expect Characters.new("").offsets == [0]
 expect Characters.new("e\u{301}🇸🇪👩‍👩‍👧\r\n").offsets == [0, 3, 11, 29, 31]
 
 expect words_of("Don't pay 3.14, señor.") == ["Don't", "pay", "3.14", ",", "señor", "."]
+expect words_of("don’t pay 1,000 to a_b") == ["don’t", "pay", "1,000", "to", "a_b"]
+expect words_of("a.b 1, 2 a,1") == ["a", ".", "b", "1", ",", "2", "a", ",", "1"]
 expect words_of("a well-known 'fact'") == ["a", "well", "-", "known", "'", "fact", "'"]
 expect words_of("co\u{ad}op\u{200b}shop") == ["co\u{ad}op", "shop"]
 expect words_of("猫がdog🙂 שלום") == ["猫", "が", "dog", "🙂", "שלום"]

@@ -25,6 +25,13 @@ test "running a little way into the next word doesn't mark it" {
   expect meant("cats are wonderful", "     ~~~~~") == "are"
 }
 
+test "an overshoot may be one letter, or a third of a word, and no more" {
+  expect meant("wonderful of", "~~~~~~~~~~~") == "wonderful"
+  expect meant("wonderful kitten", "~~~~~~~~~~~~") == "wonderful"
+  expect meant("wonderful kitten", "~~~~~~~~~~~~~") is none
+  expect meant("wonderful cat dog", "~~~~~~~~~~~   ~") is none
+}
+
 test "punctuation is marked only if it's covered" {
   expect meant("yes, please", "~~~") == "yes"
   expect meant("yes, please", "~~~~") == "yes,"

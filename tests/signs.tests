@@ -63,7 +63,8 @@ test "a swap works the same from right to left" {
 }
 
 test "a hyphen is a sign only where it starts a number" {
-  (head, hyphen) = (each("", "a ", "a\u{200b}", "(", "a \"", "t:\"", "说“"), each("-", "\u{2011}"))
+  (head, hyphen) =
+    (each("", "a ", "a\u{200b}", "(", "a \"", "t:\"", "说“"), each("-", "\u{2010}", "\u{2011}"))
   expect swapped("{head}{hyphen}|50| |only|") == "{head}only {hyphen}50"
   expect swapped("pages 30{hyphen}|50| |only|") == "pages 30{hyphen}only 50"
   expect swapped("the \"top\"{hyphen}|50| |only|") == "the \"top\"{hyphen}only 50"

@@ -1,4 +1,4 @@
-import proofmarks { Rect }
+import proofmarks { CharRect, Layout, Rect }
 import ./pen { at, by_hand, grid, highlights, outcome, placed, right_to_left, slash, through }
 
 test "a slash splits a word and joins across a space, whoever draws it" {
@@ -50,6 +50,20 @@ test "a slash is ink if it has no one gap" {
   // The direction changes at this gap, so it's both after the b and after the ב.
   mixed = placed("abאב", [(0.0, 1.0), (1.0, 1.0), (3.0, 1.0), (2.0, 1.0)])
   expect outcome(mixed, slash(2.0)) == "ink: ambiguous"
+}
+
+test "a join never removes a direction mark or a zero-width space" {
+  expect outcome(grid("to {each("\u{200e}", "\u{200b}")} day"), slash(3.0)) == "ink: ambiguous"
+}
+
+test "a join doesn't work where a line wraps" {
+  rects = [(0, 0.0, 0.0), (1, 10.0, 0.0), (2, 20.0, 0.0), (3, 0.0, 20.0)].map(
+    ((offset, left, top)) => {
+      CharRect { offset, rect: Rect { left, top, right: left + 10.0, bottom: top + 20.0 } }
+    }
+  )
+
+  expect outcome(Layout.new("to a", rects), slash(each(1.9, 2.5))) == "ink: off_text"
 }
 
 test "a slash beside the text, or in a tab, is ink" {

@@ -80,6 +80,12 @@ test "a wave that doesn't divide two words is ink" {
   expect outcome(grid("yes ... no"), wave(0.0, 3.5, 7.0)) == "ink: ambiguous"
 }
 
+test "a phrase with a comma or a quotation mark inside it doesn't move" {
+  mark = each(",", ";", ":", "!", "?", "\"", "’", ")")
+  expect swapped("|red{mark} blue| |green|") == "ink: ambiguous"
+  expect swapped("|green| |red{mark} blue|") == "ink: ambiguous"
+}
+
 test "a wave that misses a word is ink" {
   expect outcome(grid("the cat"), wave(4.0, 7.5, 10.0)) == "ink: off_text"
   expect outcome(grid("the cat"), wave(0.0, 3.5, 7.0, middle: 1.2)) == "ink: off_text"
