@@ -87,6 +87,10 @@ pub fn Proofreader.new(shown: Layout, pause: Duration = 500ms) -> Proofreader {
 // one that you turn down. If the layout differs, every mark so far becomes ink.
 pub fn Proofreader.set_layout(edit self, shown: Layout) {
   claim if shown != old @layout { identical(@layout, shown) and @preview() is none }
+  claim if shown == old @layout {
+    identical(@held, old @held) and identical(@drawing, old @drawing)
+  }
+
   claim if shown != old @layout {
     every index: Int { not @may_edit(index) }
   }
@@ -104,6 +108,11 @@ pub fn Proofreader.set_layout(edit self, shown: Layout) {
 // If the pen was already down, its earlier stroke becomes ink.
 pub fn Proofreader.pen_down(edit self, point: Point, now: Duration) {
   claim identical(@strokes(), (old self).strokes() + [[point]]) and @is_pen_down()
+
+  // A stroke that comes after a pause, on a current layout, is free to be a mark.
+  claim if old @is_current and not (old @trail is some(trail) and now < trail.until) {
+    @may_edit(@held.size)
+  }
 
   @pen_cancel()
   is_writing = @trail is some(trail)
@@ -130,6 +139,13 @@ pub fn Proofreader.pen_move(edit self, point: Point) {
 
 pub fn Proofreader.pen_up(edit self, now: Duration) {
   claim identical(@strokes(), (old self).strokes()) and not @is_pen_down()
+
+  // Unless it's been ruled out, a stroke means what it would by itself, and waits out the pause.
+  claim if old @drawing is some(drawing) and drawing.veto is none {
+    @held.last() is some(stroke)
+      and identical(stroke.reading, marks.read_stroke(@layout, drawing.points))
+      and stroke.due == now + @pause
+  }
 
   drawing = @drawing.take() else return
   reading = @reading_of(drawing)

@@ -67,6 +67,33 @@ test "quick marks that are far apart are separate" {
     == ["selection: {sentence}", "deletion: the big cat sat on the mat"]
 }
 
+test "a second stroke is writing if it starts within one and a half line heights, in any direction" {
+  (across, down) = each((1.0, 0.0), (-1.0, 0.0), (0.0, 1.0), (0.0, -1.0))
+  (lines, wanted) = each((1.45, "ink: handwriting"), (1.55, "selection: {sentence}"))
+  var reader = Proofreader.new(grid(sentence))
+  draw(edit reader, oval(3.5, 7.5, 0.0, 1.0), 0s)
+  reader.pen_down(at(5.5 + across * (2.0 + 2.0 * lines), 0.5 + down * (0.5 + lines)), 300ms)
+  expect settled(edit reader, 1s) == [wanted]
+}
+
+test "a second stroke is writing until the very end of the pause" {
+  (start, wanted) = each((699ms, "ink: handwriting"), (700ms, "selection: {sentence}"))
+  var reader = Proofreader.new(grid(sentence))
+  draw(edit reader, oval(3.5, 7.5), 0s)
+  reader.pen_down(at(5.0, 0.5), start)
+  expect settled(edit reader, 1s) == [wanted]
+}
+
+test "an edit of the text outdates the stroke under the pen, even if it's turned down" {
+  var reader = Proofreader.new(grid(sentence))
+  draw(edit reader, zigzag(4.0, 7.0), 0s)
+  begin(edit reader, zigzag(23.0, 26.0), 300ms)
+  expect settled(edit reader, 700ms) == ["deletion: the cat sat on the old mat"]
+  reader.set_layout(grid(sentence))
+  reader.pen_up(800ms)
+  expect settled(edit reader, 2s) == ["ink: outdated"]
+}
+
 test "an edit of the text outdates the marks that are waiting behind it" {
   var reader = Proofreader.new(grid(sentence))
   draw(edit reader, zigzag(4.0, 7.0), 0s)
