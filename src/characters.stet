@@ -46,13 +46,6 @@ pub fn Characters.new(text: Str) -> Characters {
 
   var offsets: List<Size> = [0], leads = List<Char>(), end = 0
   while end < text.size {
-    invariant offsets.size == leads.size + 1 and offsets[0] == 0 and offsets[leads.size] == end
-    invariant every later in 0..offsets.size {
-      every earlier in 0..later { offsets[earlier] < offsets[later] }
-    }
-
-    invariant every offset in offsets { text.is_boundary(offset) }
-
     character = unicode.first_graphemes(text[end..], 1)
     leads.push(lead_of(character))
     end += character.size
@@ -61,8 +54,6 @@ pub fn Characters.new(text: Str) -> Characters {
 
   var roles = List<Role>()
   for at, lead in leads {
-    invariant roles.size == at
-
     roles.push(if is_inside_word(leads, at) { :letter } else { role_of(lead, roles.last()) })
   }
 

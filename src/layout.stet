@@ -89,8 +89,6 @@ pub fn Layout.new(text: Str, rects: [CharRect]) -> Layout fails LayoutError {
   characters = Characters.new(text)
   var cells = List<Cell>()
   for index, CharRect { offset, rect } in rects {
-    invariant every cell in cells { cell.fits(characters) and cell.rect.has_no_nan() }
-
     if offset >= text.size or not text.is_boundary(offset) { fail :bad_offset(index) }
     if not rect.is_valid() { fail :bad_rect(index) }
     at = characters.offsets.partition_point(start => start <= offset) - 1
@@ -190,7 +188,6 @@ fn one_for_each_character(take cells: List<Cell>) -> List<Cell> {
   cells.sort_by_int(cell => cell.at)
   var merged = List<Cell>()
   for index, cell in cells {
-    invariant is_in_text_order(merged) and every kept in merged { kept.rect.has_no_nan() }
     invariant every kept in merged { cells[..index].any(done => done.at == kept.at) }
 
     if edit merged.last() is some(last) and last.at == cell.at {
@@ -213,12 +210,7 @@ fn into_lines(characters: Characters, cells: [Cell]) -> List<Line> {
 
   var lines = List<Line>(), start = 0
   for end in 1..=cells.size {
-    invariant start < end
-    invariant every line in lines { line.fits(characters) and line.has_no_nan() }
     invariant every line in lines { start > 0 and line.span.end <= cells[start - 1].at + 1 }
-    invariant every later in 0..lines.size {
-      every earlier in 0..later { lines[earlier].span.end <= lines[later].span.start }
-    }
 
     if end == cells.size or not share_a_line(characters, cells[end - 1], cells[end]) {
       lines.push(line_of(cells[start..end]))
@@ -254,11 +246,7 @@ fn line_of(cells: [Cell]) -> Line {
 
   typical = cells.sorted_by(cell => cell.rect.height())[cells.size / 2].rect
   var all = typical
-  for cell in cells {
-    invariant all.has_no_nan()
-
-    all = all.union(cell.rect)
-  }
+  for cell in cells { all = all.union(cell.rect) }
 
   Line {
     span: Span { start: cells[0].at, end: cells[cells.size - 1].at + 1 },

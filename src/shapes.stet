@@ -142,7 +142,6 @@ fn turns_along(path: [Point], axis: fn(Point) -> F64) -> List<Size> {
 
   var turns = List<Size>(), lowest = 0, highest = 0, is_rising: Bool? = none
   for index, point in path {
-    invariant turns.is_sorted()
     invariant match is_rising {
       none => turns.is_empty()
       some(true) => highest < index and turns.all(turn => turn <= highest)

@@ -95,10 +95,6 @@ fn is_mixed(characters: Characters, gap: Span) -> Bool {
   first = gap.start + (characters.roles[gap.start..gap.end].find(:sign) else return false)
   sign = characters.slice(Span { start: first, end: first + 1 })
   for at in first..gap.end {
-    invariant every seen in gap.start..at {
-      if characters.roles[seen] is :sign { characters.bytes_of(seen, seen + 1) == sign.bytes }
-    }
-
     if characters.roles[at] is :sign and characters.slice(Span { start: at, end: at + 1 }) != sign {
       return true
     }

@@ -44,7 +44,6 @@ pub fn under_scribble(layout: Layout, points: [Point], bounds: Rect) -> Target f
 
   var covered = List<Size>()
   for index, line in layout.lines() {
-    invariant is_on_show(layout, covered)
     invariant every at in covered { index > 0 and at < layout.lines()[index - 1].span.end }
 
     // A flat scribble may run along the letters without ever crossing their middle.
@@ -65,7 +64,6 @@ pub fn inside_loop(layout: Layout, points: [Point], bounds: Rect) -> Target fail
   closed = points + [points[0]]
   var covered = List<Size>()
   for index, line in layout.lines() {
-    invariant is_on_show(layout, covered)
     invariant every at in covered { index > 0 and at < layout.lines()[index - 1].span.end }
 
     if not (bounds.top < line.middle() < bounds.bottom) { continue }

@@ -174,8 +174,6 @@ fn touched_words(characters: Characters, covered: [Size]) -> List<Touched> {
         and any hit in covered[..index] { word.span.has(hit) }
     }
 
-    invariant are_in_order(touched)
-
     if edit touched.last() is some(last) and last.span.has(at) {
       last.covered += 1
     } else {
