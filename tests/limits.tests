@@ -123,3 +123,10 @@ test "a mark that's far larger than its text is ambiguous" {
   expect reading(through([at(-4.9, 0.0)] + step + [at(11.9, 1.0)]), "the cat") == "swap"
   expect reading(through([at(-5.1, 0.0)] + step + [at(12.1, 1.0)]), "the cat") == "ambiguous"
 }
+
+// The longer a narrow scribble is, the more it looks like a slash that's drawn with a tremor.
+test "a stroke that has the shapes of two marks is ambiguous" {
+  column = "a\n".repeat(9)
+  expect reading(scratch(0.0, 1.0, 0.0, 4.0, legs: 16), column) == "deletion"
+  expect reading(scratch(0.0, 1.0, 0.0, 9.0, legs: 36), column) == "ambiguous"
+}
