@@ -103,6 +103,8 @@ pub fn Layout.new(text: Str, rects: [CharRect]) -> Layout fails LayoutError {
 // only at \n or \r\n, and a tab takes one column.
 pub fn Layout.monospace(text: Str, column_width: F64, line_height: F64) -> Layout
     fails LayoutError {
+  claim if succeeds { result.text() == text }
+
   var rects = List<CharRect>(), offset = 0, column = 0.0, row = 0
   for character in unicode.graphemes(text) {
     if character.ends_with("\n") {

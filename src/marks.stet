@@ -83,6 +83,16 @@ pub fn Mark.apply(self, current: Layout) -> Edit fails Outdated {
     result.text.bytes == before[..@range.start] + @replacement.bytes + before[@range.end..]
   }
 
+  // The selection is what was looped, or else a cursor at the end of what changed.
+  claim if succeeds {
+    result.selection.end == @range.start + @replacement.size
+      and if @kind is :selection {
+        result.selection == @range
+      } else {
+        result.selection.start == result.selection.end
+      }
+  }
+
   // It never starts or ends inside a character.
   spec starts = current.characters().offsets
   claim if succeeds {

@@ -76,6 +76,14 @@ pub spec fn Proofreader.may_edit(self, index: Int) -> Bool {
   index == @held.size and @drawing is some(drawing) and drawing.veto is none
 }
 
+spec fn first_mark(held: [Held]) -> Mark? {
+  if held.first_where(stroke => stroke.reading is :mark(_))?.reading is some(:mark(mark)) {
+    mark
+  } else {
+    none
+  }
+}
+
 // `pause` is how long a mark is previewed before it's applied.
 pub fn Proofreader.new(shown: Layout, pause: Duration = 500ms) -> Proofreader {
   claim result.strokes().is_empty() and not result.is_pen_down()
@@ -140,6 +148,9 @@ pub fn Proofreader.pen_move(edit self, point: Point) {
 pub fn Proofreader.pen_up(edit self, now: Duration) {
   claim identical(@strokes(), (old self).strokes()) and not @is_pen_down()
 
+  // Lifting the pen doesn't change the preview.
+  claim identical(@preview(), (old self).preview())
+
   // Unless it's been ruled out, a stroke means what it would by itself, and waits out the pause.
   claim if old @drawing is some(drawing) and drawing.veto is none {
     @held.last() is some(stroke)
@@ -166,7 +177,20 @@ pub fn Proofreader.pen_cancel(edit self) {
 // Returns the mark that will be applied next if nothing else happens. If none is waiting, it's
 // what the stroke under the pen would mean if it ended here.
 pub fn Proofreader.preview(self) -> Mark? {
-  for stroke in @held {
+  claim identical(
+    result,
+    if first_mark(@held.items()) is some(mark) {
+      mark
+    } else if @drawing is some(drawing) and @reading_of(drawing) is :mark(mark) {
+      mark
+    } else {
+      none
+    },
+  )
+
+  for index, stroke in @held {
+    invariant first_mark(@held.items()[..index]) is none
+
     if stroke.reading is :mark(mark) { return mark }
   }
 
