@@ -2,6 +2,7 @@
 
 ## Open questions
 - What should swapping the two halves of `€20+£15` do? Leaving the signs that touch both between them would give `15+£€20`, which takes the `£` from its word. So where different signs run together between the two, the wave is ink, as ambiguous.
+- Should swapping the two halves of `#one#two` or `50%20%` be ink? The sign in the middle touches both words, so by the rule below it stays between them, which gives `two##one` and `20%%50`. But a reader would say that it belongs to one of them, and that this breaks rule 7.
 - Should more count as signs? The hyphens in `-$5`, `$-5` and `-.5` don't meet the rule below, and `٪` and `％` aren't on its list, so a swap leaves them behind. It also leaves the `$` of `$-5` or `$.50`, which touches no word.
 
 ## Rules that must always hold
