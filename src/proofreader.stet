@@ -94,6 +94,7 @@ pub fn Proofreader.new(shown: Layout, pause: Duration = 500ms) -> Proofreader {
 // Call this whenever the text changes or moves, and after each edit that changes the text, even
 // one that you turn down. If the layout differs, every mark so far becomes ink.
 pub fn Proofreader.set_layout(edit self, shown: Layout) {
+  claim @is_current
   claim if shown != old @layout { identical(@layout, shown) and @preview() is none }
   claim if shown == old @layout {
     identical(@held, old @held) and identical(@drawing, old @drawing)
@@ -136,6 +137,7 @@ pub fn Proofreader.pen_down(edit self, point: Point, now: Duration) {
 pub fn Proofreader.pen_move(edit self, point: Point) {
   spec before = (old self).strokes()
   spec last = before.size - 1
+  claim identical(@held, old @held) and @drawing?.veto == (old @drawing)?.veto
   claim @is_pen_down() == (old self).is_pen_down()
   claim identical(
     @strokes(),
@@ -157,6 +159,8 @@ pub fn Proofreader.pen_up(edit self, now: Duration) {
       and identical(stroke.reading, marks.read_stroke(@layout, drawing.points))
       and stroke.due == now + @pause
   }
+
+  claim if (old self).is_pen_down() and @trail is some(trail) { trail.until == now + @pause }
 
   drawing = @drawing.take() else return
   reading = @reading_of(drawing)
@@ -230,6 +234,14 @@ pub fn Proofreader.poll(edit self, now: Duration) -> Outcome? {
   // Once the text has changed, no other mark is applied to the old layout.
   claim if result is some(:edited(done)) and done.text != @layout.text() {
     not @is_current and every index: Int { not @may_edit(index) }
+  }
+
+  // Any other outcome outdates nothing.
+  claim if result is some(outcome)
+      and not (outcome is :edited(done) and done.text != @layout.text()) {
+    identical(@held.items(), (old @held).items()[1..])
+      and identical(@drawing, old @drawing)
+      and @is_current == old @is_current
   }
 
   // An outdated stroke is never an edit, now or later.
