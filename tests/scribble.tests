@@ -79,6 +79,11 @@ test "a scribble that has no clear range is ink" {
   expect outcome(grid("the cat"), zigzag(4.0, 30.0, legs: 40)) == "ink: ambiguous"
 }
 
+test "a scribble that trails off along the line is ink" {
+  trailing = zigzag(4.0, 7.0, legs: 10) + through([at(7.0, 0.85), at(8.0, 0.95), at(15.0, 0.95)])
+  expect outcome(grid("the big cat sat"), each(trailing, trailing.reversed())) == "ink: handwriting"
+}
+
 test "a W, a Z and a straight line aren't scribbles" {
   stroke = each(
     zigzag(0.0, 3.0, legs: 4),
