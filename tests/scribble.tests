@@ -112,3 +112,41 @@ test "a mark isn't applied once the text has changed or moved" {
   expect mark.apply(proofmarks.Layout.monospace("the big cat", 12.0, 20.0)) fails Outdated {}
   expect mark.apply(grid("the big cat")).text == "the cat"
 }
+
+// Scribbles over one or two stretches of a line. The pen comes in from afar, goes from one to the
+// other and trails off, all without turning back.
+test "a word that the pen only passes on its way to or from a scribble is never deleted" {
+  words = ["ant", "bee", "cat", "dog", "eel", "fox", "gnu", "hen", "jay", "owl", "pig", "ram"]
+  shown = grid(words.join(" "))
+  var rng = random.new(6), deletions = 0
+  for seed in 0..2000 {
+    first = rng.below(words.size - 2)
+    marked = [first, if rng.chance(0.3) { rng.between(first + 2, words.size - 1) } else { first }]
+    (top, bottom) = (0.05 + 0.2 * rng.float(), 0.75 + 0.2 * rng.float())
+    (before, after) = (any_run(edit rng), any_run(edit rng))
+    var stroke = through([at(4.0 * F64(first) - before, bottom), at(4.0 * F64(first), bottom)])
+    for index in Set.of(marked) {
+      left = 4.0 * F64(index)
+      stroke += through([stroke[stroke.size - 1], at(left, bottom)])
+      stroke += zigzag(left, left + 3.0, top, bottom, legs: 2 * rng.between(4, 7))
+    }
+
+    end = 4.0 * F64(marked[1]) + 3.0
+    stroke += through([at(end, bottom), at(end + after, bottom + 0.2 * (rng.float() - 0.5))])
+    reading = proofmarks.read_stroke(shown, by_hand(stroke, seed))
+    :mark(mark) = reading else continue
+    rest = mark.apply(shown).text
+    for index, word in words {
+      expect (rest, rest.contains(word)) == (rest, not marked.has(index))
+    }
+
+    deletions += 1
+  }
+
+  expect deletions >= 500
+}
+
+// In columns. Most are just the flick of a pen that lands or lifts.
+fn any_run(edit rng: random.Rng) -> F64 {
+  rng.float() * if rng.chance(0.7) { 1.5 } else { 20.0 }
+}
