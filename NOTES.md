@@ -19,7 +19,7 @@
 - Covering two thirds of a word marks all of it. Covering less of a single word scribbles out or selects just those letters.
 - Running a letter or up to a third of the way into the next word is ignored, if that's small beside the marked words. Going further, but not two thirds, is ambiguous.
 - A scribble or a loop may cover several lines, but is ambiguous if it skips a word on the way, even a hidden one, or is far larger than the text that it covers.
-- A scribble needs seven legs up and down, or six from side to side, or four if it's flat. A coil is handwriting.
+- A scribble needs seven legs up and down, or six from side to side, or four if it's flat. A coil is handwriting, and so is a scribble in which the pen runs on for more than about a line's height without turning back, be it at the start, in the middle or at the end.
 - A deletion leaves one space between words, and none before closing punctuation, after opening punctuation or at the end of a line. It keeps indentation unless the line is left empty, and keeps tabs and line breaks that aren't between the deleted words. Deleting letters from a word, or a lone hyphen, closes up.
 - A straight line through a word is ink.
 - A caret points up. Under a space, it gives the end of the word before. It may be up to a line's height beyond either end of a line, and a line with nothing on it takes no marks.

@@ -37,12 +37,19 @@ fn normalized(points: [Point], center: Point, line_height: F64) -> List<Point> {
 // and m has six. No letter is as flat as a word, though, so four flat ones are enough.
 fn is_scribble(path: [Point], size: Extent) -> Bool {
   fewest_sideways = if size.width >= 2.0 * size.height { 4 } else { 6 }
-  is_zigzag(path, point => point.y, 7) or is_zigzag(path, point => point.x, fewest_sideways)
+  is_zigzag(path, point => point.y, point => point.x, 7)
+    or is_zigzag(path, point => point.x, point => point.y, fewest_sideways)
 }
 
 // Joined-up writing goes up and down too. But a scribble repeats one motion, in legs that are tall,
 // even and nearly straight, while letters have tall stems and change from one curve to another.
-fn is_zigzag(path: [Point], axis: fn(Point) -> F64, fewest_legs: Int) -> Bool {
+// The legs run along `axis`, and follow one another along `across`.
+fn is_zigzag(
+  path: [Point],
+  axis: fn(Point) -> F64,
+  across: fn(Point) -> F64,
+  fewest_legs: Int,
+) -> Bool {
   require fewest_legs >= 2
 
   turns = turns_along(path, axis)
@@ -65,7 +72,25 @@ fn is_zigzag(path: [Point], axis: fn(Point) -> F64, fewest_legs: Int) -> Bool {
   // The sides of a long, flat loop are taut as well. But they bow apart, and legs that follow the
   // arc of a wrist bow together, so that their bends cancel.
   is_hollow = (bends.sum() / F64(bends.size)).abs() * typical > 0.18
-  typical >= 0.45 and is_even and is_taut and not is_hollow
+  typical >= 0.45 and is_even and is_taut and not is_hollow and is_steady(path.map(across), turns)
+}
+
+// A scribble advances by about as much on each swing there and back. If the pen runs on much
+// further before, between or after the swings, there's no telling whether the words that it passes
+// are meant. `places` has how far along each point is.
+fn is_steady(places: [F64], turns: [Size]) -> Bool {
+  require turns.size >= 3
+  proved require turns.is_sorted() and turns.all(turn => turn < places.size)
+
+  strides = List.filled_by(turns.size - 2, index => {
+    start = if index == 0 { 0 } else { turns[index] }
+    end = if index + 3 == turns.size { places.size - 1 } else { turns[index + 2] }
+    swing = places[start..=end]
+    (swing.max() else never) - (swing.min() else never)
+  })
+
+  typical = strides.sorted()[strides.size / 2]
+  strides.all(stride => stride <= 1.5 * typical + 1.0)
 }
 
 fn mean_size(values: [F64]) -> F64 { values.sum(value => value.abs()) / F64(values.size) }
