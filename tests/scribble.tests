@@ -62,6 +62,12 @@ test "a scribble deletes whole characters" {
   expect outcome(grid("a cafe\u{301} 👩‍👩‍👧 b"), zigzag(2.0, 8.6)) == "deletion: a []b"
 }
 
+test "an emoji is a word of its own, even if it's built on a digit or a letter" {
+  expect outcome(grid("1️⃣First step"), zigzag(2.0, 7.0)) == "deletion: 1️⃣[] step"
+  expect outcome(grid("ℹ️Note this"), zigzag(2.0, 6.0)) == "deletion: ℹ️[] this"
+  expect outcome(grid("1️⃣2️⃣3️⃣"), zigzag(0.0, 4.0)) == "deletion: []3️⃣"
+}
+
 test "a scribble leaves alone the lines that it only grazes" {
   expect outcome(grid("one\ntwo\nsix"), zigzag(0.0, 3.0, 0.7, 2.3)) == "deletion: one\n[]\nsix"
 }
