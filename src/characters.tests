@@ -80,3 +80,30 @@ test "of all code points, just the listed ones are signs after a word" {
     expect (number, Characters.new("5{code}").roles.has(:sign)) == (number, is_listed)
   }
 }
+
+fn with_property(name: Str) -> List<Char> {
+  ranges = unicode.property_ranges(name) else panic("no such property")
+  ranges.chunks(2).list().flat_map(range => {
+    List
+      .filled_by(range[1] - range[0] + 1, index => range[0] + index)
+      .filter_map(number => Char.of(u32(number)))
+  })
+}
+
+test "every emoji that Unicode has is a word by itself, whatever it touches" {
+  var all = with_property("Emoji_Presentation").map(code => "{code}")
+  for code in with_property("Emoji") { all.push("{code}\u{fe0f}") }
+  for key in "#*0123456789".chars { all += ["{key}\u{fe0f}\u{20e3}", "{key}\u{20e3}"] }
+
+  for emoji in all {
+    expect (emoji, Characters.new(emoji).roles) == (emoji, [:standalone])
+
+    // A skin tone is part of any character that it follows.
+    if unicode.grapheme_count("a{emoji}") == 1 { continue }
+    expect words_of("a{emoji}.5'{emoji}b") == ["a", emoji, ".", "5", "'", emoji, "b"]
+  }
+}
+
+test "a stray emoji selector doesn't make an emoji" {
+  expect Characters.new("$\u{fe0f}a\u{fe0f}b").roles == [:sign, :letter, :letter]
+}
