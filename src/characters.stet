@@ -118,7 +118,8 @@ pub fn Characters.widen(self, span: Span, over: Role) -> Span {
 }
 
 // Returns the code point that decides a character's role. That's the first one that isn't blank, so
-// that an accent which sits on a space isn't tidied away with it.
+// that an accent which sits on a space isn't tidied away with it. One emoji stands in for those
+// whose first code point would mislead.
 fn lead_of(character: Str) -> Char {
   require not character.is_empty()
 
@@ -126,9 +127,16 @@ fn lead_of(character: Str) -> Char {
   first = rest.next_char() else never
   if rest.is_empty() { return first }
 
-  // The emoji of a # key isn't a sign, so it goes by its keycap.
-  if first == '#' and rest.ends_with("\u{20e3}") { return '\u{20e3}' }
+  // An emoji such as 1️⃣, #️⃣ or ℹ️ isn't the digit, sign or letter that it's built on.
+  if rest.next_char() is some('\u{fe0f}' | '\u{20e3}') and has_emoji_form(first) { return '🙂' }
   character.char_list().first_where(code => not role_of(code, none).is_blank) else first
+}
+
+// The first and last code point of each range.
+const emoji_ranges = unicode.property_ranges("Emoji") else panic("Unicode has this property")
+
+fn has_emoji_form(code: Char) -> Bool {
+  emoji_ranges.chunks(2).any(range => range is [first, last] and first <= Int(code) <= last)
 }
 
 // Finds the punctuation that doesn't end a word, as in "don't" and "3.14", and soft hyphens.
@@ -196,6 +204,7 @@ fn role_of(lead: Char, previous: Role?) -> Role {
     '\t'..='\r' | '\u{85}' | '\u{2028}' | '\u{2029}' => return :hard_break
     '"' | '\'' | '“' | '”' | '‘' | '’' | '«' | '»' | '‹' | '›' => return quote_role(previous)
     '\u{200b}' => return :word_break
+    '◽' | '◾' | '\u{1f3fb}'..='\u{1f3ff}' => return :standalone  // Emoji in other categories.
     '¿' | '¡' => return :opening
     '.' | ',' | ';' | ':' | '!' | '?' | '…' | '،' | '؛' | '؟' | '।' => return :closing
     '。' | '、' | '，' | '；' | '：' | '！' | '？' => return :closing
