@@ -58,6 +58,13 @@ test "a scribble can delete one narrow word, a few letters or several lines" {
   expect outcome(grid("one\ntwo\nsix\nten"), zigzag(0.0, 3.0, 1.1, 2.9)) == "deletion: one\n[]\nten"
 }
 
+test "a deletion doesn't run the words beside it together" {
+  expect outcome(grid("one—two"), zigzag(3.0, 4.0)) == "deletion: one []two"
+  expect outcome(grid("cat🙂dog"), zigzag(3.0, 5.0)) == "deletion: cat []dog"
+  expect outcome(grid("50%—about—of it"), zigzag(3.0, 10.0)) == "deletion: 50% []of it"
+  expect outcome(grid("see www.example.com"), zigzag(4.0, 7.0)) == "deletion: see [].example.com"
+}
+
 test "a scribble deletes whole characters" {
   expect outcome(grid("a cafe\u{301} 👩‍👩‍👧 b"), zigzag(2.0, 8.6)) == "deletion: a []b"
 }
