@@ -63,7 +63,9 @@ pub spec fn carries_out(
   replacement: Str,
 ) -> Bool {
   match request {
-    :delete(marked) => kind is :deletion and removes_with_spaces(characters, marked, range)
+    :delete(marked) => kind is :deletion
+      and removes_with_spaces(characters, marked, range)
+      and (replacement == " " or joins_no_words(characters, range))
     :select(span) => kind is :selection and is_range_of(characters, span.start, span.end, range)
     :split(at) => kind is :split and is_range_of(characters, at, at, range)
     :join(spaces) => kind is :join and is_range_of(characters, spaces.start, spaces.end, range)
@@ -90,6 +92,25 @@ pub spec fn removes_with_spaces(characters: Characters, marked: Span, range: Ran
   every at in 0..characters.count() {
     is_removed = range.start <= characters.offsets[at] < range.end
     if marked.has(at) { is_removed } else { not is_removed or characters.roles[at] is :space }
+  }
+}
+
+// Taking out the range only brings two letters together if they were in one word, or had just a
+// hyphen between them.
+pub spec fn joins_no_words(characters: Characters, range: Range) -> Bool {
+  roles = characters.roles
+  every start in 1..roles.size {
+    every end in start..roles.size {
+      if is_range_of(characters, start, end, range)
+          and roles[start - 1] is :letter
+          and roles[end] is :letter {
+        removed = characters.bytes_of(start, end)
+        (every at in start..end { roles[at] is :letter })
+          or removed == "-".bytes
+          or removed == "\u{2010}".bytes
+          or removed == "\u{2011}".bytes
+      }
+    }
   }
 }
 

@@ -43,6 +43,28 @@ test "a deletion leaves one space between words" {
   expect deleted("use |the| .NET") == "use .NET"
 }
 
+test "two words stay a space apart, with their signs, whatever is deleted from between them" {
+  for before in ["one", "20", "50%", "C++"] {
+    for after in ["two", "5", "$5", "#tag"] {
+      for middle in ["—", "–", "/", ";", "(", "…", "--", "—so—", ", (", "/a b/"] {
+        pattern = "{before}|{middle}|{after}"
+        expect (pattern, deleted(pattern)) == (pattern, "{before} {after}")
+      }
+    }
+  }
+}
+
+test "what was a space away from a word stays so, unless it's punctuation that closes" {
+  for rest in ["two", "$5", "(a)", "-ish", "/or", ".txt", ".50"] {
+    for marked in ["old", "$", "a b", "🙂"] { expect deleted("so |{marked}|{rest}") == "so {rest}" }
+  }
+}
+
+test "a lone hyphen closes up, and so does a part of a word's signs" {
+  expect deleted("to|{each("-", "\u{2010}", "\u{2011}")}|day") == "today"
+  expect deleted("C|+|+") == "C+" and deleted("$|$|5") == "$5" and deleted("$|5,|k") == "$k"
+}
+
 test "a deletion leaves no space inside punctuation" {
   expect deleted("it sat |down|.") == "it sat."
   expect deleted("a (|big| cat)") == "a (cat)"

@@ -124,6 +124,11 @@ pub fn Mark.apply(self, current: Layout) -> Edit fails Outdated {
       and (result.replacement == "" or result.replacement == " ")
   }
 
+  // It doesn't run two words together.
+  claim if succeeds and @kind is :deletion and result.replacement == "" {
+    changes.joins_no_words(current.characters(), result.range)
+  }
+
   // In a swap, two runs of whole words change places, and what's between them is left there.
   spec characters = current.characters()
   claim if succeeds and @kind is :swap {
