@@ -22,7 +22,7 @@ pub fn with_stranded_spaces(characters: Characters, marked: Span) -> Span {
     // The line keeps its indentation, unless there's nothing left to indent.
     if next is :hard_break { spaced } else { Span { start: marked.start, end: spaced.end } }
   } else if has_space_before {
-    if next is :hard_break or (next is :closing and not has_space_after) {
+    if next is :hard_break or (closes(characters, spaced.end) and not has_space_after) {
       spaced
     } else if has_space_after {
       Span { start: spaced.start + 1, end: spaced.end }
@@ -36,13 +36,27 @@ pub fn with_stranded_spaces(characters: Characters, marked: Span) -> Span {
   }
 }
 
+// The dot in ".txt" or ".50" closes nothing.
+fn closes(characters: Characters, at: Size) -> Bool {
+  role_at(characters, at) is :closing
+    and not (role_at(characters, at + 1) is :letter
+      and characters.slice(Span { start: at, end: at + 1 }) == ".")
+}
+
 // Returns true if removing a span would run two words together. Removing letters from inside a
 // word, or one hyphen, is meant to close up.
 pub fn needs_a_space(characters: Characters, removed: Span) -> Bool {
-  role_at(characters, removed.start - 1) is :letter
-    and role_at(characters, removed.end) is :letter
-    and removed.size() > 1
+  require removed.end <= characters.count()
+
+  is_word_edge(role_at(characters, removed.start - 1), role_at(characters, removed.start))
+    and is_word_edge(role_at(characters, removed.end), role_at(characters, removed.end - 1))
     and characters.roles[removed.start..removed.end].any(role => role is not :letter)
+    and characters.slice(removed) is not "-" | "\u{2010}" | "\u{2011}"
+}
+
+// The character that's kept is a letter, or the sign of a word on its far side.
+fn is_word_edge(kept: Role, removed: Role) -> Bool {
+  kept is :letter or (kept is :sign and removed is not :sign and not removed.is_word)
 }
 
 // Each end of the text counts as a line break.

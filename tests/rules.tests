@@ -77,7 +77,10 @@ fn expect_characters_intact(before: Str, done: Edit) {
     :split | :join =>
       expect without_spaces(done.text) == without_spaces(before) and done.text != before
     :selection | :insertion_point => expect done.text == before
-    :deletion => expect done.text.size < before.size
+    :deletion => {
+      expect without_spaces(done.text).size < without_spaces(before).size
+      expect done.text.size < before.size or (replaced.size == 1 and done.replacement == " ")
+    }
   }
 }
 
