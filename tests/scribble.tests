@@ -65,6 +65,12 @@ test "a deletion doesn't run the words beside it together" {
   expect outcome(grid("see www.example.com"), zigzag(4.0, 7.0)) == "deletion: see [].example.com"
 }
 
+test "a deletion keeps the space outside a quotation, and leaves none inside it" {
+  expect outcome(grid("“up 50%”, he said"), zigzag(8.0, 9.0)) == "deletion: “up 50%”[] he said"
+  expect outcome(grid("“I was going—” he"), zigzag(7.0, 13.0)) == "deletion: “I was[]” he"
+  expect outcome(grid("said:“big cat”"), zigzag(6.0, 9.0)) == "deletion: said:“[]cat”"
+}
+
 test "a scribble deletes whole characters" {
   expect outcome(grid("a cafe\u{301} 👩‍👩‍👧 b"), zigzag(2.0, 8.6)) == "deletion: a []b"
 }
