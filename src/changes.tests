@@ -121,3 +121,40 @@ test "a deletion leaves no space inside any kind of quotation mark" {
     expect deleted("it sat |down|{mark} so") == "it sat{mark} so"
   }
 }
+
+test "a quotation is tidied alike, whatever it starts with, ends with or follows" {
+  for (open, close) in [
+    ("\"", "\""),
+    ("'", "'"),
+    ("“", "”"),
+    ("„", "“"),
+    ("«", "»"),
+    ("»", "«"),
+    ("\"'", "'\""),
+  ] {
+    for last in ["cat", "cat!", "50%", "C++", "cat—", "a*", "猫", "אב\u{200f}"] {
+      for tail in [" so", ", so", ")", ""] {
+        expect deleted("{open}up {last}{close}|;|{tail}") == "{open}up {last}{close}{tail}"
+      }
+
+      // A direction mark isn't drawn, so it can't end what's marked.
+      if last.ends_with("\u{200f}") { continue }
+      for tail in [" so", ", so", ")", ""] {
+        expect deleted("{open}up |{last}|{close}{tail}") == "{open}up{close}{tail}"
+      }
+    }
+
+    for head in ["", "so ", "(", "so—", "so:", "说："] {
+      for first in ["big", "$5", "猫"] {
+        expect deleted("{head}{open}|{first}| cat{close}") == "{head}{open}cat{close}"
+      }
+    }
+  }
+}
+
+test "a mark that's shaped to open or close does so where its place leaves a doubt" {
+  expect deleted("« oui »|,| dit") == "« oui » dit"
+  expect deleted("dit |(|« oui »") == "dit « oui »"
+  expect deleted("{each("说", "说，")}“|big| cat”")?.ends_with("“cat”") == true
+  expect deleted("Jr.'|s| hat") == "Jr.' hat"
+}
