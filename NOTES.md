@@ -21,6 +21,7 @@
 - A scribble or a loop may cover several lines, but is ambiguous if it skips a word on the way, even a hidden one, or is far larger than the text that it covers.
 - A scribble needs seven legs up and down, or six from side to side, or four if it's flat. A coil is handwriting, and so is a scribble in which the pen runs on for more than about a line's height without turning back, be it at the start, in the middle or at the end.
 - A deletion leaves one space between words, and none before closing punctuation, after opening punctuation or at the end of a line. It keeps indentation unless the line is left empty, and keeps tabs and line breaks that aren't between the deleted words. Deleting letters from a word, or a lone hyphen, closes up, but deleting anything else from between two words leaves a space, as in `one—two`. None is added beside an emoji or a script that's written without spaces. A dot with a letter or a digit straight after it, as in `.txt`, isn't closing punctuation here.
+- In tidying spaces, a quotation mark opens or closes by what's on each side of it, and by its shape where that leaves a doubt.
 - A straight line through a word is ink.
 - A caret points up. Under a space, it gives the end of the word before. It may be up to a line's height beyond either end of a line, and a line with nothing on it takes no marks.
 - A slash has to go right through one line, which an l doesn't. A join removes every space in the gap. It never removes a tab or a line break, and doesn't work where a line wraps.

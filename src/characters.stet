@@ -58,6 +58,7 @@ pub fn Characters.new(text: Str) -> Characters {
   }
 
   mark_signs(leads, edit roles)
+  settle_quotes(leads, edit roles)
   Characters { text, offsets, roles }
 }
 
@@ -202,7 +203,7 @@ fn role_of(lead: Char, previous: Role?) -> Role {
   match lead {
     'a'..='z' | 'A'..='Z' | '0'..='9' | '_' => return :letter
     '\t'..='\r' | '\u{85}' | '\u{2028}' | '\u{2029}' => return :hard_break
-    '"' | '\'' | '“' | '”' | '‘' | '’' | '«' | '»' | '‹' | '›' => return quote_role(previous)
+    _ if is_quote(lead) => return quote_role(previous)
     '\u{200b}' => return :word_break
     '◽' | '◾' | '\u{1f3fb}'..='\u{1f3ff}' => return :standalone  // Emoji in other categories.
     '¿' | '¡' => return :opening
@@ -224,9 +225,41 @@ fn role_of(lead: Char, previous: Role?) -> Role {
   }
 }
 
-// Languages disagree about which quotation mark opens, so that's judged by what comes before it.
+fn is_quote(lead: Char) -> Bool {
+  lead is '"' | '\'' | '“' | '”' | '‘' | '’' | '«' | '»' | '‹' | '›'
+}
+
+// Languages disagree about which quotation mark opens, so that's first judged by what comes before
+// it.
 fn quote_role(previous: Role?) -> Role {
   if previous is some(:letter | :standalone | :closing) { :closing } else { :opening }
+}
+
+// Corrects each run of quotation marks by what comes after it, as in `50%" so` and `said:"big`.
+fn settle_quotes(leads: [Char], edit roles: List<Role>) {
+  require roles.size == leads.size
+  claim roles.size == leads.size
+
+  var start = 0
+  while start < roles.size {
+    var end = start
+    while end < roles.size and (roles[end] is :invisible or is_quote(leads[end])) { end += 1 }
+    (before, after) = (roles.get(start - 1) else Role.space, roles.get(end) else Role.space)
+    could_close = not before.is_blank and before is not :opening
+    could_open = not after.is_blank and after is not :closing
+    starts_word = before is not :letter and (after.is_word or after is :sign)
+    follows_colon = leads.get(start - 1) is some(':' | '：')
+    for at in start..end {
+      if roles[at] is not :opening | :closing { continue }
+      if not could_open and (could_close or leads[at] is '”' | '’' | '»' | '›') {
+        roles[at] = :closing
+      } else if starts_word and (follows_colon or leads[at] is '“' | '‘' | '«' | '‹') {
+        roles[at] = :opening
+      }
+    }
+
+    start = end + 1
+  }
 }
 
 // Words in these scripts can't be found without a dictionary, so each character counts as one.
