@@ -86,6 +86,10 @@ test "a phrase with a comma or a quotation mark inside it doesn't move" {
   expect swapped("|green| |red{mark} blue|") == "ink: ambiguous"
 }
 
+test "a wave that takes in words on both sides of a tab is ink" {
+  expect swapped(each("|a\tbig| |cat|", "|big| |cat\tdog|")) == "ink: ambiguous"
+}
+
 test "a wave that misses a word is ink" {
   expect outcome(grid("the cat"), wave(4.0, 7.5, 10.0)) == "ink: off_text"
   expect outcome(grid("the cat"), wave(0.0, 3.5, 7.0, middle: 1.2)) == "ink: off_text"
