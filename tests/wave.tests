@@ -1,4 +1,8 @@
-import ./pen { at, by_hand, grid, highlights, outcome, right_to_left, swapped, through, wave }
+import proofmarks
+import random
+import ./pen {
+  placed, at, by_hand, grid, highlights, outcome, right_to_left, swapped, through, wave,
+}
 
 test "a wave swaps two words, whoever draws it" {
   square = [at(3.6, 0.0), at(7.5, 0.0), at(7.5, 1.0), at(13.4, 1.0)]
@@ -106,4 +110,36 @@ test "an N, an S, a tilde and a sloping line aren't waves" {
   for seed in 0..100 {
     expect outcome(grid("the cat"), by_hand(stroke, seed)) == "ink: handwriting"
   }
+}
+
+// The gaps are spaces, tabs, or line breaks after which the text goes on in the next column.
+test "every word that's wholly under a wave moves, or else the wave is ink" {
+  var rng = random.new(7), swaps = 0
+  for _ in 0..5000 {
+    var words = ["a", "be", "cat", "dove", "eagle", "falcon"]
+    rng.shuffle(edit words)
+    text = words.map(word => word + [" ", " ", "\t", "\n"][rng.below(4)]).join("")
+    shown = placed(text, List.filled_by(text.size, index => (F64(index), 1.0)))
+    from = 20.0 * rng.float()
+    divide = from + 2.0 + 6.0 * rng.float()
+    to = divide + 2.0 + 6.0 * rng.float()
+    :mark(mark) = proofmarks.read_stroke(shown, wave(from, divide, to)) else continue
+    expect not mark.replacement.contains("\t") and not mark.replacement.contains("\n")
+    swaps += 1
+
+    var start = 0
+    for word in words {
+      if from <= F64(start) and F64(start + word.size) <= to {
+        expect (text, mark.replacement.words().has(word)) == (text, true)
+      }
+
+      start += word.size + 1
+    }
+  }
+
+  expect swaps >= 200
+}
+
+test "a wave may run a little way past a tab" {
+  expect outcome(grid("big cat\twonderful"), wave(0.0, 3.5, 9.0)) == "swap: cat big[]\twonderful"
 }
