@@ -143,14 +143,30 @@ pub fn along_wave(layout: Layout, points: [Point], bounds: Rect) -> Target fails
   if min(left.bounds.height(), right.bounds.height()) < 0.25 * line.height() { fail :off_text }
 
   divide = (left.bounds.right + right.bounds.left) / 2.0
-  on_left = line.positions_between(left.bounds.left, divide)
-  on_right = line.positions_between(divide, right.bounds.right)
+  on_left = positions_level_with(layout, line, left.bounds.left, divide)
+  on_right = positions_level_with(layout, line, divide, right.bounds.right)
   if on_left.is_empty() or on_right.is_empty() { fail :off_text }
   (first, second) = words.pair_to_swap(layout.characters(), on_left, on_right) else fail :ambiguous
   prove any at in on_left { layout.shows(at) and (first.has(at) or second.has(at)) }
   highlights = layout.rects_of(first) + layout.rects_of(second)
   if not is_snug(bounds, highlights) { fail :ambiguous }
   Target { request: :swap(first, second), highlights }
+}
+
+// Returns the characters in a stretch of a line, and of those beside it, as beyond a tab.
+fn positions_level_with(layout: Layout, level: Line, left: F64, right: F64) -> List<Size> {
+  claim is_on_show(layout, result)
+
+  var covered = List<Size>()
+  for index, line in layout.lines() {
+    invariant every at in covered { index > 0 and at < layout.lines()[index - 1].span.end }
+
+    if line.bounds.top <= level.middle() <= line.bounds.bottom {
+      covered.append(line.positions_between(left, right))
+    }
+  }
+
+  covered
 }
 
 // Returns the line whose middle a stroke crosses, and where it does.

@@ -31,20 +31,23 @@ spec fn share_a_word(roles: [Role], one: Int, other: Int) -> Bool {
   one == other or every at in min(one, other)..=max(one, other) { roles.get(at) == :letter }
 }
 
-// Two pieces can change places if they're in order, and no other word is between them.
+// Two pieces can change places if they're in order, and no other word, tab or line break is between
+// them.
 pub spec fn is_swappable(roles: [Role], first: Span, second: Span) -> Bool {
   is_movable(roles, first)
     and is_movable(roles, second)
     and first.end <= second.start
-    and every at in first.end..second.start { not roles[at].is_word }
+    and every at in first.end..second.start {
+      not roles[at].is_word and roles[at] is not :hard_break
+    }
 }
 
-// A piece has whole words, and no comma, bracket or other mark that leans on a word.
+// A piece has whole words, and no tab, line break, or mark that leans on a word, such as a comma.
 spec fn is_movable(roles: [Role], piece: Span) -> Bool {
   piece.end <= roles.size
     and (any at in piece.start..piece.end { roles[at].is_word })
     and cuts_no_word(roles, piece)
-    and every at in piece.start..piece.end { roles[at] is not :opening | :closing }
+    and every at in piece.start..piece.end { roles[at] is not :opening | :closing | :hard_break }
 }
 
 spec fn cuts_no_word(roles: [Role], span: Span) -> Bool {
@@ -122,11 +125,12 @@ pub fn pair_to_swap(characters: Characters, one: [Size], other: [Size]) -> (Span
   var first = try movable_words(characters, one), second = try movable_words(characters, other)
   if second.start < first.start { swap(edit first, edit second) }
   between = try characters.roles.slice(first.end, second.start)
-  if between.any(role => role.is_word) { return none }
+  if between.any(role => role.is_word or role is :hard_break) { return none }
   signs.take_along(characters, first, second)
 }
 
 // Words with punctuation among them can't move, or a bracket could end up past its partner.
+// Nor can words with a tab among them, which would shift the columns.
 fn movable_words(characters: Characters, covered: [Size]) -> Span? {
   proved require is_coverage(characters, covered)
   claim if result is some(words) { signs.has_words_at_ends(characters.roles, words) }
@@ -137,7 +141,7 @@ fn movable_words(characters: Characters, covered: [Size]) -> Span? {
   roles = characters.roles[span.start..span.end]
   first = try roles.find_where(role => role.is_word)
   last = try roles.find_last_where(role => role.is_word)
-  if roles[first..last].any(role => role is :opening | :closing) { return none }
+  if roles[first..last].any(role => role is :opening | :closing | :hard_break) { return none }
   words = Span { start: span.start + first, end: span.start + last + 1 }
   if may_be_possessive(characters, words) { none } else { words }
 }
