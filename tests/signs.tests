@@ -54,6 +54,10 @@ test "a direction mark or a word joiner doesn't part a sign from its word" {
   expect swapped("|cat|{hidden}+|dog|") == "dog{hidden}+cat"
 }
 
+test "a number can't be swapped away from a sign that a hyphen or a point holds it to" {
+  expect swapped(each("|$-5|, |€-3|", "|$.50|, |€.75|")) == "ink: ambiguous"
+}
+
 test "a zero-width space parts a sign from a word" {
   expect swapped("|50%|\u{200b}|off|") == "off\u{200b}50%"
 }
