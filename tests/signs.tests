@@ -182,3 +182,29 @@ test "no wave takes a sign from its word, or parts two words that a sign ties" {
 
   expect swaps >= 1000
 }
+
+test "however a sign is held to its number, a swap moves both or neither" {
+  for sign in signs {
+    for link in ["", "−", "-", "\u{2010}", "\u{2011}", ".", ",", "-.", "\u{200e}-", "-\u{200e}"] {
+      for head in ["", "so ", "("] {
+        amount = "{sign}{link}50"
+        for pattern in [
+          "{head}|{amount}| |only|",
+          "{head}{sign}{link}|50| |only|",
+          "{head}|only| |{amount}|",
+          "{head}|only| {sign}{link}|50|",
+        ] {
+          after = swapped(pattern)
+          expect (pattern, after.contains(amount) or after == "ink: ambiguous") == (pattern, true)
+        }
+      }
+    }
+  }
+}
+
+test "a hyphen or a point holds no sign that's another word's, or that isn't before a number" {
+  expect swapped("|10%|-|20%|") == "20%-10%"
+  expect swapped("$.|get| |all|") == "$.all get"
+  expect swapped("$ .|50| |only|") == "$ .only 50"
+  expect swapped("|pay $-5| |now|") == "now pay $-5"
+}
