@@ -3,7 +3,7 @@
 ## Open questions
 - What should swapping the two halves of `€20+£15` do? Leaving the signs that touch both between them would give `15+£€20`, which takes the `£` from its word. So where different signs run together between the two, the wave is ink, as ambiguous.
 - Should swapping the two halves of `#one#two` or `50%20%` be ink? The sign in the middle touches both words, so by the rule below it stays between them, which gives `two##one` and `20%%50`. But a reader would say that it belongs to one of them, and that this breaks rule 7.
-- Should more count as signs? The hyphens in `-$5`, `$-5` and `-.5` don't meet the rule below, and `٪` and `％` aren't on its list, so a swap leaves them behind. It also leaves the `$` of `$-5` or `$.50`, which touches no word.
+- Should more count as signs? The hyphens in `-$5`, `$-5` and `-.5` don't meet the rule below, and `٪` and `％` aren't on its list, so a swap leaves them behind.
 
 ## Rules that must always hold
 1. A stroke that's handwriting, is ambiguous or misses the text changes nothing, and I get it back as I drew it.
@@ -30,7 +30,7 @@
 - A sign is any currency symbol, or one of `% ‰ ° # @ + −`. So is a hyphen (also U+2010 or U+2011) that has a digit after it, and before it a blank, opening punctuation or the start of the text. For this, a quotation mark opens unless it follows a letter or a digit, or is a `”`, `’`, `»` or `›` that follows a word or closing punctuation.
 - Signs that are written against just one word move with it in a swap, whether or not the wave reaches them, and the preview takes them in. Those that touch both of the things being swapped stay between them, as in `cat+dog`, but are ambiguous if they differ, as in `€20+£15`. If signs tie a word that would move to one that wouldn't, as in `20°C`, the wave is ambiguous.
 - A direction mark or a word joiner doesn't part a sign from its word, but a zero-width space does.
-- A sign that touches no word is like any other punctuation, except that such a `°` is a word. Every mark but the wave takes a sign for a character of its own.
+- A sign that touches no word is like any other punctuation, except that such a `°` is a word, and that a number can't be swapped away from the sign in `$-5`, `$.50` or `€,50`: the wave is ambiguous. Every mark but the wave takes a sign for a character of its own.
 - After an edit of the text, the cursor is at the end of what changed.
 - A stroke that starts within the pause, and within one and a half line heights of the last stroke, makes both of them ink. So wait for a caret to settle before writing the missing word.
 - An edit of the text outdates every other mark that's waiting or being drawn. Laying out the same text in the same places outdates nothing.

@@ -70,6 +70,13 @@ pub fn Characters.slice(self, span: Span) -> Str {
   @text[@offsets[span.start]..@offsets[span.end]]
 }
 
+// Returns the code point that decides the role of the character at this position.
+pub fn Characters.lead_at(self, at: Size) -> Char {
+  require at < @count()
+
+  lead_of(@slice(Span { start: at, end: at + 1 }))
+}
+
 // The bytes from one character up to another.
 pub spec fn Characters.bytes_of(self, start: Int, end: Int) -> [u8] {
   if 0 <= start <= end <= @count() { @text.bytes[@offsets[start]..@offsets[end]] } else { [] }
@@ -177,12 +184,14 @@ fn is_sign(leads: [Char], roles: [Role], at: Size) -> Bool {
   require at < roles.size and roles.size == leads.size
 
   if roles[at] is not :symbol | :standalone { return false }
-  match leads[at] {
-    '%' | '‰' | '°' | '#' | '@' | '+' | '−' => true
-    '-' | '\u{2010}' | '\u{2011}' => is_minus(leads, roles, at)
-    else => unicode.category(leads[at]) is :currency_symbol
-  }
+  if is_hyphen(leads[at]) { is_minus(leads, roles, at) } else { is_listed_sign(leads[at]) }
 }
+
+pub fn is_listed_sign(lead: Char) -> Bool {
+  lead is '%' | '‰' | '°' | '#' | '@' | '+' | '−' or unicode.category(lead) is :currency_symbol
+}
+
+pub fn is_hyphen(lead: Char) -> Bool { lead is '-' | '\u{2010}' | '\u{2011}' }
 
 // Tells the hyphen in "-5" from those in "3-5" and "-v".
 fn is_minus(leads: [Char], roles: [Role], at: Size) -> Bool {
