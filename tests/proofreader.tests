@@ -1,5 +1,5 @@
 import proofmarks { Layout, Proofreader }
-import ./pen { at, begin, caret, draw, grid, oval, through, zigzag }
+import ./pen { at, begin, caret, draw, grid, oval, slash, through, zigzag }
 
 const sentence = "the big cat sat on the old mat"
 
@@ -47,6 +47,15 @@ test "a caret that gets a crossbar is an A" {
   expect settled(edit reader, 750ms) == ["ink: handwriting"]
   reader.pen_up(800ms)
   expect settled(edit reader, 2s) == ["ink: handwriting"]
+}
+
+test "a slash that gets a crossbar is a T, even if something touches the page in between" {
+  var reader = Proofreader.new(grid(sentence))
+  draw(edit reader, slash(5.0), 0s)
+  reader.pen_down(at(20.0, 5.0), 250ms)
+  if each(true, false) { reader.pen_up(260ms) } else { reader.pen_cancel() }
+  draw(edit reader, through([at(4.0, -0.1), at(6.0, -0.1)]), 300ms)
+  expect settled(edit reader, 2s)[0] == "ink: handwriting"
 }
 
 test "a loop that comes straight after a letter is an O, until the pen has paused" {
