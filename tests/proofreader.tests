@@ -1,4 +1,5 @@
 import proofmarks { Layout, Proofreader }
+import random
 import ./pen { at, begin, caret, draw, grid, oval, slash, through, zigzag }
 
 const sentence = "the big cat sat on the old mat"
@@ -150,4 +151,43 @@ test "a stroke that never ends is ink, and a hovering pen is ignored" {
   begin(edit reader, zigzag(4.0, 7.0), 2s)
   reader.pen_cancel()
   expect settled(edit reader, 3s) == ["ink: interrupted", "ink: interrupted"]
+}
+
+// A loop around one of four words, which are too far apart for a stroke to continue another's.
+data Looped { word: Int, start: Duration, is_canceled: Bool }
+
+fn continues(later: Looped, earlier: Looped) -> Bool {
+  later.word == earlier.word and not earlier.is_canceled and later.start < earlier.start + 1200ms
+}
+
+test "among any strokes, a mark is writing just when it and another are close in place and time" {
+  var rng = random.new(8), marks = 0
+  for _ in 0..500 {
+    var reader = Proofreader.new(grid("cat       ".repeat(4)), pause: 1s)
+    var strokes = List<Looped>(), outcomes = List<Text>(), now = 0s
+    for _ in 0..8 {
+      stroke = Looped { word: rng.below(4), start: now, is_canceled: rng.chance(0.2) }
+      begin(edit reader, oval(10.0 * F64(stroke.word) - 0.5, 10.0 * F64(stroke.word) + 3.5), now)
+      if stroke.is_canceled { reader.pen_cancel() } else { reader.pen_up(now + 200ms) }
+      strokes.push(stroke)
+      now += 100ms * rng.between(2, 8)
+      if rng.chance(0.5) { outcomes += settled(edit reader, now) }
+    }
+
+    outcomes += settled(edit reader, now + 1s)
+    for index, stroke in strokes {
+      is_writing = strokes[..index].any(earlier => continues(stroke, earlier))
+        or strokes[index + 1..].any(later => continues(later, stroke))
+      if stroke.is_canceled {
+        expect outcomes[index] == "ink: interrupted"
+      } else if is_writing {
+        expect outcomes[index] == "ink: handwriting"
+      } else {
+        expect outcomes[index].starts_with("selection")
+        marks += 1
+      }
+    }
+  }
+
+  expect marks >= 1000
 }
