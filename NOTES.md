@@ -32,5 +32,5 @@
 - A direction mark or a word joiner doesn't part a sign from its word, but a zero-width space does.
 - A sign that touches no word is like any other punctuation, except that such a `°` is a word, and that a number can't be swapped away from the sign in `$-5`, `$.50` or `€,50`: the wave is ambiguous. Every mark but the wave takes a sign for a character of its own.
 - After an edit of the text, the cursor is at the end of what changed.
-- A stroke that starts within the pause, and within one and a half line heights of the last stroke, makes both of them ink. So wait for a caret to settle before writing the missing word.
+- A stroke that starts within an earlier one's pause, and within one and a half line heights of it, makes both of them ink, whatever was drawn in between. A stroke that was interrupted has no pause. So wait for a caret to settle before writing the missing word.
 - An edit of the text outdates every other mark that's waiting or being drawn. Laying out the same text in the same places outdates nothing.

@@ -13,10 +13,14 @@ pub type Outcome = edited(Edit) | ink(List<Point>, Reason)
 type Drawing { points: List<Point>, veto: Reason? }
 
 // A finished stroke that hasn't been handed back. If it's a mark, it waits until `due`.
-type Held { points: List<Point>, reading: Reading, due: Duration }
+type Held { points: List<Point>, reading: Reading, due: Duration, trail: Trail? }
 
-// Where and until when a new stroke would be a continuation of the last one.
+// Where and until when a new stroke would be a continuation of an earlier one.
 type Trail { bounds: Rect, reach: F64, until: Duration }
+
+fn Trail.is_continued_by(self, start: Point, now: Duration) -> Bool {
+  now < @until and @bounds.distance_to(start.as_rect()) <= @reach
+}
 
 // How far apart the strokes of a handwritten phrase can be, in line heights.
 const writing_reach = 1.5
@@ -28,7 +32,7 @@ pub type Proofreader {
   is_current: Bool = true,  // False from an edit of the text until the next `set_layout`.
   drawing: Drawing? = none,
   held: Deque<Held> = Deque(),
-  trail: Trail? = none,
+  trails: List<Trail> = [],  // Those of recent strokes, even if they've been handed back.
 }
   // No mark is waiting unless it was made against the layout that's on show.
   claim every stroke in @held {
@@ -119,16 +123,27 @@ pub fn Proofreader.pen_down(edit self, point: Point, now: Duration) {
   claim identical(@strokes(), (old self).strokes() + [[point]]) and @is_pen_down()
 
   // A stroke that comes after a pause, on a current layout, is free to be a mark.
-  claim if old @is_current and not (old @trail is some(trail) and now < trail.until) {
+  claim if old @is_current and every trail in old @trails { now >= trail.until } {
     @may_edit(@held.size)
   }
 
-  @pen_cancel()
-  is_writing = @trail is some(trail)
-    and now < trail.until
-    and trail.bounds.distance_to(point.as_rect()) <= trail.reach
+  // If it continues any earlier stroke, both are ink. Every other waiting stroke is left as it was.
+  claim every trail in old @trails {
+    if trail.is_continued_by(point, now) { not @may_edit(@held.size) }
+  }
 
-  if is_writing and edit @held.last() is some(previous) { previous.demote(:handwriting) }
+  claim every index, stroke in (old @held).items() {
+    if stroke.is_continued_by(point, now) {
+      not @may_edit(index)
+    } else {
+      identical(@held.items()[index], stroke)
+    }
+  }
+
+  @pen_cancel()
+  demote_continued(edit @held, point, now)
+  @trails.retain(trail => now < trail.until)
+  is_writing = @trails.any(trail => trail.is_continued_by(point, now))
   veto: Reason? = if is_writing { :handwriting } else if @is_current { none } else { :outdated }
   @drawing = Drawing { points: [point], veto }
 }
@@ -160,22 +175,31 @@ pub fn Proofreader.pen_up(edit self, now: Duration) {
       and stroke.due == now + @pause
   }
 
-  claim if (old self).is_pen_down() and @trail is some(trail) { trail.until == now + @pause }
+  claim if (old self).is_pen_down() and @held.last()?.trail is some(trail) {
+    trail.until == now + @pause and identical(@trails, old @trails + [trail])
+  } else {
+    identical(@trails, old @trails)
+  }
 
   drawing = @drawing.take() else return
   reading = @reading_of(drawing)
   due = now + @pause
-  @trail = trail_of(@layout, drawing.points, due)
-  @held.push_back(Held { points: drawing.points, reading, due })
+  trail = trail_of(@layout, drawing.points, due)
+  if trail is some(left) { @trails.push(left) }
+  @held.push_back(Held { points: drawing.points, reading, due, trail })
 }
 
-// Ends the stroke as ink, for when the system takes the pen away.
+// Ends the stroke as ink, for when the system takes the pen away. No later stroke continues it.
 pub fn Proofreader.pen_cancel(edit self) {
   claim identical(@strokes(), (old self).strokes()) and not @is_pen_down()
 
   drawing = @drawing.take() else return
-  @trail = none
-  @held.push_back(Held { points: drawing.points, reading: :ink(:interrupted), due: 0s })
+  @held.push_back(Held {
+    points: drawing.points,
+    reading: :ink(:interrupted),
+    due: 0s,
+    trail: none,
+  })
 }
 
 // Returns the mark that will be applied next if nothing else happens. If none is waiting, it's
@@ -278,6 +302,40 @@ fn trail_of(shown: Layout, points: [Point], until: Duration) -> Trail? {
   Trail { bounds, reach: writing_reach * try shown.line_height_near(bounds), until }
 }
 
+// The marks that a new stroke continues were the start of some writing.
+fn demote_continued(edit held: Deque<Held>, start: Point, now: Duration) {
+  claim identical(
+    held.items().map(stroke => stroke.points),
+    (old held).items().map(stroke => stroke.points),
+  )
+
+  claim every index, stroke in (old held).items() {
+    becomes(stroke, held.items()[index], start, now)
+  }
+
+  for index in 0..held.size {
+    invariant held.size == (old held).size
+    invariant every at, stroke in (old held).items() {
+      if at < index {
+        becomes(stroke, held.items()[at], start, now)
+      } else {
+        identical(held.items()[at], stroke)
+      }
+    }
+
+    if held[index].is_continued_by(start, now) { held[index].demote(:handwriting) }
+  }
+}
+
+// What a new stroke does to one that's waiting.
+spec fn becomes(before: Held, after: Held, start: Point, now: Duration) -> Bool {
+  if before.is_continued_by(start, now) {
+    after.reading is :ink(_) and identical(after.points, before.points)
+  } else {
+    identical(after, before)
+  }
+}
+
 // This is done at once, and not when a stroke is settled, since the text may scroll away and back.
 fn outdate(edit held: Deque<Held>, edit drawing: Drawing?) {
   claim every stroke in held { stroke.reading is :ink(_) }
@@ -290,6 +348,10 @@ fn outdate(edit held: Deque<Held>, edit drawing: Drawing?) {
 
   for edit stroke in held { stroke.demote(:outdated) }
   if edit drawing is some(stroke) and stroke.veto is none { stroke.veto = :outdated }
+}
+
+fn Held.is_continued_by(self, start: Point, now: Duration) -> Bool {
+  @trail is some(trail) and trail.is_continued_by(start, now)
 }
 
 fn Held.demote(edit self, reason: Reason) {
