@@ -32,6 +32,10 @@ test "a caret follows text that runs from right to left" {
     == [Rect { left: 30.0, top: 0.0, right: 30.0, bottom: 20.0 }]
 }
 
+test "a caret on the left of a lone Hebrew letter points after it" {
+  expect outcome(grid("א"), caret(0.0)) == "insertion_point: א[]"
+}
+
 test "a caret that misses the text is ink" {
   stroke = each(caret(10.0), caret(3.5, tip: 1.5), caret(3.5, tip: 0.1, height: 0.7))
   expect outcome(grid("the cat"), stroke) == "ink: off_text"
