@@ -61,3 +61,19 @@ test "a v, a tick, an n and a 7 aren't carets" {
 
   expect outcome(grid("the cat"), stroke) == "ink: handwriting"
 }
+
+test "in any script, a line of one letter has the same ends as a longer one" {
+  count = each(1, 2, 3)
+  for letter in "אوܐހߊࠀࡀ𞤀𐴀".chars {
+    text = "{letter}".repeat(count)
+    expect outcome(right_to_left(text), caret(0.0)) == "insertion_point: {text}[]"
+    expect outcome(right_to_left(text), caret(F64(count))) == "insertion_point: []{text}"
+  }
+
+  // Arabic digits go from left to right.
+  for letter in "aжαक7٧?".chars {
+    text = "{letter}".repeat(count)
+    expect outcome(grid(text), caret(0.0)) == "insertion_point: []{text}"
+    expect outcome(grid(text), caret(F64(count))) == "insertion_point: {text}[]"
+  }
+}
