@@ -276,3 +276,10 @@ fn is_written_without_spaces(lead: Char) -> Bool {
   lead == 'ー'
     or unicode.script(lead) is :han | :hiragana | :katakana | :thai | :lao | :khmer | :myanmar
 }
+
+// Knows the letters of the scripts that are in use today.
+pub fn is_right_to_left(lead: Char) -> Bool {
+  unicode.is_letter(lead)
+    and unicode.script(lead) is :hebrew | :arabic | :syriac | :thaana | :nko | :samaritan | :mandaic
+      | :adlam | :hanifi_rohingya
+}

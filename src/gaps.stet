@@ -1,6 +1,6 @@
 // Finds the gap between characters that a pen was aimed at.
 
-import ./characters { Characters, Role, Span, is_whole_gap }
+import ./characters { Characters, Role, Span, is_right_to_left, is_whole_gap }
 import ./layout { Cell, Line }
 
 pub data Gap {
@@ -59,8 +59,13 @@ fn gap_before(characters: Characters, line: Line, index: Size) -> Gap? {
   proved require line.fits(characters)
   claim if result is some(gap) { gap.fits(characters.roles) }
 
-  if index == 0 { return line_end(line, line.cells[0], is_left: true) }
-  if index == line.cells.size { return line_end(line, line.cells[index - 1], is_left: false) }
+  if index == 0 {
+    return line_end(characters, line, line.cells[0], is_left: true)
+  }
+
+  if index == line.cells.size {
+    return line_end(characters, line, line.cells[index - 1], is_left: false)
+  }
 
   (left, right) = (line.cells[index - 1], line.cells[index])
   blanks = Span { start: min(left.at, right.at) + 1, end: max(left.at, right.at) }
@@ -72,13 +77,21 @@ fn gap_before(characters: Characters, line: Line, index: Size) -> Gap? {
   Gap { blanks, start_x, end_x, is_line_end: false }
 }
 
-fn line_end(line: Line, outermost: Cell, is_left: Bool) -> Gap? {
+fn line_end(characters: Characters, line: Line, outermost: Cell, is_left: Bool) -> Gap? {
+  require outermost.at < characters.count()
+
   is_first = outermost.at == line.span.start
   is_last = outermost.at + 1 == line.span.end
   if not (is_first or is_last) { return none }
 
-  // A line of one character doesn't show its direction, and is taken to go from left to right.
-  at = if is_first and (is_left or not is_last) { line.span.start } else { line.span.end }
+  // A line of one character doesn't show its direction, so that's taken from the script.
+  is_start = if is_first and is_last {
+    is_left != is_right_to_left(characters.lead_at(outermost.at))
+  } else {
+    is_first
+  }
+
+  at = if is_start { line.span.start } else { line.span.end }
   x = if is_left { outermost.rect.left } else { outermost.rect.right }
   Gap { blanks: Span { start: at, end: at }, start_x: x, end_x: x, is_line_end: true }
 }
