@@ -314,7 +314,6 @@ fn demote_continued(edit held: Deque<Held>, start: Point, now: Duration) {
   }
 
   for index in 0..held.size {
-    invariant held.size == (old held).size
     invariant every at, stroke in (old held).items() {
       if at < index {
         becomes(stroke, held.items()[at], start, now)

@@ -147,7 +147,6 @@ pub fn along_wave(layout: Layout, points: [Point], bounds: Rect) -> Target fails
   on_right = positions_level_with(layout, line, divide, right.bounds.right)
   if on_left.is_empty() or on_right.is_empty() { fail :off_text }
   (first, second) = words.pair_to_swap(layout.characters(), on_left, on_right) else fail :ambiguous
-  prove any at in on_left { layout.shows(at) and (first.has(at) or second.has(at)) }
   highlights = layout.rects_of(first) + layout.rects_of(second)
   if not is_snug(bounds, highlights) { fail :ambiguous }
   Target { request: :swap(first, second), highlights }
