@@ -156,5 +156,6 @@ test "a mark that's shaped to open or close does so where its place leaves a dou
   expect deleted("« oui »|,| dit") == "« oui » dit"
   expect deleted("dit |(|« oui »") == "dit « oui »"
   expect deleted("{each("说", "说，")}“|big| cat”")?.ends_with("“cat”") == true
+  expect deleted("“如下：”|他| so") == "“如下：” so"
   expect deleted("Jr.'|s| hat") == "Jr.' hat"
 }

@@ -262,7 +262,9 @@ fn settle_quotes(leads: [Char], edit roles: List<Role>) {
       if roles[at] is not :opening | :closing { continue }
       if not could_open and (could_close or leads[at] is '”' | '’' | '»' | '›') {
         roles[at] = :closing
-      } else if starts_word and (follows_colon or leads[at] is '“' | '‘' | '«' | '‹') {
+      } else if starts_word and leads[at] is '“' | '‘' | '«' | '‹' {
+        roles[at] = :opening
+      } else if starts_word and follows_colon and leads[at] is not '”' | '’' {
         roles[at] = :opening
       }
     }
