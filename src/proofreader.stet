@@ -56,6 +56,9 @@ pub type Proofreader {
     }
   }
 
+  // Nothing but a new stroke, or the end of one, changes what can be continued.
+  claim every pub method except [pen_down, pen_up] { identical(@trails, old @trails) }
+
   // Only the caller can say what's on show.
   claim every pub method except [set_layout] {
     identical(@layout, old @layout) and (old @is_current or not @is_current)
@@ -139,6 +142,9 @@ pub fn Proofreader.pen_down(edit self, point: Point, now: Duration) {
       identical(@held.items()[index], stroke)
     }
   }
+
+  // No stroke is forgotten before its pause is over.
+  claim identical(@trails, (old @trails).filter(trail => now < trail.until))
 
   @pen_cancel()
   demote_continued(edit @held, point, now)
