@@ -2,8 +2,12 @@
 
 ## Open questions
 - What should swapping the two halves of `€20+£15` do? Leaving the signs that touch both between them would give `15+£€20`, which takes the `£` from its word. So where different signs run together between the two, the wave is ink, as ambiguous.
-- Should swapping the two halves of `#one#two` or `50%20%` be ink? The sign in the middle touches both words, so by the rule below it stays between them, which gives `two##one` and `20%%50`. But a reader would say that it belongs to one of them, and that this breaks rule 7.
-- Should more count as signs? The hyphens in `-$5`, `$-5` and `-.5` don't meet the rule below, and `٪` and `％` aren't on its list, so a swap leaves them behind.
+- Should a swap be ink where one sign touches both words, but plainly belongs to one? By the rule below it stays between them, so `#one#two` becomes `two##one`. In Chinese and Japanese this is ordinary text: `50%左右` becomes `左右%50`. A reader would say that both break rule 7.
+- Should more count as a word's sign? Each of these swaps follows the rules below, and leaves wrong amounts in a line that looks right: `-$5, $3` becomes `-$3, $5`, `-.5, .7` becomes `-.7, .5`, `$(5), €(3)` becomes `$(3), €(5)`, and `20 €, 15 £` becomes `15 €, 20 £`, even with no-break spaces. `٪` and `％` stay behind too. The safer choice is to make them ink.
+- Should a swap that runs two words together be ink? Swapping the last two of `hello🙂 world` gives `helloworld 🙂`. It's allowed, since turning `3个5` into `35个` may be just what's meant.
+- Should a word that's partly hidden be ambiguous? If only `wonder` of `wonderful` is on show, scribbling it out deletes the whole word, and the preview can highlight only that part. That suits a word that's clipped, but not one that runs on into folded text.
+- Should a scribble from side to side count only what it crosses more than once? One leg may be up to 60% longer than the others, and the words under its end are deleted too.
+- Should deleting a stray mark from inside a word close up? Only a hyphen does, so `one—two` becomes `one two`, but `ca.t` becomes `ca t`.
 
 ## Rules that must always hold
 1. A stroke that's handwriting, is ambiguous or misses the text changes nothing, and I get it back as I drew it.
@@ -19,9 +23,9 @@
 - Covering two thirds of a word marks all of it. Covering less of a single word scribbles out or selects just those letters.
 - Running a letter or up to a third of the way into the next word is ignored, if that's small beside the marked words. Going further, but not two thirds, is ambiguous.
 - A scribble or a loop may cover several lines, but is ambiguous if it skips a word on the way, even a hidden one, or is far larger than the text that it covers.
-- A scribble needs seven legs up and down, or six from side to side, or four if it's flat. A coil is handwriting, and so is a scribble in which the pen runs on for more than about a line's height without turning back, be it at the start, in the middle or at the end.
-- A deletion leaves one space between words, and none before closing punctuation, after opening punctuation or at the end of a line. It keeps indentation unless the line is left empty, and keeps tabs and line breaks that aren't between the deleted words. Deleting letters from a word, or a lone hyphen, closes up, but deleting anything else from between two words leaves a space, as in `one—two`. None is added beside an emoji or a script that's written without spaces. A dot with a letter or a digit straight after it, as in `.txt`, isn't closing punctuation here.
-- In tidying spaces, a quotation mark opens or closes by what's on each side of it, and by its shape where that leaves a doubt.
+- A scribble needs seven legs up and down, or six from side to side, or four if it's flat. A coil is handwriting, and so is a scribble that jumps ahead by more than about a line's height in one swing, or has a lead-in or a tail that long.
+- A deletion leaves one space between words, and none before closing punctuation, after opening punctuation or at the end of a line. It keeps indentation unless the line is left empty, and keeps tabs and line breaks that aren't between the deleted words. Deleting letters from a word, or a lone hyphen, closes up, but deleting anything else from between two words leaves a space, as in `one—two`. None is added beside an emoji or a script that's written without spaces.
+- Tidying removes only the spaces that a deletion strands. It leaves those that already followed a word that stays, or came before punctuation, and those beyond a direction mark. A dot with a letter or a digit straight after it, as in `.txt`, closes nothing. A quotation mark opens or closes by what's on each side of it, and by its shape where that leaves a doubt.
 - A straight line through a word is ink.
 - A caret points up. Under a space, it gives the end of the word before. It may be up to a line's height beyond either end of a line, and a line with nothing on it takes no marks. A line of one character goes from left to right, unless that's a letter of a living right-to-left script.
 - A slash has to go right through one line, which an l doesn't. A join removes every space in the gap. It never removes a tab or a line break, and doesn't work where a line wraps.
@@ -32,5 +36,5 @@
 - A direction mark or a word joiner doesn't part a sign from its word, but a zero-width space does.
 - A sign that touches no word is like any other punctuation, except that such a `°` is a word, and that a number can't be swapped away from the sign in `$-5`, `$.50` or `€,50`: the wave is ambiguous. Every mark but the wave takes a sign for a character of its own.
 - After an edit of the text, the cursor is at the end of what changed.
-- A stroke that starts within an earlier one's pause, and within one and a half line heights of it, makes both of them ink, whatever was drawn in between. A stroke that was interrupted has no pause. So wait for a caret to settle before writing the missing word.
+- A stroke that starts within an earlier one's pause, and within one and a half line heights of it, makes both of them ink, whatever was drawn in between. So wait for a caret to settle before writing the missing word. A stroke that was interrupted has no pause.
 - An edit of the text outdates every other mark that's waiting or being drawn. Laying out the same text in the same places outdates nothing.

@@ -82,7 +82,8 @@ pub type Layout { page: Frozen<Page> }
 pub Layout is Equal
 
 // The rectangles may come in any order, and those within one character are merged. A character
-// that has none, or only one with no height, isn't on show and can't be marked.
+// that has none, or only one with no height, isn't on show. It's only marked as part of a
+// word that mostly is, or as a sign or a space that goes with one.
 pub fn Layout.new(text: Str, rects: [CharRect]) -> Layout fails LayoutError {
   claim if succeeds { result.text() == text }
 
