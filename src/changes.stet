@@ -1,6 +1,7 @@
 // Turns what a mark asks for into a change of the text.
 
 import unicode
+import ./amounts
 import ./characters { Characters, Span, is_whole_gap }
 import ./signs
 import ./spacing
@@ -51,6 +52,7 @@ pub spec fn is_allowed(characters: Characters, request: Request) -> Bool {
     :point_at(at) => at <= characters.count()
     :swap(first, second) => words.is_swappable(characters.roles, first, second)
       and signs.strands_no_sign(characters, first, second)
+      and amounts.leaves_nothing_behind(characters, first, second)
   }
 }
 

@@ -112,6 +112,13 @@ pub fn Characters.word_at(self, at: Size) -> Span {
   if @roles[at] is :letter { @widen(itself, over: :letter) } else { itself }
 }
 
+// A number is a word that starts with a digit.
+pub fn Characters.is_in_number(self, at: Size) -> Bool {
+  require at < @count()
+
+  @roles[at].is_word and unicode.is_digit(@lead_at(@word_at(at).start))
+}
+
 // Extends a span in both directions, for as long as the characters have the given role.
 pub fn Characters.widen(self, span: Span, over: Role) -> Span {
   require span.end <= @count()

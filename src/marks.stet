@@ -1,5 +1,6 @@
 // Reads one stroke as a mark, and applies a mark to the layout that it was made against.
 
+import ./amounts
 import ./changes { Kind, Range, Request }
 import ./geometry { Point, Rect }
 import ./layout { Layout }
@@ -145,6 +146,11 @@ pub fn Mark.apply(self, current: Layout) -> Edit fails Outdated {
   // Neither of them is cut off from a sign of its own, or takes one from another word.
   claim if succeeds and @kind is :swap {
     @request is :swap(first, second) and signs.strands_no_sign(characters, first, second)
+  }
+
+  // No number leaves behind a character that could be a part of its amount.
+  claim if succeeds and @kind is :swap {
+    @request is :swap(first, second) and amounts.leaves_nothing_behind(characters, first, second)
   }
 
   if current != @layout { fail Outdated {} }

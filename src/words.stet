@@ -1,6 +1,7 @@
 // Works out which words were meant, from the characters that a mark happens to cover. A hand stops
 // short of a word's end or runs past it, so the two are seldom the same.
 
+import ./amounts
 import ./characters { Characters, Role, Span, is_whole_word }
 import ./signs
 
@@ -106,6 +107,9 @@ pub fn whole_words(characters: Characters, covered: [Size]) -> Span? {
 pub fn pair_to_swap(characters: Characters, one: [Size], other: [Size]) -> (Span, Span)? {
   proved require is_coverage(characters, one) and is_coverage(characters, other)
   claim if result is some((first, second)) { signs.strands_no_sign(characters, first, second) }
+  claim if result is some((first, second)) {
+    amounts.leaves_nothing_behind(characters, first, second)
+  }
 
   claim if result is some((first, second)) { is_swappable(characters.roles, first, second) }
 

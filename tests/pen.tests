@@ -120,7 +120,7 @@ pub fn waved(pattern: Str) -> (Layout, List<Point>) {
   var text = "", columns = List<F64>()
   for part in pattern.split('|') {
     text.add(part)
-    columns.push(F64(unicode.display_width(text)))
+    columns.push(F64(unicode.display_width(text.replace("\t", " "))))
   }
 
   (grid(text), wave(columns[0], (columns[1] + columns[2]) / 2.0, columns[3]))
