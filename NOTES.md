@@ -3,7 +3,6 @@
 ## Open questions
 - What should swapping the two halves of `€20+£15` do? Leaving the signs that touch both between them would give `15+£€20`, which takes the `£` from its word. So where different signs run together between the two, the wave is ink, as ambiguous.
 - Should a swap be ink where one sign touches both words, but plainly belongs to one? By the rule below it stays between them, so `#one#two` becomes `two##one`. In Chinese and Japanese this is ordinary text: `50%左右` becomes `左右%50`. A reader would say that both break rule 7.
-- Should more count as a word's sign? Each of these swaps follows the rules below, and leaves wrong amounts in a line that looks right: `-$5, $3` becomes `-$3, $5`, `-.5, .7` becomes `-.7, .5`, `$(5), €(3)` becomes `$(3), €(5)`, and `20 €, 15 £` becomes `15 €, 20 £`, even with no-break spaces. `٪` and `％` stay behind too. The safer choice is to make them ink.
 - Should a swap that runs two words together be ink? Swapping the last two of `hello🙂 world` gives `helloworld 🙂`. It's allowed, since turning `3个5` into `35个` may be just what's meant.
 - Should a word that's partly hidden be ambiguous? If only `wonder` of `wonderful` is on show, scribbling it out deletes the whole word, and the preview can highlight only that part. That suits a word that's clipped, but not one that runs on into folded text.
 - Should a scribble from side to side count only what it crosses more than once? One leg may be up to 60% longer than the others, and the words under its end are deleted too.
@@ -17,6 +16,7 @@
 5. An edit changes only what I marked and the spaces beside it, and in a swap, the signs of the words that I marked.
 6. The edit that I get is the one that its preview showed.
 7. A swap never takes a sign away from its word and leaves it on another, or on none.
+8. A swap never changes an amount that the rule on numbers below covers.
 
 ## Other rules
 - A character is a Unicode grapheme cluster. A word is a run of letters and digits, and takes in the punctuation in "don't" and "3.14". A hyphen ends it. Each emoji is a word, and so is each character of a script that's written without spaces, such as Chinese or Thai.
@@ -34,7 +34,9 @@
 - A sign is any currency symbol, or one of `% ‰ ° # @ + −`. So is a hyphen (also U+2010 or U+2011) that has a digit after it, and before it a blank, opening punctuation or the start of the text. For this, a quotation mark opens unless it follows a letter or a digit, or is a `”`, `’`, `»` or `›` that follows a word or closing punctuation.
 - Signs that are written against just one word move with it in a swap, whether or not the wave reaches them, and the preview takes them in. Those that touch both of the things being swapped stay between them, as in `cat+dog`, but are ambiguous if they differ, as in `€20+£15`. If signs tie a word that would move to one that wouldn't, as in `20°C`, the wave is ambiguous.
 - A direction mark or a word joiner doesn't part a sign from its word, but a zero-width space does.
-- A sign that touches no word is like any other punctuation, except that such a `°` is a word, and that a number can't be swapped away from the sign in `$-5`, `$.50` or `€,50`: the wave is ambiguous. Every mark but the wave takes a sign for a character of its own.
+- A sign that touches no word is like any other punctuation, except that such a `°` is a word. Every mark but the wave takes a sign for a character of its own.
+- A number is a word that starts with a digit. At each end of a swapped piece that has a number there, look outward, past the signs that move with it, as far as the next blank or word. The wave is ambiguous if anything but opening punctuation comes before the number, or anything but closing punctuation after it, or if that punctuation leads straight on to another number. So it is if a currency symbol, `%` or `‰` that's no word's sign is one space away, with nothing else between. Any kind of space counts, even a zero-width one, and direction marks and word joiners are looked past.
+- That rule passes over the signs that stay between the two pieces. It also passes over one character that's all that stands between them, if each is one number with any signs of its own, as in `10–20` or `$10–$20`.
 - After an edit of the text, the cursor is at the end of what changed.
 - A stroke that starts within an earlier one's pause, and within one and a half line heights of it, makes both of them ink, whatever was drawn in between. So wait for a caret to settle before writing the missing word. A stroke that was interrupted has no pause.
 - An edit of the text outdates every other mark that's waiting or being drawn. Laying out the same text in the same places outdates nothing.

@@ -194,11 +194,11 @@ fn is_sign(leads: [Char], roles: [Role], at: Size) -> Bool {
   if is_hyphen(leads[at]) { is_minus(leads, roles, at) } else { is_listed_sign(leads[at]) }
 }
 
-pub fn is_listed_sign(lead: Char) -> Bool {
+fn is_listed_sign(lead: Char) -> Bool {
   lead is '%' | '‰' | '°' | '#' | '@' | '+' | '−' or unicode.category(lead) is :currency_symbol
 }
 
-pub fn is_hyphen(lead: Char) -> Bool { lead is '-' | '\u{2010}' | '\u{2011}' }
+fn is_hyphen(lead: Char) -> Bool { lead is '-' | '\u{2010}' | '\u{2011}' }
 
 // Tells the hyphen in "-5" from those in "3-5" and "-v".
 fn is_minus(leads: [Char], roles: [Role], at: Size) -> Bool {

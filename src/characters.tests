@@ -107,3 +107,12 @@ test "every emoji that Unicode has is a word by itself, whatever it touches" {
 test "a stray emoji selector doesn't make an emoji" {
   expect Characters.new("$\u{fe0f}a\u{fe0f}b").roles == [:sign, :letter, :letter]
 }
+
+// A swap can't show this, since it refuses these numbers whichever role the hyphen has.
+test "a hyphen is a sign after a quotation mark that opens, and not after what ends a word" {
+  hyphen = each("-", "\u{2010}", "\u{2011}")
+  expect Characters.new("t:\"{hyphen}50").roles.has(:sign)
+  for head in ["30", "\"top\"", "(a)"] {
+    expect not Characters.new("{head}{hyphen}50").roles.has(:sign)
+  }
+}

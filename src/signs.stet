@@ -1,7 +1,6 @@
 // Decides which signs go along with swapped words, so that "€20, £15" becomes "£15, €20".
 
-import unicode
-import ./characters { Characters, Role, Span, is_hyphen, is_listed_sign }
+import ./characters { Characters, Role, Span }
 
 // A swap cuts the text in four places. It may only cut at a sign that the two pieces share.
 pub spec fn strands_no_sign(characters: Characters, first: Span, second: Span) -> Bool {
@@ -73,10 +72,6 @@ pub fn take_along(characters: Characters, first: Span, second: Span) -> (Span, S
       and adds_only_signs(characters.roles, second, other)
   }
 
-  if has_distant_sign(characters, first.start) or has_distant_sign(characters, second.start) {
-    return none
-  }
-
   roles = characters.roles
   start = try start_with_signs(roles, first.start)
   end = try end_with_signs(roles, second.end)
@@ -89,21 +84,6 @@ pub fn take_along(characters: Characters, first: Span, second: Span) -> (Span, S
     Span { start, end: try end_with_signs(roles, first.end) },
     Span { start: try start_with_signs(roles, second.start), end },
   )
-}
-
-// The $ in "$-5" or "$.50" touches no word, but is the number's. It can't move with it, since the
-// punctuation between them has to stay.
-fn has_distant_sign(characters: Characters, word_start: Size) -> Bool {
-  require word_start < characters.count()
-
-  if not unicode.is_digit(characters.lead_at(word_start)) { return false }
-  for at in reverse 0..word_start {
-    lead = characters.lead_at(at)
-    if is_hyphen(lead) or lead is '.' | ',' or characters.roles[at] is :invisible { continue }
-    return is_listed_sign(lead) and characters.roles[at] is not :sign
-  }
-
-  false
 }
 
 // Where different signs run together, as in "€20+£15", some belong to one word and not to the gap.

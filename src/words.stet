@@ -130,7 +130,9 @@ pub fn pair_to_swap(characters: Characters, one: [Size], other: [Size]) -> (Span
   if second.start < first.start { swap(edit first, edit second) }
   between = try characters.roles.slice(first.end, second.start)
   if between.any(role => role.is_word or role is :hard_break) { return none }
-  signs.take_along(characters, first, second)
+  (first, second) = try signs.take_along(characters, first, second)
+  if amounts.could_change(characters, first, second) { return none }
+  (first, second)
 }
 
 // Words with punctuation among them can't move, or a bracket could end up past its partner.

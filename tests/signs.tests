@@ -55,7 +55,7 @@ test "a direction mark or a word joiner doesn't part a sign from its word" {
 }
 
 test "a number can't be swapped away from a sign that a hyphen or a point holds it to" {
-  expect swapped(each("|$-5|, |€-3|", "|$.50|, |€.75|")) == "ink: ambiguous"
+  expect swapped(each("|$-5|, |€-3|", "|$.50|, |€.75|", "$ .|50| |only|")) == "ink: ambiguous"
 }
 
 test "a zero-width space parts a sign from a word" {
@@ -68,17 +68,19 @@ test "a swap works the same from right to left" {
 
 test "a hyphen is a sign only where it starts a number" {
   (head, hyphen) =
-    (each("", "a ", "a\u{200b}", "(", "a \"", "t:\"", "说“"), each("-", "\u{2010}", "\u{2011}"))
+    (each("", "a ", "a\u{200b}", "(", "a \"", "说“"), each("-", "\u{2010}", "\u{2011}"))
   expect swapped("{head}{hyphen}|50| |only|") == "{head}only {hyphen}50"
-  expect swapped("pages 30{hyphen}|50| |only|") == "pages 30{hyphen}only 50"
-  expect swapped("the \"top\"{hyphen}|50| |only|") == "the \"top\"{hyphen}only 50"
-  expect swapped("(a){hyphen}|50| |only|") == "(a){hyphen}only 50"
+  expect swapped("t:\"{hyphen}|50| |only|") == "ink: ambiguous"
+  expect swapped("pages 30{hyphen}|50| |only|") == "ink: ambiguous"
+  expect swapped("the \"top\"{hyphen}|50| |only|") == "ink: ambiguous"
+  expect swapped("(a){hyphen}|50| |only|") == "ink: ambiguous"
   expect swapped("run {hyphen}|all| |now|") == "run {hyphen}now all"
 }
 
 test "a sign that touches no word is left as it is, and so is other punctuation" {
   expect swapped("|cat| + |dog|") == "dog + cat"
-  expect swapped("|cat| |20| %") == "20 cat %"
+  expect swapped("|cat| |dog| %") == "dog cat %"
+  expect swapped("|cat| |20| #") == "20 cat #"
   expect swapped("|cat| |°| dog") == "° cat dog"
   expect swapped("*|cat| |dog|&") == "*dog cat&"
   expect swapped("#️⃣|cat| |dog|") == "#️⃣dog cat"
@@ -103,6 +105,8 @@ fn any_signs(edit rng: random.Rng) -> Text {
 data Signed { before: Text, word: Text, after: Text }
 
 fn Signed.text(self) -> Text { @before + @word + @after }
+
+fn Signed.is_number(self) -> Bool { unicode.is_digit(@word.char_list()[0]) }
 
 fn any_signed(edit rng: random.Rng, word: Str) -> Signed {
   is_negative = unicode.is_digit(word.char_list()[0]) and rng.chance(0.3)
@@ -131,8 +135,10 @@ test "two words change places with all of their signs, however far the wave reac
       [("", ""), ("so ", " now"), ("(", ")."), ("a “", "”"), ("$ ", " %")][rng.below(5)]
     between = [" ", ", ", " ("][rng.below(3)]
     pattern = head + any_reach(edit rng, one) + between + any_reach(edit rng, other) + tail
+    has_unit = head == "$ " and (one.is_number() or other.is_number())
+    wanted = head + other.text() + between + one.text() + tail
     expect (pattern, swapped(pattern))
-      == (pattern, head + other.text() + between + one.text() + tail)
+      == (pattern, if has_unit { "ink: ambiguous" } else { wanted })
   }
 }
 
@@ -205,6 +211,5 @@ test "however a sign is held to its number, a swap moves both or neither" {
 test "a hyphen or a point holds no sign that's another word's, or that isn't before a number" {
   expect swapped("|10%|-|20%|") == "20%-10%"
   expect swapped("$.|get| |all|") == "$.all get"
-  expect swapped("$ .|50| |only|") == "$ .only 50"
   expect swapped("|pay $-5| |now|") == "now pay $-5"
 }
