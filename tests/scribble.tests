@@ -103,6 +103,25 @@ test "a scribble that trails off along the line is ink" {
   expect outcome(grid("the big cat sat"), each(trailing, trailing.reversed())) == "ink: handwriting"
 }
 
+// Goes from side to side on its way down, turning at each of these columns.
+fn swinging(turns: [F64], top: F64 = 0.3, bottom: F64 = 0.7) -> List<Point> {
+  through(List.filled_by(turns.size, index => {
+    at(turns[index], top + (bottom - top) * F64(index) / F64(turns.size - 1))
+  }))
+}
+
+test "a scribble from side to side is ink if one swing runs on over another word" {
+  turns =
+    each([4.0, 12.0, 4.0, 16.0, 4.0, 12.0, 4.0, 12.0], [4.0, 12.0, 4.0, 12.0, 4.0, 12.0, 4.0, 16.0])
+
+  expect outcome(grid("the very big cat is here"), swinging(turns)) == "ink: ambiguous"
+}
+
+test "one swing may graze the next word" {
+  stroke = swinging([4.0, 12.0, 4.0, 14.0, 4.0, 12.0, 4.0, 12.0])
+  expect outcome(grid("the very big cat is here"), stroke) == "deletion: the []cat is here"
+}
+
 test "a W, a Z and a straight line aren't scribbles" {
   stroke = each(
     zigzag(0.0, 3.0, legs: 4),
