@@ -1,7 +1,10 @@
 import math { pi }
 import proofmarks { Outdated, Point, Range, Rect }
 import random
-import ./pen { at, by_hand, grid, highlights, outcome, scratch, through, zigzag }
+import ./pen {
+  at, by_hand, grid, column_width, highlights, line_height, outcome, right_to_left, scratch,
+  through, zigzag,
+}
 
 test "a scribble deletes the words under it, whoever draws it" {
   stroke =
@@ -187,4 +190,75 @@ test "a word that the pen only passes on its way to or from a scribble is never 
 // In columns. Most are just the flick of a pen that lands or lifts.
 fn any_run(edit rng: random.Rng) -> F64 {
   rng.float() * if rng.chance(0.7) { 1.5 } else { 20.0 }
+}
+
+// Counts the legs that pass the middle of some letter of a word.
+fn legs_on(turns: [F64], column: F64, letters: Size) -> Int {
+  middles = List.filled_by(letters, index => column + F64(index) + 0.5)
+  List
+    .filled_by(turns.size - 1, index => turns[index..=index + 1].sorted())
+    .count(leg => middles.any(middle => leg[0] <= middle <= leg[1]))
+}
+
+// The scribble is level or tilted, and has turns that fall short or run on. It's compared with an
+// even one that's as wide.
+test "a scribble from side to side deletes its words just when three legs reach each of them" {
+  words = ["a", "be", "cat", "dove", "eagle", "flamingo", "42"]
+  var rng = random.new(9), deletions = 0, refusals = 0
+  for _ in 0..5000 {
+    var order = copy words
+    rng.shuffle(edit order)
+    text = order.join(" ")
+    is_mirrored = rng.chance(0.3)
+    shown = if is_mirrored { right_to_left(text) } else { grid(text) }
+    (from, width) = (16.0 * rng.float(), 6.0 + 8.0 * rng.float())
+    turns = List.filled_by(rng.between(8, 11), index => {
+      beyond = width * if rng.chance(0.15) { 0.5 * rng.float() } else { -0.1 * rng.float() }
+      if index % 2 == 0 { from - beyond } else { from + width + beyond }
+    })
+
+    (left, right) = (turns.min() else never, turns.max() else never)
+    :mark(even) = proofmarks.read_stroke(shown, scratch(left, right)) else continue
+    tilt = if rng.chance(0.3) { 0.55 * line_height / (right - left) } else { 0.0 }
+    stroke = swinging(turns, 0.4, 0.6).map(point => {
+      Point { x: point.x, y: point.y + tilt * (point.x / column_width - (left + right) / 2.0) }
+    })
+
+    reading = outcome(shown, stroke)
+    if reading == "ink: handwriting" { continue }
+    rest = even.apply(shown).text
+    var is_clear = true, start = 0
+    for word in order {
+      column = F64(if is_mirrored { text.size - start - word.size } else { start })
+      if not rest.words().has(word) and legs_on(turns, column, word.size) < 3 { is_clear = false }
+      start += word.size + 1
+    }
+
+    wanted = if is_clear { outcome(shown, scratch(left, right)) } else { "ink: ambiguous" }
+    expect (text, turns, reading) == (text, turns, wanted)
+    if is_clear { deletions += 1 } else { refusals += 1 }
+  }
+
+  expect deletions >= 500 and refusals >= 500
+}
+
+test "over several lines, only how far left and right a leg goes counts" {
+  stroke = swinging([0.0, 9.0, 0.0, 9.0, 0.0, 9.0, 0.0], 0.0, 3.0)
+  expect outcome(grid("very big\nwonderful\nold red\nhen"), stroke) == "deletion: []\nhen"
+
+  long = swinging([0.0, 9.0, 0.0, 9.0, 0.0, 13.0, 0.0], 0.0, 3.0)
+  expect outcome(grid("very big\nwonderful\nold black hen"), long) == "ink: ambiguous"
+}
+
+test "one swing may still take in the punctuation after a word" {
+  stroke = swinging([4.0, 12.0, 4.0, 13.0, 4.0, 12.0, 4.0, 12.0])
+  expect outcome(grid("the very big, cat"), stroke) == "deletion: the []cat"
+}
+
+test "a scribble that goes up and down needs no three legs on a word, even if it slants" {
+  slant = each(0.0, 0.5, 0.9)
+  stroke = zigzag(4.0, 11.0, 0.05, 0.95, legs: 13)
+    .map(point => { Point { x: point.x + slant * (point.y - 10.0), y: point.y } })
+
+  expect outcome(grid("not a big X cat"), stroke) == "deletion: not []cat"
 }
