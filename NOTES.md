@@ -5,7 +5,6 @@
 - Should a swap be ink where one sign touches both words, but plainly belongs to one? By the rule below it stays between them, so `#one#two` becomes `two##one`. In Chinese and Japanese this is ordinary text: `50%左右` becomes `左右%50`. A reader would say that both break rule 7.
 - Should a swap that runs two words together be ink? Swapping the last two of `hello🙂 world` gives `helloworld 🙂`. It's allowed, since turning `3个5` into `35个` may be just what's meant.
 - Should a word that's partly hidden be ambiguous? If only `wonder` of `wonderful` is on show, scribbling it out deletes the whole word, and the preview can highlight only that part. That suits a word that's clipped, but not one that runs on into folded text.
-- Should a scribble from side to side count only what it crosses more than once? One leg may be up to 60% longer than the others, and the words under its end are deleted too.
 - Should deleting a stray mark from inside a word close up? Only a hyphen does, so `one—two` becomes `one two`, but `ca.t` becomes `ca t`.
 
 ## Rules that must always hold
@@ -24,6 +23,7 @@
 - Running a letter or up to a third of the way into the next word is ignored, if that's small beside the marked words. Going further, but not two thirds, is ambiguous.
 - A scribble or a loop may cover several lines, but is ambiguous if it skips a word on the way, even a hidden one, or is far larger than the text that it covers.
 - A scribble needs seven legs up and down, or six from side to side, or four if it's flat. A coil is handwriting, and so is a scribble that jumps ahead by more than about a line's height in one swing, or has a lead-in or a tail that long.
+- A scribble from side to side is ambiguous if it would delete a word, or letters of one, that fewer than three of its legs reach. A leg reaches a word if it passes the middle of any of its letters, and only how far left and right it goes counts. Punctuation and signs need no three legs. A scribble that slants is from side to side if it doubles back further that way than up and down.
 - A deletion leaves one space between words, and none before closing punctuation, after opening punctuation or at the end of a line. It keeps indentation unless the line is left empty, and keeps tabs and line breaks that aren't between the deleted words. Deleting letters from a word, or a lone hyphen, closes up, but deleting anything else from between two words leaves a space, as in `one—two`. None is added beside an emoji or a script that's written without spaces.
 - Tidying removes only the spaces that a deletion strands. It leaves those that already followed a word that stays, or came before punctuation, and those beyond a direction mark. A dot with a letter or a digit straight after it, as in `.txt`, closes nothing. A quotation mark opens or closes by what's on each side of it, and by its shape where that leaves a doubt.
 - A straight line through a word is ink.

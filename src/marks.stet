@@ -60,7 +60,7 @@ fn target_of(layout: Layout, points: [Point]) -> Target fails Reason {
   line_height = layout.line_height_near(bounds) else fail :off_text
   match shapes.shapes_of(points, bounds, line_height) {
     [] => fail :handwriting
-    [:scribble] => targets.under_scribble(layout, points, bounds)
+    [:scribble] => targets.under_scribble(layout, points, bounds, line_height)
     [:loop_around] => targets.inside_loop(layout, points, bounds)
     [:slash] => targets.across_slash(layout, points, bounds)
     [:caret] => targets.above_caret(layout, points, bounds)

@@ -33,12 +33,33 @@ fn normalized(points: [Point], center: Point, line_height: F64) -> List<Point> {
   path
 }
 
+const fewest_flat_legs = 4
+
 // A scribble goes up and down, or from side to side, more often than a letter does: Σ has four legs
 // and m has six. No letter is as flat as a word, though, so four flat ones are enough.
 fn is_scribble(path: [Point], size: Extent) -> Bool {
-  fewest_sideways = if size.width >= 2.0 * size.height { 4 } else { 6 }
+  fewest_sideways = if size.width >= 2.0 * size.height { fewest_flat_legs } else { 6 }
   is_zigzag(path, point => point.y, point => point.x, 7)
     or is_zigzag(path, point => point.x, point => point.y, fewest_sideways)
+}
+
+// Returns the x at which a scribble starts, turns and ends, or none if it doesn't go from side to
+// side. One that slants turns both ways, and goes by the way in which it doubles back further.
+pub fn sideways_turns(points: [Point], line_height: F64) -> List<F64>? {
+  across = turns_along(points, point => point.x / line_height).map(turn => points[turn].x)
+  if across.size <= fewest_flat_legs { return none }
+  down = turns_along(points, point => point.y / line_height).map(turn => points[turn].y)
+  if doubling_back(across) > doubling_back(down) { across } else { none }
+}
+
+fn doubling_back(places: [F64]) -> F64 {
+  var forth = 0.0, back = 0.0
+  for index in 1..places.size {
+    step = places[index] - places[index - 1]
+    if step > 0.0 { forth += step } else { back -= step }
+  }
+
+  min(forth, back)
 }
 
 // Joined-up writing goes up and down too. But a scribble repeats one motion, in legs that are tall,

@@ -6,6 +6,7 @@ import ./gaps
 import ./geometry { Point, Rect }
 import ./layout { Layout, Line }
 import ./lobes
+import ./shapes
 import ./words
 
 // Why a stroke is ink and not a mark.
@@ -39,7 +40,8 @@ pub spec fn is_shown_by(layout: Layout, request: Request, highlights: [Rect]) ->
   }
 }
 
-pub fn under_scribble(layout: Layout, points: [Point], bounds: Rect) -> Target fails Reason {
+pub fn under_scribble(layout: Layout, points: [Point], bounds: Rect, line_height: F64) -> Target
+    fails Reason {
   claim if succeeds { result.fits(layout) }
 
   var covered = List<Size>()
@@ -54,7 +56,41 @@ pub fn under_scribble(layout: Layout, points: [Point], bounds: Rect) -> Target f
   }
 
   (span, highlights) = marked_text(layout, covered, bounds)
+  if shapes.sideways_turns(points, line_height) is some(turns)
+      and not has_three_legs_on_each_word(layout, span, turns) {
+    fail :ambiguous
+  }
+
   Target { request: :delete(span), highlights }
+}
+
+// One swing that runs on too far has two legs. `turns` has the x at which each leg starts or ends.
+fn has_three_legs_on_each_word(layout: Layout, span: Span, turns: [F64]) -> Bool {
+  require span.end <= layout.characters().count() and not turns.is_empty()
+
+  lefts = List.filled_by(turns.size - 1, leg => min(turns[leg], turns[leg + 1])).sorted()
+  rights = List.filled_by(turns.size - 1, leg => max(turns[leg], turns[leg + 1])).sorted()
+  var is_crossed = List.filled(span.size(), false)
+  for line in layout.lines() {
+    if line.span.end <= span.start or span.end <= line.span.start { continue }
+    for cell in line.cells {
+      if not span.has(cell.at) { continue }
+      x = cell.rect.center().x
+      legs = lefts.partition_point(left => left <= x) - rights.partition_point(right => right < x)
+      is_crossed[cell.at - span.start] = legs >= 3
+    }
+  }
+
+  characters = layout.characters()
+  var at = span.start
+  while at < span.end {
+    end = min(characters.word_at(at).end, span.end)
+    is_reached = is_crossed[at - span.start..end - span.start].has(true)
+    if characters.roles[at].is_word and not is_reached { return false }
+    at = end
+  }
+
+  true
 }
 
 pub fn inside_loop(layout: Layout, points: [Point], bounds: Rect) -> Target fails Reason {

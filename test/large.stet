@@ -21,6 +21,14 @@ fn scribble(size: Size, turns: F64, right: F64, bottom: F64) -> List<Point> {
   })
 }
 
+// Each of 200,000 words needs three of the 40,000 legs, which mustn't be tried one by one.
+fn check_a_long_line_from_side_to_side() {
+  layout = Layout.monospace("word ".repeat(200_000), 10.0, 20.0)
+  points =
+    scribble(1_000_000, 20_000.0, 20.0, 10_000_000.0).map(point => Point { x: point.y, y: point.x })
+  check(layout, "a long line, from side to side", points, removed: 1_000_000)
+}
+
 // Waves over "cat" and under "dog", and doesn't reach the signs.
 fn check_swap_with_a_million_signs() {
   signs = "+".repeat(1_000_000)
@@ -53,6 +61,7 @@ fn main() {
   check(layout, "one word", scribble(200, 5.0, 30.0, 20.0), removed: 4)
   check(layout, "a million points", scribble(1_000_000, 20_000.0, 490.0, 20.0), removed: 49)
   check(layout, "the whole book", scribble(2000, 100.0, 490.0, 400_000.0), removed: text.size - 1)
+  check_a_long_line_from_side_to_side()
   check_swap_with_a_million_signs()
   check_a_million_flags()
 }
