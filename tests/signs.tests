@@ -38,6 +38,14 @@ test "signs that touch both words stay between them" {
   expect swapped("so |$50|+|tax| here") == "so tax+$50 here"
 }
 
+test "a sign between two words isn't handed from one to the other" {
+  expect swapped(each("|50|%|左右|", "#|one|#|two|", "+|10|+|20|")) == "ink: ambiguous"
+}
+
+test "a plus stays between a word and a number" {
+  expect swapped("so |cat|+|10| here") == "so 10+cat here"
+}
+
 test "it's unclear whose signs are whose when different ones touch both words" {
   expect swapped("so |€20|+|£15| here") == "ink: ambiguous"
   expect swapped("so |50%|+|20%| here") == "ink: ambiguous"
