@@ -7,18 +7,31 @@ pub spec fn strands_no_sign(characters: Characters, first: Span, second: Span) -
   roles = characters.roles
   is_clean_cut(roles, first.start)
     and is_clean_cut(roles, second.end)
-    and (is_shared(characters, first.end, second.start)
+    and (is_shared(characters, first, second)
       or (is_clean_cut(roles, first.end) and is_clean_cut(roles, second.start)))
 }
 
-// One sign, or a run of the same one, reaches from a word to the next, as in "cat++dog".
-spec fn is_shared(characters: Characters, start: Int, end: Int) -> Bool {
+// The signs that reach from one piece to the other are all + or all −, as in "cat++dog".
+spec fn is_shared(characters: Characters, first: Span, second: Span) -> Bool {
   roles = characters.roles
-  0 < start <= end < roles.size
-    and roles[start - 1].is_word
-    and roles[end].is_word
-    and (every at in start..end { roles[at] is :sign | :invisible })
-    and are_alike(characters, start, end)
+  0 < first.end <= second.start < second.end <= roles.size
+    and roles[first.end - 1].is_word
+    and roles[second.start].is_word
+    and (every at in first.end..second.start { roles[at] is :sign | :invisible })
+    and (only_links(characters, first, second, "+") or only_links(characters, first, second, "−"))
+}
+
+// This is the only sign between the pieces, and it isn't among those at their other ends.
+spec fn only_links(characters: Characters, first: Span, second: Span, sign: Str) -> Bool {
+  roles = characters.roles
+  second.end <= roles.size and every at in first.start..second.end {
+    is_it = characters.bytes_of(at, at + 1) == sign.bytes
+    is_outermost = (every other in first.start..at { not roles[other].is_word })
+      or every other in at..second.end { not roles[other].is_word }
+    if roles[at] is :sign {
+      if first.end <= at < second.start { is_it } else { not (is_it and is_outermost) }
+    }
+  }
 }
 
 spec fn are_alike(characters: Characters, start: Int, end: Int) -> Bool {

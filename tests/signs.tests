@@ -184,9 +184,10 @@ test "no wave takes a sign from its word, or parts two words that a sign ties" {
 
     for unit in units { expect after.contains(unit.text()) }
     for (index, tie) in ties {
-      // A tie is only undone by swapping what's on its two sides.
+      // Only a plus or a minus is ever untied, and only by swapping what's on its two sides.
       (left, right) = (units[index - 1].word, units[index].word)
       if after.contains(left + tie + right) { continue }
+      expect tie is "+" | "−"
       at = (text.find_bytes(left + tie + right) else panic("the tie is in the text")) + left.size
       expect mark.range.start < at < mark.range.end
       expect mark.replacement
@@ -195,6 +196,24 @@ test "no wave takes a sign from its word, or parts two words that a sign ties" {
   }
 
   expect swaps >= 1000
+}
+
+test "only a plus or a minus stays between two words, and only if neither has one of its own" {
+  for link in signs.flat_map(sign => [sign, sign + sign, "+{sign}"]) {
+    is_operator = link is "+" | "++" | "−" | "−−"
+    for (one, other) in [("10", "20"), ("cat", "10"), ("10", "猫"), ("a+b", "c−d")] {
+      for own in ["", "$", "+", "−", "$+", "+$", "−\u{200e}$"] {
+        is_owned = link.chars.any(sign => own.chars.has(sign))
+        for (pattern, wanted) in [
+          ("so {own}|{one}|{link}|{other}| is", "so {other}{link}{own}{one} is"),
+          ("so |{one}|{link}|{other}|{own} is", "so {other}{own}{link}{one} is"),
+        ] {
+          expect (pattern, swapped(pattern))
+            == (pattern, if is_operator and not is_owned { wanted } else { "ink: ambiguous" })
+        }
+      }
+    }
+  }
 }
 
 test "however a sign is held to its number, a swap moves both or neither" {
