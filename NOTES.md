@@ -1,8 +1,6 @@
 # Notes
 
 ## Open questions
-- What should swapping the two halves of `€20+£15` do? Leaving the signs that touch both between them would give `15+£€20`, which takes the `£` from its word. So where different signs run together between the two, the wave is ink, as ambiguous.
-- Should a swap be ink where one sign touches both words, but plainly belongs to one? By the rule below it stays between them, so `#one#two` becomes `two##one`. In Chinese and Japanese this is ordinary text: `50%左右` becomes `左右%50`. A reader would say that both break rule 7.
 - Should a swap that runs two words together be ink? Swapping the last two of `hello🙂 world` gives `helloworld 🙂`. It's allowed, since turning `3个5` into `35个` may be just what's meant.
 - Should a word that's partly hidden be ambiguous? If only `wonder` of `wonderful` is on show, scribbling it out deletes the whole word, and the preview can highlight only that part. That suits a word that's clipped, but not one that runs on into folded text.
 - Should deleting a stray mark from inside a word close up? Only a hyphen does, so `one—two` becomes `one two`, but `ca.t` becomes `ca t`.
@@ -32,7 +30,7 @@
 - A slash or a caret is ambiguous in the middle of a letter, and where the text changes direction.
 - A wave swaps whole words or phrases on one line, and never letters. Punctuation between or around them stays put unless it's a word's sign, and a phrase with a comma, a bracket or a quotation mark inside it is ambiguous. A wave that takes in words on both sides of a tab, or in two columns, is ink.
 - A sign is any currency symbol, or one of `% ‰ ° # @ + −`. So is a hyphen (also U+2010 or U+2011) that has a digit after it, and before it a blank, opening punctuation or the start of the text. For this, a quotation mark opens unless it follows a letter or a digit, or is a `”`, `’`, `»` or `›` that follows a word or closing punctuation.
-- Signs that are written against just one word move with it in a swap, whether or not the wave reaches them, and the preview takes them in. Those that touch both of the things being swapped stay between them, as in `cat+dog`, but are ambiguous if they differ, as in `€20+£15`. If signs tie a word that would move to one that wouldn't, as in `20°C`, the wave is ambiguous.
+- Signs that are written against just one word move with it in a swap, whether or not the wave reaches them, and the preview takes them in. Those that touch both of the things being swapped stay between them only if they're all `+` or all `−`, as in `cat+dog`, and neither has that sign among those at its other end. Otherwise the wave is ambiguous, as in `50%左右`, `+10+20` or `€20+£15`. If signs tie a word that would move to one that wouldn't, as in `20°C`, the wave is ambiguous.
 - A direction mark or a word joiner doesn't part a sign from its word, but a zero-width space does.
 - A sign that touches no word is like any other punctuation, except that such a `°` is a word. Every mark but the wave takes a sign for a character of its own.
 - A number is a word that starts with a digit. At each end of a swapped piece that has a number there, look outward, past the signs that move with it, as far as the next blank or word. The wave is ambiguous if anything but opening punctuation comes before the number, or anything but closing punctuation after it, or if that punctuation leads straight on to another number. So it is if a currency symbol, `%` or `‰` that's no word's sign is one space away, with nothing else between. Any kind of space counts, even a zero-width one, and direction marks and word joiners are looked past.

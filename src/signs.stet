@@ -34,16 +34,6 @@ spec fn only_links(characters: Characters, first: Span, second: Span, sign: Str)
   }
 }
 
-spec fn are_alike(characters: Characters, start: Int, end: Int) -> Bool {
-  every one in start..end {
-    every other in start..end {
-      if characters.roles.get(one) == :sign and characters.roles.get(other) == :sign {
-        characters.bytes_of(one, one + 1) == characters.bytes_of(other, other + 1)
-      }
-    }
-  }
-}
-
 // The cut doesn't part a sign from a word or a sign that it's seen to touch.
 spec fn is_clean_cut(roles: [Role], cut: Int) -> Bool {
   every before in 0..min(cut, roles.size) {
@@ -89,7 +79,9 @@ pub fn take_along(characters: Characters, first: Span, second: Span) -> (Span, S
   start = try start_with_signs(roles, first.start)
   end = try end_with_signs(roles, second.end)
   if roles[first.end..second.start].all(role => role is :sign | :invisible) {
-    if is_mixed(characters, Span { start: first.end, end: second.start }) { return none }
+    (before, after) = (Span { start, end: first.start }, Span { start: second.end, end })
+    between = Span { start: first.end, end: second.start }
+    if not may_stay(characters, before, between, after) { return none }
     return (Span { start, end: first.end }, Span { start: second.start, end })
   }
 
@@ -99,16 +91,24 @@ pub fn take_along(characters: Characters, first: Span, second: Span) -> (Span, S
   )
 }
 
-// Where different signs run together, as in "€20+£15", some belong to one word and not to the gap.
-// Leaving them all there would put the £ on the 20.
-fn is_mixed(characters: Characters, gap: Span) -> Bool {
-  require gap.end <= characters.count()
-  claim result == not are_alike(characters, gap.start, gap.end)
+// Only a + or a − can be nobody's, as in "cat+dog". Even that may be the second word's if the first
+// has one too, as in "+10+20". `before` and `after` have the signs at the outer ends.
+fn may_stay(characters: Characters, before: Span, between: Span, after: Span) -> Bool {
+  require max(max(before.end, between.end), after.end) <= characters.count()
 
-  first = gap.start + (characters.roles[gap.start..gap.end].find(:sign) else return false)
-  sign = characters.slice(Span { start: first, end: first + 1 })
-  for at in first..gap.end {
-    if characters.roles[at] is :sign and characters.slice(Span { start: at, end: at + 1 }) != sign {
+  not characters.roles[between.start..between.end].has(:sign) or ["+", "−"].any(link => {
+    not has_sign(characters, between, sign => sign != link)
+      and not has_sign(characters, before, sign => sign == link)
+      and not has_sign(characters, after, sign => sign == link)
+  })
+}
+
+fn has_sign(characters: Characters, span: Span, is_wanted: pure fn(Str) -> Bool) -> Bool {
+  require span.end <= characters.count()
+
+  for at in span.start..span.end {
+    if characters.roles[at] is :sign
+        and is_wanted(characters.slice(Span { start: at, end: at + 1 })) {
       return true
     }
   }
