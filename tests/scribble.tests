@@ -63,9 +63,15 @@ test "a scribble can delete one narrow word, a few letters or several lines" {
 
 test "a deletion doesn't run the words beside it together" {
   expect outcome(grid("one—two"), zigzag(3.0, 4.0)) == "deletion: one []two"
+  expect outcome(grid("red,green"), zigzag(3.0, 4.0)) == "deletion: red []green"
   expect outcome(grid("cat🙂dog"), zigzag(3.0, 5.0)) == "deletion: cat []dog"
   expect outcome(grid("50%—about—of it"), zigzag(3.0, 10.0)) == "deletion: 50% []of it"
   expect outcome(grid("see www.example.com"), zigzag(4.0, 7.0)) == "deletion: see [].example.com"
+}
+
+test "scribbling out a point closes up an abbreviation" {
+  expect outcome(grid("a Ph.D in"), zigzag(4.0, 5.0)) == "deletion: a Ph[]D in"
+  expect outcome(grid("the U.S. army"), zigzag(5.0, 6.0)) == "deletion: the U[]S. army"
 }
 
 test "a deletion keeps the space outside a quotation, and leaves none inside it" {
