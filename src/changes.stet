@@ -68,6 +68,9 @@ pub spec fn carries_out(
     :delete(marked) => kind is :deletion
       and removes_with_spaces(characters, marked, range)
       and (replacement == " " or joins_no_words(characters, range))
+      and if closes_up(characters, marked.start, marked.end) {
+        replacement == "" and is_range_of(characters, marked.start, marked.end, range)
+      }
     :select(span) => kind is :selection and is_range_of(characters, span.start, span.end, range)
     :split(at) => kind is :split and is_range_of(characters, at, at, range)
     :join(spaces) => kind is :join and is_range_of(characters, spaces.start, spaces.end, range)
@@ -97,8 +100,7 @@ pub spec fn removes_with_spaces(characters: Characters, marked: Span, range: Ran
   }
 }
 
-// Taking out the range only brings two letters together if they were in one word, or had just a
-// hyphen between them.
+// Taking out the range only brings two letters together where that's meant.
 pub spec fn joins_no_words(characters: Characters, range: Range) -> Bool {
   roles = characters.roles
   every start in 1..roles.size {
@@ -106,14 +108,25 @@ pub spec fn joins_no_words(characters: Characters, range: Range) -> Bool {
       if is_range_of(characters, start, end, range)
           and roles[start - 1] is :letter
           and roles[end] is :letter {
-        removed = characters.bytes_of(start, end)
-        (every at in start..end { roles[at] is :letter })
-          or removed == "-".bytes
-          or removed == "\u{2010}".bytes
-          or removed == "\u{2011}".bytes
+        closes_up(characters, start, end)
       }
     }
   }
+}
+
+// There's a letter on each side, and they're in one word, or have just a hyphen or a full stop
+// between them.
+pub spec fn closes_up(characters: Characters, start: Int, end: Int) -> Bool {
+  roles = characters.roles
+  removed = characters.bytes_of(start, end)
+  0 < start <= end < roles.size
+    and roles[start - 1] is :letter
+    and roles[end] is :letter
+    and ((every at in start..end { roles[at] is :letter })
+      or removed == "-".bytes
+      or removed == "\u{2010}".bytes
+      or removed == "\u{2011}".bytes
+      or removed == ".".bytes)
 }
 
 // Returns none if the change would fuse characters that are now separate, or regroup them, as when

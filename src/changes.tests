@@ -65,6 +65,25 @@ test "a lone hyphen closes up, and so does a part of a word's signs" {
   expect deleted("C|+|+") == "C+" and deleted("$|$|5") == "$5" and deleted("$|5,|k") == "$k"
 }
 
+test "of all punctuation, just a lone hyphen or full stop closes up between letters or digits" {
+  (before, after) = each(("Ph", "D"), ("v", "2"), ("2", "x"), ("т", "е"))
+  for number in 0..=0x10ffff {
+    code = Char.of(u32(number)) else continue
+    if not unicode.is_punctuation_or_symbol(code) { continue }
+    pattern = "{before}|{code}|{after}"
+    if code == '|' or unicode.grapheme_count(pattern) != before.char_count() + 4 { continue }
+
+    // The last three are part of the word already.
+    filler = if code is '.' | '-' | '\u{2010}' | '\u{2011}' | '_' | '\'' | '’' { "" } else { " " }
+    expect (pattern, deleted(pattern)) == (pattern, before + filler + after)
+  }
+}
+
+test "a full stop leaves a space if more goes with it, or a sign is beside it" {
+  expect deleted("one|{each("..", "...", ". ", ".,", ".a.")}|two") == "one two"
+  expect deleted("50%|.|of") == "50% of" and deleted("one|.|$5") == "one $5"
+}
+
 test "a deletion leaves no space inside punctuation" {
   expect deleted("it sat |down|.") == "it sat."
   expect deleted("a (|big| cat)") == "a (cat)"

@@ -130,6 +130,13 @@ pub fn Mark.apply(self, current: Layout) -> Edit fails Outdated {
     changes.joins_no_words(current.characters(), result.range)
   }
 
+  // Taking letters from inside a word, or a hyphen or a full stop from between two, closes up.
+  claim if succeeds and @request is :delete(marked) {
+    if changes.closes_up(current.characters(), marked.start, marked.end) {
+      result.replacement == ""
+    }
+  }
+
   // In a swap, two runs of whole words change places, and what's between them is left there.
   spec characters = current.characters()
   claim if succeeds and @kind is :swap {
