@@ -3,7 +3,6 @@
 ## Open questions
 - Should a swap that runs two words together be ink? Swapping the last two of `hello🙂 world` gives `helloworld 🙂`. It's allowed, since turning `3个5` into `35个` may be just what's meant.
 - Should a word that's partly hidden be ambiguous? If only `wonder` of `wonderful` is on show, scribbling it out deletes the whole word, and the preview can highlight only that part. That suits a word that's clipped, but not one that runs on into folded text.
-- Should deleting a stray mark from inside a word close up? Only a hyphen does, so `one—two` becomes `one two`, but `ca.t` becomes `ca t`.
 
 ## Rules that must always hold
 1. A stroke that's handwriting, is ambiguous or misses the text changes nothing, and I get it back as I drew it.
@@ -14,6 +13,7 @@
 6. The edit that I get is the one that its preview showed.
 7. A swap never takes a sign away from its word and leaves it on another, or on none.
 8. A swap never changes an amount that the rule on numbers below covers.
+9. A deletion makes one word out of two only when I scribbled out just the hyphen or the full stop between them.
 
 ## Other rules
 - A character is a Unicode grapheme cluster. A word is a run of letters and digits, and takes in the punctuation in "don't" and "3.14". A hyphen ends it. Each emoji is a word, and so is each character of a script that's written without spaces, such as Chinese or Thai.
@@ -22,7 +22,7 @@
 - A scribble or a loop may cover several lines, but is ambiguous if it skips a word on the way, even a hidden one, or is far larger than the text that it covers.
 - A scribble needs seven legs up and down, or six from side to side, or four if it's flat. A coil is handwriting, and so is a scribble that jumps ahead by more than about a line's height in one swing, or has a lead-in or a tail that long.
 - A scribble from side to side is ambiguous if it would delete a word, or letters of one, that fewer than three of its legs reach. A leg reaches a word if it passes the middle of any of its letters, and only how far left and right it goes counts. Punctuation and signs need no three legs. A scribble that slants is from side to side if it doubles back further that way than up and down.
-- A deletion leaves one space between words, and none before closing punctuation, after opening punctuation or at the end of a line. It keeps indentation unless the line is left empty, and keeps tabs and line breaks that aren't between the deleted words. Deleting letters from a word, or a lone hyphen, closes up, but deleting anything else from between two words leaves a space, as in `one—two`. None is added beside an emoji or a script that's written without spaces.
+- A deletion leaves one space between words, and none before closing punctuation, after opening punctuation or at the end of a line. It keeps indentation unless the line is left empty, and keeps tabs and line breaks that aren't between the deleted words. Deleting letters from a word, a lone hyphen, or a lone full stop from between two letters or digits, closes up, but deleting anything else from between two words leaves a space, as in `one—two`. None is added beside an emoji or a script that's written without spaces.
 - Tidying removes only the spaces that a deletion strands. It leaves those that already followed a word that stays, or came before punctuation, and those beyond a direction mark. A dot with a letter or a digit straight after it, as in `.txt`, closes nothing. A quotation mark opens or closes by what's on each side of it, and by its shape where that leaves a doubt.
 - A straight line through a word is ink.
 - A caret points up. Under a space, it gives the end of the word before. It may be up to a line's height beyond either end of a line, and a line with nothing on it takes no marks. A line of one character goes from left to right, unless that's a letter of a living right-to-left script.

@@ -44,12 +44,14 @@ fn closes(characters: Characters, at: Size) -> Bool {
 }
 
 // Returns true if removing a span would run two words together. Removing letters from inside a
-// word, or one hyphen, is meant to close up.
+// word, one hyphen, or the full stop in "Ph.D", is meant to close up.
 pub fn needs_a_space(characters: Characters, removed: Span) -> Bool {
   require removed.end <= characters.count()
 
-  is_word_edge(role_at(characters, removed.start - 1), role_at(characters, removed.start))
-    and is_word_edge(role_at(characters, removed.end), role_at(characters, removed.end - 1))
+  (before, after) = (role_at(characters, removed.start - 1), role_at(characters, removed.end))
+  if before is :letter and after is :letter and characters.slice(removed) == "." { return false }
+  is_word_edge(before, role_at(characters, removed.start))
+    and is_word_edge(after, role_at(characters, removed.end - 1))
     and characters.roles[removed.start..removed.end].any(role => role is not :letter)
     and characters.slice(removed) is not "-" | "\u{2010}" | "\u{2011}"
 }
