@@ -31,6 +31,12 @@ test "a swap leaves punctuation and spaces where they are" {
   expect outcome(grid("(red,  green)."), wave(0.0, 6.0, 14.0)) == "swap: (green,  red[])."
 }
 
+test "a swap that would run two words into one is ink" {
+  expect swapped("hello|🙂| |world|") == "ink: ambiguous"
+  expect swapped("|300||个|5") == "ink: ambiguous"
+  expect swapped("hello |🙂| |world|") == "hello world 🙂"
+}
+
 test "a wave on a word that may be a plural possessive is ink" {
   expect swapped("the |dogs'| |big| bowl") == "ink: ambiguous"
   expect swapped("the |big| |dogs|’ bowl") == "ink: ambiguous"
