@@ -51,6 +51,7 @@ pub spec fn is_allowed(characters: Characters, request: Request) -> Bool {
       and every at in spaces.start..spaces.end { characters.roles[at] is :space }
     :point_at(at) => at <= characters.count()
     :swap(first, second) => words.is_swappable(characters.roles, first, second)
+      and words.stay_separate(characters.roles, first, second)
       and signs.strands_no_sign(characters, first, second)
       and amounts.leaves_nothing_behind(characters, first, second)
   }

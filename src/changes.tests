@@ -178,3 +178,54 @@ test "a mark that's shaped to open or close does so where its place leaves a dou
   expect deleted("“如下：”|他| so") == "“如下：” so"
   expect deleted("Jr.'|s| hat") == "Jr.' hat"
 }
+
+// Every text of five characters, from letters, digits and all that can join or part them.
+fn short_texts() -> List<Text> {
+  alphabet = ["a", "1", "猫", " ", "'", ",", ".", "-", "\u{ad}"]
+  var texts: List<Text> = [""]
+  for _ in 0..5 {
+    texts = texts.flat_map(text => alphabet.map(character => text + character))
+  }
+
+  texts
+}
+
+fn words_in(characters: Characters) -> List<Span> {
+  List
+    .filled_by(characters.count(), at => characters.word_at(at))
+    .filter(word => characters.roles[word.start].is_word)
+    .chunks_by(word => word.start)
+    .map(run => run[0])
+}
+
+fn word_count(text: Str) -> Size { words_in(Characters.new(text)).size }
+
+fn positions(span: Span) -> List<Size> { List.filled_by(span.size(), index => span.start + index) }
+
+test "a swap is refused if it would leave fewer words, and else only for an amount or a sign" {
+  var swaps = 0, fusions = 0
+  for text in short_texts() {
+    characters = Characters.new(text)
+    found = words_in(characters)
+    for index in 1..found.size {
+      (one, other) = (found[index - 1], found[index])
+      if words.pair_to_swap(characters, positions(one), positions(other)) is some((first, second)) {
+        after = changed(characters, :swap(first, second)) else panic("these don't regroup")
+        expect (text, after, word_count(after)) == (text, after, found.size)
+        swaps += 1
+      } else if not (text.has('-')
+          or text.contains("\u{ad}")
+          or amounts.could_change(characters, one, other)) {
+        after = characters.slice(Span { start: 0, end: one.start })
+          + characters.slice(other)
+          + characters.slice(Span { start: one.end, end: other.start })
+          + characters.slice(one)
+          + characters.slice(Span { start: other.end, end: characters.count() })
+        expect (text, after, word_count(after) < found.size) == (text, after, true)
+        fusions += 1
+      }
+    }
+  }
+
+  expect swaps >= 10_000 and fusions >= 1000
+}

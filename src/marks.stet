@@ -150,6 +150,11 @@ pub fn Mark.apply(self, current: Layout) -> Edit fails Outdated {
           + characters.bytes_of(second.end, roles.size)
   }
 
+  // That doesn't run two words together.
+  claim if succeeds and @kind is :swap {
+    @request is :swap(first, second) and words.stay_separate(roles, first, second)
+  }
+
   // Neither of them is cut off from a sign of its own, or takes one from another word.
   claim if succeeds and @kind is :swap {
     @request is :swap(first, second) and signs.strands_no_sign(characters, first, second)

@@ -43,6 +43,17 @@ pub spec fn is_swappable(roles: [Role], first: Span, second: Span) -> Bool {
     }
 }
 
+// Once the pieces have changed places, no letter is against one that it was apart from.
+pub spec fn stay_separate(roles: [Role], first: Span, second: Span) -> Bool {
+  not are_letters(roles, first.start - 1, second.start)
+    and not are_letters(roles, first.end - 1, second.end)
+    and (first.end < second.start or not are_letters(roles, second.end - 1, first.start))
+}
+
+spec fn are_letters(roles: [Role], one: Int, other: Int) -> Bool {
+  roles.get(one) == :letter and roles.get(other) == :letter
+}
+
 // A piece has whole words, and no tab, line break, or mark that leans on a word, such as a comma.
 spec fn is_movable(roles: [Role], piece: Span) -> Bool {
   piece.end <= roles.size
@@ -112,6 +123,7 @@ pub fn pair_to_swap(characters: Characters, one: [Size], other: [Size]) -> (Span
   }
 
   claim if result is some((first, second)) { is_swappable(characters.roles, first, second) }
+  claim if result is some((first, second)) { stay_separate(characters.roles, first, second) }
 
   // No word moves that the wave missed.
   claim if result is some((first, second)) {

@@ -37,6 +37,22 @@ test "a swap that would run two words into one is ink" {
   expect swapped("hello |🙂| |world|") == "hello world 🙂"
 }
 
+test "a direction mark or a word joiner doesn't keep two words apart, but a zero-width space does" {
+  hidden = each("\u{200e}", "\u{2060}\u{200f}")
+  expect swapped("hello{hidden}|🙂| |world|") == "ink: ambiguous"
+  expect swapped("|hello| |🙂|{hidden}world") == "ink: ambiguous"
+  expect swapped("|hello🙂|{hidden}|猫cat|") == "ink: ambiguous"
+  expect swapped("hello\u{200b}|🙂| |world|") == "hello\u{200b}world 🙂"
+}
+
+test "a phrase doesn't run into the other one, or into a word beside it" {
+  expect swapped("|hello🙂||猫cat|") == "ink: ambiguous"
+  expect swapped("|hello🙂|'|猫cat|") == "ink: ambiguous"
+  expect swapped("|1st|.|B2|") == "ink: ambiguous"
+  expect swapped("|$10|,|$20|") == "$20,$10"
+  expect swapped("|10|,|$20|") == "ink: ambiguous"
+}
+
 test "a wave on a word that may be a plural possessive is ink" {
   expect swapped("the |dogs'| |big| bowl") == "ink: ambiguous"
   expect swapped("the |big| |dogs|’ bowl") == "ink: ambiguous"
