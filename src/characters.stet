@@ -119,6 +119,26 @@ pub fn Characters.is_in_number(self, at: Size) -> Bool {
   @roles[at].is_word and unicode.is_digit(@lead_at(@word_at(at).start))
 }
 
+// Returns true if a word would run on from the text before `end` into the text from `start`, were
+// the two put together. Invisible characters where they meet wouldn't be seen to part them.
+pub fn Characters.run_together(self, end: Size, start: Size) -> Bool {
+  require max(end, start) <= @count()
+
+  last = @widen(Span { start: end, end }, over: :invisible).start - 1
+  first = @widen(Span { start, end: start }, over: :invisible).end
+  (@roles.get(last) == :letter and @roles.get(first) == :letter)
+    or @would_link(last - 1, last, first)
+    or @would_link(last, first, first + 1)
+}
+
+// Returns true if these three characters in a row would be like the "n't" of "don't", or like
+// "3.1".
+pub fn Characters.would_link(self, before: Int, link: Int, after: Int) -> Bool {
+  min(min(before, link), after) >= 0
+    and max(max(before, link), after) < @count()
+    and is_inside_word([@lead_at(before), @lead_at(link), @lead_at(after)], 1)
+}
+
 // Extends a span in both directions, for as long as the characters have the given role.
 pub fn Characters.widen(self, span: Span, over: Role) -> Span {
   require span.end <= @count()

@@ -144,7 +144,22 @@ pub fn pair_to_swap(characters: Characters, one: [Size], other: [Size]) -> (Span
   if between.any(role => role.is_word or role is :hard_break) { return none }
   (first, second) = try signs.take_along(characters, first, second)
   if amounts.could_change(characters, first, second) { return none }
+  if would_fuse(characters, first, second) { return none }
   (first, second)
+}
+
+// Returns true if swapping two pieces would make one word out of two, where either of them lands.
+fn would_fuse(characters: Characters, first: Span, second: Span) -> Bool {
+  require first.end <= second.start and second.end <= characters.count()
+
+  between = characters.roles[first.end..second.start]
+  characters.run_together(first.start, second.start)
+    or characters.run_together(first.end, second.end)
+    or if between.all(role => role is :invisible) {
+      characters.run_together(second.end, first.start)
+    } else {
+      between.size == 1 and characters.would_link(second.end - 1, first.end, first.start)
+    }
 }
 
 // Words with punctuation among them can't move, or a bracket could end up past its partner.
