@@ -69,6 +69,11 @@ test "a deletion doesn't run the words beside it together" {
   expect outcome(grid("see www.example.com"), zigzag(4.0, 7.0)) == "deletion: see [].example.com"
 }
 
+test "a deletion doesn't leave two words linked by a comma or an apostrophe" {
+  expect outcome(grid("pay 5,$300"), zigzag(6.0, 7.0)) == "deletion: pay 5, []300"
+  expect outcome(grid("the dogs'—cats"), zigzag(9.0, 10.0)) == "deletion: the dogs' []cats"
+}
+
 test "scribbling out a point closes up an abbreviation" {
   expect outcome(grid("a Ph.D in"), zigzag(4.0, 5.0)) == "deletion: a Ph[]D in"
   expect outcome(grid("the U.S. army"), zigzag(5.0, 6.0)) == "deletion: the U[]S. army"
