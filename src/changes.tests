@@ -229,3 +229,49 @@ test "a swap is refused if it would leave fewer words, and else only for an amou
 
   expect swaps >= 10_000 and fusions >= 1000
 }
+
+// Returns true if replacing a span leaves a word that has letters from two of the old ones.
+fn fuses(characters: Characters, removed: Span, filler: Str) -> Bool {
+  head = Span { start: 0, end: removed.start }
+  tail = Span { start: removed.end, end: characters.count() }
+  after = Characters.new(characters.slice(head) + filler + characters.slice(tail))
+  origins = positions(head) + List.filled(filler.size, removed.start) + positions(tail)
+  words_in(after).any(word => {
+    letters = origins[word.start..word.end].filter(at => characters.roles[at].is_word)
+    letters.any(at => characters.word_at(at) != characters.word_at(letters[0]))
+  })
+}
+
+test "a deletion makes one word of two only at a hyphen or a full stop, and adds no idle space" {
+  for text in short_texts() {
+    characters = Characters.new(text)
+    for start in 1..4 {
+      for end in start + 1..5 {
+        marked = Span { start, end }
+        if characters.roles[start].is_blank or characters.roles[end - 1].is_blank { continue }
+        filler =
+          change_for(characters, :delete(marked))?.replacement else panic("these don't regroup")
+        removed = spacing.with_stranded_spaces(characters, marked)
+        if characters.slice(marked) is not "-" | "." {
+          expect (text, marked, fuses(characters, removed, filler)) == (text, marked, false)
+        }
+
+        // A space also goes beside a sign, an invisible character or the point of a cut number.
+        cuts_a_number = [start - 1, end].any(at => {
+          characters.roles[at] is :letter and characters.lead_at(at) is '.' | ','
+        })
+
+        is_plain = not (cuts_a_number or characters.roles.any(role => role is :sign | :invisible))
+        if filler == " " and is_plain {
+          expect (text, marked, fuses(characters, removed, "")) == (text, marked, true)
+        }
+      }
+    }
+  }
+}
+
+test "a direction mark doesn't keep two words apart, or part the letters of one" {
+  expect deleted("one\u{200e}|—|two") == "one\u{200e} two"
+  expect deleted("one|—|\u{200e}two") == "one \u{200e}two"
+  expect deleted("a\u{200e}|b|c") == "a\u{200e}c" and deleted("a\u{200e}|.|b") == "a\u{200e}b"
+}
