@@ -48,12 +48,21 @@ fn closes(characters: Characters, at: Size) -> Bool {
 pub fn needs_a_space(characters: Characters, removed: Span) -> Bool {
   require removed.end <= characters.count()
 
-  (before, after) = (role_at(characters, removed.start - 1), role_at(characters, removed.end))
-  if before is :letter and after is :letter and characters.slice(removed) == "." { return false }
-  is_word_edge(before, role_at(characters, removed.start))
-    and is_word_edge(after, role_at(characters, removed.end - 1))
+  text = characters.slice(removed)
+  if text is "-" | "\u{2010}" | "\u{2011}" or is_within_a_word(characters, removed) { return false }
+  if characters.run_together(removed.start, removed.end) { return text != "." }
+
+  is_word_edge(role_at(characters, removed.start - 1), role_at(characters, removed.start))
+    and is_word_edge(role_at(characters, removed.end), role_at(characters, removed.end - 1))
     and characters.roles[removed.start..removed.end].any(role => role is not :letter)
-    and characters.slice(removed) is not "-" | "\u{2010}" | "\u{2011}"
+}
+
+fn is_within_a_word(characters: Characters, span: Span) -> Bool {
+  require span.end <= characters.count()
+
+  characters.roles[span.start..span.end].all(role => role is :letter)
+    and characters.run_together(span.start, span.start)
+    and characters.run_together(span.end, span.end)
 }
 
 // The character that's kept is a letter, or the sign of a word on its far side.
