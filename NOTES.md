@@ -29,7 +29,7 @@
 - A slash has to go right through one line, which an l doesn't. A join removes every space in the gap. It never removes a tab or a line break, and doesn't work where a line wraps.
 - A slash or a caret is ambiguous in the middle of a letter, and where the text changes direction.
 - A wave swaps whole words or phrases on one line, and never letters. Punctuation between or around them stays put unless it's a word's sign, and a phrase with a comma, a bracket or a quotation mark inside it is ambiguous. A wave that takes in words on both sides of a tab, or in two columns, is ink.
-- A swap that would make one word out of two is ambiguous, even if both are numbers. That includes words that an apostrophe, or a point or a comma between digits, would link, and those that only a direction mark or a word joiner would part.
+- A swap that would make one word out of two is ambiguous, even if both are numbers. That includes words that an apostrophe, or a point or a comma between digits, would link, and those that only a direction mark or a word joiner would part, unless it had a word on each side already.
 - A sign is any currency symbol, or one of `% ‰ ° # @ + −`. So is a hyphen (also U+2010 or U+2011) that has a digit after it, and before it a blank, opening punctuation or the start of the text. For this, a quotation mark opens unless it follows a letter or a digit, or is a `”`, `’`, `»` or `›` that follows a word or closing punctuation.
 - Signs that are written against just one word move with it in a swap, whether or not the wave reaches them, and the preview takes them in. Those that touch both of the things being swapped stay between them only if they're all `+` or all `−`, as in `cat+dog`, and neither has that sign among those at its other end. Otherwise the wave is ambiguous, as in `50%左右`, `+10+20` or `€20+£15`. If signs tie a word that would move to one that wouldn't, as in `20°C`, the wave is ambiguous.
 - A direction mark or a word joiner doesn't part a sign from its word, but a zero-width space does.

@@ -153,13 +153,22 @@ fn would_fuse(characters: Characters, first: Span, second: Span) -> Bool {
   require first.end <= second.start and second.end <= characters.count()
 
   between = characters.roles[first.end..second.start]
-  characters.run_together(first.start, second.start)
-    or characters.run_together(first.end, second.end)
-    or if between.all(role => role is :invisible) {
-      characters.run_together(second.end, first.start)
-    } else {
-      between.size == 1 and characters.would_link(second.end - 1, first.end, first.start)
-    }
+  meet_in_middle = if between.all(role => role is :invisible) {
+    characters.run_together(second.end, first.start)
+  } else {
+    between.size == 1 and characters.would_link(second.end - 1, first.end, first.start)
+  }
+
+  (characters.run_together(first.start, second.start)
+      and not is_unseen_break(characters, first.start - 1))
+    or (characters.run_together(first.end, second.end)
+      and not is_unseen_break(characters, second.end))
+    or (meet_in_middle and (between.is_empty() or not is_unseen_break(characters, first.end)))
+}
+
+// The words on each side of this character look like one already, so a swap makes that no worse.
+fn is_unseen_break(characters: Characters, at: Int) -> Bool {
+  characters.roles.get(at) == :invisible and characters.run_together(at, at)
 }
 
 // Words with punctuation among them can't move, or a bracket could end up past its partner.

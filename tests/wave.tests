@@ -45,6 +45,12 @@ test "a direction mark or a word joiner doesn't keep two words apart, but a zero
   expect swapped("hello\u{200b}|🙂| |world|") == "hello\u{200b}world 🙂"
 }
 
+test "a word that only a direction mark parts from its neighbor can still be swapped" {
+  expect swapped("|cat|\u{200e}|dog|") == "dog\u{200e}cat"
+  expect swapped("un\u{200e}|cat| |dog|") == "un\u{200e}dog cat"
+  expect swapped("|cat| |dog|\u{200e}ish") == "dog cat\u{200e}ish"
+}
+
 test "a phrase doesn't run into the other one, or into a word beside it" {
   expect swapped("|hello🙂||猫cat|") == "ink: ambiguous"
   expect swapped("|hello🙂|'|猫cat|") == "ink: ambiguous"
