@@ -1,7 +1,11 @@
 # Notes
 
 ## Open questions
-- Should a word that's partly hidden be ambiguous? If only `wonder` of `wonderful` is on show, scribbling it out deletes the whole word, and the preview can highlight only that part. That suits a word that's clipped, but not one that runs on into folded text.
+- Should a swap also look at where a number lands? It looks only at where it was, so swapping the last two of `$ only 50` gives `$ 50 only`, and `3个 -5` becomes `3-5 个`.
+- Should more count as being a space from a number? `€ (20), £ (15)` becomes `€ (15), £ (20)`, since a bracket is in the way, and `50 ％ only` becomes `only ％ 50`, since `％` isn't one of the three.
+- Should a leg that only grazes a word count as one of its three? It does, so if one turn reaches the `c` of `cat` and another its end, `cat` is deleted.
+- Should deleting one of two apostrophes or commas close up? Rule 10 says no, so taking one from `don''t` gives `don' t`, and a slash then joins it.
+- Is the one character between two numbers passed over when they're the ends of phrases? I took it not to be, so swapping `at 10` with `30` in `at 10:30` is ink.
 
 ## Rules that must always hold
 1. A stroke that's handwriting, is ambiguous or misses the text changes nothing, and I get it back as I drew it.
@@ -17,7 +21,7 @@
 
 ## Other rules
 - A character is a Unicode grapheme cluster. A word is a run of letters and digits, and takes in the punctuation in "don't" and "3.14". A hyphen ends it. Each emoji is a word, and so is each character of a script that's written without spaces, such as Chinese or Thai.
-- Covering two thirds of a word marks all of it. Covering less of a single word scribbles out or selects just those letters.
+- Covering two thirds of a word marks all of it, even if the rest is hidden. Covering less of a single word scribbles out or selects just those letters.
 - Running a letter or up to a third of the way into the next word is ignored, if that's small beside the marked words. Going further, but not two thirds, is ambiguous.
 - A scribble or a loop may cover several lines, but is ambiguous if it skips a word on the way, even a hidden one, or is far larger than the text that it covers.
 - A scribble needs seven legs up and down, or six from side to side, or four if it's flat. A coil is handwriting, and so is a scribble that jumps ahead by more than about a line's height in one swing, or has a lead-in or a tail that long.

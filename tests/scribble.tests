@@ -1,8 +1,8 @@
 import math { pi }
-import proofmarks { Outdated, Point, Range, Rect }
+import proofmarks { CharRect, Layout, Outdated, Point, Range, Rect }
 import random
 import ./pen {
-  at, by_hand, grid, column_width, highlights, line_height, outcome, right_to_left, scratch,
+  at, by_hand, column_width, grid, highlights, line_height, outcome, right_to_left, scratch,
   through, zigzag,
 }
 
@@ -93,6 +93,19 @@ test "an emoji is a word of its own, even if it's built on a digit or a letter" 
   expect outcome(grid("1️⃣First step"), zigzag(2.0, 7.0)) == "deletion: 1️⃣[] step"
   expect outcome(grid("ℹ️Note this"), zigzag(2.0, 6.0)) == "deletion: ℹ️[] this"
   expect outcome(grid("1️⃣2️⃣3️⃣"), zigzag(0.0, 4.0)) == "deletion: []3️⃣"
+}
+
+test "a word that's partly hidden is deleted whole" {
+  rects = List.filled_by(8, offset => {
+    left = F64(offset) * column_width
+    CharRect {
+      offset,
+      rect: Rect { left, top: 0.0, right: left + column_width, bottom: line_height },
+    }
+  })
+
+  stroke = each(zigzag(2.0, 8.0), scratch(2.0, 8.0))
+  expect outcome(Layout.new("a wonderful day", rects), stroke) == "deletion: a []day"
 }
 
 test "a scribble leaves alone the lines that it only grazes" {
