@@ -29,17 +29,31 @@ fn check_a_long_line_from_side_to_side() {
   check(layout, "a long line, from side to side", points, removed: 1_000_000)
 }
 
+// Goes over the first three columns, and under the three after the next.
+fn wave() -> List<Point> {
+  List.filled_by(49, index => {
+    t = F64(index) / 48.0
+    Point { x: 70.0 * t, y: 10.0 - 11.0 * (tau * t).sin() }
+  })
+}
+
+// What ties the number is at the far end of its punctuation.
+fn check_a_number_with_a_million_brackets() {
+  layout = Layout.monospace("cat 500{")".repeat(1_000_000)}€", 10.0, 20.0)
+  started = Clock.monotonic()
+  if proofmarks.read_stroke(layout, wave()) is not :ink(:ambiguous) {
+    panic("the number left its €")
+  }
+
+  Console.print("a million brackets: read in {Clock.monotonic() - started}")
+}
+
 // Waves over "cat" and under "dog", and doesn't reach the signs.
 fn check_swap_with_a_million_signs() {
   signs = "+".repeat(1_000_000)
   layout = Layout.monospace("cat dog{signs}", 10.0, 20.0)
-  wave = List.filled_by(49, index => {
-    t = F64(index) / 48.0
-    Point { x: 70.0 * t, y: 10.0 - 11.0 * (tau * t).sin() }
-  })
-
   started = Clock.monotonic()
-  :mark(mark) = proofmarks.read_stroke(layout, wave) else panic("the wave was read as ink")
+  :mark(mark) = proofmarks.read_stroke(layout, wave()) else panic("the wave was read as ink")
   Console.print("a million signs: read in {Clock.monotonic() - started}")
   if mark.apply(layout).text != "dog{signs} cat" { panic("the signs didn't move with their word") }
 }
@@ -63,5 +77,6 @@ fn main() {
   check(layout, "the whole book", scribble(2000, 100.0, 490.0, 400_000.0), removed: text.size - 1)
   check_a_long_line_from_side_to_side()
   check_swap_with_a_million_signs()
+  check_a_number_with_a_million_brackets()
   check_a_million_flags()
 }
