@@ -1,11 +1,8 @@
 # Notes
 
 ## Open questions
-- Should a swap also look at where a number lands? It looks only at where it was, so swapping the last two of `$ only 50` gives `$ 50 only`, and `3个 -5` becomes `3-5 个`.
-- Should more count as being a space from a number? `€ (20), £ (15)` becomes `€ (15), £ (20)`, since a bracket is in the way, and `50 ％ only` becomes `only ％ 50`, since `％` isn't one of the three.
-- Should a leg that only grazes a word count as one of its three? It does, so if one turn reaches the `c` of `cat` and another its end, `cat` is deleted.
-- Should deleting one of two apostrophes or commas close up? Rule 10 says no, so taking one from `don''t` gives `don' t`, and a slash then joins it.
-- Is the one character between two numbers passed over when they're the ends of phrases? I took it not to be, so swapping `at 10` with `30` in `at 10:30` is ink.
+- Does a caret between two scribbles that touch clash with them? It doesn't with either alone, so all three are held. The scribbles still count as one deletion, and the caret counts as being at its end.
+- What if a caret or a scribble makes a wave's second word longer, as an `s` after `red green` does? I took the wave to be refused in its turn, since it would move letters that it didn't mark, or cut a word. A sign that ends up against that word does move with it.
 
 ## Rules that must always hold
 1. A stroke that's handwriting, is ambiguous or misses the text changes nothing, and I get it back as I drew it.
@@ -17,7 +14,10 @@
 7. A swap never takes a sign away from its word and leaves it on another, or on none.
 8. A swap never changes an amount that the rule on numbers below covers.
 9. A swap never makes one word out of two.
-10. A deletion makes one word out of two only when I scribbled out just the hyphen or the full stop between them.
+10. A deletion makes one word out of two only when I scribbled out just the hyphen or the full stop between them, or one of two apostrophes or commas in a row.
+11. Applying a markup makes all of its marks or none, just as previewed, and changes nothing else but the spaces and signs that go with them.
+12. The result depends only on the held marks and their text, never on the order in which I drew them or on marks that I took back.
+13. A markup never splits a character, and never applies a mark that was made against an outdated layout.
 
 ## Other rules
 - A character is a Unicode grapheme cluster. A word is a run of letters and digits, and takes in the punctuation in "don't" and "3.14". A hyphen ends it. Each emoji is a word, and so is each character of a script that's written without spaces, such as Chinese or Thai.
@@ -26,7 +26,7 @@
 - A scribble or a loop may cover several lines, but is ambiguous if it skips a word on the way, even a hidden one, or is far larger than the text that it covers.
 - A scribble needs seven legs up and down, or six from side to side, or four if it's flat. A coil is handwriting, and so is a scribble that jumps ahead by more than about a line's height in one swing, or has a lead-in or a tail that long.
 - A scribble from side to side is ambiguous if it would delete a word, or letters of one, that fewer than three of its legs reach. A leg reaches a word if it passes the middle of any of its letters, and only how far left and right it goes counts. Punctuation and signs need no three legs. A scribble that slants is from side to side if it doubles back further that way than up and down.
-- A deletion leaves one space between words, and none before closing punctuation, after opening punctuation or at the end of a line. It keeps indentation unless the line is left empty, and keeps tabs and line breaks that aren't between the deleted words. Deleting letters from a word, a lone hyphen, or a lone full stop from between two letters or digits, closes up, but deleting anything else from between two words leaves a space, as in `one—two`. So does a deletion that would leave two words linked by an apostrophe, by a point or a comma between digits, or by just a direction mark, as with the `$` in `5,$300`. None is added beside an emoji or a script that's written without spaces.
+- A deletion leaves one space between words, and none before closing punctuation, after opening punctuation or at the end of a line. It keeps indentation unless the line is left empty, and keeps tabs and line breaks that aren't between the deleted words. Deleting letters from a word, a lone hyphen, a lone full stop from between two letters or digits, or one of two apostrophes (`'` or `’`) or two commas in a row, closes up, but deleting anything else from between two words leaves a space, as in `one—two`. So does a deletion that would leave two words linked by an apostrophe, by a point or a comma between digits, or by just a direction mark, as with the `$` in `5,$300`. None is added beside an emoji or a script that's written without spaces.
 - Tidying removes only the spaces that a deletion strands. It leaves those that already followed a word that stays, or came before punctuation, and those beyond a direction mark. A dot with a letter or a digit straight after it, as in `.txt`, closes nothing. A quotation mark opens or closes by what's on each side of it, and by its shape where that leaves a doubt.
 - A straight line through a word is ink.
 - A caret points up. Under a space, it gives the end of the word before. It may be up to a line's height beyond either end of a line, and a line with nothing on it takes no marks. A line of one character goes from left to right, unless that's a letter of a living right-to-left script.
@@ -43,3 +43,15 @@
 - After an edit of the text, the cursor is at the end of what changed.
 - A stroke that starts within an earlier one's pause, and within one and a half line heights of it, makes both of them ink, whatever was drawn in between. So wait for a caret to settle before writing the missing word. A stroke that was interrupted has no pause.
 - An edit of the text outdates every other mark that's waiting or being drawn. Laying out the same text in the same places outdates nothing.
+
+## Rules of a markup
+- A scribble, slash, wave or caret is held when `poll` hands it back, and that's when it's checked for a clash. It outdates nothing. A loop selects, and never clashes.
+- A scribble marks what it highlights, with any hidden end of a word. A wave marks its two pieces and what's between, a join its spaces, and a split or a caret one place.
+- Two marks clash if they share a character, are at the same place, or are a place and the characters on both sides of it. A slash also clashes with a scribble or a wave that it touches. Scribbles without text never clash with each other, and those that overlap or touch are one deletion.
+- Marks are listed by where they start, and then by where they end. An identity is never used again by the same markup.
+- Giving empty text is the same as clearing it. Text is refused for a scribble that overlaps another, or if it would fuse with a neighboring character of the text on show, or with a space that a word gets.
+- A word gets a space on each side that has no blank, except after opening punctuation, before closing punctuation, or at an end of the text. Direction marks and word joiners are looked past, the dot of `.txt` closes nothing, and the second quotation mark of `""` closes. What the word itself starts or ends with doesn't matter.
+- Marks are made one at a time from the end of the text back to the start, each by the rules above on the text as it is by then. A caret whose place was tidied away goes to where those spaces were.
+- Every mark that would be refused in its turn is named, and the others are tried as if it had been left out.
+- Changes that touch are given as one. With no changes, there's no cursor. Applying outdates other strokes only if the text changes.
+- A change of layout drops every held mark, and hands back its stroke as outdated ink, in the order drawn.
