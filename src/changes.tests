@@ -84,6 +84,15 @@ test "a full stop leaves a space if more goes with it, or a sign is beside it" {
   expect deleted("50%|.|of") == "50% of" and deleted("one|.|$5") == "one $5"
 }
 
+test "one of two apostrophes or commas closes up, but not beside the other kind, or with more" {
+  (one, other) = (each("'", "’"), each("'", "’"))
+  expect deleted("don|{one}|{other}t") == "don{other}t"
+  expect deleted("don{one}|{other}|t") == "don{one}t"
+  expect deleted("don'|,|t") == "don' t" and deleted("1|'|,000") == "1 ,000"
+  expect deleted("don|''|'t") == "don 't" and deleted("1|,,|000") == "1 000"
+  expect deleted("1 |,|,000") == "1 ,000"
+}
+
 test "a deletion leaves no space inside punctuation" {
   expect deleted("it sat |down|.") == "it sat."
   expect deleted("a (|big| cat)") == "a (cat)"
@@ -242,7 +251,7 @@ fn fuses(characters: Characters, removed: Span, filler: Str) -> Bool {
   })
 }
 
-test "a deletion makes one word of two only at a hyphen or a full stop, and adds no idle space" {
+test "a deletion makes one word of two only where rule 10 lets it, and adds no idle space" {
   for text in short_texts() {
     characters = Characters.new(text)
     for start in 1..4 {
@@ -252,7 +261,10 @@ test "a deletion makes one word of two only at a hyphen or a full stop, and adds
         filler =
           change_for(characters, :delete(marked))?.replacement else panic("these don't regroup")
         removed = spacing.with_stranded_spaces(characters, marked)
-        if characters.slice(marked) is not "-" | "." {
+        pairs = [Span { start: start - 1, end }, Span { start, end: end + 1 }]
+        if removed == marked and pairs.any(pair => characters.slice(pair) is "''" | ",,") {
+          expect (text, marked, filler) == (text, marked, "")
+        } else if characters.slice(marked) is not "-" | "." {
           expect (text, marked, fuses(characters, removed, filler)) == (text, marked, false)
         }
 

@@ -44,17 +44,29 @@ fn closes(characters: Characters, at: Size) -> Bool {
 }
 
 // Returns true if removing a span would run two words together. Removing letters from inside a
-// word, one hyphen, or the full stop in "Ph.D", is meant to close up.
+// word, one hyphen, the full stop in "Ph.D", or a comma from "1,,000", is meant to close up.
 pub fn needs_a_space(characters: Characters, removed: Span) -> Bool {
   require removed.end <= characters.count()
 
   text = characters.slice(removed)
   if text is "-" | "\u{2010}" | "\u{2011}" or is_within_a_word(characters, removed) { return false }
+  if is_doubled(characters, removed) { return false }
   if characters.run_together(removed.start, removed.end) { return text != "." }
 
   is_word_edge(role_at(characters, removed.start - 1), role_at(characters, removed.start))
     and is_word_edge(role_at(characters, removed.end), role_at(characters, removed.end - 1))
     and characters.roles[removed.start..removed.end].any(role => role is not :letter)
+}
+
+// The span is one of two apostrophes or commas in a row.
+fn is_doubled(characters: Characters, span: Span) -> Bool {
+  require span.end <= characters.count()
+
+  [span.start - 1, span.end].any(at => {
+    if role_at(characters, at) is not :opening | :closing { return false }
+    pair = (characters.slice(span), characters.slice(Span { start: at, end: at + 1 }))
+    pair is (",", ",") | ("'" | "’", "'" | "’")
+  })
 }
 
 fn is_within_a_word(characters: Characters, span: Span) -> Bool {

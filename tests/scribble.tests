@@ -74,6 +74,15 @@ test "a deletion doesn't leave two words linked by a comma or an apostrophe" {
   expect outcome(grid("the dogs'—cats"), zigzag(9.0, 10.0)) == "deletion: the dogs' []cats"
 }
 
+test "scribbling out either of two apostrophes or commas closes up" {
+  second = each(0.0, 1.0)
+  expect outcome(grid("don''t"), zigzag(3.0 + second, 4.0 + second)).replace("[]", "")
+    == "deletion: don't"
+  expect outcome(grid("1,,000"), zigzag(1.0 + second, 2.0 + second)).replace("[]", "")
+    == "deletion: 1,000"
+  expect outcome(grid("5,$300"), zigzag(2.0, 3.0)) == "deletion: 5, []300"
+}
+
 test "scribbling out a point closes up an abbreviation" {
   expect outcome(grid("a Ph.D in"), zigzag(4.0, 5.0)) == "deletion: a Ph[]D in"
   expect outcome(grid("the U.S. army"), zigzag(5.0, 6.0)) == "deletion: the U[]S. army"
