@@ -7,8 +7,10 @@ must terminate
 
 import ./src/changes
 import ./src/geometry
+import ./src/held
 import ./src/layout
 import ./src/marks
+import ./src/markup
 import ./src/proofreader
 import ./src/targets
 
@@ -29,6 +31,11 @@ pub type Outdated = marks.Outdated
 
 pub type Proofreader = proofreader.Proofreader
 pub type Outcome = proofreader.Outcome
+
+pub type Markup = markup.Markup
+pub type MarkupOutcome = markup.MarkupOutcome
+pub type HeldMark = held.HeldMark
+pub type MarkId = held.MarkId
 
 // Reads a stroke by itself, against the layout that was on show while it was drawn.
 pub fn read_stroke(shown: Layout, points: [Point]) -> Reading {

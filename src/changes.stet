@@ -21,6 +21,18 @@ pub type Request =
   | swap(Span, Span)
   | point_at(Size)
 
+// The characters that a mark has for itself. For a split or a caret, that's an empty span.
+pub fn Request.extent(self) -> Span {
+  match self {
+    :delete(span) | :select(span) | :join(span) => span
+    :split(at) | :point_at(at) => Span { start: at, end: at }
+    :swap(first, second) => Span { start: min(first.start, second.start), end: second.end }
+  }
+}
+
+// A place comes before the characters that start there, and after those that end there.
+pub fn Request.text_order(self) -> (Size, Size) { (@extent().start, @extent().end) }
+
 // Every kind of change replaces one range. A selection or an insertion point replaces it by itself.
 pub data Change { kind: Kind, range: Range, replacement: Text }
 

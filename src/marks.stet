@@ -18,7 +18,7 @@ pub type Mark {
   pub readonly replacement: Text,
   pub readonly highlights: List<Rect>,
   internal readonly layout: Layout,
-  internal readonly request: ProofOnly<Request>,
+  internal readonly request: Request,
 }
   claim changes.is_safe(@layout.characters(), @kind, @range, @replacement)
   claim changes.is_allowed(@layout.characters(), @request)
@@ -49,7 +49,7 @@ pub fn read_stroke(layout: Layout, points: [Point]) -> Reading {
     replacement: change.replacement,
     highlights: target.highlights,
     layout,
-    request: proof_only(target.request),
+    request: target.request,
   })
 }
 

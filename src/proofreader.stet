@@ -73,7 +73,7 @@ pub spec fn Proofreader.strokes(self) -> [List<Point>] {
 
 pub spec fn Proofreader.is_pen_down(self) -> Bool { @drawing is not none }
 
-pub spec fn Proofreader.shown(self) -> Layout { @layout }
+pub fn Proofreader.shown(self) -> read Layout { @layout }
 
 pub spec fn Proofreader.is_behind(self) -> Bool { not @is_current }
 
@@ -282,10 +282,9 @@ pub fn Proofreader.poll(edit self, now: Duration) -> Outcome? {
     }
   }
 
-  if @time_to_next(now) != 0s { return none }
-  stroke = try @held.pop_front()
-  match stroke.reading {
-    :ink(reason) => :ink(stroke.points, reason)
+  (points, reading) = try @take_settled(now)
+  match reading {
+    :ink(reason) => :ink(points, reason)
     :mark(mark) => {
       done = mark.apply(@layout) catch _ { never }
       if done.text != @layout.text() {
@@ -296,6 +295,13 @@ pub fn Proofreader.poll(edit self, now: Duration) -> Outcome? {
       :edited(done)
     }
   }
+}
+
+// Removes the oldest stroke, once it's settled, and leaves it to the caller to act on.
+internal fn Proofreader.take_settled(edit self, now: Duration) -> (List<Point>, Reading)? {
+  if @time_to_next(now) != 0s { return none }
+  stroke = try @held.pop_front()
+  (stroke.points, stroke.reading)
 }
 
 fn Proofreader.reading_of(self, drawing: Drawing) -> Reading {

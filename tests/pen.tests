@@ -26,6 +26,16 @@ pub fn placed(text: Str, columns: [(F64, F64)]) -> Layout {
   Layout.new(text, rects) catch e { panic("{e}") }
 }
 
+// Lays out one line of ASCII, a row further down than `grid` does.
+pub fn lowered(text: Str) -> Layout {
+  rects = List.filled_by(text.size, offset => {
+    (from, to) = (at(F64(offset), 1.0), at(F64(offset + 1), 2.0))
+    CharRect { offset, rect: Rect { left: from.x, top: from.y, right: to.x, bottom: to.y } }
+  })
+
+  Layout.new(text, rects) catch e { panic("{e}") }
+}
+
 pub fn right_to_left(text: Str) -> Layout {
   count = unicode.grapheme_count(text)
   placed(text, List.filled_by(count, index => (F64(count - 1 - index), 1.0)))

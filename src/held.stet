@@ -1,0 +1,39 @@
+// A mark that a markup holds, and the part of the text that it has for itself.
+
+import idmap { Id }
+import ./changes { Kind, Range, Request }
+import ./geometry { Point, Rect }
+import ./layout { Layout }
+import ./marks { Mark }
+
+// It means something only to the markup that gave it.
+pub type MarkId = Id<()>
+
+// `range` and `replacement` preview what the mark would do if it were the only one.
+pub type HeldMark {
+  pub readonly id: MarkId,
+  pub readonly points: List<Point>,
+  pub readonly kind: Kind,
+  pub readonly range: Range,
+  pub readonly replacement: Text,
+  pub readonly highlights: List<Rect>,
+  internal readonly layout: Layout,
+  internal readonly request: Request,
+}
+
+internal fn HeldMark.new(id: MarkId, take points: List<Point>, mark: Mark) -> HeldMark {
+  HeldMark {
+    id,
+    points,
+    kind: mark.kind,
+    range: mark.range,
+    replacement: mark.replacement,
+    highlights: mark.highlights,
+    layout: mark.layout,
+    request: mark.request,
+  }
+}
+
+pub fn in_text_order(held: [HeldMark]) -> List<HeldMark> {
+  held.sorted_by(mark => mark.request.text_order())
+}

@@ -1,0 +1,77 @@
+// Holds the marks that a pen makes on one layout, so that a whole page can be marked before any of
+// it changes.
+
+import idmap { IdMap }
+import ./geometry { Point }
+import ./held { HeldMark, MarkId }
+import ./layout { Layout }
+import ./marks { Edit, Mark }
+import ./proofreader { Proofreader }
+import ./targets { Reason }
+
+// Each stroke has one outcome, and they come in the order that the strokes were drawn.
+pub type MarkupOutcome = held(HeldMark) | selected(Edit) | ink(List<Point>, Reason)
+
+// The pen and the time work as they do for a Proofreader.
+pub type Markup {
+  reader: Proofreader,
+  held: List<HeldMark> = [],  // In the order drawn.
+  ids: IdMap<()> = IdMap.new(),
+}
+
+// `pause` is how long a mark is previewed before it's held.
+pub fn Markup.new(shown: Layout, pause: Duration = 500ms) -> Markup {
+  Markup { reader: Proofreader.new(shown, pause) }
+}
+
+// Call this whenever the text changes or moves. If the layout differs, every held mark is dropped,
+// and their strokes are returned as outdated ink, in the order drawn.
+pub fn Markup.set_layout(edit self, shown: Layout) -> List<MarkupOutcome> {
+  dropped: List<HeldMark> = if shown == @reader.shown() { [] } else { @take_all() }
+  @reader.set_layout(shown)
+  dropped.map(mark => MarkupOutcome.ink(mark.points, :outdated))
+}
+
+pub fn Markup.pen_down(edit self, point: Point, now: Duration) { @reader.pen_down(point, now) }
+
+pub fn Markup.pen_move(edit self, point: Point) { @reader.pen_move(point) }
+
+pub fn Markup.pen_up(edit self, now: Duration) { @reader.pen_up(now) }
+
+pub fn Markup.pen_cancel(edit self) { @reader.pen_cancel() }
+
+// Returns the next mark to settle, or what the stroke under the pen would mean if it ended here.
+pub fn Markup.preview(self) -> Mark? { @reader.preview() }
+
+// Returns how long it is until `poll` has something, or none if no stroke is waiting.
+pub fn Markup.time_to_next(self, now: Duration) -> Duration? { @reader.time_to_next(now) }
+
+// Hands back the oldest stroke, once it's settled. Call it until it returns none.
+pub fn Markup.poll(edit self, now: Duration) -> MarkupOutcome? {
+  (points, reading) = try @reader.take_settled(now)
+  match reading {
+    :ink(reason) => :ink(points, reason)
+    :mark(mark) if mark.kind is :selection =>
+      :selected(mark.apply(@reader.shown()) catch _ { never })
+    :mark(mark) => {
+      fresh = HeldMark.new(@ids.add(()), points, mark)
+      @held.push(fresh)
+      :held(fresh)
+    }
+  }
+}
+
+// Returns the held marks in the text's order.
+pub fn Markup.marks(self) -> List<HeldMark> { held.in_text_order(@held) }
+
+// Removes a mark and returns it, or returns none if it isn't held.
+pub fn Markup.take_back(edit self, id: MarkId) -> HeldMark? {
+  index = try @held.find_where(mark => mark.id == id)
+  _ = @ids.remove(id)
+  @held.remove(index)
+}
+
+fn Markup.take_all(edit self) -> List<HeldMark> {
+  @ids.clear()
+  @held.take()
+}

@@ -1,0 +1,57 @@
+// Marks up a page for the tests.
+
+import proofmarks { HeldMark, Layout, Markup, MarkupOutcome, Point }
+
+pub data Sheet { markup: Markup, now: Duration = 0s }
+
+pub fn Sheet.new(shown: Layout) -> Sheet { Sheet { markup: Markup.new(shown) } }
+
+// Draws a stroke that takes 250ms, and doesn't wait for it.
+pub fn Sheet.trace(edit self, points: [Point]) {
+  @markup.pen_down(points[0], @now)
+  for point in points[1..] { @markup.pen_move(point) }
+  @markup.pen_up(@now + 250ms)
+}
+
+// Draws a stroke, and returns its outcome a second later.
+pub fn Sheet.settle(edit self, points: [Point]) -> MarkupOutcome {
+  @trace(points)
+  @now += 1s
+  @markup.poll(@now) else panic("the stroke didn't come back")
+}
+
+pub fn Sheet.draw(edit self, points: [Point]) -> Text { described(@settle(points)) }
+
+pub fn Sheet.hold(edit self, points: [Point]) -> proofmarks.MarkId {
+  outcome = @settle(points)
+  :held(mark) = outcome else panic("{described(outcome)}")
+  mark.id
+}
+
+// Returns every outcome that's ready at this time.
+pub fn Sheet.settled(edit self, now: Duration) -> List<Text> {
+  @now = now
+  var outcomes = List<Text>()
+  while @markup.poll(now) is some(outcome) { outcomes.push(described(outcome)) }
+  outcomes
+}
+
+pub fn Sheet.ids(self) -> List<proofmarks.MarkId> { @markup.marks().map(mark => mark.id) }
+
+pub fn described(outcome: MarkupOutcome) -> Text {
+  match outcome {
+    :held(mark) => "held: {mark.kind.name}"
+    :selected(done) => "selected: {done.text[done.selection.start..done.selection.end]}"
+    :ink(_, reason) => "ink: {reason.name}"
+  }
+}
+
+// Returns every order of the numbers from 0 up to `size`.
+pub fn orders(size: Size) -> List<List<Int>> {
+  var all: List<List<Int>> = [[]]
+  for next in 0..size {
+    all = all.flat_map(order => List.filled_by(next + 1, at => order[..at] + [next] + order[at..]))
+  }
+
+  all
+}
