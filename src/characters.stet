@@ -10,6 +10,12 @@ pub fn Span.size(self) -> Size { @end - @start }
 
 pub fn Span.has(self, at: Int) -> Bool { @start <= at < @end }
 
+// They share a character, or one is empty and has the other's characters on both sides of it.
+pub fn Span.overlaps(self, other: Span) -> Bool { @start < other.end and other.start < @end }
+
+// They overlap, or one starts where the other ends.
+pub fn Span.reaches(self, other: Span) -> Bool { @start <= other.end and other.start <= @end }
+
 // The part that a character plays in finding words and tidying spaces.
 pub table Role | is_blank: Bool | is_word: Bool {
   space        | true           | false

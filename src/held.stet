@@ -37,3 +37,14 @@ internal fn HeldMark.new(id: MarkId, take points: List<Point>, mark: Mark) -> He
 pub fn in_text_order(held: [HeldMark]) -> List<HeldMark> {
   held.sorted_by(mark => mark.request.text_order())
 }
+
+// Returns true if a new mark can't be held along with this one.
+internal fn HeldMark.clashes_with(self, request: Request) -> Bool {
+  (own, other) = (@request.extent(), request.extent())
+  match (@request, request) {
+    (:delete(_), :delete(_)) => false
+    (:split(_) | :join(_), :delete(_) | :swap(_, _)) => own.reaches(other)
+    (:delete(_) | :swap(_, _), :split(_) | :join(_)) => own.reaches(other)
+    else => own.overlaps(other) or own == other
+  }
+}

@@ -41,6 +41,7 @@ pub fn Markup.pen_up(edit self, now: Duration) { @reader.pen_up(now) }
 pub fn Markup.pen_cancel(edit self) { @reader.pen_cancel() }
 
 // Returns the next mark to settle, or what the stroke under the pen would mean if it ended here.
+// Whether it clashes is only decided when it settles.
 pub fn Markup.preview(self) -> Mark? { @reader.preview() }
 
 // Returns how long it is until `poll` has something, or none if no stroke is waiting.
@@ -53,6 +54,7 @@ pub fn Markup.poll(edit self, now: Duration) -> MarkupOutcome? {
     :ink(reason) => :ink(points, reason)
     :mark(mark) if mark.kind is :selection =>
       :selected(mark.apply(@reader.shown()) catch _ { never })
+    :mark(mark) if @held.any(other => other.clashes_with(mark.request)) => :ink(points, :clash)
     :mark(mark) => {
       fresh = HeldMark.new(@ids.add(()), points, mark)
       @held.push(fresh)

@@ -18,6 +18,7 @@ pub type Reason =
   | outdated          // The text changed or moved before it could be applied.
   | interrupted       // It was canceled, or the pen came down again without having lifted.
   | malformed         // It has no points, or one that isn't finite.
+  | clash             // A markup holds another mark that's in its way.
 
 pub data Target { request: Request, highlights: List<Rect> }
 
