@@ -6,6 +6,8 @@ must not panic
 must terminate
 
 import ./src/changes
+import ./src/corrections
+import ./src/draft
 import ./src/geometry
 import ./src/held
 import ./src/layout
@@ -36,6 +38,9 @@ pub type Markup = markup.Markup
 pub type MarkupOutcome = markup.MarkupOutcome
 pub type HeldMark = held.HeldMark
 pub type MarkId = held.MarkId
+pub type Correction = corrections.Correction
+pub type Replacement = draft.Replacement
+pub type Refused = corrections.Refused
 
 // Reads a stroke by itself, against the layout that was on show while it was drawn.
 pub fn read_stroke(shown: Layout, points: [Point]) -> Reading {

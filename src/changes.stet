@@ -26,7 +26,7 @@ pub fn Request.extent(self) -> Span {
   match self {
     :delete(span) | :select(span) | :join(span) => span
     :split(at) | :point_at(at) => Span { start: at, end: at }
-    :swap(first, second) => Span { start: min(first.start, second.start), end: second.end }
+    :swap(first, second) => first.union(second)
   }
 }
 
@@ -34,7 +34,8 @@ pub fn Request.extent(self) -> Span {
 pub fn Request.text_order(self) -> (Size, Size) { (@extent().start, @extent().end) }
 
 // Every kind of change replaces one range. A selection or an insertion point replaces it by itself.
-pub data Change { kind: Kind, range: Range, replacement: Text }
+// `span` is that range, counted in characters.
+pub data Change { kind: Kind, span: Span, range: Range, replacement: Text }
 
 // What every change has to satisfy.
 pub spec fn is_safe(characters: Characters, kind: Kind, range: Range, replacement: Str) -> Bool {
@@ -162,7 +163,7 @@ pub fn change_for(characters: Characters, request: Request) -> Change? {
   (kind, span, pieces) = plan(characters, request)
   if not stay_apart(characters, span, pieces) { return none }
   range = Range { start: characters.offsets[span.start], end: characters.offsets[span.end] }
-  Change { kind, range, replacement: pieces[0] + pieces[1] + pieces[2] }
+  Change { kind, span, range, replacement: pieces[0] + pieces[1] + pieces[2] }
 }
 
 // Returns the span to replace, and the pieces to put there.

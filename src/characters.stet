@@ -16,6 +16,10 @@ pub fn Span.overlaps(self, other: Span) -> Bool { @start < other.end and other.s
 // They overlap, or one starts where the other ends.
 pub fn Span.reaches(self, other: Span) -> Bool { @start <= other.end and other.start <= @end }
 
+pub fn Span.union(self, other: Span) -> Span {
+  Span { start: min(@start, other.start), end: max(@end, other.end) }
+}
+
 // The part that a character plays in finding words and tidying spaces.
 pub table Role | is_blank: Bool | is_word: Bool {
   space        | true           | false

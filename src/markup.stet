@@ -2,6 +2,7 @@
 // it changes.
 
 import idmap { IdMap }
+import ./corrections { Correction, Refused }
 import ./geometry { Point }
 import ./held { HeldMark, MarkId }
 import ./layout { Layout }
@@ -71,6 +72,20 @@ pub fn Markup.take_back(edit self, id: MarkId) -> HeldMark? {
   index = try @held.find_where(mark => mark.id == id)
   _ = @ids.remove(id)
   @held.remove(index)
+}
+
+// Returns what `apply` would, and changes nothing.
+pub fn Markup.preview_all(self) -> Correction fails Refused {
+  corrections.correct(@reader.shown().characters(), @marks())
+}
+
+// Makes all of the held marks, or none. If that changes the text, it outdates every stroke that's
+// waiting or being drawn, and any that starts before the next `set_layout`.
+pub fn Markup.apply(edit self) -> Correction fails Refused {
+  correction = @preview_all()
+  _ = @take_all()
+  @reader.note_edit(correction.text)
+  correction
 }
 
 fn Markup.take_all(edit self) -> List<HeldMark> {

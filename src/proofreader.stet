@@ -287,11 +287,7 @@ pub fn Proofreader.poll(edit self, now: Duration) -> Outcome? {
     :ink(reason) => :ink(points, reason)
     :mark(mark) => {
       done = mark.apply(@layout) catch _ { never }
-      if done.text != @layout.text() {
-        outdate(edit @held, edit @drawing)
-        @is_current = false
-      }
-
+      @note_edit(done.text)
       :edited(done)
     }
   }
@@ -302,6 +298,14 @@ internal fn Proofreader.take_settled(edit self, now: Duration) -> (List<Point>, 
   if @time_to_next(now) != 0s { return none }
   stroke = try @held.pop_front()
   (stroke.points, stroke.reading)
+}
+
+// If an edit has changed the text, no stroke can be a mark until the next `set_layout`.
+internal fn Proofreader.note_edit(edit self, new_text: Str) {
+  if new_text != @layout.text() {
+    outdate(edit @held, edit @drawing)
+    @is_current = false
+  }
 }
 
 fn Proofreader.reading_of(self, drawing: Drawing) -> Reading {

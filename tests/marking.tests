@@ -38,6 +38,14 @@ pub fn Sheet.settled(edit self, now: Duration) -> List<Text> {
 
 pub fn Sheet.ids(self) -> List<proofmarks.MarkId> { @markup.marks().map(mark => mark.id) }
 
+// Returns the text that applying would give, or the positions in the list of the marks that it
+// names.
+pub fn Sheet.corrected(self) -> Text {
+  @markup.preview_all().text catch refused {
+    "refused: {refused.marks.filter_map(id => @ids().find(id))}"
+  }
+}
+
 pub fn described(outcome: MarkupOutcome) -> Text {
   match outcome {
     :held(mark) => "held: {mark.kind.name}"

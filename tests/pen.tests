@@ -26,6 +26,11 @@ pub fn placed(text: Str, columns: [(F64, F64)]) -> Layout {
   Layout.new(text, rects) catch e { panic("{e}") }
 }
 
+// Lays out one line, with every character one column wide.
+pub fn narrow(text: Str) -> Layout {
+  placed(text, List.filled_by(unicode.grapheme_count(text), index => (F64(index), 1.0)))
+}
+
 // Lays out one line of ASCII, a row further down than `grid` does.
 pub fn lowered(text: Str) -> Layout {
   rects = List.filled_by(text.size, offset => {
