@@ -38,6 +38,7 @@ pub type Markup = markup.Markup
 pub type MarkupOutcome = markup.MarkupOutcome
 pub type HeldMark = held.HeldMark
 pub type MarkId = held.MarkId
+pub type TextError = held.TextError
 pub type Correction = corrections.Correction
 pub type Replacement = draft.Replacement
 pub type Refused = corrections.Refused

@@ -166,6 +166,27 @@ pub fn change_for(characters: Characters, request: Request) -> Change? {
   Change { kind, span, range, replacement: pieces[0] + pieces[1] + pieces[2] }
 }
 
+// Puts the caller's text in place of a span, with no tidying. Returns none if it would fuse with a
+// neighboring character.
+pub fn writing(characters: Characters, span: Span, text: Str, as_word: Bool) -> Change? {
+  require span.end <= characters.count()
+
+  is_caret = span.size() == 0
+  (before, after) = if is_caret and as_word {
+    spacing.around_word(characters, span.start)
+  } else {
+    ("", "")
+  }
+
+  if not stay_apart(characters, span, [before, text, after]) { return none }
+  Change {
+    kind: if is_caret { :insertion_point } else { :deletion },
+    span,
+    range: Range { start: characters.offsets[span.start], end: characters.offsets[span.end] },
+    replacement: before + text + after,
+  }
+}
+
 // Returns the span to replace, and the pieces to put there.
 fn plan(characters: Characters, request: Request) -> (Kind, Span, [Str; 3]) {
   proved require is_allowed(characters, request)

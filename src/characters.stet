@@ -271,7 +271,7 @@ fn role_of(lead: Char, previous: Role?) -> Role {
   }
 }
 
-fn is_quote(lead: Char) -> Bool {
+pub fn is_quote(lead: Char) -> Bool {
   lead is '"' | '\'' | '“' | '”' | '‘' | '’' | '«' | '»' | '‹' | '›'
 }
 

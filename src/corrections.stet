@@ -20,7 +20,7 @@ Refused is Shown {
 }
 
 // One mark, or several scribbles that count as one deletion.
-type Turn { request: Request, marks: List<MarkId> }
+type Turn { request: Request, marks: List<MarkId>, text: Text = "", as_word: Bool = false }
 
 // `marks` are in the text's order.
 pub fn correct(original: Characters, marks: [HeldMark]) -> Correction fails Refused {
@@ -44,10 +44,22 @@ fn turns_of(marks: [HeldMark]) -> List<Turn> {
   var deletions = List<Turn>(), others = List<Turn>()
   for mark in marks {
     match mark.request {
-      :delete(span) => add_deletion(edit deletions, span, mark.id)
-      :point_at(_) => {}
-      else => others.push(Turn { request: mark.request, marks: [mark.id] })
+      :delete(span) if mark.text == "" => add_deletion(edit deletions, span, mark.id)
+      :point_at(_) if mark.text == "" => {}
+      else => others.push(Turn {
+        request: mark.request,
+        marks: [mark.id],
+        text: mark.text,
+        as_word: mark.as_word,
+      })
     }
+  }
+
+  // A caret between two scribbles that touch is inside their one deletion, so it goes to the end.
+  for edit turn in others {
+    :point_at(at) = turn.request else continue
+    around = deletions.first_where(deletion => deletion.request.extent().has(at - 1)) else continue
+    turn.request = :point_at(around.request.extent().end)
   }
 
   (deletions + others).sorted_by(turn => turn.request.text_order())
@@ -66,7 +78,18 @@ fn add_deletion(edit deletions: List<Turn>, span: Span, id: MarkId) {
 // it has to meet its conditions anew.
 fn change_in_turn(edited: Draft, turn: Turn) -> Change? {
   characters = edited.characters
-  if turn.request.extent().end > edited.untouched { return none }
+  own = turn.request.extent()
+  if turn.request is :point_at(_) {
+    // A deletion may have tidied away the spaces before a caret at the start of a line.
+    at = min(own.start, edited.untouched)
+    return changes.writing(characters, Span { start: at, end: at }, turn.text, turn.as_word)
+  }
+
+  if own.end > edited.untouched { return none }
+  if turn.text != "" {
+    return changes.writing(characters, own, turn.text, turn.as_word)
+  }
+
   request: Request = match turn.request {
     :swap(first, second) => :swap(first, try words.still_to_swap(characters, first, second))
     else => turn.request

@@ -4,7 +4,7 @@
 import idmap { IdMap }
 import ./corrections { Correction, Refused }
 import ./geometry { Point }
-import ./held { HeldMark, MarkId }
+import ./held { HeldMark, MarkId, TextError }
 import ./layout { Layout }
 import ./marks { Edit, Mark }
 import ./proofreader { Proofreader }
@@ -72,6 +72,18 @@ pub fn Markup.take_back(edit self, id: MarkId) -> HeldMark? {
   index = try @held.find_where(mark => mark.id == id)
   _ = @ids.remove(id)
   @held.remove(index)
+}
+
+// Gives text to a scribble or a caret, or clears it if `text` is empty. A caret's goes in exactly,
+// unless `as_word` asks for the spaces that a word needs. A failure changes nothing.
+pub fn Markup.set_text(edit self, id: MarkId, text: Str, as_word: Bool = false) fails TextError {
+  index = @held.find_where(mark => mark.id == id) else fail :not_held
+  own = @held[index].request.extent()
+  if text != "" and @held.any(other => other.id != id and other.request.extent().overlaps(own)) {
+    fail :overlaps_scribble
+  }
+
+  @held[index].set_text(text, as_word)
 }
 
 // Returns what `apply` would, and changes nothing.

@@ -1,6 +1,7 @@
-// Decides which spaces go along with deleted text, so that what's left reads as if it were typed.
+// Decides which spaces go along with deleted text, so that what's left reads as if it were typed,
+// and which go along with a new word.
 
-import ./characters { Characters, Role, Span }
+import ./characters { Characters, Role, Span, is_quote }
 
 // Returns the marked characters, together with the spaces that they would leave stranded.
 pub fn with_stranded_spaces(characters: Characters, marked: Span) -> Span {
@@ -34,6 +35,29 @@ pub fn with_stranded_spaces(characters: Characters, marked: Span) -> Span {
   } else {
     marked
   }
+}
+
+// Returns the spaces that a word needs before it and after it, if it goes in at this position.
+pub fn around_word(characters: Characters, at: Size) -> (Str, Str) {
+  require at <= characters.count()
+
+  unseen = characters.widen(Span { start: at, end: at }, over: :invisible)
+  previous = role_at(characters, unseen.start - 1)
+  is_open = previous.is_blank or previous is :opening
+  is_closed = role_at(characters, unseen.end).is_blank
+    or closes(characters, unseen.end)
+    or (previous is :opening and ends_empty_quotation(characters, unseen.end))
+  (if is_open { "" } else { " " }, if is_closed { "" } else { " " })
+}
+
+// The second quotation mark of "" has the role of an opening one, but has nothing to open.
+fn ends_empty_quotation(characters: Characters, at: Size) -> Bool {
+  require at <= characters.count()
+
+  end = characters.widen(Span { start: at, end: at }, over: :opening).end
+  end > at
+    and is_quote(characters.lead_at(at))
+    and (role_at(characters, end).is_blank or closes(characters, end))
 }
 
 // The dot in ".txt" or ".50" closes nothing.

@@ -28,6 +28,10 @@ pub fn Sheet.hold(edit self, points: [Point]) -> proofmarks.MarkId {
   mark.id
 }
 
+pub fn Sheet.hold_with(edit self, points: [Point], text: Str, as_word: Bool = false) {
+  @markup.set_text(@hold(points), text, as_word) catch e { panic("{e}") }
+}
+
 // Returns every outcome that's ready at this time.
 pub fn Sheet.settled(edit self, now: Duration) -> List<Text> {
   @now = now
