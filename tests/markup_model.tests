@@ -1,0 +1,287 @@
+// Compares a Markup with a slow, plain version of the rules in NOTES.md, on crowded lines. Each
+// character is one column wide, so a mark's highlights say which characters it has.
+
+import proofmarks { Correction, HeldMark, Kind, Point }
+import random
+import unicode
+import /src/changes
+import /src/characters { Characters, Span }
+import /src/spacing
+import /src/words
+import ./marking { Sheet }
+import ./pen { caret, column_width, narrow, slash, wave, zigzag }
+
+const plain_pieces: List<Text> = [" ", " ", " ", " ", " ", "cat", "a", "so", "20", "5", "猫", "é"]
+
+const punctuation: List<Text> = [
+  ",", ".", "(", ")", "\"", "'", "“", "”", ":", "-", "$", "+", "°", "—",
+]
+
+const odd_pieces: List<Text> = [
+  "🇸",
+  "🇸🇪",
+  "👩",
+  "\u{200d}",
+  "\u{301}",
+  "\u{200e}",
+  "\u{200b}",
+  "\u{ad}",
+  "\u{600}",
+]
+
+fn any_text(edit rng: random.Rng, size: Size) -> Text {
+  List
+    .filled_by(size, _ => {
+      pieces = match rng.below(10) {
+        0 => odd_pieces
+        1..=3 => punctuation
+        else => plain_pieces
+      }
+
+      pieces[rng.below(pieces.size)]
+    })
+    .join("")
+}
+
+// Few waves happen to fit their words, so a line starts with many. Later strokes often start just
+// where a held mark ends.
+fn any_stroke(
+  edit rng: random.Rng,
+  columns: Size,
+  listed: [HeldMark],
+  is_early: Bool,
+) -> List<Point> {
+  from = if rng.chance(0.3) and rng.choice(listed) is some(mark) {
+    F64(marked_by(mark).end)
+  } else {
+    F64(rng.below(columns + 1))
+  }
+
+  (one, other) = (F64(rng.between(1, 3)), F64(rng.between(1, 3)))
+  match if is_early { 5 } else { rng.below(6) } {
+    0..=1 => zigzag(from, from + one)
+    2..=3 => caret(from)
+    4 => slash(from + if rng.chance(0.5) { 0.5 } else { 0.0 })
+    else => wave(from, from + one + 0.5, from + one + 1.0 + other)
+  }
+}
+
+fn graphemes(text: Str) -> List<Text> { unicode.graphemes(text).map(character => copy character) }
+
+data Marked {
+  kind: Kind,
+  start: Int,
+  end: Int,
+  pieces: List<Span>,
+  text: Text,
+  as_word: Bool,
+  indexes: List<Int>,
+}
+
+fn marked(kind: Kind, highlights: [proofmarks.Rect]) -> Marked {
+  column = [highlights.map(rect => rect.left), highlights.map(rect => rect.right)].map(
+    edges => edges.map(x => (x / column_width).round().to_int() else never)
+  )
+  pieces = List.filled_by(highlights.size, at => Span { start: column[0][at], end: column[1][at] })
+  Marked {
+    kind,
+    start: pieces[0].start,
+    end: pieces[pieces.size - 1].end,
+    pieces,
+    text: "",
+    as_word: false,
+    indexes: [],
+  }
+}
+
+fn marked_by(mark: HeldMark) -> Marked {
+  Marked { ..marked(mark.kind, mark.highlights), text: mark.text, as_word: mark.as_word }
+}
+
+fn Marked.has(self, at: Int) -> Bool { @start <= at < @end }
+
+fn Marked.is_place(self) -> Bool { @kind is :split | :insertion_point }
+
+fn Marked.is_plain_scribble(self) -> Bool { @kind is :deletion and @text == "" }
+
+fn share_a_character(one: Marked, other: Marked) -> Bool {
+  List.filled_by(one.end - one.start, index => one.start + index).any(at => other.has(at))
+}
+
+fn clash(one: Marked, other: Marked) -> Bool {
+  if one.is_plain_scribble() and other.is_plain_scribble() { return false }
+  share_a_character(one, other) or [(one, other), (other, one)].any(((a, b)) => {
+    (a.is_place() and b.is_place() and a.start == b.start)
+      or (a.is_place() and b.has(a.start - 1) and b.has(a.start))
+      or (a.kind is :split | :join
+        and b.kind is :deletion | :swap
+        and (a.end == b.start or b.end == a.start))
+  })
+}
+
+// Returns the text after one mark, read afresh from end to end, and where its change starts.
+fn made(text: Str, mark: Marked) -> (Text, Int)? {
+  characters = Characters.new(text)
+  span = Span { start: mark.start, end: mark.end }
+  if mark.text != "" {
+    is_word = mark.as_word and mark.is_place()
+    (before, after) = if is_word { spacing.around_word(characters, span.start) } else { ("", "") }
+    all = graphemes(text)
+    parts = all[..span.start]
+      + graphemes(before)
+      + graphemes(mark.text)
+      + graphemes(after)
+      + all[span.end..]
+    return if graphemes(parts.join("")) == parts { (parts.join(""), span.start) } else { none }
+  }
+
+  change = try changes.change_for(characters, match mark.kind {
+    :deletion => :delete(span)
+    :split => :split(span.start)
+    :join => :join(span)
+    else => {
+      covered = mark.pieces.map(piece => {
+        List
+          .filled_by(piece.size(), index => Size(piece.start + index))
+          .filter(at => not characters.roles[at].is_blank)
+      })
+
+      (first, second) = try words.pair_to_swap(characters, covered[0], covered[1])
+      moved = List.filled_by(second.end - first.start, index => first.start + index)
+      if covered.flatten().any(at => not first.has(at) and not second.has(at)) { return none }
+      if moved.any(at => characters.roles[at].is_word and not mark.has(at)) { return none }
+      :swap(first, second)
+    }
+  })
+
+  (text[..change.range.start] + change.replacement + text[change.range.end..], change.span.start)
+}
+
+// Returns what `Sheet.corrected` should.
+fn one_at_a_time(original: Str, listed: [HeldMark]) -> Text {
+  var turns = List<Marked>()
+  for index, held in listed {
+    mark = Marked { ..marked_by(held), indexes: [index] }
+    if mark.kind is :insertion_point and mark.text == "" { continue }
+    touched = turns.find_where(
+      other => mark.is_plain_scribble() and other.is_plain_scribble() and mark.start <= other.end
+    )
+    if touched is some(at) {
+      turns[at].end = max(turns[at].end, mark.end)
+      turns[at].indexes.push(index)
+      for inside in at + 1..turns.size {
+        turns[inside] = Marked { ..turns[inside], start: turns[at].end, end: turns[at].end }
+      }
+    } else {
+      turns.push(mark)
+    }
+  }
+
+  var text: Text = original, refused = List<Int>()
+  while turns.pop() is some(mark) {
+    (after, start) = made(text, mark) else {
+      refused += mark.indexes
+      continue
+    }
+
+    text = after
+    for edit earlier in turns {
+      if earlier.kind is :insertion_point and earlier.start > start {
+        earlier = Marked { ..earlier, start, end: start }
+      }
+    }
+  }
+
+  if refused.is_empty() { text } else { "refused: {refused.sorted()}" }
+}
+
+// The changes are in order and apart, make the new text, and leave every other character whole.
+fn expect_sound(original: Str, done: Correction) {
+  var parts = List<Text>(), kept_from = 0
+  for index, change in done.changes {
+    expect index == 0 or kept_from < change.range.start
+    for at in [change.range.start, change.range.end] {
+      expect unicode.grapheme_start(original, at) == at
+    }
+
+    parts += graphemes(original[kept_from..change.range.start]) + graphemes(change.replacement)
+    kept_from = change.range.end
+  }
+
+  expect done.cursor == if done.changes.is_empty() { none } else { some(parts.join("").size) }
+  expect graphemes(done.text) == parts + graphemes(original[kept_from..])
+}
+
+// A character that's in a change, but that no mark has, is a space or what a wave took for a sign.
+fn expect_nothing_else_changed(original: Str, listed: [HeldMark], done: Correction) {
+  characters = Characters.new(original)
+  marks = listed.map(marked_by)
+  for at, role in characters.roles {
+    offset = characters.offsets[at]
+    if marks.any(mark => mark.has(at)) or role is :space { continue }
+    if done.changes.any(change => change.range.start <= offset < change.range.end) {
+      expect marks.any(mark => mark.kind is :swap)
+      expect role is :invisible or characters.lead_at(at) is '$' | '+' | '°'
+    }
+  }
+}
+
+test "a markup holds and applies marks as the plain version does, however it came by them" {
+  set_time_limit(120s)
+  var rng = random.new(17), seen = Map<Text, Int>()
+  for _ in 0..2500 {
+    text = any_text(edit rng, 14)
+    shown = narrow(text)
+    var sheet = Sheet.new(shown)
+    for attempt in 0..40 {
+      stroke =
+        any_stroke(edit rng, unicode.grapheme_count(text), sheet.markup.marks(), attempt < 20)
+      :mark(mark) = proofmarks.read_stroke(shown, stroke) else continue
+      fresh = marked(mark.kind, mark.highlights)
+      is_clash = sheet.markup.marks().any(other => clash(fresh, marked_by(other)))
+      outcome = sheet.draw(stroke)
+      expect (text, outcome)
+        == (text, if is_clash { "ink: clash" } else { "held: {mark.kind.name}" })
+      seen.increment(outcome)
+
+      id = sheet.ids()[rng.below(sheet.ids().size)]
+      match rng.below(8) {
+        0 => _ = sheet.markup.take_back(id)
+        1..=4 => _ = sheet.markup.set_text(
+          id,
+          any_text(edit rng, rng.below(3)),
+          rng.chance(0.5),
+        ) catch e {
+          seen.increment(e.name)
+        }
+        else => {}
+      }
+    }
+
+    listed = sheet.markup.marks()
+    result = sheet.corrected()
+    expect (text, result) == (text, one_at_a_time(text, listed))
+
+    // The same marks, drawn in another order and with none taken back.
+    var again = Sheet.new(shown), shuffled = copy listed
+    rng.shuffle(edit shuffled)
+    for mark in shuffled {
+      id = again.hold(mark.points)
+      if mark.text != "" { again.markup.set_text(id, mark.text, mark.as_word) }
+    }
+
+    expect (text, again.corrected()) == (text, result)
+    done = sheet.markup.apply() catch _ {
+      seen.increment("refused")
+      expect sheet.ids() == listed.map(mark => mark.id)
+      continue
+    }
+
+    expect done.text == result and done == again.markup.preview_all()
+    expect_sound(text, done)
+    expect_nothing_else_changed(text, listed, done)
+  }
+
+  expect seen.size == 10
+  for name, count in seen { expect (name, count, count >= 50) == (name, count, true) }
+}
