@@ -62,14 +62,53 @@ pub fn Characters.new(text: Str) -> Characters {
     offsets.push(end)
   }
 
-  var roles = List<Role>()
-  for at, lead in leads {
-    roles.push(if is_inside_word(leads, at) { :letter } else { role_of(lead, roles.last()) })
+  Characters { text, offsets, roles: roles_of(leads) }
+}
+
+// Gives what `Characters.new` would for the edited text, so long as the replacement fuses with
+// neither neighbor. That would be far slower, since this only reads the text near the edit again.
+pub fn Characters.replace(edit self, span: Span, replacement: Str) {
+  require span.end <= @count()
+
+  // The character beside the edit is no anchor, since what follows it may change.
+  var start = max(span.start - 2, 0), end = span.end
+  while start > 0 and not @is_anchor(start) { start -= 1 }
+  while end < @count() and not @is_anchor(end) { end += 1 }
+  end = min(end + 1, @count())
+
+  added = Characters.new(replacement)
+  leads = @leads_in(Span { start, end: span.start })
+    + added.leads_in(Span { start: 0, end: added.count() })
+    + @leads_in(Span { start: span.end, end })
+  @roles.replace_range(start, end, roles_of(leads))
+
+  (from, to) = (@offsets[span.start], @offsets[span.end])
+  for edit offset in @offsets[span.end..] { offset = offset - to + from + replacement.size }
+  @offsets.replace_range(
+    span.start,
+    span.end,
+    added.offsets[..added.count()].map(offset => from + offset),
+  )
+  @text.replace_range(from, to, replacement)
+}
+
+// An anchor has the role that it would have by itself, and no role on one side of it depends on
+// what's on the other. This has to keep step with `roles_of`.
+fn Characters.is_anchor(self, at: Size) -> Bool {
+  require at < @count()
+
+  lead = @lead_at(at)
+  if is_hyphen(lead) or lead is '.' | ',' {
+    return at + 1 == @count() or not unicode.is_digit(@lead_at(at + 1))
   }
 
-  mark_signs(leads, edit roles)
-  settle_quotes(leads, edit roles)
-  Characters { text, offsets, roles }
+  not (is_quote(lead) or is_listed_sign(lead) or role_of(lead, none) is :invisible)
+}
+
+fn Characters.leads_in(self, span: Span) -> List<Char> {
+  require span.end <= @count()
+
+  List.filled_by(span.size(), index => @lead_at(span.start + index))
 }
 
 pub fn Characters.count(self) -> Size { @roles.size }
@@ -182,6 +221,19 @@ const emoji_ranges = unicode.property_ranges("Emoji") else panic("Unicode has th
 
 fn has_emoji_form(code: Char) -> Bool {
   emoji_ranges.chunks(2).any(range => range is [first, last] and first <= Int(code) <= last)
+}
+
+fn roles_of(leads: [Char]) -> List<Role> {
+  claim result.size == leads.size
+
+  var roles = List<Role>()
+  for at, lead in leads {
+    roles.push(if is_inside_word(leads, at) { :letter } else { role_of(lead, roles.last()) })
+  }
+
+  mark_signs(leads, edit roles)
+  settle_quotes(leads, edit roles)
+  roles
 }
 
 // Finds the punctuation that doesn't end a word, as in "don't" and "3.14", and soft hyphens.

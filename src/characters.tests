@@ -1,3 +1,5 @@
+import random
+
 fn words_of(text: Str) -> List<Text> {
   characters = Characters.new(text)
   var words = List<Text>(), at = 0
@@ -114,5 +116,47 @@ test "a hyphen is a sign after a quotation mark that opens, and not after what e
   expect Characters.new("t:\"{hyphen}50").roles.has(:sign)
   for head in ["30", "\"top\"", "(a)"] {
     expect not Characters.new("{head}{hyphen}50").roles.has(:sign)
+  }
+}
+
+// These are the characters whose roles depend on their neighbors, and those that they depend on.
+test "replacing a span gives the characters that reading the whole new text does" {
+  alphabet = [
+    "a",
+    "1",
+    "猫",
+    " ",
+    "\n",
+    "(",
+    ":",
+    ".",
+    ",",
+    "'",
+    "\"",
+    "“",
+    "”",
+    "«",
+    "-",
+    "+",
+    "$",
+    "°",
+    "\u{ad}",
+    "\u{200e}",
+    "\u{200b}",
+    "#\u{fe0f}\u{20e3}",
+  ]
+
+  var rng = random.new(5)
+  for _ in 0..100_000 {
+    // With only a few kinds in a text, they often make runs.
+    few = List.filled_by(rng.between(2, 6), _ => alphabet[rng.below(alphabet.size)])
+    parts = [6, 2, 2, 6].map(most => {
+      List.filled_by(rng.between(0, most), _ => few[rng.below(few.size)]).join("")
+    })
+
+    var characters = Characters.new(parts[0] + parts[1] + parts[3])
+    start = unicode.grapheme_count(parts[0])
+    characters.replace(Span { start, end: start + unicode.grapheme_count(parts[1]) }, parts[2])
+    expect (parts, characters) == (parts, Characters.new(parts[0] + parts[2] + parts[3]))
   }
 }

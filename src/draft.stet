@@ -35,9 +35,7 @@ pub fn Draft.replace(edit self, span: Span, replacement: Str) {
   }
 
   @untouched = span.start
-  head = @characters.slice(Span { start: 0, end: span.start })
-  tail = @characters.slice(Span { start: span.end, end: count })
-  @characters = Characters.new(head + replacement + tail)
+  @characters.replace(span, replacement)
 }
 
 // Returns what differs from the original, in order. Edits that touch come out as one.
