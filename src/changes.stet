@@ -70,6 +70,26 @@ pub spec fn is_allowed(characters: Characters, request: Request) -> Bool {
   }
 }
 
+// Returns the request as it stands once the text after it has changed, or none if it no longer
+// meets its conditions.
+pub fn renewed(characters: Characters, request: Request) -> Request? {
+  require request.extent().end <= characters.count()
+  claim if result is some(fresh) { is_allowed(characters, fresh) }
+
+  roles = characters.roles
+  is_possible = match request {
+    :swap(first, second) => return :swap(first, try words.still_to_swap(characters, first, second))
+    :delete(span) | :select(span) => span.size() > 0
+    :split(at) => 0 < at < roles.size and not roles[at - 1..=at].has(:space)
+    :join(spaces) => 0 < spaces.start < spaces.end < roles.size
+      and not (roles[spaces.start - 1].is_blank or roles[spaces.end].is_blank)
+      and roles[spaces.start..spaces.end].all(role => role is :space)
+    :point_at(_) => true
+  }
+
+  if is_possible { request } else { none }
+}
+
 // A change does what a request asks for.
 pub spec fn carries_out(
   characters: Characters,
@@ -151,6 +171,7 @@ pub fn change_for(characters: Characters, request: Request) -> Change? {
   claim if result is some(change) {
     is_safe(characters, change.kind, change.range, change.replacement)
       and carries_out(characters, request, change.kind, change.range, change.replacement)
+      and is_range_of(characters, change.span.start, change.span.end, change.range)
   }
 
   // A deletion takes what was marked and the spaces beside it, and nothing else.
@@ -170,6 +191,20 @@ pub fn change_for(characters: Characters, request: Request) -> Change? {
 // neighboring character.
 pub fn writing(characters: Characters, span: Span, text: Str, as_word: Bool) -> Change? {
   require span.end <= characters.count()
+
+  // It replaces just the span, and adds nothing to the text but a word's spaces.
+  claim if result is some(change) {
+    change.span == span and is_range_of(characters, span.start, span.end, change.range)
+  }
+
+  claim if result is some(change) {
+    change.replacement == text
+      or (as_word
+        and span.size() == 0
+        and (change.replacement.bytes == [' '] + text.bytes
+          or change.replacement.bytes == text.bytes + [' ']
+          or change.replacement.bytes == [' '] + text.bytes + [' ']))
+  }
 
   is_caret = span.size() == 0
   (before, after) = if is_caret and as_word {

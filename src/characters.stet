@@ -69,6 +69,11 @@ pub fn Characters.new(text: Str) -> Characters {
 // neither neighbor. That would be far slower, since this only reads the text near the edit again.
 pub fn Characters.replace(edit self, span: Span, replacement: Str) {
   require span.end <= @count()
+  claim @count() >= (old self).count() - span.size()
+  claim @text.bytes
+    == (old self).bytes_of(0, span.start)
+      + replacement.bytes
+      + (old self).bytes_of(span.end, (old self).count())
 
   // The character beside the edit is no anchor, since what follows it may change.
   var start = max(span.start - 2, 0), end = span.end

@@ -4,11 +4,34 @@ import ./changes { Change, Request }
 import ./characters { Characters, Span }
 import ./draft { Draft, Replacement }
 import ./held { HeldMark, MarkId }
-import ./words
 
 // `changes` count in the old text, and are in order and apart. `text` is the whole new text, and
 // `cursor` is where the last change ends in that, if there is one.
 pub data Correction { text: Text, cursor: Size?, changes: List<Replacement> }
+
+// The new text is the old one with just these changes, and the cursor is at the end of the last.
+internal spec fn Correction.follows_from(self, original: Characters) -> Bool {
+  old_text = original.text.bytes
+  head = rewritten(old_text, @changes)
+  draft.are_apart(original, @changes)
+    and @text.bytes == head + (old_text.slice(end_of(@changes), old_text.size) else [])
+    and if @cursor is some(cursor) {
+      not @changes.is_empty() and cursor == head.size
+    } else {
+      @changes.is_empty()
+    }
+}
+
+// The new text, as far as the end of the last change.
+spec fn rewritten(old_text: [u8], made: [Replacement]) -> [u8] {
+  last = made.last() else return []
+  before = made[..made.size - 1]
+  rewritten(old_text, before)
+    + (old_text.slice(end_of(before), last.range.start) else [])
+    + last.replacement.bytes
+}
+
+spec fn end_of(made: [Replacement]) -> Int { made.last()?.range.end else 0 }
 
 // The marks that can't be made in their turn, in the text's order.
 pub data Refused { marks: List<MarkId> }
@@ -24,8 +47,12 @@ type Turn { request: Request, marks: List<MarkId>, text: Text = "", as_word: Boo
 
 // `marks` are in the text's order.
 pub fn correct(original: Characters, marks: [HeldMark]) -> Correction fails Refused {
+  claim if succeeds { result.follows_from(original) }
+
   var edited = Draft.new(original), refused = List<MarkId>()
   for turn in reverse turns_of(marks) {
+    invariant identical(edited.original, original)
+
     if change_in_turn(edited, turn) is some(change) {
       edited.replace(change.span, change.replacement)
     } else {
@@ -37,7 +64,7 @@ pub fn correct(original: Characters, marks: [HeldMark]) -> Correction fails Refu
     fail Refused { marks: marks.map(mark => mark.id).filter(id => refused.has(id)) }
   }
 
-  correction_of(original.text, edited.replacements())
+  correction_of(original, edited.replacements())
 }
 
 fn turns_of(marks: [HeldMark]) -> List<Turn> {
@@ -77,6 +104,21 @@ fn add_deletion(edit deletions: List<Turn>, span: Span, id: MarkId) {
 // Returns none if the mark is refused. The marks after it may have changed what's beside it, so
 // it has to meet its conditions anew.
 fn change_in_turn(edited: Draft, turn: Turn) -> Change? {
+  claim if result is some(change) {
+    change.span.start <= edited.untouched and change.span.end <= edited.characters.count()
+  }
+
+  // It changes no character but its own, the spaces that a deletion tidies and a swapped word's
+  // signs.
+  claim if result is some(change) {
+    every at in change.span.start..change.span.end {
+      role = edited.characters.roles[at]
+      turn.request.extent().has(at)
+        or (turn.request is :delete(_) and turn.text == "" and role is :space)
+        or (turn.request is :swap(_, _) and role is :sign | :invisible)
+    }
+  }
+
   characters = edited.characters
   own = turn.request.extent()
   if turn.request is :point_at(_) {
@@ -90,17 +132,19 @@ fn change_in_turn(edited: Draft, turn: Turn) -> Change? {
     return changes.writing(characters, own, turn.text, turn.as_word)
   }
 
-  request: Request = match turn.request {
-    :swap(first, second) => :swap(first, try words.still_to_swap(characters, first, second))
-    else => turn.request
-  }
-
-  changes.change_for(characters, request)
+  changes.change_for(characters, try changes.renewed(characters, turn.request))
 }
 
-fn correction_of(old_text: Str, take replacements: List<Replacement>) -> Correction {
+fn correction_of(original: Characters, replacements: [Replacement]) -> Correction {
+  proved require draft.are_apart(original, replacements)
+  claim result.follows_from(original)
+
+  old_text = original.text
   var text = "", done = 0
-  for change in replacements {
+  for index, change in replacements {
+    invariant done == end_of(replacements[..index]) and old_text.is_boundary(done)
+    invariant text.bytes == rewritten(old_text.bytes, replacements[..index])
+
     text.add(old_text[done..change.range.start])
     text.add(change.replacement)
     done = change.range.end

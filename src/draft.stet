@@ -11,10 +11,33 @@ pub data Replacement { range: Range, replacement: Text }
 type Kept { span: Span, following: Size }
 
 pub type Draft {
-  original: Characters,
+  pub readonly original: Characters,
   pub readonly characters: Characters,
   pub readonly untouched: Size,  // This many characters at the start are as they were.
   kept: List<Kept> = [],         // The runs after those, from the last to the first.
+}
+  claim @untouched <= min(@original.count(), @characters.count())
+  claim every run in @kept {
+    @untouched <= run.span.start < run.span.end <= @original.count()
+      and @untouched + run.span.size() + run.following <= @characters.count()
+  }
+
+  claim every earlier in 0..@kept.size {
+    every later in 0..earlier { comes_before(@kept[earlier], @kept[later]) }
+  }
+
+spec fn comes_before(earlier: Kept, later: Kept) -> Bool {
+  earlier.span.end <= later.span.start and earlier.following >= later.span.size() + later.following
+}
+
+// Each change is of whole characters, and some text that's kept is between any two.
+pub spec fn are_apart(original: Characters, found: [Replacement]) -> Bool {
+  (every change in found {
+    original.offsets.has(change.range.start) and original.offsets.has(change.range.end)
+  })
+    and every later in 0..found.size {
+      every earlier in 0..later { found[earlier].range.end < found[later].range.start }
+    }
 }
 
 pub fn Draft.new(original: Characters) -> Draft {
@@ -40,9 +63,19 @@ pub fn Draft.replace(edit self, span: Span, replacement: Str) {
 
 // Returns what differs from the original, in order. Edits that touch come out as one.
 pub fn Draft.replacements(self) -> List<Replacement> {
+  claim are_apart(@original, result)
+
   count = @characters.count()
   var found = List<Replacement>(), old_start = @untouched, new_start = @untouched
-  for run in reverse @kept {
+  for index, run in reverse @kept {
+    invariant old_start <= @original.count() and new_start <= count
+    invariant every left in @kept[..index] {
+      old_start <= left.span.start and new_start + left.span.size() + left.following <= count
+    }
+
+    invariant are_apart(@original, found)
+    invariant every change in found { change.range.end < @original.offsets[old_start] }
+
     new_end = count - run.following - run.span.size()
     found.push(@replacement(old_start, run.span.start, new_start, new_end))
     old_start = run.span.end
@@ -63,6 +96,8 @@ fn Draft.replacement(
   new_start: Size,
   new_end: Size,
 ) -> Replacement {
+  require old_start <= old_end <= @original.count() and new_start <= new_end <= @characters.count()
+
   Replacement {
     range: Range { start: @original.offsets[old_start], end: @original.offsets[old_end] },
     replacement: @characters.slice(Span { start: new_start, end: new_end }),

@@ -37,6 +37,24 @@ pub type HeldMark {
   internal readonly layout: Layout,
   internal readonly request: Request,
 }
+  claim changes.is_allowed(@layout.characters(), @request)
+
+// `has_text` is true if either mark has some.
+pub spec fn clash(one: Request, other: Request, has_text: Bool) -> Bool {
+  if one is :delete(_) and other is :delete(_) and not has_text { return false }
+  is_in_the_way(one, other) or is_in_the_way(other, one)
+}
+
+spec fn is_in_the_way(one: Request, other: Request) -> Bool {
+  (own, its) = (one.extent(), other.extent())
+  is_place = one is :split(_) | :point_at(_)
+  (any at in own.start..own.end { its.has(at) })
+    or (is_place and other is :split(_) | :point_at(_) and own.start == its.start)
+    or (is_place and its.has(own.start - 1) and its.has(own.start))
+    or (one is :split(_) | :join(_)
+      and other is :delete(_) | :swap(_, _)
+      and (own.end == its.start or its.end == own.start))
+}
 
 internal fn HeldMark.new(id: MarkId, take points: List<Point>, mark: Mark) -> HeldMark {
   HeldMark {
@@ -57,7 +75,15 @@ pub fn in_text_order(held: [HeldMark]) -> List<HeldMark> {
 
 // Returns true if a new mark can't be held along with this one.
 internal fn HeldMark.clashes_with(self, request: Request) -> Bool {
+  proved require changes.is_allowed(@layout.characters(), request)
+  claim result == clash(@request, request, @text != "")
+
   (own, other) = (@request.extent(), request.extent())
+  spec first = max(own.start, other.start)
+  prove if own.overlaps(other) and own.size() > 0 and other.size() > 0 {
+    own.has(first) and other.has(first)
+  }
+
   match (@request, request) {
     (:delete(_), :delete(_)) if @text == "" => false
     (:split(_) | :join(_), :delete(_) | :swap(_, _)) => own.reaches(other)
@@ -68,6 +94,10 @@ internal fn HeldMark.clashes_with(self, request: Request) -> Bool {
 
 // Empty text makes it a plain mark again. It's for the caller to rule out an overlap.
 internal fn HeldMark.set_text(edit self, text: Str, as_word: Bool) fails TextError {
+  claim if fails { identical(self, old self) } else { @text == text and @as_word == as_word }
+  claim @id == old @id and @request == old @request
+  claim identical(@layout, old @layout) and identical(@points, old @points)
+
   if @request is not :delete(_) | :point_at(_) { fail :takes_no_text }
   characters = @layout.characters()
   found = if text == "" {

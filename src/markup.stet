@@ -19,6 +19,26 @@ pub type Markup {
   held: List<HeldMark> = [],  // In the order drawn.
   ids: IdMap<()> = IdMap.new(),
 }
+  // No mark is held unless it was made against the layout that's on show, and that's current.
+  claim every mark in @held {
+    identical(mark.layout, @reader.shown()) and not @reader.is_behind()
+  }
+
+  // No two held marks clash, or have the same identity.
+  claim every mark in @held { @ids.has(mark.id) }
+  claim every later in 0..@held.size {
+    every earlier in 0..later { go_together(@held[earlier], @held[later]) }
+  }
+
+  // The pen changes nothing that's held until its stroke settles.
+  claim every pub method except [set_layout, poll, take_back, set_text, apply] {
+    identical(@held, old @held)
+  }
+
+spec fn go_together(one: HeldMark, other: HeldMark) -> Bool {
+  one.id != other.id
+    and not held.clash(one.request, other.request, one.text != "" or other.text != "")
+}
 
 // `pause` is how long a mark is previewed before it's held.
 pub fn Markup.new(shown: Layout, pause: Duration = 500ms) -> Markup {
@@ -28,6 +48,17 @@ pub fn Markup.new(shown: Layout, pause: Duration = 500ms) -> Markup {
 // Call this whenever the text changes or moves. If the layout differs, every held mark is dropped,
 // and their strokes are returned as outdated ink, in the order drawn.
 pub fn Markup.set_layout(edit self, shown: Layout) -> List<MarkupOutcome> {
+  claim if shown == (old @reader).shown() {
+    identical(@held, old @held) and result.is_empty()
+  } else {
+    @held.is_empty()
+      and (every index: Int { not @reader.may_edit(index) })
+      and result.size == (old @held).size
+      and every index, mark in old @held {
+        result[index] is :ink(points, :outdated) and identical(points, mark.points)
+      }
+  }
+
   dropped: List<HeldMark> = if shown == @reader.shown() { [] } else { @take_all() }
   @reader.set_layout(shown)
   dropped.map(mark => MarkupOutcome.ink(mark.points, :outdated))
@@ -50,6 +81,30 @@ pub fn Markup.time_to_next(self, now: Duration) -> Duration? { @reader.time_to_n
 
 // Hands back the oldest stroke, once it's settled. Call it until it returns none.
 pub fn Markup.poll(edit self, now: Duration) -> MarkupOutcome? {
+  // An outcome is for the oldest stroke, and outdates no other.
+  spec before = (old @reader).strokes()
+  claim if result is none {
+    identical(self, old self)
+  } else {
+    identical(@reader.strokes(), before[1..])
+  }
+
+  claim if result is some(:ink(points, _)) { identical(points, before[0]) }
+  claim if result is not none {
+    every index in 0..@reader.strokes().size {
+      @reader.may_edit(index) == (old @reader).may_edit(index + 1)
+    }
+  }
+
+  // A stroke that's been outdated is never held, and nothing else changes what's held.
+  claim if result is some(:held(mark)) {
+    (old @reader).may_edit(0)
+      and identical(mark.points, before[0])
+      and identical(@held, old @held + [mark])
+  } else {
+    identical(@held, old @held)
+  }
+
   (points, reading) = try @reader.take_settled(now)
   match reading {
     :ink(reason) => :ink(points, reason)
@@ -69,6 +124,12 @@ pub fn Markup.marks(self) -> List<HeldMark> { held.in_text_order(@held) }
 
 // Removes a mark and returns it, or returns none if it isn't held.
 pub fn Markup.take_back(edit self, id: MarkId) -> HeldMark? {
+  claim if (old @held).find_where(mark => mark.id == id) is some(at) {
+    identical(result, (old @held)[at]) and identical(@held, (old @held).without(at))
+  } else {
+    result is none and identical(self, old self)
+  }
+
   index = try @held.find_where(mark => mark.id == id)
   _ = @ids.remove(id)
   @held.remove(index)
@@ -77,6 +138,11 @@ pub fn Markup.take_back(edit self, id: MarkId) -> HeldMark? {
 // Gives text to a scribble or a caret, or clears it if `text` is empty. A caret's goes in exactly,
 // unless `as_word` asks for the spaces that a word needs. A failure changes nothing.
 pub fn Markup.set_text(edit self, id: MarkId, text: Str, as_word: Bool = false) fails TextError {
+  claim if fails { identical(@held, old @held) }
+  claim @held.size == (old @held).size and every at, mark in old @held {
+    if mark.id != id { identical(@held[at], mark) } else if succeeds { @held[at].text == text }
+  }
+
   index = @held.find_where(mark => mark.id == id) else fail :not_held
   own = @held[index].request.extent()
   if text != "" and @held.any(other => other.id != id and other.request.extent().overlaps(own)) {
@@ -88,12 +154,29 @@ pub fn Markup.set_text(edit self, id: MarkId, text: Str, as_word: Bool = false) 
 
 // Returns what `apply` would, and changes nothing.
 pub fn Markup.preview_all(self) -> Correction fails Refused {
+  claim if succeeds { result.follows_from(@reader.shown().characters()) }
+
   corrections.correct(@reader.shown().characters(), @marks())
 }
 
 // Makes all of the held marks, or none. If that changes the text, it outdates every stroke that's
 // waiting or being drawn, and any that starts before the next `set_layout`.
 pub fn Markup.apply(edit self) -> Correction fails Refused {
+  // It does just what the preview showed, or else nothing.
+  claim if (old self).preview_all() returns shown {
+    succeeds and identical(result, shown)
+  } else {
+    fails
+  }
+
+  claim if fails { identical(self, old self) } else { @held.is_empty() }
+
+  claim if succeeds and result.text != @reader.shown().text() {
+    @reader.is_behind() and every index: Int { not @reader.may_edit(index) }
+  } else {
+    identical(@reader, old @reader)
+  }
+
   correction = @preview_all()
   _ = @take_all()
   @reader.note_edit(correction.text)

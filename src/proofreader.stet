@@ -49,8 +49,9 @@ pub type Proofreader {
     }
   }
 
-  // A stroke that's been outdated stays so, even if its layout comes back.
-  claim every pub method except [poll] {
+  // A stroke that's been outdated stays so, even if its layout comes back. The two methods that
+  // remove a stroke claim this of the others.
+  claim every pub method except [poll, take_settled] {
     every index in 0..(old self).strokes().size {
       if @may_edit(index) { (old self).may_edit(index) }
     }
@@ -295,6 +296,21 @@ pub fn Proofreader.poll(edit self, now: Duration) -> Outcome? {
 
 // Removes the oldest stroke, once it's settled, and leaves it to the caller to act on.
 internal fn Proofreader.take_settled(edit self, now: Duration) -> (List<Point>, Reading)? {
+  claim (result is not none)
+    == ((old @held).first() is some(oldest) and (oldest.reading is :ink(_) or now >= oldest.due))
+
+  claim if result is some((points, reading)) {
+    identical(points, (old self).strokes()[0])
+      and identical(@strokes(), (old self).strokes()[1..])
+      and (reading is :mark(_)) == (old self).may_edit(0)
+      and every index in 0..@strokes().size { @may_edit(index) == (old self).may_edit(index + 1) }
+  } else {
+    identical(self, old self)
+  }
+
+  claim if result is some((_, :mark(mark))) { @is_current and identical(mark.layout, @layout) }
+  claim @is_current == old @is_current
+
   if @time_to_next(now) != 0s { return none }
   stroke = try @held.pop_front()
   (stroke.points, stroke.reading)
@@ -302,6 +318,13 @@ internal fn Proofreader.take_settled(edit self, now: Duration) -> (List<Point>, 
 
 // If an edit has changed the text, no stroke can be a mark until the next `set_layout`.
 internal fn Proofreader.note_edit(edit self, new_text: Str) {
+  claim identical(@strokes(), (old self).strokes())
+  claim if new_text == @layout.text() {
+    identical(self, old self)
+  } else {
+    not @is_current and every index: Int { not @may_edit(index) }
+  }
+
   if new_text != @layout.text() {
     outdate(edit @held, edit @drawing)
     @is_current = false

@@ -151,7 +151,7 @@ pub fn pair_to_swap(characters: Characters, one: [Size], other: [Size]) -> (Span
 // Reads a swap again, once the text after its second piece has changed. Returns that piece, with
 // any signs that it has gained, or none if the same words can no longer change places.
 pub fn still_to_swap(characters: Characters, first: Span, second: Span) -> Span? {
-  require first.end <= second.start and second.end <= characters.count()
+  require max(first.end, second.end) <= characters.count()
 
   (one, other) =
     try pair_to_swap(characters, visible(characters, first), visible(characters, second))
@@ -163,6 +163,7 @@ pub fn still_to_swap(characters: Characters, first: Span, second: Span) -> Span?
 // What a mark would cover if it were drawn exactly over a span.
 fn visible(characters: Characters, span: Span) -> List<Size> {
   require span.end <= characters.count()
+  claim is_coverage(characters, result)
 
   var covered = List<Size>()
   for at in span.start..span.end {
