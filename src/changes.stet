@@ -102,6 +102,10 @@ pub spec fn carries_out(
     :delete(marked) => kind is :deletion
       and removes_with_spaces(characters, marked, range)
       and (replacement == " " or joins_no_words(characters, range))
+      and (if is_one_of_two(characters, marked)
+          and is_range_of(characters, marked.start, marked.end, range) {
+            replacement == ""
+          })
       and if closes_up(characters, marked.start, marked.end) {
         replacement == "" and is_range_of(characters, marked.start, marked.end, range)
       }
@@ -162,6 +166,19 @@ pub spec fn closes_up(characters: Characters, start: Int, end: Int) -> Bool {
       or removed == "\u{2011}".bytes
       or removed == ".".bytes)
 }
+
+// The span is an apostrophe or a comma, and the punctuation on one side of it is another.
+spec fn is_one_of_two(characters: Characters, span: Span) -> Bool {
+  has_twin_at(characters, span, span.start - 1) or has_twin_at(characters, span, span.end)
+}
+
+spec fn has_twin_at(characters: Characters, span: Span, at: Int) -> Bool {
+  (own, twin) = (characters.bytes_of(span.start, span.end), characters.bytes_of(at, at + 1))
+  characters.roles.get(at) is some(:opening | :closing)
+    and ((own == ",".bytes and twin == own) or (is_apostrophe(own) and is_apostrophe(twin)))
+}
+
+spec fn is_apostrophe(bytes: [u8]) -> Bool { bytes == "'".bytes or bytes == "’".bytes }
 
 // Returns none if the change would fuse characters that are now separate, or regroup them, as when
 // half of a flag ends up beside a whole one.

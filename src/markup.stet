@@ -105,6 +105,17 @@ pub fn Markup.poll(edit self, now: Duration) -> MarkupOutcome? {
     identical(@held, old @held)
   }
 
+  // The mark in the preview is held if it's no loop, unless it clashes.
+  claim if result is some(outcome) and (old @reader).may_edit(0) {
+    (old self).preview() is some(mark) and match outcome {
+      :selected(_) => mark.kind is :selection
+      :held(fresh) => mark.kind is not :selection and fresh.request == mark.request
+      :ink(_, reason) => reason is :clash
+        and mark.kind is not :selection
+        and any other in @held { held.clash(other.request, mark.request, other.text != "") }
+    }
+  }
+
   (points, reading) = try @reader.take_settled(now)
   match reading {
     :ink(reason) => :ink(points, reason)

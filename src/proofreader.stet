@@ -308,7 +308,10 @@ internal fn Proofreader.take_settled(edit self, now: Duration) -> (List<Point>, 
     identical(self, old self)
   }
 
-  claim if result is some((_, :mark(mark))) { @is_current and identical(mark.layout, @layout) }
+  claim if result is some((_, :mark(mark))) {
+    @is_current and identical(mark.layout, @layout) and identical((old self).preview(), mark)
+  }
+
   claim @is_current == old @is_current
 
   if @time_to_next(now) != 0s { return none }
