@@ -1,4 +1,5 @@
-import proofmarks { Kind, Point, Range }
+import proofmarks { Kind, Markup, Point, Range }
+import random
 import ./marking { Sheet, orders }
 import ./pen { at, caret, grid, oval, slash, through, wave, zigzag }
 
@@ -69,4 +70,87 @@ test "a new layout drops every held mark for good, and the same one drops none" 
   expect sheet.settled(9s) == ["ink: outdated"] and sheet.ids() == []
   _ = sheet.hold(zigzag(4.0, 7.0))
   expect sheet.markup.take_back(big) is none and sheet.markup.take_back(very) is none
+}
+
+// Returns a stroke for a random place in the first 30 columns.
+fn any_mark(edit rng: random.Rng) -> List<Point> {
+  from = F64(rng.below(30))
+  match rng.below(4) {
+    0 => zigzag(from, from + 3.0)
+    1 => oval(from, from + 3.0)
+    2 => caret(from)
+    else => slash(from)
+  }
+}
+
+// The pen, the editor and a timer all act on one Markup, in any order.
+test "each stroke comes back once, and is only held or applied on the layout that it was drawn on" {
+  var applied = 0, outdated = 0, dropped = 0
+  for seed in 0..300 {
+    var rng = random.new(seed), now = 0s
+    var text: Text = sentence, shown = copy text, changes = 0
+    var markup = Markup.new(grid(shown)), holding = List<List<Point>>()
+
+    // Each stroke that's out, with the count of changes when it began. That's none if the screen
+    // was already behind the text.
+    var out = Deque<(List<Point>, Int?)>()
+    for _ in 0..100 {
+      now += Duration.from_ms(rng.below(400))
+      match rng.below(20) {
+        0..=3 => {
+          stroke = any_mark(edit rng)
+          markup.pen_down(stroke[0], now)
+          for point in stroke[1..] { markup.pen_move(point) }
+          out.push_back((stroke, if shown == text { changes } else { none }))
+        }
+        4..=9 => markup.pen_up(now)
+        10 => {
+          if rng.chance(0.3) { text = "so " + text }
+          inked = markup.set_layout(grid(text)).map(outcome => {
+            :ink(points, :outdated) = outcome else panic("not outdated ink")
+            points
+          })
+
+          if text != shown { changes += 1 }
+          expect inked == if text == shown { [] } else { holding.take() }
+          dropped += inked.size
+          shown = text
+        }
+        11 => {
+          preview = markup.preview_all()
+          expect markup.apply() == preview
+          applied += holding.take().size
+          if preview.text != shown {
+            expect text == shown
+            text = preview.text
+            changes += 1
+          }
+        }
+        else => {
+          outcome = markup.poll(now) else continue
+          (stroke, began) = out.pop_front() else panic("an outcome without a stroke")
+          match outcome {
+            :ink(points, reason) => {
+              expect points == stroke and (reason is not :outdated or began != changes)
+              if reason is :outdated { outdated += 1 }
+            }
+            :selected(done) => expect began == changes and done.text == text
+            :held(mark) => {
+              expect began == changes and mark.points == stroke
+              holding.push(stroke)
+            }
+          }
+        }
+      }
+
+      listed = markup.marks().map(mark => mark.points)
+      expect listed.size == holding.size and holding.all(points => listed.has(points))
+    }
+
+    markup.pen_cancel()
+    while markup.poll(now + 1s) is not none { expect out.pop_front() is not none }
+    expect out.is_empty()
+  }
+
+  expect applied >= 200 and outdated >= 200 and dropped >= 100
 }
