@@ -44,14 +44,14 @@
 - A stroke that starts within an earlier one's pause, and within one and a half line heights of it, makes both of them ink, whatever was drawn in between. So wait for a caret to settle before writing the missing word. A stroke that was interrupted has no pause.
 - An edit of the text outdates every other mark that's waiting or being drawn. Laying out the same text in the same places outdates nothing.
 
-## Rules of a markup
-- A scribble, slash, wave or caret is held when `poll` hands it back, and that's when it's checked for a clash. It outdates nothing. A loop selects, and never clashes.
+## Other rules of a markup
+- A mark is held, or found to clash, when `poll` hands it back. Until then its preview shows even if it will clash. A loop never clashes.
 - A scribble marks what it highlights, with any hidden end of a word. A wave marks its two pieces and what's between, a join its spaces, and a split or a caret one place.
-- Two marks clash if they share a character, are at the same place, or are a place and the characters on both sides of it. A slash also clashes with a scribble or a wave that it touches. Scribbles without text never clash with each other, and those that overlap or touch are one deletion.
-- Marks are listed by where they start, and then by where they end. An identity is never used again by the same markup.
-- Giving empty text is the same as clearing it. Text is refused for a scribble that overlaps another, or if it would fuse with a neighboring character of the text on show, or with a space that a word gets.
+- A place is inside a mark only if that has the characters on both sides of it, so a caret may be at either end of any other mark that has characters.
+- Marks are listed by where they start, and then by where they end. A markup never uses an identity again.
+- Text is checked against the text on show when it's given, whatever else is held. A word mustn't fuse with the spaces that it gets, either. Only a caret's text can be a word.
 - A word gets a space on each side that has no blank, except after opening punctuation, before closing punctuation, or at an end of the text. Direction marks and word joiners are looked past, the dot of `.txt` closes nothing, and the second quotation mark of `""` closes. What the word itself starts or ends with doesn't matter.
-- Marks are made one at a time from the end of the text back to the start, each by the rules above on the text as it is by then. A caret whose place was tidied away goes to where those spaces were.
+- In its turn, each mark follows the rules above on the text as it is by then. A caret whose place was tidied away goes to where those spaces were.
 - Every mark that would be refused in its turn is named, and the others are tried as if it had been left out.
-- Changes that touch are given as one. With no changes, there's no cursor. Applying outdates other strokes only if the text changes.
-- A change of layout drops every held mark, and hands back its stroke as outdated ink, in the order drawn.
+- Applying outdates other strokes only if the text changes.
+- The strokes of dropped marks come back in the order drawn.
