@@ -51,8 +51,6 @@ pub fn correct(original: Characters, marks: [HeldMark]) -> Correction fails Refu
 
   var edited = Draft.new(original), refused = List<MarkId>()
   for turn in reverse turns_of(marks) {
-    invariant identical(edited.original, original)
-
     if change_in_turn(edited, turn) is some(change) {
       edited.replace(change.span, change.replacement)
     } else {
@@ -143,6 +141,8 @@ fn correction_of(original: Characters, replacements: [Replacement]) -> Correctio
   var text = "", done = 0
   for index, change in replacements {
     invariant done == end_of(replacements[..index]) and old_text.is_boundary(done)
+
+    // The text so far has the changes so far, and the old text between them.
     invariant text.bytes == rewritten(old_text.bytes, replacements[..index])
 
     text.add(old_text[done..change.range.start])

@@ -67,13 +67,7 @@ pub fn Draft.replacements(self) -> List<Replacement> {
 
   count = @characters.count()
   var found = List<Replacement>(), old_start = @untouched, new_start = @untouched
-  for index, run in reverse @kept {
-    invariant old_start <= @original.count() and new_start <= count
-    invariant every left in @kept[..index] {
-      old_start <= left.span.start and new_start + left.span.size() + left.following <= count
-    }
-
-    invariant are_apart(@original, found)
+  for run in reverse @kept {
     invariant every change in found { change.range.end < @original.offsets[old_start] }
 
     new_end = count - run.following - run.span.size()

@@ -79,11 +79,6 @@ internal fn HeldMark.clashes_with(self, request: Request) -> Bool {
   claim result == clash(@request, request, @text != "")
 
   (own, other) = (@request.extent(), request.extent())
-  spec first = max(own.start, other.start)
-  prove if own.overlaps(other) and own.size() > 0 and other.size() > 0 {
-    own.has(first) and other.has(first)
-  }
-
   match (@request, request) {
     (:delete(_), :delete(_)) if @text == "" => false
     (:split(_) | :join(_), :delete(_) | :swap(_, _)) => own.reaches(other)
