@@ -59,7 +59,7 @@ pub fn Markup.set_layout(edit self, shown: Layout) -> List<MarkupOutcome> {
       }
   }
 
-  dropped: List<HeldMark> = if shown == @reader.shown() { [] } else { @take_all() }
+  dropped: List<HeldMark> = if shown == @reader.layout { [] } else { @take_all() }
   @reader.set_layout(shown)
   dropped.map(mark => MarkupOutcome.ink(mark.points, :outdated))
 }
@@ -120,7 +120,7 @@ pub fn Markup.poll(edit self, now: Duration) -> MarkupOutcome? {
   match reading {
     :ink(reason) => :ink(points, reason)
     :mark(mark) if mark.kind is :selection =>
-      :selected(mark.apply(@reader.shown()) catch _ { never })
+      :selected(mark.apply(@reader.layout) catch _ { never })
     :mark(mark) if @held.any(other => other.clashes_with(mark.request)) => :ink(points, :clash)
     :mark(mark) => {
       fresh = HeldMark.new(@ids.add(()), points, mark)
@@ -167,7 +167,7 @@ pub fn Markup.set_text(edit self, id: MarkId, text: Str, as_word: Bool = false) 
 pub fn Markup.preview_all(self) -> Correction fails Refused {
   claim if succeeds { result.follows_from(@reader.shown().characters()) }
 
-  corrections.correct(@reader.shown().characters(), @marks())
+  corrections.correct(@reader.layout.characters(), @marks())
 }
 
 // Makes all of the held marks, or none. If that changes the text, it outdates every stroke that's

@@ -28,7 +28,7 @@ const writing_reach = 1.5
 // Every `now` is the time since some fixed moment of the caller's choosing.
 pub type Proofreader {
   pause: Duration,
-  layout: Layout,
+  internal readonly layout: Layout,
   is_current: Bool = true,  // False from an edit of the text until the next `set_layout`.
   drawing: Drawing? = none,
   held: Deque<Held> = Deque(),
@@ -74,7 +74,7 @@ pub spec fn Proofreader.strokes(self) -> [List<Point>] {
 
 pub spec fn Proofreader.is_pen_down(self) -> Bool { @drawing is not none }
 
-pub fn Proofreader.shown(self) -> read Layout { @layout }
+pub spec fn Proofreader.shown(self) -> Layout { @layout }
 
 pub spec fn Proofreader.is_behind(self) -> Bool { not @is_current }
 
