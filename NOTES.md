@@ -1,8 +1,8 @@
 # Notes
 
 ## Open questions
-- Does a caret between two scribbles that touch clash with them? It doesn't with either alone, so all three are held. The scribbles still count as one deletion, and the caret counts as being at its end.
-- What if a caret or a scribble makes a wave's second word longer, as an `s` after `red green` does? I took the wave to be refused in its turn, since it would move letters that it didn't mark, or cut a word. A sign that ends up against that word does move with it.
+- Should a prefix that's just before a wave move with the wave's first word? I took it to stay, as exact text does at the start of a line, since the wave's turn comes first. So `$` before a swapped `now 50` gives `$50 now`, but before `50 now` it gives `$now 50`.
+- Should a prefix keep its space if the word after it is scribbled out, and tidying takes that space? I took it to go in at the caret, which has no spaces after it by then. So `un` after `so`, with `sad` scribbled out of `so sad.`, gives `soun.`
 
 ## Rules that must always hold
 1. A stroke that's handwriting, is ambiguous or misses the text changes nothing, and I get it back as I drew it.
@@ -18,6 +18,7 @@
 11. Applying a markup makes all of its marks or none, just as previewed, and changes nothing else but the spaces and signs that go with them.
 12. The result depends only on the held marks and their text, never on the order in which I drew them or on marks that I took back.
 13. A markup never splits a character, and never applies a mark that was made against an outdated layout.
+14. A prefix adds its own text, just where the markup's preview shows it, and nothing else.
 
 ## Other rules
 - A character is a Unicode grapheme cluster. A word is a run of letters and digits, and takes in the punctuation in "don't" and "3.14". A hyphen ends it. Each emoji is a word, and so is each character of a script that's written without spaces, such as Chinese or Thai.
@@ -48,10 +49,15 @@
 - A mark is held, or found to clash, when `poll` hands it back. Until then its preview shows even if it will clash. A loop never clashes.
 - A scribble marks what it highlights, with any hidden end of a word. A wave marks its two pieces and what's between, a join its spaces, and a split or a caret one place.
 - A place is inside a mark only if that has the characters on both sides of it, so a caret may be at either end of any other mark that has characters.
+- A caret between two scribbles that touch clashes with neither. They're still one deletion, and the caret counts as being at its end.
 - Marks are listed by where they start, and then by where they end. A markup never uses an identity again.
-- Text is checked against the text on show when it's given, whatever else is held. A word mustn't fuse with the spaces that it gets, either. Only a caret's text can be a word.
+- Text is checked against the text on show when it's given, whatever else is held. A word mustn't fuse with the spaces that it gets, either. Only a caret's text can be a word or a prefix.
 - A word gets a space on each side that has no blank, except after opening punctuation, before closing punctuation, or at an end of the text. Direction marks and word joiners are looked past, the dot of `.txt` closes nothing, and the second quotation mark of `""` closes. What the word itself starts or ends with doesn't matter.
+- A prefix goes in just as it's given, after the spaces at its caret, even where a line wraps. It goes in at the caret if there are none, or they lead to a tab, a line break or the end of the text. Any kind of space counts, even a zero-width one, and direction marks and word joiners before, among or after them are passed over too.
+- A prefix's highlight is at the edge where the character after it starts, which is on the right in Arabic or Hebrew. It stays at the caret if that character isn't on show.
+- A caret with a prefix is listed, clashes and has its turn at its own place. The end of a wrapped line and the start of the next are two places, so a prefix at the first goes before any text at the second.
 - In its turn, each mark follows the rules above on the text as it is by then. A caret whose place was tidied away goes to where those spaces were.
+- A wave is refused in its turn if a later mark has made its second word longer, as an `s` after `red green` does. A sign that ends up against that word moves with it.
 - Every mark that would be refused in its turn is named, and the others are tried as if it had been left out.
 - Applying outdates other strokes only if the text changes.
 - The strokes of dropped marks come back in the order drawn.
