@@ -61,6 +61,35 @@ pub fn Draft.replace(edit self, span: Span, replacement: Str) {
   @characters.replace(span, replacement)
 }
 
+// Adds text beyond the start of what's been edited already, as when a prefix passes over the spaces
+// that a deletion left.
+pub fn Draft.insert(edit self, at: Size, text: Str) {
+  require @untouched < at <= @characters.count()
+
+  count = @characters.count()
+  @characters.replace(Span { start: at, end: at }, text)
+  added = @characters.count() - count
+
+  // What's kept before the place has more following it now.
+  var kept = List<Kept>()
+  for run in @kept {
+    after = (count - at - run.following).clamp(0, run.span.size())
+    cut = run.span.end - after
+    if after > 0 {
+      kept.push(Kept { ..run, span: Span { start: cut, end: run.span.end } })
+    }
+
+    if cut > run.span.start {
+      kept.push(Kept {
+        span: Span { start: run.span.start, end: cut },
+        following: run.following + after + added,
+      })
+    }
+  }
+
+  @kept = kept
+}
+
 // Returns what differs from the original, in order. Edits that touch come out as one.
 pub fn Draft.replacements(self) -> List<Replacement> {
   claim are_apart(@original, result)
