@@ -239,6 +239,15 @@ pub fn writing(characters: Characters, span: Span, text: Str, as_word: Bool) -> 
   }
 }
 
+// Puts the caller's text against what follows the spaces at a caret. Returns none if it would fuse
+// with a neighboring character.
+pub fn prefixing(characters: Characters, caret: Size, text: Str) -> Change? {
+  require caret <= characters.count()
+
+  at = spacing.prefix_place(characters, caret)
+  writing(characters, Span { start: at, end: at }, text, as_word: false)
+}
+
 // Returns the span to replace, and the pieces to put there.
 fn plan(characters: Characters, request: Request) -> (Kind, Span, [Str; 3]) {
   proved require is_allowed(characters, request)

@@ -43,7 +43,13 @@ Refused is Shown {
 }
 
 // One mark, or several scribbles that count as one deletion.
-type Turn { request: Request, marks: List<MarkId>, text: Text = "", as_word: Bool = false }
+type Turn {
+  request: Request,
+  marks: List<MarkId>,
+  text: Text = "",
+  as_word: Bool = false,
+  as_prefix: Bool = false,
+}
 
 // `marks` are in the text's order.
 pub fn correct(original: Characters, marks: [HeldMark]) -> Correction fails Refused {
@@ -51,10 +57,11 @@ pub fn correct(original: Characters, marks: [HeldMark]) -> Correction fails Refu
 
   var edited = Draft.new(original), refused = List<MarkId>()
   for turn in reverse turns_of(marks) {
-    if change_in_turn(edited, turn) is some(change) {
-      edited.replace(change.span, change.replacement)
-    } else {
-      refused.extend(turn.marks)
+    match change_in_turn(edited, turn) {
+      none => refused.extend(turn.marks)
+      some(change) if change.span.start > edited.untouched =>
+        edited.insert(change.span.start, change.replacement)
+      some(change) => edited.replace(change.span, change.replacement)
     }
   }
 
@@ -76,6 +83,7 @@ fn turns_of(marks: [HeldMark]) -> List<Turn> {
         marks: [mark.id],
         text: mark.text,
         as_word: mark.as_word,
+        as_prefix: mark.as_prefix,
       })
     }
   }
@@ -103,7 +111,8 @@ fn add_deletion(edit deletions: List<Turn>, span: Span, id: MarkId) {
 // it has to meet its conditions anew.
 fn change_in_turn(edited: Draft, turn: Turn) -> Change? {
   claim if result is some(change) {
-    change.span.start <= edited.untouched and change.span.end <= edited.characters.count()
+    change.span.end <= edited.characters.count()
+      and (change.span.start <= edited.untouched or (turn.as_prefix and change.span.size() == 0))
   }
 
   // It changes no character but its own, the spaces that a deletion tidies and a swapped word's
@@ -122,6 +131,7 @@ fn change_in_turn(edited: Draft, turn: Turn) -> Change? {
   if turn.request is :point_at(_) {
     // A deletion may have tidied away the spaces before a caret at the start of a line.
     at = min(own.start, edited.untouched)
+    if turn.as_prefix { return changes.prefixing(characters, at, turn.text) }
     return changes.writing(characters, Span { start: at, end: at }, turn.text, turn.as_word)
   }
 

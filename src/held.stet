@@ -9,6 +9,9 @@ import ./marks { Mark }
 // It means something only to the markup that gave it.
 pub type MarkId = Id<()>
 
+// The way that a caret's text goes in.
+pub type Manner = exactly | as_word | as_prefix
+
 // Why a mark can't have some text.
 pub type TextError = not_held | takes_no_text | overlaps_scribble | breaks_character
 
@@ -34,6 +37,7 @@ pub type HeldMark {
   pub readonly highlights: List<Rect>,
   pub readonly text: Text = "",  // Empty if it has none.
   pub readonly as_word: Bool = false,
+  pub readonly as_prefix: Bool = false,  // True only for a caret that has text.
   internal readonly layout: Layout,
   internal readonly request: Request,
 }
@@ -88,15 +92,24 @@ internal fn HeldMark.clashes_with(self, request: Request) -> Bool {
 }
 
 // Empty text makes it a plain mark again. It's for the caller to rule out an overlap.
-internal fn HeldMark.set_text(edit self, text: Str, as_word: Bool) fails TextError {
-  claim if fails { identical(self, old self) } else { @text == text and @as_word == as_word }
+internal fn HeldMark.set_text(edit self, text: Str, manner: Manner) fails TextError {
+  claim if fails {
+    identical(self, old self)
+  } else {
+    @text == text and @as_word == (manner is :as_word)
+  }
+
   claim @id == old @id and @request == old @request
   claim identical(@layout, old @layout) and identical(@points, old @points)
 
   if @request is not :delete(_) | :point_at(_) { fail :takes_no_text }
   characters = @layout.characters()
+  as_word = manner is :as_word
+  as_prefix = manner is :as_prefix and @request is :point_at(_) and text != ""
   found = if text == "" {
     changes.change_for(characters, @request)
+  } else if as_prefix {
+    changes.prefixing(characters, @request.extent().start, text)
   } else {
     changes.writing(characters, @request.extent(), text, as_word)
   }
@@ -106,4 +119,5 @@ internal fn HeldMark.set_text(edit self, text: Str, as_word: Bool) fails TextErr
   @replacement = change.replacement
   @text = text
   @as_word = as_word
+  @as_prefix = as_prefix
 }

@@ -4,7 +4,7 @@
 import idmap { IdMap }
 import ./corrections { Correction, Refused }
 import ./geometry { Point }
-import ./held { HeldMark, MarkId, TextError }
+import ./held { HeldMark, Manner, MarkId, TextError }
 import ./layout { Layout }
 import ./marks { Edit, Mark }
 import ./proofreader { Proofreader }
@@ -31,7 +31,7 @@ pub type Markup {
   }
 
   // The pen changes nothing that's held until its stroke settles.
-  claim every pub method except [set_layout, poll, take_back, set_text, apply] {
+  claim every pub method except [set_layout, poll, take_back, set_text, set_prefix, apply] {
     identical(@held, old @held)
   }
 
@@ -154,13 +154,28 @@ pub fn Markup.set_text(edit self, id: MarkId, text: Str, as_word: Bool = false) 
     if mark.id != id { identical(@held[at], mark) } else if succeeds { @held[at].text == text }
   }
 
+  @give_text(id, text, if as_word { :as_word } else { :exactly })
+}
+
+// Works like `set_text`, but a caret's text goes in after the spaces at the caret, against what
+// follows them. A scribble's just replaces its characters.
+pub fn Markup.set_prefix(edit self, id: MarkId, text: Str) fails TextError {
+  claim if fails { identical(@held, old @held) }
+  claim @held.size == (old @held).size and every at, mark in old @held {
+    if mark.id != id { identical(@held[at], mark) } else if succeeds { @held[at].text == text }
+  }
+
+  @give_text(id, text, :as_prefix)
+}
+
+fn Markup.give_text(edit self, id: MarkId, text: Str, manner: Manner) fails TextError {
   index = @held.find_where(mark => mark.id == id) else fail :not_held
   own = @held[index].request.extent()
   if text != "" and @held.any(other => other.id != id and other.request.extent().overlaps(own)) {
     fail :overlaps_scribble
   }
 
-  @held[index].set_text(text, as_word)
+  @held[index].set_text(text, manner)
 }
 
 // Returns what `apply` would, and changes nothing.

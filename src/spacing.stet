@@ -1,5 +1,5 @@
 // Decides which spaces go along with deleted text, so that what's left reads as if it were typed,
-// and which go along with a new word.
+// which go along with a new word, and which a prefix passes over.
 
 import ./characters { Characters, Role, Span, is_quote }
 
@@ -48,6 +48,17 @@ pub fn around_word(characters: Characters, at: Size) -> (Str, Str) {
     or closes(characters, unseen.end)
     or (previous is :opening and ends_empty_quotation(characters, unseen.end))
   (if is_open { "" } else { " " }, if is_closed { "" } else { " " })
+}
+
+// Returns where a prefix goes, if its caret is at this position. It passes over invisible
+// characters along with the spaces, so that nothing parts it from what it's put against.
+pub fn prefix_place(characters: Characters, caret: Size) -> Size {
+  require caret <= characters.count()
+
+  var end = caret
+  while role_at(characters, end) is :space | :word_break | :invisible { end += 1 }
+  has_space = characters.roles[caret..end].any(role => role is not :invisible)
+  if has_space and role_at(characters, end) is not :hard_break { end } else { caret }
 }
 
 // The second quotation mark of "" has the role of an opening one, but has nothing to open.

@@ -32,6 +32,10 @@ pub fn Sheet.hold_with(edit self, points: [Point], text: Str, as_word: Bool = fa
   @markup.set_text(@hold(points), text, as_word) catch e { panic("{e}") }
 }
 
+pub fn Sheet.hold_with_prefix(edit self, points: [Point], text: Str) {
+  @markup.set_prefix(@hold(points), text) catch e { panic("{e}") }
+}
+
 // Returns every outcome that's ready at this time.
 pub fn Sheet.settled(edit self, now: Duration) -> List<Text> {
   @now = now

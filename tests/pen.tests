@@ -41,6 +41,20 @@ pub fn lowered(text: Str) -> Layout {
   Layout.new(text, rects) catch e { panic("{e}") }
 }
 
+// Lays out characters that are one column wide, and wraps once, after this many.
+pub fn wrapped(text: Str, width: Size) -> Layout {
+  var rects = List<CharRect>(), offset = 0
+  for index, character in unicode.graphemes(text).list() {
+    (column, row) = if index < width { (F64(index), 0.0) } else { (F64(index - width), 1.0) }
+    (from, to) = (at(column, row), at(column + 1.0, row + 1.0))
+    rect = Rect { left: from.x, top: from.y, right: to.x, bottom: to.y }
+    rects.push(CharRect { offset, rect })
+    offset += character.size
+  }
+
+  Layout.new(text, rects) catch e { panic("{e}") }
+}
+
 pub fn right_to_left(text: Str) -> Layout {
   count = unicode.grapheme_count(text)
   placed(text, List.filled_by(count, index => (F64(count - 1 - index), 1.0)))
