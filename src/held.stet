@@ -27,7 +27,8 @@ TextError is Shown {
 }
 
 // `range` and `replacement` preview what the mark would do if it were the only one. `kind` is what
-// its stroke was read as, so a scribble is a `deletion` even if it has text.
+// its stroke was read as, so a scribble is a `deletion` even if it has text. If its text is a
+// prefix, `range` and `highlights` are where that goes.
 pub type HeldMark {
   pub readonly id: MarkId,
   pub readonly points: List<Point>,
@@ -40,6 +41,7 @@ pub type HeldMark {
   pub readonly as_prefix: Bool = false,  // True only for a caret that has text.
   internal readonly layout: Layout,
   internal readonly request: Request,
+  own_highlights: List<Rect>,  // Those that it has without a prefix.
 }
   claim changes.is_allowed(@layout.characters(), @request)
 
@@ -70,6 +72,7 @@ internal fn HeldMark.new(id: MarkId, take points: List<Point>, mark: Mark) -> He
     highlights: mark.highlights,
     layout: mark.layout,
     request: mark.request,
+    own_highlights: mark.highlights,
   }
 }
 
@@ -115,6 +118,13 @@ internal fn HeldMark.set_text(edit self, text: Str, manner: Manner) fails TextEr
   }
 
   change = found else fail :breaks_character
+  has_moved = as_prefix and change.span != @request.extent()
+  @highlights = if has_moved and @layout.leading_edge(change.span.start) is some(edge) {
+    [edge]
+  } else {
+    @own_highlights
+  }
+
   @range = change.range
   @replacement = change.replacement
   @text = text

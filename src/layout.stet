@@ -1,7 +1,7 @@
 // A text as it's shown: its characters, and the lines that their rectangles make.
 
 import unicode
-import ./characters { Characters, Span }
+import ./characters { Characters, Span, is_right_to_left }
 import ./geometry { Rect }
 
 // Where the character at a UTF-8 byte offset is drawn. The rectangle should be as tall as the
@@ -175,6 +175,26 @@ internal fn Layout.rects_of(self, span: Span) -> List<Rect> {
   }
 
   rects
+}
+
+// Returns the edge at which a character starts, or none if it isn't on show.
+internal fn Layout.leading_edge(self, at: Size) -> Rect? {
+  line = try @lines().first_where(line => line.span.has(at))
+  cell = try line.cells.first_where(cell => cell.at == at)
+
+  // The direction shows in the side that the character before it is on, or else the one after it.
+  x = cell.rect.center().x
+  runs_left = if line.cells.filter(other => other.at < at).max_by(other => other.at)
+      is some(before) {
+    before.rect.center().x > x
+  } else if line.cells.filter(other => other.at > at).min_by(other => other.at) is some(after) {
+    after.rect.center().x < x
+  } else {
+    is_right_to_left(@characters().lead_at(at))
+  }
+
+  edge = if runs_left { cell.rect.right } else { cell.rect.left }
+  line.stretch(edge, edge)
 }
 
 spec fn is_in_text_order(cells: [Cell]) -> Bool {

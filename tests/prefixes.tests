@@ -1,7 +1,7 @@
-import proofmarks { Correction, Range, Replacement }
+import proofmarks { CharRect, Correction, Layout, Point, Range, Rect, Replacement }
 import unicode
 import ./marking { Sheet, orders }
-import ./pen { caret, grid, narrow, slash, wave, wrapped, zigzag }
+import ./pen { caret, grid, narrow, placed, right_to_left, slash, wave, wrapped, zigzag }
 
 // Returns the text after a caret at the bar, which isn't part of it, is given a prefix.
 fn with_prefix(pattern: Str, prefix: Str) -> Text {
@@ -14,6 +14,18 @@ fn change(start: Size, end: Size, replacement: Str) -> Replacement {
   Replacement { range: Range { start, end }, replacement }
 }
 
+// The highlight of a place.
+fn edge(column: F64, row: F64 = 0.0) -> List<Rect> {
+  (top, bottom) = (pen.at(column, row), pen.at(column, row + 1.0))
+  [Rect { left: top.x, top: top.y, right: bottom.x, bottom: bottom.y }]
+}
+
+fn highlights_with_prefix(shown: Layout, points: [Point]) -> List<Rect> {
+  var sheet = Sheet.new(shown)
+  sheet.hold_with_prefix(points, "x")
+  sheet.markup.marks()[0].highlights
+}
+
 test "a prefix goes at the start of the next word, and exact text at the end of the last" {
   var sheet = Sheet.new(grid("so happy now"))
   id = sheet.hold(caret(each(2.1, 2.5, 2.9)))
@@ -24,13 +36,14 @@ test "a prefix goes at the start of the next word, and exact text at the end of 
     == Correction { text: "so unhappy now", cursor: 5, changes: [change(3, 3, "un")] }
 }
 
-test "a prefix's preview moves back when its text is cleared, or given in another way" {
+test "a prefix's preview and highlight move back when it's cleared, or given in another way" {
   var sheet = Sheet.new(grid("so happy now"))
   id = sheet.hold(caret(2.5))
   sheet.markup.set_prefix(id, "un")
   expect sheet.markup.marks() is [mark]
     and (mark.text, mark.as_prefix, mark.as_word) == ("un", true, false)
     and (mark.range, mark.replacement) == (Range { start: 3, end: 3 }, "un")
+    and mark.highlights == edge(3.0)
 
   way = each(0..4)
   match way {
@@ -42,8 +55,44 @@ test "a prefix's preview moves back when its text is cleared, or given in anothe
   expect sheet.markup.marks() is [mark]
     and not mark.as_prefix
     and mark.range == Range { start: 2, end: 2 }
+    and mark.highlights == edge(2.0)
   expect sheet.corrected()
     == ["so happy now", "so happy now", "soun happy now", "so un happy now"][way]
+}
+
+test "a prefix's highlight is where the next word starts, on any line and in either direction" {
+  expect highlights_with_prefix(grid("see  (big) cat"), caret(3.5)) == edge(5.0)
+  expect highlights_with_prefix(right_to_left("אבג 5 דה"), caret(4.5)) == edge(4.0)
+  expect highlights_with_prefix(wrapped("one two {each("three", "3")}", 8), caret(7.0))
+    == edge(0.0, row: 1.0)
+
+  // The end of this line runs from right to left, but the b is still reached from the left.
+  mixed = placed("a bא", [(1.0, 1.0), (2.0, 1.0), (3.0, 1.0), (0.0, 1.0)])
+  expect highlights_with_prefix(mixed, caret(2.5)) == edge(3.0)
+}
+
+test "a prefix's highlight is on the right of a wrapped line that runs from right to left" {
+  (first, rest) = each(("ב", ""), ("ב", "ג"), ("5", "ג"))
+  text = "א {first}{rest}"
+  rects = [(0, 4.0, 0.0), (3, 4.0, 1.0), (3 + first.size, 3.0, 1.0)].map(
+    ((offset, column, row)) => {
+      (from, to) = (pen.at(column, row), pen.at(column + 1.0, row + 1.0))
+      CharRect { offset, rect: Rect { left: from.x, top: from.y, right: to.x, bottom: to.y } }
+    }
+  )
+
+  shown = Layout.new(text, rects.filter(rect => rect.offset < text.size))
+  expect highlights_with_prefix(shown, caret(4.0)) == edge(5.0, row: 1.0)
+}
+
+test "a prefix's highlight stays at the caret if the prefix does, or if the next word is hidden" {
+  expect highlights_with_prefix(grid(each("two \nthree", "two\tthree", "twofold")), caret(3.0))
+    == edge(3.0)
+
+  rect = Rect { left: 0.0, top: 0.0, right: 10.0, bottom: 20.0 }
+  var sheet = Sheet.new(Layout.new("a cat", [CharRect { offset: 0, rect }]))
+  sheet.hold_with_prefix(caret(1.0), "bob")
+  expect sheet.markup.marks()[0].highlights == edge(1.0) and sheet.corrected() == "a bobcat"
 }
 
 test "a second caret in the same gap is a clash, with the prefix or without" {
