@@ -4,7 +4,7 @@ import math { tau }
 import proofmarks { CharRect, Layout, Markup, Point, Rect }
 import unicode
 
-type Shape = scribble | rewrite | slash | caret | wave
+type Shape = scribble | rewrite | slash | caret | prefix | wave
 
 // Every character is one column wide, and a line wraps after 100.
 fn laid_out(text: Str) -> Layout {
@@ -29,7 +29,7 @@ fn stroke(shape: Shape, row: Int) -> List<Point> {
     (column, height) = match shape {
       :scribble | :rewrite => (10.0 + 3.0 * t, 0.5 + 0.4 * (5.0 * tau * t).cos())
       :slash => (11.0, 1.2 * t - 0.1)
-      :caret => (10.3 + 1.4 * t, 0.7 + 1.2 * (t - 0.5).abs())
+      :caret | :prefix => (10.3 + 1.4 * t, 0.7 + 1.2 * (t - 0.5).abs())
       :wave => (10.0 + 7.0 * t, 0.5 - 0.55 * (tau * t).sin())
     }
 
@@ -48,6 +48,7 @@ fn check(name: Str, line: Str, shapes: [Shape], wanted: [Text]) {
     markup.pen_up(now)
     some(:held(mark)) = markup.poll(now + 1s) else panic("a mark wasn't held")
     if shape is :rewrite | :caret { markup.set_text(mark.id, "x", as_word: true) }
+    if shape is :prefix { markup.set_prefix(mark.id, "un") }
   }
 
   started = Clock.monotonic()
@@ -68,6 +69,8 @@ fn main() {
   (head, tail) = ("there was ", " and so on".repeat(8) + ".  ")
   wanted = ["cat", "x cat", "b ig cat", "b x ig cat", "cat big"].map(words => head + words + tail)
   check("prose", head + "big cat" + tail, [:scribble, :rewrite, :slash, :caret, :wave], wanted)
+  spaced = "it was very" + " ".repeat(83)
+  check("prefixes", spaced + "happy ", [:prefix], [spaced + "unhappy "])
   for character in ["a", "猫", "🇸🇪", "👩‍👩‍👧", ")", ".", "-"] { check_run(character) }
 
   // Each mark reads the whole of a run of signs or quotation marks again, so these have an end.

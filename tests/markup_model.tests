@@ -1,7 +1,7 @@
 // Compares a Markup with a slow, plain version of the rules in NOTES.md, on crowded lines. Each
 // character is one column wide, so a mark's highlights say which characters it has.
 
-import proofmarks { Correction, HeldMark, Kind, Point }
+import proofmarks { Correction, HeldMark, Kind, Layout, MarkId, Markup, Point, Replacement }
 import random
 import unicode
 import /src/changes
@@ -47,14 +47,14 @@ fn any_text(edit rng: random.Rng, size: Size) -> Text {
 // where a held mark ends.
 fn any_stroke(
   edit rng: random.Rng,
-  columns: Size,
+  shown: Layout,
   listed: [HeldMark],
   is_early: Bool,
 ) -> List<Point> {
   from = if rng.chance(0.3) and rng.choice(listed) is some(mark) {
-    F64(marked_by(mark).end)
+    F64(marked_by(shown, mark).end)
   } else {
-    F64(rng.below(columns + 1))
+    F64(rng.below(unicode.grapheme_count(shown.text()) + 1))
   }
 
   (one, other) = (F64(rng.between(1, 3)), F64(rng.between(1, 3)))
@@ -75,6 +75,7 @@ data Marked {
   pieces: List<Span>,
   text: Text,
   as_word: Bool,
+  as_prefix: Bool = false,
   indexes: List<Int>,
 }
 
@@ -94,8 +95,15 @@ fn marked(kind: Kind, highlights: [proofmarks.Rect]) -> Marked {
   }
 }
 
-fn marked_by(mark: HeldMark) -> Marked {
-  Marked { ..marked(mark.kind, mark.highlights), text: mark.text, as_word: mark.as_word }
+// A prefix's highlight may not be at its own place, so that's taken from its stroke.
+fn marked_by(shown: Layout, mark: HeldMark) -> Marked {
+  highlights = if mark.as_prefix { pen.highlights(shown, mark.points) } else { mark.highlights }
+  Marked {
+    ..marked(mark.kind, highlights),
+    text: mark.text,
+    as_word: mark.as_word,
+    as_prefix: mark.as_prefix,
+  }
 }
 
 fn Marked.has(self, at: Int) -> Bool { @start <= at < @end }
@@ -119,10 +127,18 @@ fn clash(one: Marked, other: Marked) -> Bool {
   })
 }
 
+// Returns where a prefix goes. These lines have no tabs or line breaks.
+fn after_spaces(text: Str, caret_at: Int) -> Int {
+  rest = graphemes(text)[caret_at..].map(character => Characters.new(character).roles[0])
+  next = rest.find_where(role => not role.is_blank) else return caret_at
+  if rest[..next].has(:space) or rest[..next].has(:word_break) { caret_at + next } else { caret_at }
+}
+
 // Returns the text after one mark, read afresh from end to end, and where its change starts.
 fn made(text: Str, mark: Marked) -> (Text, Int)? {
   characters = Characters.new(text)
-  span = Span { start: mark.start, end: mark.end }
+  shift = if mark.as_prefix { after_spaces(text, mark.start) - mark.start } else { 0 }
+  span = Span { start: mark.start + shift, end: mark.end + shift }
   if mark.text != "" {
     is_word = mark.as_word and mark.is_place()
     (before, after) = if is_word { spacing.around_word(characters, span.start) } else { ("", "") }
@@ -158,10 +174,10 @@ fn made(text: Str, mark: Marked) -> (Text, Int)? {
 }
 
 // Returns what `Sheet.corrected` should.
-fn one_at_a_time(original: Str, listed: [HeldMark]) -> Text {
+fn one_at_a_time(shown: Layout, listed: [HeldMark]) -> Text {
   var turns = List<Marked>()
   for index, held in listed {
-    mark = Marked { ..marked_by(held), indexes: [index] }
+    mark = Marked { ..marked_by(shown, held), indexes: [index] }
     if mark.kind is :insertion_point and mark.text == "" { continue }
     touched = turns.find_where(
       other => mark.is_plain_scribble() and other.is_plain_scribble() and mark.start <= other.end
@@ -177,7 +193,7 @@ fn one_at_a_time(original: Str, listed: [HeldMark]) -> Text {
     }
   }
 
-  var text: Text = original, refused = List<Int>()
+  var text: Text = shown.text(), refused = List<Int>()
   while turns.pop() is some(mark) {
     (after, start) = made(text, mark) else {
       refused += mark.indexes
@@ -213,9 +229,9 @@ fn expect_sound(original: Str, done: Correction) {
 }
 
 // A character that's in a change, but that no mark has, is a space or what a wave took for a sign.
-fn expect_nothing_else_changed(original: Str, listed: [HeldMark], done: Correction) {
-  characters = Characters.new(original)
-  marks = listed.map(marked_by)
+fn expect_nothing_else_changed(shown: Layout, listed: [HeldMark], done: Correction) {
+  characters = Characters.new(shown.text())
+  marks = listed.map(mark => marked_by(shown, mark))
   for at, role in characters.roles {
     offset = characters.offsets[at]
     if marks.any(mark => mark.has(at)) or role is :space { continue }
@@ -226,19 +242,35 @@ fn expect_nothing_else_changed(original: Str, listed: [HeldMark], done: Correcti
   }
 }
 
+// By itself, a prefix is one change that adds its text, just where its preview and highlight are.
+fn expect_as_previewed(shown: Layout, mark: HeldMark) {
+  var alone = Sheet.new(shown)
+  alone.hold_with_prefix(mark.points, mark.text)
+  expect alone.markup.apply().changes == [Replacement { range: mark.range, replacement: mark.text }]
+
+  column = after_spaces(shown.text(), marked_by(shown, mark).start)
+  offset = graphemes(shown.text())[..column].join("").size
+  expect (mark.range.start, mark.range.end, mark.replacement) == (offset, offset, mark.text)
+  expect marked(mark.kind, mark.highlights).pieces == [Span { start: column, end: column }]
+}
+
+fn give(edit markup: Markup, id: MarkId, text: Str, as_word: Bool, as_prefix: Bool) {
+  if as_prefix { markup.set_prefix(id, text) } else { markup.set_text(id, text, as_word) }
+}
+
 test "a markup holds and applies marks as the plain version does, however it came by them" {
   set_time_limit(120s)
+  has_prefixes = each(false, true)
   var rng = random.new(17), seen = Map<Text, Int>()
   for _ in 0..2500 {
     text = any_text(edit rng, 14)
     shown = narrow(text)
     var sheet = Sheet.new(shown)
     for attempt in 0..40 {
-      stroke =
-        any_stroke(edit rng, unicode.grapheme_count(text), sheet.markup.marks(), attempt < 20)
+      stroke = any_stroke(edit rng, shown, sheet.markup.marks(), attempt < 20)
       :mark(mark) = proofmarks.read_stroke(shown, stroke) else continue
       fresh = marked(mark.kind, mark.highlights)
-      is_clash = sheet.markup.marks().any(other => clash(fresh, marked_by(other)))
+      is_clash = sheet.markup.marks().any(other => clash(fresh, marked_by(shown, other)))
       outcome = sheet.draw(stroke)
       expect (text, outcome)
         == (text, if is_clash { "ink: clash" } else { "held: {mark.kind.name}" })
@@ -247,10 +279,12 @@ test "a markup holds and applies marks as the plain version does, however it cam
       id = sheet.ids()[rng.below(sheet.ids().size)]
       match rng.below(8) {
         0 => _ = sheet.markup.take_back(id)
-        1..=4 => _ = sheet.markup.set_text(
+        1..=4 => _ = give(
+          edit sheet.markup,
           id,
           any_text(edit rng, rng.below(3)),
-          rng.chance(0.5),
+          as_word: rng.chance(0.5),
+          as_prefix: has_prefixes and rng.chance(0.6),
         ) catch e {
           seen.increment(e.name)
         }
@@ -260,14 +294,21 @@ test "a markup holds and applies marks as the plain version does, however it cam
 
     listed = sheet.markup.marks()
     result = sheet.corrected()
-    expect (text, result) == (text, one_at_a_time(text, listed))
+    expect (text, result) == (text, one_at_a_time(shown, listed))
+    for mark in listed.filter(held => held.as_prefix) {
+      expect_as_previewed(shown, mark)
+      has_moved = mark.highlights != pen.highlights(shown, mark.points)
+      seen.increment(if has_moved { "prefix after spaces" } else { "prefix at the caret" })
+    }
 
     // The same marks, drawn in another order and with none taken back.
     var again = Sheet.new(shown), shuffled = copy listed
     rng.shuffle(edit shuffled)
     for mark in shuffled {
       id = again.hold(mark.points)
-      if mark.text != "" { again.markup.set_text(id, mark.text, mark.as_word) }
+      if mark.text != "" {
+        give(edit again.markup, id, mark.text, mark.as_word, mark.as_prefix)
+      }
     }
 
     expect (text, again.corrected()) == (text, result)
@@ -279,9 +320,9 @@ test "a markup holds and applies marks as the plain version does, however it cam
 
     expect done.text == result and done == again.markup.preview_all()
     expect_sound(text, done)
-    expect_nothing_else_changed(text, listed, done)
+    expect_nothing_else_changed(shown, listed, done)
   }
 
-  expect seen.size == 10
+  expect seen.size == if has_prefixes { 12 } else { 10 }
   for name, count in seen { expect (name, count, count >= 50) == (name, count, true) }
 }
