@@ -239,10 +239,29 @@ pub fn writing(characters: Characters, span: Span, text: Str, as_word: Bool) -> 
   }
 }
 
+// The change adds just this text, at a prefix's place, and removes nothing.
+pub spec fn adds_prefix(
+  characters: Characters,
+  caret: Int,
+  text: Str,
+  range: Range,
+  replacement: Str,
+) -> Bool {
+  replacement == text and any place in caret..=characters.count() {
+    spacing.is_prefix_place(characters.roles, caret, place)
+      and is_range_of(characters, place, place, range)
+  }
+}
+
 // Puts the caller's text against what follows the spaces at a caret. Returns none if it would fuse
 // with a neighboring character.
 pub fn prefixing(characters: Characters, caret: Size, text: Str) -> Change? {
   require caret <= characters.count()
+  claim if result is some(change) {
+    adds_prefix(characters, caret, text, change.range, change.replacement)
+      and change.span.size() == 0
+      and spacing.is_prefix_place(characters.roles, caret, change.span.start)
+  }
 
   at = spacing.prefix_place(characters, caret)
   writing(characters, Span { start: at, end: at }, text, as_word: false)

@@ -4,6 +4,7 @@ import ./changes { Change, Request }
 import ./characters { Characters, Span }
 import ./draft { Draft, Replacement }
 import ./held { HeldMark, MarkId }
+import ./spacing
 
 // `changes` count in the old text, and are in order and apart. `text` is the whole new text, and
 // `cursor` is where the last change ends in that, if there is one.
@@ -124,6 +125,24 @@ fn change_in_turn(edited: Draft, turn: Turn) -> Change? {
         or (turn.request is :delete(_) and turn.text == "" and role is :space)
         or (turn.request is :swap(_, _) and role is :sign | :invisible)
     }
+  }
+
+  // A prefix adds its own text and nothing else. It never lands beyond a word, punctuation, a tab
+  // or a line break that's after its caret.
+  claim if turn.as_prefix and turn.request is :point_at(caret) and result is some(change) {
+    change.replacement == turn.text
+      and change.span.size() == 0
+      and every at in min(caret, edited.untouched)..change.span.start {
+        edited.characters.roles[at] is :space | :word_break | :invisible
+      }
+  }
+
+  claim if turn.as_prefix and turn.request is :point_at(caret) and result is some(change) {
+    spacing.is_prefix_place(
+      edited.characters.roles,
+      min(caret, edited.untouched),
+      change.span.start,
+    )
   }
 
   characters = edited.characters

@@ -65,6 +65,10 @@ pub fn Draft.replace(edit self, span: Span, replacement: Str) {
 // that a deletion left.
 pub fn Draft.insert(edit self, at: Size, text: Str) {
   require @untouched < at <= @characters.count()
+  claim @characters.text.bytes
+    == (old @characters).bytes_of(0, at)
+      + text.bytes
+      + (old @characters).bytes_of(at, (old @characters).count())
 
   count = @characters.count()
   @characters.replace(Span { start: at, end: at }, text)

@@ -45,6 +45,21 @@ pub type HeldMark {
 }
   claim changes.is_allowed(@layout.characters(), @request)
 
+  // Only a caret's text is a prefix, and then its preview is where that goes.
+  claim if @as_prefix {
+    @request is :point_at(caret)
+      and @text != ""
+      and not @as_word
+      and changes.adds_prefix(@layout.characters(), caret, @text, @range, @replacement)
+  }
+
+  // Any other caret's preview is at its own place.
+  claim if not @as_prefix and @request is :point_at(caret) {
+    @range.start == @range.end == @layout.characters().offsets[caret]
+  }
+
+  claim if not @as_prefix { identical(@highlights, @own_highlights) }
+
 // `has_text` is true if either mark has some.
 pub spec fn clash(one: Request, other: Request, has_text: Bool) -> Bool {
   if one is :delete(_) and other is :delete(_) and not has_text { return false }
@@ -100,6 +115,10 @@ internal fn HeldMark.set_text(edit self, text: Str, manner: Manner) fails TextEr
     identical(self, old self)
   } else {
     @text == text and @as_word == (manner is :as_word)
+  }
+
+  claim if succeeds {
+    @as_prefix == (manner is :as_prefix and @request is :point_at(_) and text != "")
   }
 
   claim @id == old @id and @request == old @request

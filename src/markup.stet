@@ -154,6 +154,10 @@ pub fn Markup.set_text(edit self, id: MarkId, text: Str, as_word: Bool = false) 
     if mark.id != id { identical(@held[at], mark) } else if succeeds { @held[at].text == text }
   }
 
+  claim every mark in @held {
+    if succeeds and mark.id == id { not mark.as_prefix }
+  }
+
   @give_text(id, text, if as_word { :as_word } else { :exactly })
 }
 
@@ -163,6 +167,12 @@ pub fn Markup.set_prefix(edit self, id: MarkId, text: Str) fails TextError {
   claim if fails { identical(@held, old @held) }
   claim @held.size == (old @held).size and every at, mark in old @held {
     if mark.id != id { identical(@held[at], mark) } else if succeeds { @held[at].text == text }
+  }
+
+  claim every mark in @held {
+    if succeeds and mark.id == id {
+      mark.as_prefix == (mark.request is :point_at(_) and text != "")
+    }
   }
 
   @give_text(id, text, :as_prefix)

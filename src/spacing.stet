@@ -50,10 +50,26 @@ pub fn around_word(characters: Characters, at: Size) -> (Str, Str) {
   (if is_open { "" } else { " " }, if is_closed { "" } else { " " })
 }
 
+// From the caret to `end` there's a space, and nothing else that shows or breaks the line. Then
+// there's a word or punctuation.
+spec fn spaces_lead_to(roles: [Role], caret: Int, end: Int) -> Bool {
+  0 <= caret < end < roles.size
+    and not roles[end].is_blank
+    and (every at in caret..end { roles[at].is_blank and roles[at] is not :hard_break })
+    and any at in caret..end { roles[at] is :space | :word_break }
+}
+
+// A prefix goes where the spaces at its caret lead, or at the caret if they lead nowhere.
+pub spec fn is_prefix_place(roles: [Role], caret: Int, place: Int) -> Bool {
+  spaces_lead_to(roles, caret, place)
+    or (place == caret and every end in caret..roles.size { not spaces_lead_to(roles, caret, end) })
+}
+
 // Returns where a prefix goes, if its caret is at this position. It passes over invisible
 // characters along with the spaces, so that nothing parts it from what it's put against.
 pub fn prefix_place(characters: Characters, caret: Size) -> Size {
   require caret <= characters.count()
+  claim caret <= result <= characters.count() and is_prefix_place(characters.roles, caret, result)
 
   var end = caret
   while role_at(characters, end) is :space | :word_break | :invisible { end += 1 }
