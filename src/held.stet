@@ -123,6 +123,7 @@ internal fn HeldMark.set_text(edit self, text: Str, manner: Manner) fails TextEr
 
   claim @id == old @id and @request == old @request
   claim identical(@layout, old @layout) and identical(@points, old @points)
+  claim identical(@own_highlights, old @own_highlights)
 
   if @request is not :delete(_) | :point_at(_) { fail :takes_no_text }
   characters = @layout.characters()
