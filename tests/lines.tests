@@ -1,6 +1,7 @@
 // A scribble that's on several lines has to reach each one that it would delete on.
 
 import proofmarks { Point }
+import random
 import ./pen { grid, outcome, through }
 
 const doses = "take 2 tablets\nnever 4 a day\nend"
@@ -48,4 +49,89 @@ test "a scribble from side to side is ink if one leg strays onto another line" {
   expect outcome(grid(list), side_to_side(0.0, 40.0, heights + [31.0])) == "ink: ambiguous"
   expect outcome(grid(list), side_to_side(0.0, 40.0, descending(10, 4.0, 36.0)))
     == "deletion: []\nbread"
+}
+
+// The lines differ in length, so a scribble may also be partly or wholly beyond the end of its own.
+test "wherever one turn or end of a scribble strays to, it deletes on no other line" {
+  rows = ["a", "I a", "be cat", "a dove flew", "so an eagle is"]
+  var rng = random.new(21), deletions = 0
+  for _ in 0..10_000 {
+    lines = List.filled_by(5, _ => rows[rng.below(rows.size)])
+    shown = grid(lines.join("\n"))
+    left = 10.0 * F64(rng.below(6))
+    right = left + 10.0 * F64(rng.between(1, 10))
+    (legs, reach) = (rng.between(6, 20), rng.float())
+    is_sideways = rng.chance(0.5)
+    var heights = if is_sideways {
+      descending(legs, 48.0 - 10.0 * reach, 52.0 + 10.0 * reach)
+    } else {
+      alternating(legs, 44.0 - 12.0 * reach, 56.0 + 12.0 * reach)
+    }
+
+    heights[rng.below(heights.size)] = 10.0 + 80.0 * rng.float()
+    stroke = if is_sideways {
+      side_to_side(left, right, heights)
+    } else {
+      up_and_down(left, right, heights)
+    }
+
+    :mark(mark) = proofmarks.read_stroke(shown, stroke) else continue
+    if mark.kind is not :deletion { continue }
+    expect (lines, heights, mark.highlights.map(rect => rect.top)) == (lines, heights, [40.0])
+    deletions += 1
+  }
+
+  expect deletions >= 1000
+}
+
+// Counts the legs that get to some height from `top` to `bottom`.
+fn legs_within(heights: [F64], top: F64, bottom: F64) -> Int {
+  List
+    .filled_by(heights.size - 1, index => heights[index..=index + 1].sorted())
+    .count(leg => leg[0] <= bottom and top <= leg[1])
+}
+
+test "a scribble over several lines deletes them just when enough of its legs reach each one" {
+  is_sideways = each(false, true)
+  shown = grid("the fox\n".repeat(4))
+  var rng = random.new(22), deletions = 0, refusals = 0
+  for _ in 0..2000 {
+    last = rng.between(1, 3)
+    (legs, bottom) = (rng.between(7, 16), 20.0 * F64(last) + 10.0)
+    var heights = if is_sideways {
+      descending(legs, 10.0 * rng.float(), bottom + 10.0 * rng.float())
+    } else {
+      alternating(legs, 7.0, bottom + 3.0).map(y => y + 10.0 * (rng.float() - 0.5))
+    }
+
+    if not ((heights.min() else never) <= 10.0 and (heights.max() else never) >= bottom) {
+      continue
+    }
+
+    if rng.chance(0.5) { heights.reverse() }
+    stroke = if is_sideways {
+      side_to_side(0.0, 70.0, heights)
+    } else {
+      up_and_down(-5.0, 75.0, heights)
+    }
+
+    is_clear = List.filled_by(last + 1, row => 20.0 * F64(row) + 10.0).all(middle => {
+      if is_sideways {
+        legs_within(heights, middle - 5.0, middle + 5.0) >= 3
+      } else {
+        2 * legs_within(heights, middle, middle) > legs
+      }
+    })
+
+    wanted = if is_clear {
+      "deletion: []\n" + "the fox\n".repeat(3 - last)
+    } else {
+      "ink: ambiguous"
+    }
+
+    expect (heights, outcome(shown, stroke)) == (heights, wanted)
+    if is_clear { deletions += 1 } else { refusals += 1 }
+  }
+
+  expect deletions >= 200 and refusals >= 200
 }
