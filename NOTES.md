@@ -1,6 +1,8 @@
 # Notes
 
 ## Open questions
+- Should a scribble that's drawn on just one line have to reach the next, if it covers two thirds of a word that wraps onto that? I took it to be "on one line", so it still deletes the whole word.
+- Should a scribble on an empty line, or above or below all the text, be ambiguous if one stray leg covers some words? It's on just their line, so I left it to be read as before, and it deletes them. Beyond the end of a line that has text, it's ambiguous, by rule 15.
 - Should a prefix that's just before a wave move with the wave's first word? I took it to stay, as exact text does at the start of a line, since the wave's turn comes first. So `$` before a swapped `now 50` gives `$50 now`, but before `50 now` it gives `$now 50`.
 - Should a prefix keep its space if the word after it is scribbled out, and tidying takes that space? I took it to go in at the caret, which has no spaces after it by then. So `un` after `so`, with `sad` scribbled out of `so sad.`, gives `soun.`
 
@@ -19,6 +21,7 @@
 12. The result depends only on the held marks and their text, never on the order in which I drew them or on marks that I took back.
 13. A markup never splits a character, and never applies a mark that was made against an outdated layout.
 14. A prefix adds its own text, just where the markup's preview shows it, and nothing else.
+15. One stray leg never costs me another line.
 
 ## Other rules
 - A character is a Unicode grapheme cluster. A word is a run of letters and digits, and takes in the punctuation in "don't" and "3.14". A hyphen ends it. Each emoji is a word, and so is each character of a script that's written without spaces, such as Chinese or Thai.
@@ -26,7 +29,9 @@
 - Running a letter or up to a third of the way into the next word is ignored, if that's small beside the marked words. Going further, but not two thirds, is ambiguous.
 - A scribble or a loop may cover several lines, but is ambiguous if it skips a word on the way, even a hidden one, or is far larger than the text that it covers.
 - A scribble needs seven legs up and down, or six from side to side, or four if it's flat. A coil is handwriting, and so is a scribble that jumps ahead by more than about a line's height in one swing, or has a lead-in or a tail that long.
-- A scribble from side to side is ambiguous if it would delete a word, or letters of one, that fewer than three of its legs reach. A leg reaches a word if it passes the middle of any of its letters, and only how far left and right it goes counts. Punctuation and signs need no three legs. A scribble that slants is from side to side if it doubles back further that way than up and down.
+- A scribble from side to side is ambiguous if it would delete a word, or letters of one, that fewer than three of its legs reach. A leg reaches a word if it passes the middle of any of its letters, and only how far left and right it goes counts. Punctuation and signs need no three legs. A scribble that slants is from side to side if it doubles back further that way than up and down, or has fewer than four legs up and down.
+- A scribble that's on several lines is ambiguous unless it reaches each one that it would delete on. Going up and down, more than half of its legs have to get to that line's middle. From side to side, three have to enter the middle half of its height. Only how high and low a leg goes counts.
+- A scribble is on each line that it covers a character of, and on each that it reaches, even beyond that line's end. Lines that are level, as on each side of a tab, are one.
 - A deletion leaves one space between words, and none before closing punctuation, after opening punctuation or at the end of a line. It keeps indentation unless the line is left empty, and keeps tabs and line breaks that aren't between the deleted words. Deleting letters from a word, a lone hyphen, a lone full stop from between two letters or digits, or one of two apostrophes (`'` or `’`) or two commas in a row, closes up, but deleting anything else from between two words leaves a space, as in `one—two`. So does a deletion that would leave two words linked by an apostrophe, by a point or a comma between digits, or by just a direction mark, as with the `$` in `5,$300`. None is added beside an emoji or a script that's written without spaces.
 - Tidying removes only the spaces that a deletion strands. It leaves those that already followed a word that stays, or came before punctuation, and those beyond a direction mark. A dot with a letter or a digit straight after it, as in `.txt`, closes nothing. A quotation mark opens or closes by what's on each side of it, and by its shape where that leaves a doubt.
 - A straight line through a word is ink.

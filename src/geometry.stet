@@ -42,6 +42,11 @@ internal fn Rect.union(self, other: Rect) -> Rect {
   }
 }
 
+// They share more than half of the shorter one's height.
+internal fn Rect.is_level_with(self, other: Rect) -> Bool {
+  min(@bottom, other.bottom) - max(@top, other.top) > min(@height(), other.height()) / 2.0
+}
+
 // Returns 0 if the rectangles touch.
 internal fn Rect.distance_to(self, other: Rect) -> F64 {
   across = max(max(other.left - @right, @left - other.right), 0.0)

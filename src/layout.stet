@@ -247,8 +247,7 @@ fn into_lines(characters: Characters, cells: [Cell]) -> List<Line> {
 fn share_a_line(characters: Characters, first: Cell, second: Cell) -> Bool {
   require first.at <= second.at <= characters.count()
 
-  overlap = min(first.rect.bottom, second.rect.bottom) - max(first.rect.top, second.rect.top)
-  overlap > min(first.rect.height(), second.rect.height()) / 2.0
+  first.rect.is_level_with(second.rect)
     and not characters.roles[first.at..second.at].has(:hard_break)
 }
 

@@ -43,13 +43,50 @@ fn is_scribble(path: [Point], size: Extent) -> Bool {
     or is_zigzag(path, point => point.x, point => point.y, fewest_sideways)
 }
 
-// Returns the x at which a scribble starts, turns and ends, or none if it doesn't go from side to
-// side. One that slants turns both ways, and goes by the way in which it doubles back further.
-pub fn sideways_turns(points: [Point], line_height: F64) -> List<F64>? {
-  across = turns_along(points, point => point.x / line_height).map(turn => points[turn].x)
-  if across.size <= fewest_flat_legs { return none }
-  down = turns_along(points, point => point.y / line_height).map(turn => points[turn].y)
-  if doubling_back(across) > doubling_back(down) { across } else { none }
+// A scribble's legs. Each list has one side of every leg's bounds, in rising order.
+pub type Legs {
+  pub readonly is_sideways: Bool,
+  lefts: List<F64>,
+  rights: List<F64>,
+  tops: List<F64>,
+  bottoms: List<F64>,
+}
+
+// A scribble that slants turns both ways, and goes by the way in which it doubles back further. One
+// stray turn doesn't make it go up and down, however far it strays.
+pub fn Legs.new(points: [Point], line_height: F64) -> Legs {
+  across = turns_along(points, point => point.x / line_height)
+  down = turns_along(points, point => point.y / line_height)
+  (xs, ys) = (across.map(turn => points[turn].x), down.map(turn => points[turn].y))
+  is_sideways = across.size > fewest_flat_legs
+    and (down.size <= fewest_flat_legs or doubling_back(xs) > doubling_back(ys))
+
+  turns = if is_sideways { across } else { down }
+  legs = List.filled_by(max(turns.size - 1, 0), index => {
+    var bounds = points[turns[index]].as_rect()
+    for point in points[turns[index]..=turns[index + 1]] { bounds = bounds.union(point.as_rect()) }
+    bounds
+  })
+
+  Legs {
+    is_sideways,
+    lefts: legs.map(leg => leg.left).sorted(),
+    rights: legs.map(leg => leg.right).sorted(),
+    tops: legs.map(leg => leg.top).sorted(),
+    bottoms: legs.map(leg => leg.bottom).sorted(),
+  }
+}
+
+pub fn Legs.count(self) -> Size { @tops.size }
+
+pub fn Legs.count_passing(self, x: F64) -> Int {
+  @lefts.partition_point(left => left <= x) - @rights.partition_point(right => right < x)
+}
+
+// Counts the legs that come within some distance of a height.
+pub fn Legs.count_near(self, y: F64, distance: F64) -> Int {
+  @tops.partition_point(top => top <= y + distance)
+    - @bottoms.partition_point(bottom => bottom < y - distance)
 }
 
 fn doubling_back(places: [F64]) -> F64 {

@@ -6,7 +6,7 @@ import ./gaps
 import ./geometry { Point, Rect }
 import ./layout { Layout, Line }
 import ./lobes
-import ./shapes
+import ./shapes { Legs }
 import ./words
 
 // Why a stroke is ink and not a mark.
@@ -57,28 +57,49 @@ pub fn under_scribble(layout: Layout, points: [Point], bounds: Rect, line_height
   }
 
   (span, highlights) = marked_text(layout, covered, bounds)
-  if shapes.sideways_turns(points, line_height) is some(turns)
-      and not has_three_legs_on_each_word(layout, span, turns) {
+  legs = Legs.new(points, line_height)
+  if legs.is_sideways and not has_three_legs_on_each_word(layout, span, legs) { fail :ambiguous }
+  if is_on_several_lines(layout, covered, legs)
+      and layout.lines().any(line => line.span.overlaps(span) and not reaches(legs, line)) {
     fail :ambiguous
   }
 
   Target { request: :delete(span), highlights }
 }
 
-// One swing that runs on too far has two legs. `turns` has the x at which each leg starts or ends.
-fn has_three_legs_on_each_word(layout: Layout, span: Span, turns: [F64]) -> Bool {
-  require span.end <= layout.characters().count() and not turns.is_empty()
+// A scribble is on each line that it covers a character of, and on each that it reaches, even
+// beyond that line's end. Lines that are level, as on each side of a tab, count as one.
+fn is_on_several_lines(layout: Layout, covered: [Size], legs: Legs) -> Bool {
+  var first: Rect? = none
+  for line in layout.lines() {
+    next = covered.get(covered.partition_point(at => at < line.span.start))
+    if not ((next is some(at) and line.span.has(at)) or reaches(legs, line)) { continue }
+    if first is some(other) and not other.is_level_with(line.bounds) { return true }
+    first = first else line.bounds
+  }
 
-  lefts = List.filled_by(turns.size - 1, leg => min(turns[leg], turns[leg + 1])).sorted()
-  rights = List.filled_by(turns.size - 1, leg => max(turns[leg], turns[leg + 1])).sorted()
+  false
+}
+
+// Enough legs get to the line that they can't be strays.
+fn reaches(legs: Legs, line: Line) -> Bool {
+  if legs.is_sideways {
+    return legs.count_near(line.middle(), line.height() / 4.0) >= 3
+  }
+
+  legs.count_near(line.middle(), 0.0) > legs.count() / 2
+}
+
+// One swing that runs on too far has two legs.
+fn has_three_legs_on_each_word(layout: Layout, span: Span, legs: Legs) -> Bool {
+  require span.end <= layout.characters().count()
+
   var is_crossed = List.filled(span.size(), false)
   for line in layout.lines() {
     if line.span.end <= span.start or span.end <= line.span.start { continue }
     for cell in line.cells {
       if not span.has(cell.at) { continue }
-      x = cell.rect.center().x
-      legs = lefts.partition_point(left => left <= x) - rights.partition_point(right => right < x)
-      is_crossed[cell.at - span.start] = legs >= 3
+      is_crossed[cell.at - span.start] = legs.count_passing(cell.rect.center().x) >= 3
     }
   }
 

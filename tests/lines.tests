@@ -2,7 +2,7 @@
 
 import proofmarks { Point }
 import random
-import ./pen { grid, outcome, through }
+import ./pen { grid, outcome, through, wrapped }
 
 const doses = "take 2 tablets\nnever 4 a day\nend"
 const list = "milk\neggs\nbread"
@@ -51,6 +51,47 @@ test "a scribble from side to side is ink if one leg strays onto another line" {
     == "deletion: []\nbread"
 }
 
+test "a narrow scribble from side to side still needs three legs if one turn strays far" {
+  stroke = side_to_side(0.0, 10.0, [8.0, 8.0, 9.0, 48.0, 10.0, 11.0, 12.0, 12.0])
+  expect outcome(grid("a\nI"), stroke) == "ink: ambiguous"
+}
+
+test "a stray leg deletes nothing from a scribble that's beyond the end of its own line" {
+  stroke = up_and_down(60.0, 130.0, alternating(9, 0.0, 21.0) + [0.0, 31.0])
+  expect outcome(grid("milk\nnever 4 a"), stroke) == "ink: ambiguous"
+}
+
+test "exactly half of the legs are too few, and each line is judged by its height alone" {
+  expect outcome(
+    grid(list),
+    up_and_down(0.0, 40.0, alternating(4, 3.0, 31.0) + alternating(3, 29.0, 3.0)),
+  ) == "ink: ambiguous"
+  expect outcome(
+    grid("take 2 tablets\na\nend"),
+    up_and_down(0.0, 140.0, alternating(19, 3.0, 37.0)),
+  ) == "deletion: []\nend"
+}
+
+test "a line that a stray leg deletes nothing on needn't be reached" {
+  stroke = up_and_down(0.0, 140.0, alternating(18, 0.0, 21.0) + [31.0])
+  expect outcome(grid("take 2 tablets\n{" ".repeat(15)}no"), stroke)
+    == "deletion: []\n{" ".repeat(15)}no"
+}
+
+test "a scribble on one line needn't reach its middle, even across a tab" {
+  low = each(
+    up_and_down(0.0, 70.0, alternating(14, 10.2, 19.6)),
+    side_to_side(0.0, 70.0, descending(5, 19.0, 16.0) + [9.0]),
+  )
+
+  expect outcome(grid("the{each(" ", "\t")}cat\nsat"), low) == "deletion: []\nsat"
+}
+
+test "a scribble on one line still takes the end of a word that wraps" {
+  stroke = up_and_down(20.0, 90.0, alternating(9, 3.0, 17.0))
+  expect outcome(wrapped("a wonderful day", 9), stroke) == "deletion: a []day"
+}
+
 // The lines differ in length, so a scribble may also be partly or wholly beyond the end of its own.
 test "wherever one turn or end of a scribble strays to, it deletes on no other line" {
   rows = ["a", "I a", "be cat", "a dove flew", "so an eagle is"]
@@ -91,6 +132,8 @@ fn legs_within(heights: [F64], top: F64, bottom: F64) -> Int {
     .count(leg => leg[0] <= bottom and top <= leg[1])
 }
 
+// Up and down, the turns fall on either side of a middle, but the legs are even enough for a
+// scribble.
 test "a scribble over several lines deletes them just when enough of its legs reach each one" {
   is_sideways = each(false, true)
   shown = grid("the fox\n".repeat(4))
@@ -101,7 +144,7 @@ test "a scribble over several lines deletes them just when enough of its legs re
     var heights = if is_sideways {
       descending(legs, 10.0 * rng.float(), bottom + 10.0 * rng.float())
     } else {
-      alternating(legs, 7.0, bottom + 3.0).map(y => y + 10.0 * (rng.float() - 0.5))
+      alternating(legs, 9.0, bottom + 1.0).map(y => y + 5.0 * (rng.float() - 0.5))
     }
 
     if not ((heights.min() else never) <= 10.0 and (heights.max() else never) >= bottom) {

@@ -275,12 +275,16 @@ test "a scribble from side to side deletes its words just when three legs reach 
   expect deletions >= 500 and refusals >= 500
 }
 
-test "over several lines, only how far left and right a leg goes counts" {
-  stroke = swinging([0.0, 9.0, 0.0, 9.0, 0.0, 9.0, 0.0], 0.0, 3.0)
-  expect outcome(grid("very big\nwonderful\nold red\nhen"), stroke) == "deletion: []\nhen"
+test "over several lines, only how far left and right a leg goes counts toward a word's three" {
+  var turns = List.filled_by(16, index => if index % 2 == 0 { 0.0 } else { 9.0 })
+  expect outcome(grid("very big\nwonderful\nold red\nhen"), swinging(turns, 0.0, 3.0))
+    == "deletion: []\nhen"
 
-  long = swinging([0.0, 9.0, 0.0, 9.0, 0.0, 13.0, 0.0], 0.0, 3.0)
-  expect outcome(grid("very big\nwonderful\nold black hen"), long) == "ink: ambiguous"
+  shown = grid("very big\nwonderful\nold black hen")
+  turns[13] = 13.0
+  expect outcome(shown, swinging(turns, 0.0, 3.0)) == "ink: ambiguous"
+  turns[1] = 13.0
+  expect outcome(shown, swinging(turns, 0.0, 3.0)) == "deletion: []"
 }
 
 test "one swing may still take in the punctuation after a word" {
