@@ -1,4 +1,5 @@
-import proofmarks
+import math { tau }
+import proofmarks { Point }
 import random
 import ./pen {
   placed, at, by_hand, grid, highlights, outcome, right_to_left, swapped, through, wave,
@@ -138,6 +139,32 @@ test "an N, an S, a tilde and a sloping line aren't waves" {
   for seed in 0..100 {
     expect outcome(grid("the cat"), by_hand(stroke, seed)) == "ink: handwriting"
   }
+}
+
+// Goes from x = 40 to 110, over "big cat".
+fn across(height: fn(F64) -> F64) -> List<Point> {
+  List.filled_by(49, index => {
+    t = F64(index) / 48.0
+    Point { x: 40.0 + 70.0 * t, y: height(t) }
+  })
+}
+
+test "crossing out words with a nearly straight line doesn't swap them" {
+  stroke = each(
+    across(t => 3.0 + 14.0 * t - 0.7 * (tau * t).sin()),
+    through([at(4.0, 0.15), at(4.5, 0.15), at(10.5, 0.85), at(11.0, 0.85)]),
+  )
+
+  expect outcome(grid("the big cat sat"), stroke) == "ink: handwriting"
+}
+
+test "a wave may be low and round, or square" {
+  stroke = each(
+    across(t => 10.0 - 7.0 * (tau * t).sin()),
+    through([at(4.0, 0.0), at(7.5, 0.0), at(7.5, 1.0), at(11.0, 1.0)]),
+  )
+
+  expect outcome(grid("the big cat sat"), stroke) == "swap: the cat big[] sat"
 }
 
 // The gaps are spaces, tabs, or line breaks after which the text goes on in the next column.
