@@ -167,6 +167,32 @@ test "a wave may be low and round, or square" {
   expect outcome(grid("the big cat sat"), stroke) == "swap: the cat big[] sat"
 }
 
+test "a line at any slope is ink, however it wavers within a quarter of a line's height" {
+  var rng = random.new(23)
+  for _ in 0..3000 {
+    (from, to) = (20.0 * rng.float(), 20.0 * rng.float())
+    sizes = List.filled_by(4, _ => 2.0 * rng.float() - 1.0)
+    scale = 5.0 * rng.float() / sizes.sum(size => size.abs())
+    var stroke = across(t => {
+      waver = List.filled_by(4, index => sizes[index] * (F64(index + 1) * tau * t / 2.0).sin())
+      from + (to - from) * t + scale * waver.sum()
+    })
+
+    if rng.chance(0.5) { stroke.reverse() }
+    expect (sizes, outcome(grid("the big cat sat"), stroke)) == (sizes, "ink: handwriting")
+  }
+}
+
+// The ends are 70 apart across and 20 down, and the corners are `strays` from the line between
+// them.
+test "a stroke with two arches is a wave just when it strays more than that" {
+  (strays, wanted) = each((4.95, "ink: handwriting"), (5.05, "swap: the cat big[] sat"))
+  run = strays * 70.0.hypot(20.0) / 20.0
+  corners = [(40.0, 0.0), (40.0 + run, 0.0), (110.0 - run, 20.0), (110.0, 20.0)]
+  stroke = through(corners.map(((x, y)) => Point { x, y }))
+  expect outcome(grid("the big cat sat"), each(stroke, stroke.reversed())) == wanted
+}
+
 // The gaps are spaces, tabs, or line breaks after which the text goes on in the next column.
 test "every word that's wholly under a wave moves, or else the wave is ink" {
   var rng = random.new(7), swaps = 0
