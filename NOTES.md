@@ -34,7 +34,7 @@
 - A scribble is on each line that it covers a character of, and on each that it reaches, even beyond that line's end. Lines that are level, as on each side of a tab, are one.
 - A deletion leaves one space between words, and none before closing punctuation, after opening punctuation or at the end of a line. It keeps indentation unless the line is left empty, and keeps tabs and line breaks that aren't between the deleted words. Deleting letters from a word, a lone hyphen, a lone full stop from between two letters or digits, or one of two apostrophes (`'` or `’`) or two commas in a row, closes up, but deleting anything else from between two words leaves a space, as in `one—two`. So does a deletion that would leave two words linked by an apostrophe, by a point or a comma between digits, or by just a direction mark, as with the `$` in `5,$300`. None is added beside an emoji or a script that's written without spaces.
 - Tidying removes only the spaces that a deletion strands. It leaves those that already followed a word that stays, or came before punctuation, and those beyond a direction mark. A dot with a letter or a digit straight after it, as in `.txt`, closes nothing. A quotation mark opens or closes by what's on each side of it, and by its shape where that leaves a doubt.
-- A straight line through a word is ink.
+- A straight line through a word is ink. A stroke that never strays more than a quarter of a line's height from the straight line between its ends isn't a wave.
 - A caret points up. Under a space, it gives the end of the word before. It may be up to a line's height beyond either end of a line, and a line with nothing on it takes no marks. A line of one character goes from left to right, unless that's a letter of a living right-to-left script.
 - A slash has to go right through one line, which an l doesn't. A join removes every space in the gap. It never removes a tab or a line break, and doesn't work where a line wraps.
 - A slash or a caret is ambiguous in the middle of a letter, and where the text changes direction.

@@ -15,7 +15,7 @@ pub fn shapes_of(points: [Point], bounds: Rect, line_height: F64) -> List<Shape>
     :loop_around => is_loop(path, size)
     :slash => is_slash(path, size)
     :caret => is_caret(path, size)
-    :wave => is_wave(path, size)
+    :wave => is_wave(path, size) and not stays_near_chord(points, line_height / 4.0)
   })
 }
 
@@ -194,7 +194,8 @@ fn is_caret(path: [Point], size: Extent) -> Bool {
     and is_straight(path[turn..])
 }
 
-// A wave is two arches side by side, one up and one down. That rules out S, N and a sloping line.
+// A wave is two arches side by side, one up and one down. That rules out S, N and a ruled line,
+// but not one that wavers.
 fn is_wave(path: [Point], size: Extent) -> Bool {
   if not (size.height >= 0.65 and size.width >= size.height) { return false }
   (left, right) = lobes.pair(path, 0.0) else return false
@@ -208,7 +209,11 @@ fn is_wave(path: [Point], size: Extent) -> Bool {
 fn is_straight(path: [Point]) -> Bool {
   require not path.is_empty()
 
-  tolerance = 0.05 + 0.06 * chord(path)
+  stays_near_chord(path, 0.05 + 0.06 * chord(path))
+}
+
+// The path never strays further than this from the straight line between its ends.
+fn stays_near_chord(path: [Point], tolerance: F64) -> Bool {
   path.all(point => point.distance_to_segment(path[0], path[path.size - 1]) <= tolerance)
 }
 
