@@ -1,5 +1,7 @@
 import proofmarks { CharRect, Layout, Rect }
-import ./pen { at, by_hand, grid, highlights, outcome, placed, right_to_left, slash, through }
+import ./pen {
+  at, by_hand, caret, grid, highlights, outcome, placed, right_to_left, slash, through,
+}
 
 test "a slash splits a word and joins across a space, whoever draws it" {
   lean = each(0.0, 0.6, -0.6)
@@ -36,6 +38,15 @@ test "a slash on a narrow letter beside a space goes to the space" {
   layout = placed("a is", [(0.0, 1.0), (1.0, 0.5), (1.5, 0.5), (2.0, 1.0)])
   expect outcome(layout, slash(1.77)) == "join: a[]is"
   expect outcome(layout, slash(2.05)) == "split: a i []s"
+}
+
+test "a slash through the middle of a word's first or last letter doesn't join two words" {
+  shown = grid("the Cat sat")
+  expect outcome(shown, slash(4.5)) == "ink: ambiguous"
+  expect outcome(grid("cats sat"), slash(3.5)) == "ink: ambiguous"
+  expect outcome(shown, slash(each(3.5, 4.1))) == "join: the[]Cat sat"
+  expect outcome(shown, slash(5.0)) == "split: the C []at sat"
+  expect outcome(shown, caret(4.5)) == "insertion_point: the[] Cat sat"
 }
 
 test "a slash follows text that runs from right to left" {
