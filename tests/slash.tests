@@ -49,6 +49,30 @@ test "a slash through the middle of a word's first or last letter doesn't join t
   expect outcome(shown, caret(4.5)) == "insertion_point: the[] Cat sat"
 }
 
+// The character is on the left or the right of a wide space, in text that runs either way.
+test "a slash on a letter beside a space joins, unless it's in the middle half of a wide one" {
+  (character, is_letter) =
+    each(("C", true), ("7", true), ("e\u{301}", true), ("ב", true), (",", false), ("🙂", false))
+  (is_first, is_mirrored) = (each(false, true), each(false, true))
+  text = if is_first { "m {character}m" } else { "m{character} m" }
+  for width in [0.4, 0.79, 0.8, 1.0, 1.6] {
+    columns: List<(F64, F64)> = [(-2.0, 1.0), (-1.0, 1.0), (0.0, width), (width, 2.0)]
+    side = if is_first == is_mirrored { -1.0 } else { 1.0 }
+    cells = (if is_first { columns } else { columns.reversed() }).map(((left, size)) => {
+      (if side > 0.0 { left } else { -left - size }, size)
+    })
+
+    // This is how far into the character the slash is, from the space.
+    for part in [0.05, 0.24, 0.26, 0.4, 0.5, 0.74] {
+      is_struck = is_letter and width >= 0.8 and part > 0.25
+      if part > 0.5 and not is_struck { continue }
+      wanted = if is_struck { "ink: ambiguous" } else { "join: {text.replace(" ", "[]")}" }
+      stroke = slash(side * part * width, lean: 0.3)
+      expect (width, part, outcome(placed(text, cells), stroke)) == (width, part, wanted)
+    }
+  }
+}
+
 test "a slash follows text that runs from right to left" {
   expect outcome(right_to_left("אבג דה"), slash(5.0)) == "split: א []בג דה"
   expect outcome(right_to_left("אבג דה"), slash(2.5)) == "join: אבג[]דה"
