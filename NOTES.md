@@ -37,7 +37,9 @@
 - A straight line through a word is ink. A stroke that never strays more than a quarter of a line's height from the straight line between its ends isn't a wave.
 - A caret points up. Under a space, it gives the end of the word before. It may be up to a line's height beyond either end of a line, and a line with nothing on it takes no marks. A line of one character goes from left to right, unless that's a letter of a living right-to-left script.
 - A slash has to go right through one line, which an l doesn't. A join removes every space in the gap. It never removes a tab or a line break, and doesn't work where a line wraps.
-- A slash or a caret is ambiguous in the middle of a letter, and where the text changes direction.
+- A slash or a caret is ambiguous in the middle of a letter that's inside a word, and where the text changes direction.
+- A slash is also ambiguous if, where it crosses the line's middle, it's in the middle half of a letter or digit that's beside a space and at least 0.4 of a line's height wide. Direction marks and word joiners are looked past.
+- In the middle of a narrower letter beside a space, a slash goes to that space, and so it does on punctuation, an emoji or a character of a script that's written without spaces. A caret goes to the space from the middle of a letter of any width.
 - A wave swaps whole words or phrases on one line, and never letters. Punctuation between or around them stays put unless it's a word's sign, and a phrase with a comma, a bracket or a quotation mark inside it is ambiguous. A wave that takes in words on both sides of a tab, or in two columns, is ink.
 - A swap that would make one word out of two is ambiguous, even if both are numbers. That includes words that an apostrophe, or a point or a comma between digits, would link, and those that only a direction mark or a word joiner would part, unless it had a word on each side already.
 - A sign is any currency symbol, or one of `% ‰ ° # @ + −`. So is a hyphen (also U+2010 or U+2011) that has a digit after it, and before it a blank, opening punctuation or the start of the text. For this, a quotation mark opens unless it follows a letter or a digit, or is a `”`, `’`, `»` or `›` that follows a word or closing punctuation.

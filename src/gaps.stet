@@ -53,6 +53,21 @@ pub fn nearest(characters: Characters, line: Line, x: F64) -> Gap? {
   }
 }
 
+// Returns true if x is in the middle half of a wide letter that's beside a space. The pull of that
+// space would hide that the letter itself was aimed at.
+pub fn is_on_letter_by_space(characters: Characters, line: Line, x: F64) -> Bool {
+  proved require line.fits(characters)
+
+  roles = characters.roles
+  line.cells.any(cell => {
+    width = cell.rect.width()
+    is_struck = (x - cell.rect.center().x).abs() <= width / 4.0 and width / line.height() >= 0.4
+    if not (is_struck and roles[cell.at] is :letter) { return false }
+    unseen = characters.widen(Span { start: cell.at, end: cell.at + 1 }, over: :invisible)
+    roles.get(unseen.start - 1) == :space or roles.get(unseen.end) == :space
+  })
+}
+
 // Returns the gap on the left of a cell, or after the last one.
 fn gap_before(characters: Characters, line: Line, index: Size) -> Gap? {
   require index <= line.cells.size

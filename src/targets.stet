@@ -143,6 +143,9 @@ pub fn across_slash(layout: Layout, points: [Point], bounds: Rect) -> Target fai
   reach = min(line.middle() - bounds.top, bounds.bottom - line.middle())
   if reach < 0.38 * line.height() { fail :handwriting }
 
+  // A slash through a capital asks for lower case, and not for a join.
+  if gaps.is_on_letter_by_space(layout.characters(), line, x) { fail :ambiguous }
+
   gap = gaps.nearest(layout.characters(), line, x) else fail :ambiguous
   if gap.is_line_end { fail :off_text }
   roles = layout.characters().roles[gap.blanks.start..gap.blanks.end]

@@ -73,6 +73,10 @@ test "a slash on a letter beside a space joins, unless it's in the middle half o
   }
 }
 
+test "a direction mark doesn't hide the space beside a letter that's slashed" {
+  expect outcome(grid("the \u{200e}Cat"), slash(4.72)) == "ink: ambiguous"
+}
+
 test "a slash follows text that runs from right to left" {
   expect outcome(right_to_left("אבג דה"), slash(5.0)) == "split: א []בג דה"
   expect outcome(right_to_left("אבג דה"), slash(2.5)) == "join: אבג[]דה"
