@@ -137,3 +137,25 @@ test "applying outdates nothing if the text stays the same" {
   expect sheet.markup.apply().text == "bye bye now" and sheet.ids() == []
   expect sheet.settled(9s) == ["held: deletion"]
 }
+
+test "once applying has changed the text, it's refused until the next layout" {
+  var sheet = Sheet.new(grid("the big cat"))
+  _ = sheet.hold(zigzag(4.0, 7.0))
+  expect sheet.markup.apply().text == "the cat"
+  expect sheet.markup.apply() fails refused and refused == Refused { marks: [] }
+  expect sheet.markup.preview_all() fails refused
+    and refused == Refused { marks: [] }
+    and "{refused}" == "the markup has been applied, and no layout has been given since"
+
+  // The caller takes the correction, or turns it down.
+  text = each("the cat", "the big cat")
+  _ = sheet.markup.set_layout(grid(text))
+  unchanged = Correction { text, cursor: none, changes: [] }
+  expect sheet.markup.preview_all() == unchanged and sheet.markup.apply() == unchanged
+}
+
+test "a markup that changes nothing can be applied twice" {
+  var sheet = Sheet.new(grid("bye bye now"))
+  if each(false, true) { _ = sheet.hold(wave(0.0, 3.5, 7.0)) }
+  for _ in 0..2 { expect sheet.markup.apply().text == "bye bye now" }
+}
