@@ -35,6 +35,11 @@ pub type Markup {
     identical(@held, old @held)
   }
 
+  // Once the text has changed, only the caller can say that the layout has caught up.
+  claim every pub method except [set_layout] {
+    if (old @reader).is_behind() { @reader.is_behind() }
+  }
+
 spec fn go_together(one: HeldMark, other: HeldMark) -> Bool {
   one.id != other.id
     and not held.clash(one.request, other.request, one.text != "" or other.text != "")
@@ -48,6 +53,7 @@ pub fn Markup.new(shown: Layout, pause: Duration = 500ms) -> Markup {
 // Call this whenever the text changes or moves. If the layout differs, every held mark is dropped,
 // and their strokes are returned as outdated ink, in the order drawn.
 pub fn Markup.set_layout(edit self, shown: Layout) -> List<MarkupOutcome> {
+  claim not @reader.is_behind()
   claim if shown == (old @reader).shown() {
     identical(@held, old @held) and result.is_empty()
   } else {
@@ -192,6 +198,9 @@ fn Markup.give_text(edit self, id: MarkId, text: Str, manner: Manner) fails Text
 pub fn Markup.preview_all(self) -> Correction fails Refused {
   claim if succeeds { result.follows_from(@reader.shown().characters()) }
 
+  // No correction is ever made of a text that an earlier one has replaced.
+  claim if @reader.is_behind() { fails Refused { marks } and marks.is_empty() }
+
   corrections.correct(@reader.layout.characters(), @marks())
 }
 
@@ -206,6 +215,7 @@ pub fn Markup.apply(edit self) -> Correction fails Refused {
   }
 
   claim if fails { identical(self, old self) } else { @held.is_empty() }
+  claim if (old @reader).is_behind() { fails }
 
   claim if succeeds and result.text != @reader.shown().text() {
     @reader.is_behind() and every index: Int { not @reader.may_edit(index) }

@@ -85,7 +85,7 @@ fn any_mark(edit rng: random.Rng) -> List<Point> {
 
 // The pen, the editor and a timer all act on one Markup, in any order.
 test "each stroke comes back once, and is only held or applied on the layout that it was drawn on" {
-  var applied = 0, outdated = 0, dropped = 0
+  var applied = 0, outdated = 0, dropped = 0, repeated = 0
   for seed in 0..300 {
     var rng = random.new(seed), now = 0s
     var text: Text = sentence, shown = copy text, changes = 0
@@ -116,12 +116,16 @@ test "each stroke comes back once, and is only held or applied on the layout tha
           dropped += inked.size
           shown = text
         }
+        11 if text != shown => {
+          expect markup.preview_all() fails refused and refused.marks.is_empty()
+          expect markup.apply() fails refused and refused.marks.is_empty()
+          repeated += 1
+        }
         11 => {
           preview = markup.preview_all()
           expect markup.apply() == preview
           applied += holding.take().size
           if preview.text != shown {
-            expect text == shown
             text = preview.text
             changes += 1
           }
@@ -152,5 +156,5 @@ test "each stroke comes back once, and is only held or applied on the layout tha
     expect out.is_empty()
   }
 
-  expect applied >= 200 and outdated >= 200 and dropped >= 100
+  expect applied >= 200 and outdated >= 200 and dropped >= 100 and repeated >= 50
 }
