@@ -22,6 +22,7 @@
 13. A markup never splits a character, and never applies a mark that was made against an outdated layout.
 14. A prefix adds its own text, just where the markup's preview shows it, and nothing else.
 15. One stray leg never costs me another line.
+16. Applying again never undoes my corrections.
 
 ## Other rules
 - A character is a Unicode grapheme cluster. A word is a run of letters and digits, and takes in the punctuation in "don't" and "3.14". A hyphen ends it. Each emoji is a word, and so is each character of a script that's written without spaces, such as Chinese or Thai.

@@ -34,11 +34,16 @@ spec fn rewritten(old_text: [u8], made: [Replacement]) -> [u8] {
 
 spec fn end_of(made: [Replacement]) -> Int { made.last()?.range.end else 0 }
 
-// The marks that can't be made in their turn, in the text's order.
+// The marks that can't be made in their turn, in the text's order. There are none if the markup has
+// already changed the text, and is waiting for a layout.
 pub data Refused { marks: List<MarkId> }
 
 Refused is Shown {
   fn text(self) -> Text {
+    if @marks.is_empty() {
+      return "the markup has been applied, and no layout has been given since"
+    }
+
     "{@marks.size.with_noun("mark", "marks")} can't be made along with the others"
   }
 }

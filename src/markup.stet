@@ -201,11 +201,13 @@ pub fn Markup.preview_all(self) -> Correction fails Refused {
   // No correction is ever made of a text that an earlier one has replaced.
   claim if @reader.is_behind() { fails Refused { marks } and marks.is_empty() }
 
+  if not @reader.is_current { fail Refused { marks: [] } }
   corrections.correct(@reader.layout.characters(), @marks())
 }
 
 // Makes all of the held marks, or none. If that changes the text, it outdates every stroke that's
-// waiting or being drawn, and any that starts before the next `set_layout`.
+// waiting or being drawn, and any that starts before the next `set_layout`. Until then, it's
+// refused, since it could only give the old text back.
 pub fn Markup.apply(edit self) -> Correction fails Refused {
   // It does just what the preview showed, or else nothing.
   claim if (old self).preview_all() returns shown {

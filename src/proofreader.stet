@@ -29,7 +29,7 @@ const writing_reach = 1.5
 pub type Proofreader {
   pause: Duration,
   internal readonly layout: Layout,
-  is_current: Bool = true,  // False from an edit of the text until the next `set_layout`.
+  internal readonly is_current: Bool = true,  // False from an edit until the next `set_layout`.
   drawing: Drawing? = none,
   held: Deque<Held> = Deque(),
   trails: List<Trail> = [],  // Those of recent strokes, even if they've been handed back.
