@@ -200,15 +200,50 @@ fn one_at_a_time(shown: Layout, listed: [HeldMark]) -> Text {
       continue
     }
 
-    text = after
-    for edit earlier in turns {
-      if earlier.kind is :insertion_point and earlier.start > start {
-        earlier = Marked { ..earlier, start, end: start }
-      }
+    if mark.kind is :swap and gains_text(after, start, turns) {
+      refused += mark.indexes
+      continue
     }
+
+    text = after
+    move_carets(edit turns, start)
   }
 
   if refused.is_empty() { text } else { "refused: {refused.sorted()}" }
+}
+
+fn move_carets(edit turns: List<Marked>, start: Int) {
+  for edit earlier in turns {
+    if earlier.kind is :insertion_point and earlier.start > start {
+      earlier = Marked { ..earlier, start, end: start }
+    }
+  }
+}
+
+// Makes the marks before a wave, to see whether one adds text to the word that it has put first.
+fn gains_text(swapped: Str, wave_start: Int, take turns: List<Marked>) -> Bool {
+  var text: Text = swapped
+  following = graphemes(text).size - wave_start
+  while turns.pop() is some(mark) and mark.kind is not :swap {
+    (after, start) = made(text, mark) else continue
+    (all, roles) = (graphemes(after), Characters.new(after).roles)
+    end = all.size - (graphemes(text).size - start - (mark.end - mark.start))
+    text = after
+    move_carets(edit turns, start)
+    if mark.text == "" { continue }
+
+    last = start + (roles[start..end].find_last_where(role => role is not :invisible) else continue)
+    next = end + (roles[end..].find_where(role => role is not :invisible) else never)
+    first = all.size - following
+    is_against = next == first or roles[next..=first].all(role => role is :letter)
+    is_allowed = roles[last].is_blank
+      or roles[last] is :opening
+      or (roles[last] is :standalone
+        and ["猫", "🇸", "🇪", "👩"].any(whole => all[last].contains(whole)))
+    if is_against and not is_allowed { return true }
+  }
+
+  false
 }
 
 // The changes are in order and apart, make the new text, and leave every other character whole.

@@ -2,8 +2,10 @@
 // place.
 
 import proofmarks { Refused }
+import random
+import unicode
 import ./marking { Sheet }
-import ./pen { caret, waved, zigzag }
+import ./pen { caret, narrow, slash, wave, waved, zigzag }
 
 // Returns a markup that holds the wave that `waved` draws.
 fn with_wave(pattern: Str) -> Sheet {
@@ -51,4 +53,91 @@ test "a quotation mark or a whole word may go before a wave" {
   var worded = with_wave("(|happy| |very|)")
   worded.hold_with(caret(1.0), "so", as_word: true)
   expect worded.corrected() == "(so very happy)"
+}
+
+test "text may go against a wave just if it ends in something that's no part of a word" {
+  // Each text, and whether it's allowed.
+  texts = [
+    ("so ", true),
+    ("so\t", true),
+    ("so\n", true),
+    ("so\u{200b}", true),
+    ("\u{200e}", true),
+    ("(", true),
+    ("x[", true),
+    ("“", true),
+    ("'", true),
+    ("¿", true),
+    ("said:\"", true),
+    ("🙂", true),
+    ("🇸🇪", true),
+    ("1️⃣", true),
+    ("猫", true),
+    ("の", true),
+    ("ก", true),
+    ("(\u{200e}", true),
+    ("un", false),
+    ("5", false),
+    ("é", false),
+    ("l'", false),
+    ("un-", false),
+    ("$", false),
+    ("#", false),
+    ("°", false),
+    ("№", false),
+    ("៛", false),
+    ("<", false),
+    (".", false),
+    (")", false),
+    ("。", false),
+    ("(x", false),
+    ("$\u{200e}", false),
+  ]
+
+  gap = each("", "\u{2060}")
+  for (text, is_allowed) in texts {
+    var sheet = with_wave("a ({gap}|red| |green|)")
+    sheet.hold_with(each(caret(3.0), zigzag(2.0, 3.0)), text)
+    kept = if sheet.markup.marks()[0].kind is :deletion { "a " } else { "a (" }
+    expect (text, sheet.corrected())
+      == (text, if is_allowed { "{kept}{text}{gap}green red)" } else { "refused: [1]" })
+  }
+}
+
+// The pieces are "red" and "green". What's before them has no q or $ until a mark adds one.
+test "whatever marks come before a wave, nothing that they add ends up on its second word" {
+  pieces = ["a", "so", " ", " ", "(", "-", "'", ",", "猫", "\u{200e}"]
+  texts = ["q", "$", "q ", "(", "'", " ", "\u{200e}"]
+  var rng = random.new(24), swaps = 0, refusals = 0
+  for _ in 0..5000 {
+    head = List.filled_by(rng.between(1, 4), _ => pieces[rng.below(pieces.size)]).join("")
+    size = unicode.grapheme_count(head)
+    var sheet = Sheet.new(narrow(head + "red green"))
+    :held(swap) = sheet.settle(wave(F64(size), F64(size) + 3.5, F64(size) + 9.0)) else continue
+    if swap.replacement != "green red" { continue }
+    for _ in 0..4 {
+      from = F64(rng.below(size + 1))
+      stroke = [caret(from), zigzag(from - 1.0, from), slash(from - 0.5)][rng.below(3)]
+      :held(mark) = sheet.settle(stroke) else continue
+      text = texts[rng.below(texts.size)]
+      way = rng.below(4)
+      _ = match way {
+        0 => {}
+        1 => sheet.markup.set_prefix(mark.id, text)
+        else => sheet.markup.set_text(mark.id, text, as_word: way == 3)
+      } catch _ {}
+    }
+
+    done = sheet.markup.preview_all() catch refused {
+      if refused.marks.has(swap.id) { refusals += 1 }
+      continue
+    }
+
+    seen = done.text.replace("\u{200e}", "")
+    is_wrong = seen.contains("qgreen") or seen.contains("$green") or done.text.contains("q'green")
+    expect (head, done.text, is_wrong) == (head, done.text, false)
+    swaps += 1
+  }
+
+  expect swaps >= 500 and refusals >= 100
 }
