@@ -173,6 +173,15 @@ pub fn Characters.is_in_number(self, at: Size) -> Bool {
   @roles[at].is_word and unicode.is_digit(@lead_at(@word_at(at).start))
 }
 
+// An emoji, or a character of a script that's written without spaces. № and ℃ are words by
+// themselves too, but belong with a number.
+pub fn Characters.needs_no_spaces(self, at: Size) -> Bool {
+  require at < @count()
+
+  lead = @lead_at(at)
+  @roles[at] is :standalone and (has_emoji_form(lead) or is_written_without_spaces(lead))
+}
+
 // Returns true if a word would run on from the text before `end` into the text from `start`, were
 // the two put together. Invisible characters where they meet wouldn't be seen to part them.
 pub fn Characters.run_together(self, end: Size, start: Size) -> Bool {

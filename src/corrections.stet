@@ -5,6 +5,7 @@ import ./characters { Characters, Span }
 import ./draft { Draft, Replacement }
 import ./held { HeldMark, MarkId }
 import ./spacing
+import ./words
 
 // `changes` count in the old text, and are in order and apart. `text` is the whole new text, and
 // `cursor` is where the last change ends in that, if there is one.
@@ -61,21 +62,63 @@ type Turn {
 pub fn correct(original: Characters, marks: [HeldMark]) -> Correction fails Refused {
   claim if succeeds { result.follows_from(original) }
 
-  var edited = Draft.new(original), refused = List<MarkId>()
-  for turn in reverse turns_of(marks) {
-    match change_in_turn(edited, turn) {
-      none => refused.extend(turn.marks)
-      some(change) if change.span.start > edited.untouched =>
-        edited.insert(change.span.start, change.replacement)
-      some(change) => edited.replace(change.span, change.replacement)
+  var turns = turns_of(marks), refused = List<MarkId>()
+  loop {
+    decreases turns.size
+
+    // Text only lands on a wave after its turn, so the others have to be tried again without it.
+    attempt = make_turns(original, turns)
+    count = turns.size
+    turns.retain(turn => not turn.marks.any(id => attempt.waves_with_text.has(id)))
+    refused += attempt.waves_with_text
+    if turns.size < count { continue }
+
+    refused += attempt.refused
+    if not refused.is_empty() {
+      fail Refused { marks: marks.map(mark => mark.id).filter(id => refused.has(id)) }
+    }
+
+    return correction_of(original, attempt.edited.replacements())
+  }
+}
+
+// `refused` were left out. `waves_with_text` were made, and then had text added to their start.
+type Attempt { edited: Draft, refused: List<MarkId>, waves_with_text: List<MarkId> }
+
+// A wave that's been made, and how many characters there are from its start to the end of the text.
+// Editing what comes before it doesn't change that.
+type Swapped { marks: List<MarkId>, following: Int }
+
+fn make_turns(original: Characters, turns: [Turn]) -> Attempt {
+  claim identical(result.edited.original, original)
+
+  var edited = Draft.new(original), refused = List<MarkId>(), waves_with_text = List<MarkId>()
+  var nearest: Swapped? = none
+  for turn in reverse turns {
+    change = change_in_turn(edited, turn) else {
+      refused.extend(turn.marks)
+      continue
+    }
+
+    following = edited.characters.count() - change.span.end
+    if change.span.start > edited.untouched {
+      edited.insert(change.span.start, change.replacement)
+    } else {
+      edited.replace(change.span, change.replacement)
+    }
+
+    count = edited.characters.count()
+    if turn.request is :swap(_, _) {
+      nearest = Swapped { marks: turn.marks, following: count - change.span.start }
+    } else if turn.text != "" and nearest is some(wave) {
+      added = Span { start: change.span.start, end: count - following }
+      if words.is_added_to(edited.characters, added, count - wave.following) {
+        waves_with_text.extend(wave.marks)
+      }
     }
   }
 
-  if not refused.is_empty() {
-    fail Refused { marks: marks.map(mark => mark.id).filter(id => refused.has(id)) }
-  }
-
-  correction_of(original, edited.replacements())
+  Attempt { edited, refused, waves_with_text }
 }
 
 fn turns_of(marks: [HeldMark]) -> List<Turn> {

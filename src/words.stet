@@ -160,6 +160,19 @@ pub fn still_to_swap(characters: Characters, first: Span, second: Span) -> Span?
   if gained.all(role => role is :sign | :invisible) { other } else { none }
 }
 
+// Returns true if some new text could be meant as a part of the word or the sign that's at `start`.
+// Invisible characters neither end that text nor part it from the word.
+pub fn is_added_to(characters: Characters, added: Span, start: Int) -> Bool {
+  require added.end <= characters.count()
+
+  roles = characters.roles
+  unseen = characters.widen(Span { start: added.end, end: added.end }, over: :invisible)
+  word_start = if roles.get(start) == :letter { characters.word_at(start).start } else { start }
+  if unseen.start <= added.start or unseen.end < word_start { return false }
+  last = unseen.start - 1
+  not (roles[last].is_blank or roles[last] is :opening or characters.needs_no_spaces(last))
+}
+
 // What a mark would cover if it were drawn exactly over a span.
 fn visible(characters: Characters, span: Span) -> List<Size> {
   require span.end <= characters.count()

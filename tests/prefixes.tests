@@ -194,8 +194,8 @@ test "a prefix stays at the caret if a later mark has taken its spaces" {
   expect sheet.corrected() == wanted
 }
 
-test "a prefix beside a wave stays where its preview is, and is no part of the swap" {
-  (column, wanted) = each((2.5, "it $50 now so"), (9.5, "it 50 now $so"))
+test "a prefix after a wave stays where its preview is, and one before it refuses the wave" {
+  (column, wanted) = each((2.5, "refused: [1]"), (9.5, "it 50 now $so"))
   var sheet = Sheet.new(grid("it now 50 so"))
   _ = sheet.hold(wave(3.0, 6.5, 9.0))
   sheet.hold_with_prefix(caret(column), "$")

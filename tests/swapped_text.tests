@@ -44,6 +44,23 @@ test "so it is for a caret's exact text, and for a scribble's" {
   expect_only_wave_refused(edit sheet)
 }
 
+test "so it is if a deletion has closed up the way to it" {
+  var sheet = with_wave("it costs just |50| |only|")
+  sheet.hold_with_prefix(caret(8.5), "$")
+  expect sheet.corrected() == "it costs $just only 50"
+  _ = sheet.hold(zigzag(9.0, 13.0))
+  expect_only_wave_refused(edit sheet)
+}
+
+// Swapping the last two would put a 5 after the point, and so make the first wave's 2 into 2.5.
+test "the other marks are tried as if that wave had been left out" {
+  var sheet = Sheet.new(narrow("a 2;b 5"))
+  _ = sheet.hold(wave(0.0, 1.5, 3.0))
+  _ = sheet.hold(wave(4.0, 5.5, 7.0))
+  sheet.hold_with(zigzag(3.0, 4.0), ".")
+  expect sheet.corrected() == "refused: [2]"
+}
+
 test "a quotation mark or a whole word may go before a wave" {
   var quoted = with_wave("he said |cat| |black|")
   quoted.hold_with_prefix(caret(7.5), "\"")
@@ -95,10 +112,10 @@ test "text may go against a wave just if it ends in something that's no part of 
   ]
 
   gap = each("", "\u{2060}")
+  (stroke, kept) = each((caret(3.0), "a ("), (zigzag(2.0, 3.0), "a "))
   for (text, is_allowed) in texts {
     var sheet = with_wave("a ({gap}|red| |green|)")
-    sheet.hold_with(each(caret(3.0), zigzag(2.0, 3.0)), text)
-    kept = if sheet.markup.marks()[0].kind is :deletion { "a " } else { "a (" }
+    sheet.hold_with(stroke, text)
     expect (text, sheet.corrected())
       == (text, if is_allowed { "{kept}{text}{gap}green red)" } else { "refused: [1]" })
   }
