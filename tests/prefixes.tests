@@ -186,12 +186,28 @@ test "a prefix passes over the spaces that a later mark leaves, and they aren't 
   expect dashed.corrected() == "so unhappy"
 }
 
-test "a prefix stays at the caret if a later mark has taken its spaces" {
-  (stroke, wanted) = each((slash(2.5), "sounsad."), (zigzag(3.0, 6.0), "soun."))
+test "a prefix stays at the caret if a join has taken its spaces" {
   var sheet = Sheet.new(grid("so sad."))
-  _ = sheet.hold(stroke)
+  _ = sheet.hold(slash(2.5))
   sheet.hold_with_prefix(caret(2.5), "un")
-  expect sheet.corrected() == wanted
+  expect sheet.corrected() == "sounsad."
+}
+
+test "a prefix is refused if a deletion has tidied away its spaces, but a word isn't" {
+  stop = each(".", "")
+  var sheet = Sheet.new(grid("so sad{stop}"))
+  (id, sad) = (sheet.hold(caret(2.5)), sheet.hold(zigzag(3.0, 6.0)))
+  sheet.markup.set_prefix(id, "un")
+  expect sheet.markup.apply() fails refused and refused.marks == [id] and sheet.ids() == [id, sad]
+  sheet.markup.set_text(id, "happy", as_word: true)
+  expect sheet.corrected() == "so happy{stop}"
+}
+
+test "a prefix goes on to the next word if a deletion leaves it a space" {
+  var sheet = Sheet.new(grid("so very happy"))
+  _ = sheet.hold(zigzag(3.0, 7.0))
+  sheet.hold_with_prefix(caret(2.5), "un")
+  expect sheet.corrected() == "so unhappy"
 }
 
 test "a prefix after a wave stays where its preview is, and one before it refuses the wave" {
