@@ -76,6 +76,7 @@ data Marked {
   text: Text,
   as_word: Bool,
   as_prefix: Bool = false,
+  needs_a_space: Bool = false,  // It's a prefix after a space, whose word has been deleted.
   indexes: List<Int>,
 }
 
@@ -139,6 +140,7 @@ fn made(text: Str, mark: Marked) -> (Text, Int)? {
   characters = Characters.new(text)
   shift = if mark.as_prefix { after_spaces(text, mark.start) - mark.start } else { 0 }
   span = Span { start: mark.start + shift, end: mark.end + shift }
+  if mark.needs_a_space and shift == 0 { return none }
   if mark.text != "" {
     is_word = mark.as_word and mark.is_place()
     (before, after) = if is_word { spacing.around_word(characters, span.start) } else { ("", "") }
@@ -200,20 +202,25 @@ fn one_at_a_time(shown: Layout, listed: [HeldMark]) -> Text {
       continue
     }
 
-    if mark.kind is :swap and gains_text(after, start, turns) {
+    if mark.kind is :swap and gains_text(shown.text(), after, start, turns) {
       refused += mark.indexes
       continue
     }
 
     text = after
-    move_carets(edit turns, start)
+    follow(edit turns, shown.text(), mark, start)
   }
 
   if refused.is_empty() { text } else { "refused: {refused.sorted()}" }
 }
 
-fn move_carets(edit turns: List<Marked>, start: Int) {
+// Tells the earlier marks of one that's been made, and whose change began at `start`.
+fn follow(edit turns: List<Marked>, original: Str, mark: Marked, start: Int) {
   for edit earlier in turns {
+    if earlier.as_prefix and mark.is_plain_scribble() and earlier.start < mark.start {
+      earlier.needs_a_space = after_spaces(original, earlier.start) == mark.start
+    }
+
     if earlier.kind is :insertion_point and earlier.start > start {
       earlier = Marked { ..earlier, start, end: start }
     }
@@ -221,7 +228,7 @@ fn move_carets(edit turns: List<Marked>, start: Int) {
 }
 
 // Makes the marks before a wave, to see whether one adds text to the word that it has put first.
-fn gains_text(swapped: Str, wave_start: Int, take turns: List<Marked>) -> Bool {
+fn gains_text(original: Str, swapped: Str, wave_start: Int, take turns: List<Marked>) -> Bool {
   var text: Text = swapped
   following = graphemes(text).size - wave_start
   while turns.pop() is some(mark) and mark.kind is not :swap {
@@ -229,7 +236,7 @@ fn gains_text(swapped: Str, wave_start: Int, take turns: List<Marked>) -> Bool {
     (all, roles) = (graphemes(after), Characters.new(after).roles)
     end = all.size - (graphemes(text).size - start - (mark.end - mark.start))
     text = after
-    move_carets(edit turns, start)
+    follow(edit turns, original, mark, start)
     if mark.text == "" { continue }
 
     last = start + (roles[start..end].find_last_where(role => role is not :invisible) else continue)

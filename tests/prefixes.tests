@@ -203,6 +203,56 @@ test "a prefix is refused if a deletion has tidied away its spaces, but a word i
   expect sheet.corrected() == "so happy{stop}"
 }
 
+// The caret is at the end of the first word or, where the line wraps, at the start of the next.
+test "whatever is scribbled out after a prefix, it's refused or stays apart from the word before" {
+  gap = each(" ", "  ", "\u{a0}", "\u{200e} ", " \u{200e}", "\u{200b}")
+  (is_wrapped, is_on_next_line) = each((false, false), (true, false), (true, true))
+  width = 2 + unicode.grapheme_count(gap)
+  (column, row) = if is_wrapped { (0.0, 1.0) } else { (F64(width), 0.0) }
+  for rest in [
+    "",
+    ".",
+    ", no",
+    " ",
+    " ,",
+    " cat",
+    " cat.",
+    "-cat",
+    ")",
+    "\tx",
+    " \nx",
+    " \u{200e}",
+  ] {
+    for scribbles in [1, 2] {
+      text = "so{gap}sad{rest}"
+      var sheet = Sheet.new(if is_wrapped { wrapped(text, width) } else { narrow(text) })
+      _ = sheet.hold(zigzag(column, column + 3.0, row + 0.15, row + 0.85))
+      if scribbles == 2 {
+        _ = sheet.draw(zigzag(column + 4.0, column + 7.0, row + 0.15, row + 0.85))
+      }
+
+      plain = sheet.corrected()
+      sheet.hold_with_prefix(if is_on_next_line { caret(0.0, tip: 1.7) } else { caret(2.0) }, "un")
+      done = sheet.corrected()
+      seen = done.replace("\u{200e}", "")
+      if done == "refused: [0]" {
+        expect (text, plain.contains(" cat") or plain.contains("-cat")) == (text, false)
+      } else {
+        expect (text, seen.starts_with("soun"), done.replace("un", "")) == (text, false, plain)
+      }
+    }
+  }
+}
+
+test "a prefix that no space parted from a word isn't refused, whatever is deleted after it" {
+  (text, column, end, wanted) =
+    each(("so, sad.", 2.0, 7.0, "soun."), ("  sad", 2.0, 5.0, "un"), ("a\t sad", 3.0, 6.0, "a\tun"))
+  var sheet = Sheet.new(grid(text))
+  _ = sheet.hold(zigzag(column, end))
+  sheet.hold_with_prefix(caret(column), "un")
+  expect sheet.corrected() == wanted
+}
+
 test "a prefix goes on to the next word if a deletion leaves it a space" {
   var sheet = Sheet.new(grid("so very happy"))
   _ = sheet.hold(zigzag(3.0, 7.0))
