@@ -3,7 +3,6 @@
 ## Open questions
 - Should a scribble that's drawn on just one line have to reach the next, if it covers two thirds of a word that wraps onto that? I took it to be "on one line", so it still deletes the whole word.
 - Should a scribble on an empty line, or above or below all the text, be ambiguous if one stray leg covers some words? It's on just their line, so I left it to be read as before, and it deletes them. Beyond the end of a line that has text, it's ambiguous, by rule 15.
-- Should a prefix keep its space if the word after it is scribbled out, and tidying takes that space? I took it to go in at the caret, which has no spaces after it by then. So `un` after `so`, with `sad` scribbled out of `so sad.`, gives `soun.`
 - Should a wave be refused if text that starts with a hyphen is put against the end of its second piece? A hyphen ends a word, so I left it: exactly `-ish` after a swapped `red green` gives `green red-ish`.
 
 ## Rules that must always hold
@@ -66,6 +65,7 @@
 - A prefix's highlight is at the edge where the character after it starts, which is on the right in Arabic or Hebrew. It stays at the caret if that character isn't on show.
 - A caret with a prefix is listed, clashes and has its turn at its own place. The end of a wrapped line and the start of the next are two places, so a prefix at the first goes before any text at the second.
 - In its turn, each mark follows the rules above on the text as it is by then. A caret whose place was tidied away goes to where those spaces were.
+- A prefix is refused in its turn if a deletion has tidied away all the spaces that parted it from the word or punctuation before. So it is if its word is deleted and the spaces that are left, such as a zero-width one, lead nowhere. Indentation parts it from nothing, and a join there still works.
 - A wave is refused in its turn if a later mark has made its second word longer, as an `s` after `red green` does. A sign that ends up against that word moves with it.
 - A wave is refused if a caret's or a scribble's text would go straight against the start of its first piece, or into one word with it, as `l` does before `'homme`. That's judged in the text's turn, so a deletion may have closed up the way. The text is allowed if, with any spaces that it gets, it ends in a blank, opening punctuation, an emoji or a character of a script that's written without spaces. Direction marks and word joiners are looked past, and `№` and `℃` are no emoji.
 - Every mark that would be refused in its turn is named, and the others are tried as if it had been left out.

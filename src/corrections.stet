@@ -93,9 +93,14 @@ fn make_turns(original: Characters, turns: [Turn]) -> Attempt {
   claim identical(result.edited.original, original)
 
   var edited = Draft.new(original), refused = List<MarkId>(), waves_with_text = List<MarkId>()
-  var nearest: Swapped? = none
+  var nearest: Swapped? = none, deleted_from: Size? = none
   for turn in reverse turns {
     change = change_in_turn(edited, turn) else {
+      refused.extend(turn.marks)
+      continue
+    }
+
+    if turn.as_prefix and has_lost_its_spaces(edited, turn, change, deleted_from) {
       refused.extend(turn.marks)
       continue
     }
@@ -110,6 +115,8 @@ fn make_turns(original: Characters, turns: [Turn]) -> Attempt {
     count = edited.characters.count()
     if turn.request is :swap(_, _) {
       nearest = Swapped { marks: turn.marks, following: count - change.span.start }
+    } else if turn.text == "" and turn.request is :delete(marked) {
+      deleted_from = marked.start
     } else if turn.text != "" and nearest is some(wave) {
       added = Span { start: change.span.start, end: count - following }
       if words.is_added_to(edited.characters, added, count - wave.following) {
@@ -119,6 +126,18 @@ fn make_turns(original: Characters, turns: [Turn]) -> Attempt {
   }
 
   Attempt { edited, refused, waves_with_text }
+}
+
+// Returns true if deleting a prefix's word would leave it against the word before. `deleted_from`
+// is where the nearest deletion after it starts.
+fn has_lost_its_spaces(edited: Draft, prefix: Turn, change: Change, deleted_from: Size?) -> Bool {
+  require change.span.end <= edited.characters.count()
+
+  caret = min(prefix.request.extent().start, edited.untouched)
+  deleted_from is some(word)
+    and spacing.prefix_place(edited.original, caret) == word
+    and spacing.is_parted(edited.original, word)
+    and not spacing.is_parted(edited.characters, change.span.start)
 }
 
 fn turns_of(marks: [HeldMark]) -> List<Turn> {

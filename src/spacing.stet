@@ -77,6 +77,16 @@ pub fn prefix_place(characters: Characters, caret: Size) -> Size {
   if has_space and role_at(characters, end) is not :hard_break { end } else { caret }
 }
 
+// Returns true if spaces part this position from something before it, with no tab or line break.
+pub fn is_parted(characters: Characters, at: Size) -> Bool {
+  require at <= characters.count()
+
+  var start = at
+  while role_at(characters, start - 1) is :space | :word_break | :invisible { start -= 1 }
+  has_space = characters.roles[start..at].any(role => role is not :invisible)
+  has_space and role_at(characters, start - 1) is not :hard_break
+}
+
 // The second quotation mark of "" has the role of an opening one, but has nothing to open.
 fn ends_empty_quotation(characters: Characters, at: Size) -> Bool {
   require at <= characters.count()
