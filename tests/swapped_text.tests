@@ -158,3 +158,14 @@ test "whatever marks come before a wave, nothing that they add ends up on its se
 
   expect swaps >= 500 and refusals >= 100
 }
+
+test "a direction mark doesn't hide letters that are added to a wave's second word" {
+  (rest, text) = each((")", "\u{200e}s"), ("\u{200e})", "s"), ("\u{2060})", "'s"))
+  var sheet = with_wave("(|red| |green|{rest}")
+  sheet.hold_with(zigzag(10.0, 11.0), text)
+  expect sheet.corrected() == "refused: [0]"
+}
+
+test "a word that only a direction mark parted from the second one already is no hindrance" {
+  expect with_wave("|cat| |dog|\u{200e}ish").corrected() == "dog cat\u{200e}ish"
+}
