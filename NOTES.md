@@ -66,7 +66,7 @@
 - A caret with a prefix is listed, clashes and has its turn at its own place. The end of a wrapped line and the start of the next are two places, so a prefix at the first goes before any text at the second.
 - In its turn, each mark follows the rules above on the text as it is by then. A caret whose place was tidied away goes to where those spaces were.
 - A prefix is refused in its turn if a deletion has tidied away all the spaces that parted it from the word or punctuation before. So it is if its word is deleted and the spaces that are left, such as a zero-width one, lead nowhere. Indentation parts it from nothing, and a join there still works.
-- A wave is refused in its turn if a later mark has made its second word longer, as an `s` after `red green` does. A sign that ends up against that word moves with it.
+- A wave is refused in its turn if a later mark has made its second word longer, as an `s` after `red green` does, even beyond a direction mark or a word joiner. A sign that ends up against that word moves with it.
 - A wave is refused if a caret's or a scribble's text would go straight against the start of its first piece, or into one word with it, as `l` does before `'homme`. That's judged in the text's turn, so a deletion may have closed up the way. The text is allowed if, with any spaces that it gets, it ends in a blank, opening punctuation, an emoji or a character of a script that's written without spaces. Direction marks and word joiners are looked past, and `№` and `℃` are no emoji.
 - Every mark that would be refused in its turn is named, and the others are tried as if it had been left out.
 - Applying outdates other strokes only if the text changes.

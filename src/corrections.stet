@@ -226,6 +226,13 @@ fn change_in_turn(edited: Draft, turn: Turn) -> Change? {
     return changes.writing(characters, own, turn.text, turn.as_word)
   }
 
+  // A word that's grown beyond a direction mark is longer too.
+  if turn.request is :swap(_, _)
+      and characters.run_together(own.end, own.end)
+      and not edited.original.run_together(own.end, own.end) {
+    return none
+  }
+
   changes.change_for(characters, try changes.renewed(characters, turn.request))
 }
 

@@ -202,7 +202,12 @@ fn one_at_a_time(shown: Layout, listed: [HeldMark]) -> Text {
       continue
     }
 
-    if mark.kind is :swap and gains_text(shown.text(), after, start, turns) {
+    runs_on = [shown.text(), text].map(whole => {
+      mark.kind is :swap and Characters.new(whole).run_together(mark.end, mark.end)
+    })
+
+    if runs_on == [false, true]
+        or (mark.kind is :swap and gains_text(shown.text(), after, start, turns)) {
       refused += mark.indexes
       continue
     }
