@@ -94,6 +94,13 @@ test "a deletion keeps the space outside a quotation, and leaves none inside it"
   expect outcome(grid("said:“big cat”"), zigzag(6.0, 9.0)) == "deletion: said:“[]cat”"
 }
 
+// README.md gives these as limits.
+test "a straight quotation mark after a comma closes, as does a deleted word's apostrophe" {
+  expect outcome(grid("He said,\"very good\""), zigzag(9.0, 13.0))
+    == "deletion: He said,\"[] good\""
+  expect outcome(grid("the cats' bowl"), zigzag(4.0, 8.0)) == "deletion: the[]' bowl"
+}
+
 test "a scribble deletes whole characters" {
   expect outcome(grid("a cafe\u{301} 👩‍👩‍👧 b"), zigzag(2.0, 8.6)) == "deletion: a []b"
 }
