@@ -1,7 +1,7 @@
 // Applies 1,000 marks to 100,000 characters, which has to take under a second.
 
 import math { tau }
-import proofmarks { CharRect, Layout, Markup, Point, Rect }
+import proofmarks { CharRect, Layout, MarkId, Markup, Point, Rect }
 import unicode
 
 type Shape = scribble | rewrite | slash | caret | prefix | wave
@@ -37,18 +37,22 @@ fn stroke(shape: Shape, row: Int) -> List<Point> {
   })
 }
 
+fn hold(edit markup: Markup, points: [Point], now: Duration) -> MarkId {
+  markup.pen_down(points[0], now)
+  for point in points[1..] { markup.pen_move(point) }
+  markup.pen_up(now)
+  some(:held(mark)) = markup.poll(now + 1s) else panic("a mark wasn't held")
+  mark.id
+}
+
 // Marks each of 1,000 copies of a line, with each of the shapes in turn.
 fn check(name: Str, line: Str, shapes: [Shape], wanted: [Text]) {
   var markup = Markup.new(laid_out(line.repeat(1000)))
   for row in 0..1000 {
-    (shape, now) = (shapes[row % shapes.size], 1s * row)
-    points = stroke(shape, row)
-    markup.pen_down(points[0], now)
-    for point in points[1..] { markup.pen_move(point) }
-    markup.pen_up(now)
-    some(:held(mark)) = markup.poll(now + 1s) else panic("a mark wasn't held")
-    if shape is :rewrite | :caret { markup.set_text(mark.id, "x", as_word: true) }
-    if shape is :prefix { markup.set_prefix(mark.id, "un") }
+    shape = shapes[row % shapes.size]
+    id = hold(edit markup, stroke(shape, row), 1s * row)
+    if shape is :rewrite | :caret { markup.set_text(id, "x", as_word: true) }
+    if shape is :prefix { markup.set_prefix(id, "un") }
   }
 
   started = Clock.monotonic()
@@ -65,10 +69,32 @@ fn check_run(character: Str) {
   check("a run of {character}", character.repeat(100), [:rewrite], [head + "x" + tail])
 }
 
+// The other marks are tried again without a wave that has text against it, but not once for each.
+fn check_refused_waves(line: Str) {
+  var markup = Markup.new(laid_out(line.repeat(1000))), waves = List<MarkId>()
+  for row in 0..1000 by 2 {
+    waves.push(hold(edit markup, stroke(:wave, row), 1s * row))
+    before = stroke(:prefix, row).map(point => Point { ..point, x: point.x - 15.0 })
+    markup.set_prefix(hold(edit markup, before, 1s * (row + 1)), "un")
+  }
+
+  started = Clock.monotonic()
+  _ = markup.apply() catch refused {
+    took = Clock.monotonic() - started
+    Console.print("waves with prefixes: refused in {took}")
+    if refused.marks != waves { panic("the wrong marks were named") }
+    if took >= 1s { panic("refusing took too long") }
+    return
+  }
+
+  panic("the waves weren't refused")
+}
+
 fn main() {
   (head, tail) = ("there was ", " and so on".repeat(8) + ".  ")
   wanted = ["cat", "x cat", "b ig cat", "b x ig cat", "cat big"].map(words => head + words + tail)
   check("prose", head + "big cat" + tail, [:scribble, :rewrite, :slash, :caret, :wave], wanted)
+  check_refused_waves(head + "big cat" + tail)
   spaced = "it was very" + " ".repeat(83)
   check("prefixes", spaced + "happy ", [:prefix], [spaced + "unhappy "])
   for character in ["a", "猫", "🇸🇪", "👩‍👩‍👧", ")", ".", "-"] { check_run(character) }
