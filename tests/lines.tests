@@ -1,8 +1,8 @@
-// A scribble that's on several lines has to reach each one that it would delete on.
+// A scribble has to reach each line that it would delete on, so that no stray leg costs a line.
 
 import proofmarks { Point }
 import random
-import ./pen { grid, outcome, through, wrapped }
+import ./pen { grid, outcome, spaced, through, wrapped }
 
 const doses = "take 2 tablets\nnever 4 a day\nend"
 const list = "milk\neggs\nbread"
@@ -78,13 +78,52 @@ test "a line that a stray leg deletes nothing on needn't be reached" {
     == "deletion: []\n{" ".repeat(15)}no"
 }
 
-test "a scribble on one line needn't reach its middle, even across a tab" {
-  low = each(
-    up_and_down(0.0, 70.0, alternating(14, 10.2, 19.6)),
-    side_to_side(0.0, 70.0, descending(5, 19.0, 16.0) + [9.0]),
+test "a scribble between two lines is ink if one leg strays onto either" {
+  shown =
+    each(grid("take 2 tablets\n\nnever 4 a day"), spaced("take 2 tablets\nnever 4 a day", 2.0))
+  var heights = alternating(19, 20.0, 40.0)
+  expect outcome(shown, up_and_down(0.0, 130.0, heights)) == "ink: off_text"
+  (turn, y) = each((19, 51.0), (8, 9.0))
+  heights[turn] = y
+  expect outcome(shown, up_and_down(0.0, 130.0, heights)) == "ink: ambiguous"
+}
+
+test "so is one above or below all the text" {
+  shown = grid("take 2 tablets")
+  (top, turn, y) = each((20.0, 8, 9.0), (-20.0, 9, 11.0))
+  var heights = alternating(19, top, top + 20.0)
+  heights[turn] = y
+  expect outcome(shown, up_and_down(0.0, 130.0, heights)) == "ink: ambiguous"
+  expect outcome(shown, up_and_down(0.0, 130.0, alternating(19, 0.0, 20.0))) == "deletion: []"
+}
+
+test "so is one that goes from side to side on an empty line" {
+  shown = grid("take 2 tablets\n\nnever 4 a day")
+  heights = descending(6, 26.0, 34.0)
+  expect outcome(shown, side_to_side(0.0, 50.0, heights)) == "ink: off_text"
+  expect outcome(shown, side_to_side(0.0, 50.0, heights + [55.0])) == "ink: ambiguous"
+}
+
+test "a scribble that's too low on its word to reach the line is ink" {
+  (stroke, wanted) = each(
+    (up_and_down(40.0, 70.0, alternating(10, 3.0, 17.0)), "deletion: the []cat sat"),
+    (up_and_down(40.0, 70.0, alternating(10, 9.5, 19.5)), "deletion: the []cat sat"),
+    (up_and_down(40.0, 70.0, alternating(10, 10.2, 19.6)), "ink: ambiguous"),
+    (side_to_side(40.0, 70.0, descending(4, 11.0, 14.0)), "deletion: the []cat sat"),
   )
 
-  expect outcome(grid("the{each(" ", "\t")}cat\nsat"), low) == "deletion: []\nsat"
+  expect outcome(grid("the big cat sat"), stroke) == wanted
+}
+
+test "a scribble on one line has to reach it, even across a tab" {
+  (stroke, wanted) = each(
+    (up_and_down(0.0, 70.0, alternating(14, 9.5, 19.5)), "deletion: []\nsat"),
+    (up_and_down(0.0, 70.0, alternating(14, 10.2, 19.6)), "ink: ambiguous"),
+    (side_to_side(0.0, 70.0, descending(5, 19.0, 13.0) + [9.0]), "deletion: []\nsat"),
+    (side_to_side(0.0, 70.0, descending(5, 19.0, 16.0) + [9.0]), "ink: ambiguous"),
+  )
+
+  expect outcome(grid("the{each(" ", "\t")}cat\nsat"), stroke) == wanted
 }
 
 test "a scribble on one line still takes the end of a word that wraps" {

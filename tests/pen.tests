@@ -41,6 +41,20 @@ pub fn lowered(text: Str) -> Layout {
   Layout.new(text, rects) catch e { panic("{e}") }
 }
 
+// Lays out lines of ASCII, with this many rows from the top of one to the top of the next.
+pub fn spaced(text: Str, spacing: F64) -> Layout {
+  var rects = List<CharRect>(), column = 0.0, row = 0.0
+  for offset, byte in text.bytes {
+    (from, to) = (at(column, row), at(column + 1.0, row + 1.0))
+    rect = Rect { left: from.x, top: from.y, right: to.x, bottom: to.y }
+    rects.push(CharRect { offset, rect })
+    column = if byte == '\n' { 0.0 } else { column + 1.0 }
+    if byte == '\n' { row += spacing }
+  }
+
+  Layout.new(text, rects) catch e { panic("{e}") }
+}
+
 // Lays out characters that are one column wide, and wraps once, after this many.
 pub fn wrapped(text: Str, width: Size) -> Layout {
   var rects = List<CharRect>(), offset = 0
