@@ -217,3 +217,77 @@ test "a scribble over several lines deletes them just when enough of its legs re
 
   expect deletions >= 200 and refusals >= 200
 }
+
+// The lines are single-spaced or further apart, and some are empty. The scribble may be on one of
+// them, between two, or above or below them all.
+test "wherever a scribble is, one stray turn or end deletes on no line that the rest is clear of" {
+  rows = ["", "a", "be cat", "a dove flew", "so an eagle is"]
+  var rng = random.new(25), deletions = 0, refusals = 0
+  for _ in 0..20_000 {
+    lines = List.filled_by(rng.between(1, 3), _ => rows[rng.below(rows.size)])
+    spacing = [1.0, 1.5, 2.0, 3.0][rng.below(4)]
+    left = 10.0 * F64(rng.below(3))
+    right = left + 10.0 * F64(rng.between(1, 14))
+    top = 20.0 * (spacing * F64(lines.size) + 1.0) * rng.float() - 30.0
+    is_sideways = rng.chance(0.5)
+    bottom = top + 20.0 * rng.float() + if is_sideways { 0.0 } else { 10.0 }
+    legs = rng.between(6, 20)
+    var heights = if is_sideways {
+      descending(legs, top, bottom)
+    } else {
+      alternating(legs, top, bottom)
+    }
+
+    heights[rng.below(heights.size)] += 60.0 * (rng.float() - 0.5)
+    stroke = if is_sideways {
+      side_to_side(left, right, heights)
+    } else {
+      up_and_down(left, right, heights)
+    }
+
+    reading = proofmarks.read_stroke(spaced(lines.join("\n"), spacing), stroke)
+    if reading is :ink(:ambiguous) { refusals += 1 }
+    :mark(mark) = reading else continue
+    if mark.kind is not :deletion { continue }
+    missed = mark.highlights.filter(line => bottom < line.top + 5.0 or line.bottom - 5.0 < top)
+    expect (lines, spacing, heights, missed) == (lines, spacing, heights, [])
+    deletions += 1
+  }
+
+  expect deletions >= 1000 and refusals >= 1000
+}
+
+// The scribble is high or low on its line and has uneven turns, but always gets to the middle.
+test "a scribble on one line deletes it just when enough of its legs reach it" {
+  is_sideways = each(false, true)
+  shown = grid(each("the fox", "the\tfox"))
+  var rng = random.new(26), deletions = 0, refusals = 0
+  for _ in 0..2000 {
+    legs = rng.between(7, 16)
+    var heights = if is_sideways {
+      descending(legs - 1, 19.0, 13.0 + 4.0 * rng.float()) + [9.0]
+    } else {
+      alternating(legs, 10.0, 19.0).map(y => y + 1.8 * (rng.float() - 0.5) + 0.2 * (y - 10.0))
+    }
+
+    if (heights.min() else never) > 10.0 { continue }
+    if rng.chance(0.5) { heights = heights.map(y => 20.0 - y) }
+    stroke = if is_sideways {
+      side_to_side(0.0, 70.0, heights)
+    } else {
+      up_and_down(-5.0, 75.0, heights)
+    }
+
+    is_clear = if is_sideways {
+      legs_within(heights, 5.0, 15.0) >= 3
+    } else {
+      2 * legs_within(heights, 10.0, 10.0) > legs
+    }
+
+    wanted = if is_clear { "deletion: []" } else { "ink: ambiguous" }
+    expect (heights, outcome(shown, stroke)) == (heights, wanted)
+    if is_clear { deletions += 1 } else { refusals += 1 }
+  }
+
+  expect deletions >= 200 and refusals >= 200
+}
