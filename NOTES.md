@@ -1,8 +1,6 @@
 # Notes
 
 ## Open questions
-- Should a scribble that's drawn on just one line have to reach the next, if it covers two thirds of a word that wraps onto that? I took it to be "on one line", so it still deletes the whole word.
-- Should a scribble on an empty line, or above or below all the text, be ambiguous if one stray leg covers some words? It's on just their line, so I left it to be read as before, and it deletes them. Beyond the end of a line that has text, it's ambiguous, by rule 15.
 - Should a wave be refused if text that starts with a hyphen is put against the end of its second piece? A hyphen ends a word, so I left it: exactly `-ish` after a swapped `red green` gives `green red-ish`.
 
 ## Rules that must always hold
@@ -20,7 +18,7 @@
 12. The result depends only on the held marks and their text, never on the order in which I drew them or on marks that I took back.
 13. A markup never splits a character, and never applies a mark that was made against an outdated layout.
 14. A prefix adds its own text, just where the markup's preview shows it, and nothing else.
-15. One stray leg never costs me another line.
+15. One stray leg never costs me a line, wherever the rest of the scribble is.
 16. Applying again never undoes my corrections.
 17. A swap never leaves letters or signs that I added to one word on another.
 
@@ -31,7 +29,8 @@
 - A scribble or a loop may cover several lines, but is ambiguous if it skips a word on the way, even a hidden one, or is far larger than the text that it covers.
 - A scribble needs seven legs up and down, or six from side to side, or four if it's flat. A coil is handwriting, and so is a scribble that jumps ahead by more than about a line's height in one swing, or has a lead-in or a tail that long.
 - A scribble from side to side is ambiguous if it would delete a word, or letters of one, that fewer than three of its legs reach. A leg reaches a word if it passes the middle of any of its letters, and only how far left and right it goes counts. Punctuation and signs need no three legs. A scribble that slants is from side to side if it doubles back further that way than up and down, or has fewer than four legs up and down.
-- A scribble that's on several lines is ambiguous unless it reaches each one that it would delete on. Going up and down, more than half of its legs have to get to that line's middle. From side to side, three have to enter the middle half of its height. Only how high and low a leg goes counts.
+- A scribble is ambiguous unless it reaches each line that it would delete on. Going up and down, more than half of its legs have to get to that line's middle. From side to side, three have to enter the middle half of its height. Only how high and low a leg goes counts. One that covers no text is `off_text`.
+- A scribble that's on just one line takes the wrapped end of its word, and needn't reach the line that this end is on.
 - A scribble is on each line that it covers a character of, and on each that it reaches, even beyond that line's end. Lines that are level, as on each side of a tab, are one.
 - A deletion leaves one space between words, and none before closing punctuation, after opening punctuation or at the end of a line. It keeps indentation unless the line is left empty, and keeps tabs and line breaks that aren't between the deleted words. Deleting letters from a word, a lone hyphen, a lone full stop from between two letters or digits, or one of two apostrophes (`'` or `’`) or two commas in a row, closes up, but deleting anything else from between two words leaves a space, as in `one—two`. So does a deletion that would leave two words linked by an apostrophe, by a point or a comma between digits, or by just a direction mark, as with the `$` in `5,$300`. None is added beside an emoji or a script that's written without spaces.
 - Tidying removes only the spaces that a deletion strands. It leaves those that already followed a word that stays, or came before punctuation, and those beyond a direction mark. A dot with a letter or a digit straight after it, as in `.txt`, closes nothing. A quotation mark opens or closes by what's on each side of it, and by its shape where that leaves a doubt.

@@ -59,12 +59,18 @@ pub fn under_scribble(layout: Layout, points: [Point], bounds: Rect, line_height
   (span, highlights) = marked_text(layout, covered, bounds)
   legs = Legs.new(points, line_height)
   if legs.is_sideways and not has_three_legs_on_each_word(layout, span, legs) { fail :ambiguous }
-  if is_on_several_lines(layout, covered, legs)
-      and layout.lines().any(line => line.span.overlaps(span) and not reaches(legs, line)) {
-    fail :ambiguous
-  }
-
+  if not reaches_its_lines(layout, span, covered, legs) { fail :ambiguous }
   Target { request: :delete(span), highlights }
+}
+
+// A scribble has to reach each line that it would delete on, except that one on a single line
+// takes the wrapped end of its word along.
+fn reaches_its_lines(layout: Layout, span: Span, covered: [Size], legs: Legs) -> Bool {
+  is_on_several = is_on_several_lines(layout, covered, legs)
+  layout.lines().all(line => {
+    must_reach = line.span.overlaps(span) and (is_on_several or covers_some_of(covered, line))
+    not must_reach or reaches(legs, line)
+  })
 }
 
 // A scribble is on each line that it covers a character of, and on each that it reaches, even
@@ -72,13 +78,16 @@ pub fn under_scribble(layout: Layout, points: [Point], bounds: Rect, line_height
 fn is_on_several_lines(layout: Layout, covered: [Size], legs: Legs) -> Bool {
   var first: Rect? = none
   for line in layout.lines() {
-    next = covered.get(covered.partition_point(at => at < line.span.start))
-    if not ((next is some(at) and line.span.has(at)) or reaches(legs, line)) { continue }
+    if not (covers_some_of(covered, line) or reaches(legs, line)) { continue }
     if first is some(other) and not other.is_level_with(line.bounds) { return true }
     first = first else line.bounds
   }
 
   false
+}
+
+fn covers_some_of(covered: [Size], line: Line) -> Bool {
+  covered.get(covered.partition_point(at => at < line.span.start)) is some(at) and line.span.has(at)
 }
 
 // Enough legs get to the line that they can't be strays.
