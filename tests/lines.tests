@@ -291,3 +291,15 @@ test "a scribble on one line deletes it just when enough of its legs reach it" {
 
   expect deletions >= 200 and refusals >= 200
 }
+
+test "a scribble in the margin is ink if one leg strays back over a whole line" {
+  inward = through([Point { x: 45.0, y: 17.0 }, Point { x: 12.0, y: 3.0 }])
+  stroke = up_and_down(100.0, 45.0, alternating(7, 3.0, 17.0)) + inward
+  expect outcome(grid(list), each(stroke, stroke.reversed())) == "ink: ambiguous"
+}
+
+test "so is one from side to side, though the line has no words" {
+  stroke = side_to_side(40.0, 12.0, descending(6, 6.0, 14.0))
+    + through([Point { x: 40.0, y: 14.0 }, Point { x: 2.0, y: 15.0 }])
+  expect outcome(grid("}\nend"), stroke) == "ink: ambiguous"
+}
