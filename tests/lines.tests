@@ -2,7 +2,7 @@
 
 import proofmarks { Point }
 import random
-import ./pen { grid, outcome, spaced, through, wrapped }
+import ./pen { grid, outcome, placed, spaced, through, wrapped }
 
 const doses = "take 2 tablets\nnever 4 a day\nend"
 const list = "milk\neggs\nbread"
@@ -302,4 +302,44 @@ test "so is one from side to side, though the line has no words" {
   stroke = side_to_side(40.0, 12.0, descending(6, 6.0, 14.0))
     + through([Point { x: 40.0, y: 14.0 }, Point { x: 2.0, y: 15.0 }])
   expect outcome(grid("}\nend"), stroke) == "ink: ambiguous"
+}
+
+// The scribble is in either margin, and is level with one line or with two.
+test "however far one turn or end strays in from the margin, no whole line is deleted" {
+  rows = ["}", "a", "--", "so", "I a", "milk", "no, 4"]
+  var rng = random.new(27), deletions = 0, refusals = 0
+  for _ in 0..10_000 {
+    lines = List.filled_by(2, _ => rows[rng.below(rows.size)])
+    (legs, bottom) = (rng.between(7, 12), if rng.chance(0.7) { 17.0 } else { 37.0 })
+    (gap, width) = (0.5 + 5.0 * rng.float(), 10.0 + 60.0 * rng.float())
+    end = 10.0 * F64(max(lines[0].size, lines[1].size))
+    (near, outward) = if rng.chance(0.5) { (end + gap, 1.0) } else { (-gap, -1.0) }
+    (xs, ys) = if rng.chance(0.5) {
+      (alternating(legs, near, near + outward * width), descending(legs, 3.0, bottom))
+    } else {
+      (descending(legs, near, near + outward * width), alternating(legs, 3.0, bottom))
+    }
+
+    var corners = List.filled_by(legs + 1, index => Point { x: xs[index], y: ys[index] })
+    corners[rng.below(3)].x -= outward * 50.0 * rng.float()
+    if rng.chance(0.5) { corners.reverse() }
+    shown = grid(lines.join("\n"))
+    reading = proofmarks.read_stroke(shown, through(corners))
+    if reading is :ink(:ambiguous) { refusals += 1 }
+    :mark(mark) = reading else continue
+    rest = mark.apply(shown).text
+    expect (lines, corners, rest.lines().count(line => line != "")) == (lines, corners, 2)
+    if mark.kind is :deletion { deletions += 1 }
+  }
+
+  expect deletions >= 100 and refusals >= 100
+}
+
+test "a scribble may still run into the margin from a narrow line, or from a line's last stop" {
+  expect outcome(placed("I", [(0.0, 0.3)]), up_and_down(-12.0, 15.0, alternating(7, 3.0, 17.0)))
+    == "deletion: []"
+  expect outcome(grid("a\nend"), up_and_down(0.0, 30.0, alternating(7, 3.0, 17.0)))
+    == "deletion: []\nend"
+  expect outcome(grid("end."), up_and_down(34.0, 70.0, alternating(7, 3.0, 17.0)))
+    == "deletion: end[]"
 }
