@@ -1,6 +1,7 @@
 # Notes
 
 ## Open questions
+- Should a scribble that reaches a line by height also need three legs over that line's text? I only made it ambiguous where it's beside all that it would delete, and that has a whole line, as rule 15 asks. As before, one leg from the margin can take the word at the end of a longer line, and a tall scribble that's on a long line can take a short one that just one leg passes over.
 - Should a wave be refused if text that starts with a hyphen is put against the end of its second piece? A hyphen ends a word, so I left it: exactly `-ish` after a swapped `red green` gives `green red-ish`.
 
 ## Rules that must always hold
@@ -31,6 +32,7 @@
 - A scribble from side to side is ambiguous if it would delete a word, or letters of one, that fewer than three of its legs reach. A leg reaches a word if it passes the middle of any of its letters, and only how far left and right it goes counts. Punctuation and signs need no three legs. A scribble that slants is from side to side if it doubles back further that way than up and down, or has fewer than four legs up and down.
 - A scribble is ambiguous unless it reaches each line that it would delete on. Going up and down, more than half of its legs have to get to that line's middle. From side to side, three have to enter the middle half of its height. Only how high and low a leg goes counts. One that covers no text is `off_text`.
 - A scribble that's on just one line takes the wrapped end of its word, and needn't reach the line that this end is on.
+- A scribble that would delete a whole line, or all that's between two tabs, is ambiguous if it's to one side of all the text that it would delete, and fewer than three of its legs get as far as that text.
 - A scribble is on each line that it covers a character of, and on each that it reaches, even beyond that line's end. Lines that are level, as on each side of a tab, are one.
 - A deletion leaves one space between words, and none before closing punctuation, after opening punctuation or at the end of a line. It keeps indentation unless the line is left empty, and keeps tabs and line breaks that aren't between the deleted words. Deleting letters from a word, a lone hyphen, a lone full stop from between two letters or digits, or one of two apostrophes (`'` or `’`) or two commas in a row, closes up, but deleting anything else from between two words leaves a space, as in `one—two`. So does a deletion that would leave two words linked by an apostrophe, by a point or a comma between digits, or by just a direction mark, as with the `$` in `5,$300`. None is added beside an emoji or a script that's written without spaces.
 - Tidying removes only the spaces that a deletion strands. It leaves those that already followed a word that stays, or came before punctuation, and those beyond a direction mark. A dot with a letter or a digit straight after it, as in `.txt`, closes nothing. A quotation mark opens or closes by what's on each side of it, and by its shape where that leaves a doubt.

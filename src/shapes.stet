@@ -83,6 +83,13 @@ pub fn Legs.count_passing(self, x: F64) -> Int {
   @lefts.partition_point(left => left <= x) - @rights.partition_point(right => right < x)
 }
 
+// Counts the legs that get at least this far to the left.
+pub fn Legs.count_reaching_left(self, x: F64) -> Int { @lefts.partition_point(left => left <= x) }
+
+pub fn Legs.count_reaching_right(self, x: F64) -> Int {
+  @rights.size - @rights.partition_point(right => right < x)
+}
+
 // Counts the legs that come within some distance of a height.
 pub fn Legs.count_near(self, y: F64, distance: F64) -> Int {
   @tops.partition_point(top => top <= y + distance)

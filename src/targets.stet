@@ -60,6 +60,7 @@ pub fn under_scribble(layout: Layout, points: [Point], bounds: Rect, line_height
   legs = Legs.new(points, line_height)
   if legs.is_sideways and not has_three_legs_on_each_word(layout, span, legs) { fail :ambiguous }
   if not reaches_its_lines(layout, span, covered, legs) { fail :ambiguous }
+  if has_a_whole_line(layout, span) and is_beside(legs, highlights) { fail :ambiguous }
   Target { request: :delete(span), highlights }
 }
 
@@ -97,6 +98,16 @@ fn reaches(legs: Legs, line: Line) -> Bool {
   }
 
   legs.count_near(line.middle(), 0.0) > legs.count() / 2
+}
+
+fn has_a_whole_line(layout: Layout, span: Span) -> Bool {
+  layout.lines().any(line => span.start <= line.span.start and line.span.end <= span.end)
+}
+
+// The scribble is all to one side of the text, but for the one or two legs of a stray turn.
+fn is_beside(legs: Legs, text: [Rect]) -> Bool {
+  text.all(rect => legs.count_reaching_left(rect.right) < 3)
+    or text.all(rect => legs.count_reaching_right(rect.left) < 3)
 }
 
 // One swing that runs on too far has two legs.
