@@ -1,5 +1,4 @@
-// Text that's put against the start of a wave's first piece may be meant for that word or for its
-// place.
+// Text that's put against either end of a wave may be meant for the word there or for its place.
 
 import proofmarks { Refused }
 import random
@@ -17,7 +16,10 @@ fn with_wave(pattern: Str) -> Sheet {
 
 fn expect_only_wave_refused(edit sheet: Sheet) {
   ids = sheet.ids()
-  named = Refused { marks: [ids[ids.size - 1]] }
+  named = Refused {
+    marks: sheet.markup.marks().filter(mark => mark.kind is :swap).map(mark => mark.id),
+  }
+
   expect sheet.markup.preview_all() fails refused and refused == named
   expect sheet.markup.apply() fails refused and refused == named
   expect sheet.ids() == ids
@@ -168,4 +170,60 @@ test "a direction mark doesn't hide letters that are added to a wave's second wo
 
 test "a word that only a direction mark parted from the second one already is no hindrance" {
   expect with_wave("|cat| |dog|\u{200e}ish").corrected() == "dog cat\u{200e}ish"
+}
+
+test "a wave is refused if an ending would go against its second word" {
+  (pattern, column, ending, alone) = each(
+    ("a |red| |green| car", 11.5, "-ish", "a red green-ish car"),
+    ("a |red| |green| car", 11.5, "(s)", "a red green(s) car"),
+    ("a |red| |green| car", 11.5, "/blue", "a red green/blue car"),
+    ("|now| |50| so", 6.5, "℃", "now 50℃ so"),
+  )
+
+  var sheet = with_wave(pattern)
+  sheet.hold_with(caret(column), ending)
+  expect_only_wave_refused(edit sheet)
+  _ = sheet.markup.take_back(sheet.ids()[0])
+  expect sheet.corrected() == alone
+}
+
+test "so it is for a scribble's ending, and for one that a deletion has closed up the way to" {
+  var sheet = with_wave("a |red| |green|.")
+  if each(false, true) {
+    sheet.hold_with(zigzag(11.0, 12.0), "-ish")
+  } else {
+    _ = sheet.hold(zigzag(11.0, 12.0))
+    sheet.hold_with(caret(12.0), "-ish")
+  }
+
+  expect_only_wave_refused(edit sheet)
+}
+
+test "so it is if two marks make the ending between them" {
+  var sheet = with_wave("a |red| |green|.")
+  (first, second) = each(("-", "ish"), ("%", "-ish"))
+  sheet.hold_with(caret(11.0), first)
+  sheet.hold_with(zigzag(11.0, 12.0), second)
+  expect_only_wave_refused(edit sheet)
+}
+
+test "punctuation, an emoji, a whole word or a sign may go after a wave" {
+  (pattern, column, text, as_word, wanted) = each(
+    ("a |red| |green| car", 11.5, ", and", false, "a green red, and car"),
+    ("a |red| |green| car", 11.5, "*", false, "a green red* car"),
+    ("a |red| |green| car", 11.5, "🙂", false, "a green red🙂 car"),
+    ("a |red| |green| car", 11.5, "sports", true, "a green red sports car"),
+    ("|now| |50| so", 6.5, "%", false, "50% now so"),
+  )
+
+  var sheet = with_wave(pattern)
+  sheet.hold_with(caret(column), text, as_word)
+  expect sheet.corrected() == wanted
+}
+
+test "an ending that was there already is no hindrance" {
+  var sheet = with_wave("a |red| |green|-ish car")
+  expect sheet.corrected() == "a green red-ish car"
+  sheet.hold_with(zigzag(11.0, 12.0), "/")
+  expect sheet.corrected() == "a green red/ish car"
 }
