@@ -135,8 +135,8 @@ fn after_spaces(text: Str, caret_at: Int) -> Int {
   if rest[..next].has(:space) or rest[..next].has(:word_break) { caret_at + next } else { caret_at }
 }
 
-// Returns the text after one mark, read afresh from end to end, and where its change starts.
-fn made(text: Str, mark: Marked) -> (Text, Int)? {
+// Returns the text after one mark, read afresh from end to end, and the characters it replaced.
+fn made(text: Str, mark: Marked) -> (Text, Span)? {
   characters = Characters.new(text)
   shift = if mark.as_prefix { after_spaces(text, mark.start) - mark.start } else { 0 }
   span = Span { start: mark.start + shift, end: mark.end + shift }
@@ -150,7 +150,7 @@ fn made(text: Str, mark: Marked) -> (Text, Int)? {
       + graphemes(mark.text)
       + graphemes(after)
       + all[span.end..]
-    return if graphemes(parts.join("")) == parts { (parts.join(""), span.start) } else { none }
+    return if graphemes(parts.join("")) == parts { (parts.join(""), span) } else { none }
   }
 
   change = try changes.change_for(characters, match mark.kind {
@@ -172,7 +172,7 @@ fn made(text: Str, mark: Marked) -> (Text, Int)? {
     }
   })
 
-  (text[..change.range.start] + change.replacement + text[change.range.end..], change.span.start)
+  (text[..change.range.start] + change.replacement + text[change.range.end..], change.span)
 }
 
 // Returns what `Sheet.corrected` should.
@@ -196,8 +196,9 @@ fn one_at_a_time(shown: Layout, listed: [HeldMark]) -> Text {
   }
 
   var text: Text = shown.text(), refused = List<Int>()
+  var is_added = List.filled(graphemes(text).size, false)
   while turns.pop() is some(mark) {
-    (after, start) = made(text, mark) else {
+    (after, replaced) = made(text, mark) else {
       refused += mark.indexes
       continue
     }
@@ -207,13 +208,16 @@ fn one_at_a_time(shown: Layout, listed: [HeldMark]) -> Text {
     })
 
     if runs_on == [false, true]
-        or (mark.kind is :swap and gains_text(shown.text(), after, start, turns)) {
+        or (mark.kind is :swap and gains_an_ending(text, is_added, replaced.end))
+        or (mark.kind is :swap and gains_text(shown.text(), after, replaced.start, turns)) {
       refused += mark.indexes
       continue
     }
 
+    size = graphemes(after).size - (is_added.size - replaced.size())
+    is_added.replace_range(replaced.start, replaced.end, List.filled(size, mark.text != ""))
     text = after
-    follow(edit turns, shown.text(), mark, start)
+    follow(edit turns, shown.text(), mark, replaced.start)
   }
 
   if refused.is_empty() { text } else { "refused: {refused.sorted()}" }
@@ -232,12 +236,25 @@ fn follow(edit turns: List<Marked>, original: Str, mark: Marked, start: Int) {
   }
 }
 
+fn is_emoji_or_chinese(character: Str) -> Bool {
+  ["猫", "🇸", "🇪", "👩"].any(whole => character.contains(whole))
+}
+
+// Returns true if there's added text at the end of a wave, with a word before its first blank.
+fn gains_an_ending(text: Str, is_added: [Bool], wave_end: Int) -> Bool {
+  (all, roles) = (graphemes(text), Characters.new(text).roles)
+  seen =
+    List.filled_by(all.size, at => at).filter(at => at >= wave_end and roles[at] is not :invisible)
+  size = seen.find_where(at => roles[at].is_blank or not is_added[at]) else seen.size
+  seen[..size].any(at => roles[at].is_word and not is_emoji_or_chinese(all[at]))
+}
+
 // Makes the marks before a wave, to see whether one adds text to the word that it has put first.
 fn gains_text(original: Str, swapped: Str, wave_start: Int, take turns: List<Marked>) -> Bool {
   var text: Text = swapped
   following = graphemes(text).size - wave_start
   while turns.pop() is some(mark) and mark.kind is not :swap {
-    (after, start) = made(text, mark) else continue
+    (after, Span { start, .. }) = made(text, mark) else continue
     (all, roles) = (graphemes(after), Characters.new(after).roles)
     end = all.size - (graphemes(text).size - start - (mark.end - mark.start))
     text = after
@@ -250,8 +267,7 @@ fn gains_text(original: Str, swapped: Str, wave_start: Int, take turns: List<Mar
     is_against = next == first or roles[next..=first].all(role => role is :letter)
     is_allowed = roles[last].is_blank
       or roles[last] is :opening
-      or (roles[last] is :standalone
-        and ["猫", "🇸", "🇪", "👩"].any(whole => all[last].contains(whole)))
+      or (roles[last] is :standalone and is_emoji_or_chinese(all[last]))
     if is_against and not is_allowed { return true }
   }
 

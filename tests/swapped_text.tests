@@ -123,6 +123,20 @@ test "text may go against a wave just if it ends in something that's no part of 
   }
 }
 
+// Draws a caret at a column, or a scribble or a slash just before it. If that's held, it may be
+// given one of the texts, in any way.
+fn add_any_mark(edit sheet: Sheet, edit rng: random.Rng, column: F64, texts: [Str]) {
+  stroke = [caret(column), zigzag(column - 1.0, column), slash(column - 0.5)][rng.below(3)]
+  :held(mark) = sheet.settle(stroke) else return
+  text = texts[rng.below(texts.size)]
+  way = rng.below(4)
+  _ = match way {
+    0 => {}
+    1 => sheet.markup.set_prefix(mark.id, text)
+    else => sheet.markup.set_text(mark.id, text, as_word: way == 3)
+  } catch _ {}
+}
+
 // The pieces are "red" and "green". What's before them has no q or $ until a mark adds one.
 test "whatever marks come before a wave, nothing that they add ends up on its second word" {
   pieces = ["a", "so", " ", " ", "(", "-", "'", ",", "猫", "\u{200e}"]
@@ -135,16 +149,8 @@ test "whatever marks come before a wave, nothing that they add ends up on its se
     :held(swap) = sheet.settle(wave(F64(size), F64(size) + 3.5, F64(size) + 9.0)) else continue
     if swap.replacement != "green red" { continue }
     for _ in 0..4 {
-      from = F64(rng.below(size + 1))
-      stroke = [caret(from), zigzag(from - 1.0, from), slash(from - 0.5)][rng.below(3)]
-      :held(mark) = sheet.settle(stroke) else continue
-      text = texts[rng.below(texts.size)]
-      way = rng.below(4)
-      _ = match way {
-        0 => {}
-        1 => sheet.markup.set_prefix(mark.id, text)
-        else => sheet.markup.set_text(mark.id, text, as_word: way == 3)
-      } catch _ {}
+      column = F64(rng.below(size + 1))
+      add_any_mark(edit sheet, edit rng, column, texts)
     }
 
     done = sheet.markup.preview_all() catch refused {
@@ -226,4 +232,80 @@ test "an ending that was there already is no hindrance" {
   expect sheet.corrected() == "a green red-ish car"
   sheet.hold_with(zigzag(11.0, 12.0), "/")
   expect sheet.corrected() == "a green red/ish car"
+}
+
+test "text may go against a wave's end just if it has no word before its first blank" {
+  // Each text, and whether it's allowed.
+  texts = [
+    (" so", true),
+    (",\tso", true),
+    (".\nSo", true),
+    ("-\u{200b}ish", true),
+    ("\u{200e} so", true),
+    ("-", true),
+    ("†", true),
+    ("?!”", true),
+    ("(%)", true),
+    ("-🙂", true),
+    ("🇸🇪", true),
+    ("1️⃣", true),
+    ("™", true),
+    ("猫", true),
+    ("(の)", true),
+    ("ก so", true),
+    ("-ish", false),
+    ("-ish one", false),
+    (",and", false),
+    ("—é", false),
+    ("[1]", false),
+    ("℃", false),
+    ("/№", false),
+    ("(°)", false),
+    ("🙂s", false),
+    ("猫s", false),
+    ("\u{200e}-ish", false),
+    ("-\u{2060}ish", false),
+  ]
+
+  gap = each("", "\u{2060}")
+  (is_caret, as_prefix) = each((false, false), (true, false), (true, true))
+  for (text, is_allowed) in texts {
+    var sheet = with_wave("(|red| |green|{gap})")
+    stroke = if is_caret { caret(10.0) } else { zigzag(10.0, 11.0) }
+    if as_prefix { sheet.hold_with_prefix(stroke, text) } else { sheet.hold_with(stroke, text) }
+    rest = if is_caret { "{text}{gap})" } else { "{gap}{text}" }
+    expect (text, sheet.corrected())
+      == (text, if is_allowed { "(green red{rest}" } else { "refused: [0]" })
+  }
+}
+
+// The pieces are "red" and "green". Only spaces and direction marks are both in what follows them
+// and in what a mark adds.
+test "whatever marks come after a wave, no letter or sign that they add ends up on its first word" {
+  pieces = [",", ".", "!", "so", " ", " ", "\u{200e}"]
+  texts = ["q", "-q", "(q)", "℃", "-", "/", "%", "🙂", " q", "- q", "\u{200e}"]
+  var rng = random.new(28), swaps = 0, refusals = 0
+  for _ in 0..5000 {
+    tail = List.filled_by(rng.between(1, 4), _ => pieces[rng.below(pieces.size)]).join("")
+    var sheet = Sheet.new(narrow("red green" + tail))
+    :held(swap) = sheet.settle(wave(0.0, 3.5, 9.0)) else continue
+    if swap.replacement != "green red" { continue }
+    for _ in 0..4 {
+      column = F64(9 + rng.below(unicode.grapheme_count(tail) + 1))
+      add_any_mark(edit sheet, edit rng, column, texts)
+    }
+
+    done = sheet.markup.preview_all() catch refused {
+      if refused.marks.has(swap.id) { refusals += 1 }
+      continue
+    }
+
+    after = done.text.replace("\u{200e}", "").cut_text("red").1 else never
+    added = after.split_in(ascii_set(",.!s ")).first() else ""
+    is_wrong = added.contains("q") or added.contains("℃") or added.starts_with("%")
+    expect (tail, done.text, is_wrong) == (tail, done.text, false)
+    swaps += 1
+  }
+
+  expect swaps >= 500 and refusals >= 100
 }
