@@ -2,7 +2,7 @@
 
 ## Open questions
 - Should a scribble that reaches a line by height also need three legs over that line's text? I only made it ambiguous where it's beside all that it would delete, and that has a whole line, as rule 15 asks. As before, one leg from the margin can take the word at the end of a longer line, and a tall scribble that's on a long line can take a short one that just one leg passes over.
-- Should a wave be refused if text that starts with a hyphen is put against the end of its second piece? A hyphen ends a word, so I left it: exactly `-ish` after a swapped `red green` gives `green red-ish`.
+- Should a wave be refused if text is added beyond punctuation that was already against its second piece? That text isn't straight against the piece, and what was there stays in its place, so I left it: `ish` after the hyphen of a swapped `red green-` gives `green red-ish`.
 
 ## Rules that must always hold
 1. A stroke that's handwriting, is ambiguous or misses the text changes nothing, and I get it back as I drew it.
@@ -69,6 +69,7 @@
 - A prefix is refused in its turn if a deletion has tidied away all the spaces that parted it from the word or punctuation before. So it is if its word is deleted and the spaces that are left, such as a zero-width one, lead nowhere. Indentation parts it from nothing, and a join there still works.
 - A wave is refused in its turn if a later mark has made its second word longer, as an `s` after `red green` does, even beyond a direction mark or a word joiner. A sign that ends up against that word moves with it.
 - A wave is refused if a caret's or a scribble's text would go straight against the start of its first piece, or into one word with it, as `l` does before `'homme`. That's judged in the text's turn, so a deletion may have closed up the way. The text is allowed if, with any spaces that it gets, it ends in a blank, opening punctuation, an emoji or a character of a script that's written without spaces. Direction marks and word joiners are looked past, and `№` and `℃` are no emoji.
+- A wave is also refused if a caret's or a scribble's text would go straight against the end of its second piece, or of the signs that it has gained, and has a word before its first blank. That takes the text with any spaces that it gets, and a deletion may have closed up the way. Texts that end up against each other count as one. Direction marks and word joiners are looked past. `№` and `℃` are words here, and emoji and characters of a script that's written without spaces aren't.
 - Every mark that would be refused in its turn is named, and the others are tried as if it had been left out.
 - Applying outdates other strokes only if the text changes.
 - The strokes of dropped marks come back in the order drawn.

@@ -66,7 +66,7 @@ pub fn correct(original: Characters, marks: [HeldMark]) -> Correction fails Refu
   loop {
     decreases turns.size
 
-    // Text only lands on a wave after its turn, so the others have to be tried again without it.
+    // Text lands on a wave's start after its turn, so the others are tried again without the wave.
     attempt = make_turns(original, turns)
     count = turns.size
     turns.retain(turn => not turn.marks.any(id => attempt.waves_with_text.has(id)))
@@ -89,11 +89,35 @@ type Attempt { edited: Draft, refused: List<MarkId>, waves_with_text: List<MarkI
 // Editing what comes before it doesn't change that.
 type Swapped { marks: List<MarkId>, following: Int }
 
+// The characters that carets and scribbles have added, also counted from the end of the text.
+// Blanks are left out, since a deletion may yet tidy them away, or a prefix go in after them.
+type Written { places: Set<Int> = Set() }
+
+fn Written.add(edit self, characters: Characters, added: Span) {
+  require added.end <= characters.count()
+
+  for at in added.start..added.end {
+    if not characters.roles[at].is_blank { @places.add(characters.count() - at) }
+  }
+}
+
+// Returns true if added text starts at this position, and has a word before its first blank. That
+// text may come from several marks, and invisible characters are looked past.
+fn Written.has_word_from(self, characters: Characters, start: Size) -> Bool {
+  for at in start..characters.count() {
+    if characters.roles[at] is :invisible { continue }
+    if not @places.has(characters.count() - at) { return false }
+    if characters.roles[at].is_word and not characters.needs_no_spaces(at) { return true }
+  }
+
+  false
+}
+
 fn make_turns(original: Characters, turns: [Turn]) -> Attempt {
   claim identical(result.edited.original, original)
 
   var edited = Draft.new(original), refused = List<MarkId>(), waves_with_text = List<MarkId>()
-  var nearest: Swapped? = none, deleted_from: Size? = none
+  var nearest: Swapped? = none, deleted_from: Size? = none, written = Written {}
   for turn in reverse turns {
     change = change_in_turn(edited, turn) else {
       refused.extend(turn.marks)
@@ -101,6 +125,12 @@ fn make_turns(original: Characters, turns: [Turn]) -> Attempt {
     }
 
     if turn.as_prefix and has_lost_its_spaces(edited, turn, change, deleted_from) {
+      refused.extend(turn.marks)
+      continue
+    }
+
+    // An ending that was added to a wave's second word would be left on its first.
+    if turn.request is :swap(_, _) and written.has_word_from(edited.characters, change.span.end) {
       refused.extend(turn.marks)
       continue
     }
@@ -117,9 +147,11 @@ fn make_turns(original: Characters, turns: [Turn]) -> Attempt {
       nearest = Swapped { marks: turn.marks, following: count - change.span.start }
     } else if turn.text == "" and turn.request is :delete(marked) {
       deleted_from = marked.start
-    } else if turn.text != "" and nearest is some(wave) {
+    } else if turn.text != "" {
       added = Span { start: change.span.start, end: count - following }
-      if words.is_added_to(edited.characters, added, count - wave.following) {
+      written.add(edited.characters, added)
+      if nearest is some(wave)
+          and words.is_added_to(edited.characters, added, count - wave.following) {
         waves_with_text.extend(wave.marks)
       }
     }

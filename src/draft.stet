@@ -47,6 +47,7 @@ pub fn Draft.new(original: Characters) -> Draft {
 // The span may reach into what's been edited already, as when a deletion tidies it.
 pub fn Draft.replace(edit self, span: Span, replacement: Str) {
   require span.start <= @untouched and span.end <= @characters.count()
+  claim @characters.count() >= (old @characters).count() - span.size()
 
   count = @characters.count()
   following = count - span.end
@@ -65,6 +66,7 @@ pub fn Draft.replace(edit self, span: Span, replacement: Str) {
 // that a deletion left.
 pub fn Draft.insert(edit self, at: Size, text: Str) {
   require @untouched < at <= @characters.count()
+  claim @characters.count() >= (old @characters).count()
   claim @characters.text.bytes
     == (old @characters).bytes_of(0, at)
       + text.bytes
