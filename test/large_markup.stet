@@ -70,18 +70,19 @@ fn check_run(character: Str) {
 }
 
 // The other marks are tried again without a wave that has text against it, but not once for each.
-fn check_refused_waves(line: Str) {
+// The text's caret is this many columns from the usual one.
+fn check_refused_waves(name: Str, line: Str, shift: F64, text: Str) {
   var markup = Markup.new(laid_out(line.repeat(1000))), waves = List<MarkId>()
   for row in 0..1000 by 2 {
     waves.push(hold(edit markup, stroke(:wave, row), 1s * row))
-    before = stroke(:prefix, row).map(point => Point { ..point, x: point.x - 15.0 })
-    markup.set_prefix(hold(edit markup, before, 1s * (row + 1)), "un")
+    caret = stroke(:prefix, row).map(point => Point { ..point, x: point.x + 10.0 * shift })
+    markup.set_prefix(hold(edit markup, caret, 1s * (row + 1)), text)
   }
 
   started = Clock.monotonic()
   _ = markup.apply() catch refused {
     took = Clock.monotonic() - started
-    Console.print("waves with prefixes: refused in {took}")
+    Console.print("{name}: refused in {took}")
     if refused.marks != waves { panic("the wrong marks were named") }
     if took >= 1s { panic("refusing took too long") }
     return
@@ -94,7 +95,8 @@ fn main() {
   (head, tail) = ("there was ", " and so on".repeat(8) + ".  ")
   wanted = ["cat", "x cat", "b ig cat", "b x ig cat", "cat big"].map(words => head + words + tail)
   check("prose", head + "big cat" + tail, [:scribble, :rewrite, :slash, :caret, :wave], wanted)
-  check_refused_waves(head + "big cat" + tail)
+  check_refused_waves("waves with prefixes", head + "big cat" + tail, -1.5, "un")
+  check_refused_waves("waves with endings", head + "big cat" + "." + tail[..82], 6.0, "-ish")
   spaced = "it was very" + " ".repeat(83)
   check("prefixes", spaced + "happy ", [:prefix], [spaced + "unhappy "])
   for character in ["a", "猫", "🇸🇪", "👩‍👩‍👧", ")", ".", "-"] { check_run(character) }
