@@ -1,9 +1,5 @@
 # Notes
 
-## Open questions
-- Should a scribble that reaches a line by height also need three legs over that line's text? I only made it ambiguous where it's beside all that it would delete, and that has a whole line, as rule 15 asks. As before, one leg from the margin can take the word at the end of a longer line, and a tall scribble that's on a long line can take a short one that just one leg passes over.
-- Should a wave be refused if text is added beyond punctuation that was already against its second piece? That text isn't straight against the piece, and what was there stays in its place, so I left it: `ish` after the hyphen of a swapped `red green-` gives `green red-ish`.
-
 ## Rules that must always hold
 1. A stroke that's handwriting, is ambiguous or misses the text changes nothing, and I get it back as I drew it.
 2. An edit never splits a character, be it an accented letter, a flag or a joined emoji.

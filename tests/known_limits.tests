@@ -1,0 +1,31 @@
+// README.md gives each of these answers as a limit. If one of them changes, so must that page.
+
+import proofmarks { Layout, Point }
+import ./marking { Sheet }
+import ./pen { at, caret, grid, outcome, through, wave }
+
+test "one leg from the margin can take the last word of a longer line, but not a whole column" {
+  corners = List.filled_by(8, index => {
+    at(14.0 - 5.5 * F64(index) / 7.0, if index % 2 == 0 { 0.15 } else { 0.85 })
+  })
+
+  stroke = through(corners + [at(5.2, 0.15)])
+  expect outcome(grid("buy milk\nend"), stroke) == "deletion: buy[]\nend"
+  expect outcome(grid("buy\tmilk\nend"), stroke) == "ink: ambiguous"
+}
+
+test "a line that a scribble reaches by its height is deleted, though one leg passes over it" {
+  corners = List.filled_by(19, index => {
+    at(2.5 + 11.5 * F64(index) / 18.0, if index % 2 == 0 { 0.15 } else { 1.85 })
+  })
+
+  expect outcome(grid("take 2 tablets\nno\nend"), through([at(0.0, 1.85)] + corners))
+    == "deletion: []\nend"
+}
+
+test "text that's added beyond the punctuation after a wave stays in its place" {
+  var sheet = Sheet.new(grid("a red green-"))
+  _ = sheet.hold(wave(2.0, 5.5, 11.0))
+  sheet.hold_with(caret(12.0), "ish")
+  expect sheet.corrected() == "a green red-ish"
+}
