@@ -309,3 +309,36 @@ test "whatever marks come after a wave, no letter or sign that they add ends up 
 
   expect swaps >= 500 and refusals >= 100
 }
+
+// Each of the waves has a word beside the gap at column 11.5.
+fn with_two_waves() -> Sheet {
+  var sheet = with_wave("a |red| |green| cat black so")
+  _ = sheet.hold(wave(12.0, 15.5, 21.0))
+  sheet
+}
+
+// The marks are listed as the first wave, the caret and the second wave.
+test "text between two waves refuses just the one that it goes against" {
+  var ended = with_two_waves(), prefixed = with_two_waves(), worded = with_two_waves()
+  ended.hold_with(caret(11.5), "-ish")
+  prefixed.hold_with_prefix(caret(11.5), "un")
+  worded.hold_with(caret(11.5), "big", as_word: true)
+  expect ended.corrected() == "refused: [0]" and prefixed.corrected() == "refused: [2]"
+  expect worded.corrected() == "a green red big black cat so"
+}
+
+test "waves with text against their ends are named once each, in the text's order" {
+  (column, ending, wanted) = each((11.5, "-ish", "refused: [1]"), (21.5, "(s)", "refused: [1, 2]"))
+  var sheet = with_two_waves()
+  sheet.hold_with_prefix(caret(1.5), "un")
+  sheet.hold_with(caret(column), ending)
+  expect sheet.corrected() == wanted
+}
+
+test "a wave and a prefix that are both refused are named, and the wave between them isn't" {
+  var sheet = with_two_waves()
+  sheet.hold_with(caret(11.5), "-ish")
+  sheet.hold_with_prefix(caret(21.5), "un")
+  _ = sheet.hold(zigzag(22.0, 24.0))
+  expect sheet.corrected() == "refused: [0, 3]"
+}

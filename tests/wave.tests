@@ -1,5 +1,5 @@
 import math { tau }
-import proofmarks { Point }
+import proofmarks { Layout, Point }
 import random
 import ./pen {
   placed, at, by_hand, grid, highlights, outcome, right_to_left, swapped, through, wave,
@@ -191,6 +191,14 @@ test "a stroke with two arches is a wave just when it strays more than that" {
   corners = [(40.0, 0.0), (40.0 + run, 0.0), (110.0 - run, 20.0), (110.0, 20.0)]
   stroke = through(corners.map(((x, y)) => Point { x, y }))
   expect outcome(grid("the big cat sat"), each(stroke, stroke.reversed())) == wanted
+}
+
+test "a wave has to stray as far from straight at any zoom" {
+  zoom = each(1.0, 100.0, 0.01)
+  (run, wanted) = each((18.0, "ink: handwriting"), (18.5, "swap: the cat big[] sat"))
+  corners = [(40.0, 0.0), (40.0 + run, 0.0), (110.0 - run, 20.0), (110.0, 20.0)]
+  stroke = through(corners.map(((x, y)) => Point { x: x * zoom, y: y * zoom }))
+  expect outcome(Layout.monospace("the big cat sat", 10.0 * zoom, 20.0 * zoom), stroke) == wanted
 }
 
 // The gaps are spaces, tabs, or line breaks after which the text goes on in the next column.
