@@ -86,7 +86,7 @@ fn is_tied_before(characters: Characters, piece: Span) -> Bool {
   if not characters.is_in_number(piece.start + word) { return false }
   stop = roles[..piece.start].find_last_where(role => role is not :opening | :invisible)
     else return false
-  beyond = characters.widen(Span { start: stop, end: stop }, over: :invisible).start - 1
+  beyond = characters.last_seen_before(stop)
   ties(characters, roles[stop + 1..piece.start].has(:opening), stop, beyond)
 }
 
@@ -100,7 +100,7 @@ fn is_tied_after(characters: Characters, piece: Span) -> Bool {
   if not characters.is_in_number(piece.start + word) { return false }
   stop = piece.end
     + (roles[piece.end..].find_where(role => role is not :closing | :invisible) else return false)
-  beyond = characters.widen(Span { start: stop + 1, end: stop + 1 }, over: :invisible).end
+  beyond = characters.first_seen_from(stop + 1)
   ties(characters, roles[piece.end..stop].has(:closing), stop, beyond)
 }
 

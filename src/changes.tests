@@ -65,6 +65,8 @@ test "a lone hyphen closes up, and so does a part of a word's signs" {
   expect deleted("C|+|+") == "C+" and deleted("$|$|5") == "$5" and deleted("$|5,|k") == "$k"
 }
 
+expect deleted("to|-\u{301}|day") == "to day"
+
 test "of all punctuation, just a lone hyphen or full stop closes up between letters or digits" {
   (before, after) = each(("Ph", "D"), ("v", "2"), ("2", "x"), ("т", "е"))
   for number in 0..=0x10ffff {

@@ -124,11 +124,17 @@ pub fn Characters.slice(self, span: Span) -> Str {
   @text[@offsets[span.start]..@offsets[span.end]]
 }
 
+pub fn Characters.text_at(self, at: Size) -> Str {
+  require at < @count()
+
+  @slice(Span { start: at, end: at + 1 })
+}
+
 // Returns the code point that decides the role of the character at this position.
 pub fn Characters.lead_at(self, at: Size) -> Char {
   require at < @count()
 
-  lead_of(@slice(Span { start: at, end: at + 1 }))
+  lead_of(@text_at(at))
 }
 
 // The bytes from one character up to another.
@@ -187,8 +193,7 @@ pub fn Characters.needs_no_spaces(self, at: Size) -> Bool {
 pub fn Characters.run_together(self, end: Size, start: Size) -> Bool {
   require max(end, start) <= @count()
 
-  last = @widen(Span { start: end, end }, over: :invisible).start - 1
-  first = @widen(Span { start, end: start }, over: :invisible).end
+  (last, first) = (@last_seen_before(end), @first_seen_from(start))
   (@roles.get(last) == :letter and @roles.get(first) == :letter)
     or @would_link(last - 1, last, first)
     or @would_link(last, first, first + 1)
@@ -200,6 +205,29 @@ pub fn Characters.would_link(self, before: Int, link: Int, after: Int) -> Bool {
   min(min(before, link), after) >= 0
     and max(max(before, link), after) < @count()
     and is_inside_word([@lead_at(before), @lead_at(link), @lead_at(after)], 1)
+}
+
+// Looks back past invisible characters, and returns the position of the first that isn't one. That
+// may be a space, and is -1 if there's none.
+pub fn Characters.last_seen_before(self, end: Size) -> Int {
+  require end <= @count()
+  claim -1 <= result < end and @roles.get(result) != :invisible
+  claim every at in result + 1..end { @roles[at] is :invisible }
+
+  var at = end - 1
+  while at >= 0 and @roles[at] is :invisible { at -= 1 }
+  at
+}
+
+// Looks ahead in the same way, and returns the count of characters if there's none.
+pub fn Characters.first_seen_from(self, start: Size) -> Size {
+  require start <= @count()
+  claim start <= result <= @count() and @roles.get(result) != :invisible
+  claim every at in start..result { @roles[at] is :invisible }
+
+  var at = start
+  while at < @count() and @roles[at] is :invisible { at += 1 }
+  at
 }
 
 // Extends a span in both directions, for as long as the characters have the given role.
@@ -295,6 +323,12 @@ fn is_listed_sign(lead: Char) -> Bool {
 }
 
 fn is_hyphen(lead: Char) -> Bool { lead is '-' | '\u{2010}' | '\u{2011}' }
+
+// A hyphen with an accent on it, or with any other text, isn't just a hyphen.
+pub fn is_just_a_hyphen(text: Str) -> Bool {
+  var rest = text
+  rest.next_char() is some(code) and is_hyphen(code) and rest.is_empty()
+}
 
 // Tells the hyphen in "-5" from those in "3-5" and "-v".
 fn is_minus(leads: [Char], roles: [Role], at: Size) -> Bool {

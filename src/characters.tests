@@ -29,10 +29,16 @@ test "a quotation mark opens or closes by its place" {
 
 test "the characters add up to the text" (text: Text) {
   characters = Characters.new(text)
-  pieces =
-    List.filled_by(characters.count(), at => characters.slice(Span { start: at, end: at + 1 }))
+  pieces = List.filled_by(characters.count(), at => characters.text_at(at))
   expect pieces == unicode.graphemes(text).list()
   expect pieces.join("") == text
+}
+
+test "looking past invisible characters stops at anything else, or beyond an end of the text" {
+  characters = Characters.new("\u{200e}a\u{200e}\u{2060} \u{200e}")
+  places = List.filled_by(7, at => at)
+  expect places.map(at => characters.last_seen_before(at)) == [-1, -1, 1, 1, 1, 4, 4]
+  expect places.map(at => characters.first_seen_from(at)) == [1, 1, 4, 4, 4, 6, 6]
 }
 
 // Where these end depends on their neighbors, and for flags and conjuncts, on more than one.

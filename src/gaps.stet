@@ -63,8 +63,8 @@ pub fn is_on_letter_by_space(characters: Characters, line: Line, x: F64) -> Bool
     width = cell.rect.width()
     is_struck = (x - cell.rect.center().x).abs() <= width / 4.0 and width / line.height() >= 0.4
     if not (is_struck and roles[cell.at] is :letter) { return false }
-    unseen = characters.widen(Span { start: cell.at, end: cell.at + 1 }, over: :invisible)
-    roles.get(unseen.start - 1) == :space or roles.get(unseen.end) == :space
+    roles.get(characters.last_seen_before(cell.at)) == :space
+      or roles.get(characters.first_seen_from(cell.at + 1)) == :space
   })
 }
 

@@ -107,10 +107,7 @@ fn has_sign(characters: Characters, span: Span, is_wanted: pure fn(Str) -> Bool)
   require span.end <= characters.count()
 
   for at in span.start..span.end {
-    if characters.roles[at] is :sign
-        and is_wanted(characters.slice(Span { start: at, end: at + 1 })) {
-      return true
-    }
+    if characters.roles[at] is :sign and is_wanted(characters.text_at(at)) { return true }
   }
 
   false

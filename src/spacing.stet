@@ -1,7 +1,7 @@
 // Decides which spaces go along with deleted text, so that what's left reads as if it were typed,
 // which go along with a new word, and which a prefix passes over.
 
-import ./characters { Characters, Role, Span, is_quote }
+import ./characters { Characters, Role, Span, is_just_a_hyphen, is_quote }
 
 // Returns the marked characters, together with the spaces that they would leave stranded.
 pub fn with_stranded_spaces(characters: Characters, marked: Span) -> Span {
@@ -41,12 +41,12 @@ pub fn with_stranded_spaces(characters: Characters, marked: Span) -> Span {
 pub fn around_word(characters: Characters, at: Size) -> (Str, Str) {
   require at <= characters.count()
 
-  unseen = characters.widen(Span { start: at, end: at }, over: :invisible)
-  previous = role_at(characters, unseen.start - 1)
+  previous = role_at(characters, characters.last_seen_before(at))
+  next = characters.first_seen_from(at)
   is_open = previous.is_blank or previous is :opening
-  is_closed = role_at(characters, unseen.end).is_blank
-    or closes(characters, unseen.end)
-    or (previous is :opening and ends_empty_quotation(characters, unseen.end))
+  is_closed = role_at(characters, next).is_blank
+    or closes(characters, next)
+    or (previous is :opening and ends_empty_quotation(characters, next))
   (if is_open { "" } else { " " }, if is_closed { "" } else { " " })
 }
 
@@ -100,8 +100,7 @@ fn ends_empty_quotation(characters: Characters, at: Size) -> Bool {
 // The dot in ".txt" or ".50" closes nothing.
 fn closes(characters: Characters, at: Size) -> Bool {
   role_at(characters, at) is :closing
-    and not (role_at(characters, at + 1) is :letter
-      and characters.slice(Span { start: at, end: at + 1 }) == ".")
+    and not (role_at(characters, at + 1) is :letter and characters.text_at(at) == ".")
 }
 
 // Returns true if removing a span would run two words together. Removing letters from inside a
@@ -110,7 +109,7 @@ pub fn needs_a_space(characters: Characters, removed: Span) -> Bool {
   require removed.end <= characters.count()
 
   text = characters.slice(removed)
-  if text is "-" | "\u{2010}" | "\u{2011}" or is_within_a_word(characters, removed) { return false }
+  if is_just_a_hyphen(text) or is_within_a_word(characters, removed) { return false }
   if is_doubled(characters, removed) { return false }
   if characters.run_together(removed.start, removed.end) { return text != "." }
 
@@ -125,7 +124,7 @@ fn is_doubled(characters: Characters, span: Span) -> Bool {
 
   [span.start - 1, span.end].any(at => {
     if role_at(characters, at) is not :opening | :closing { return false }
-    pair = (characters.slice(span), characters.slice(Span { start: at, end: at + 1 }))
+    pair = (characters.slice(span), characters.text_at(at))
     pair is (",", ",") | ("'" | "’", "'" | "’")
   })
 }

@@ -166,10 +166,9 @@ pub fn is_added_to(characters: Characters, added: Span, start: Int) -> Bool {
   require added.end <= characters.count()
 
   roles = characters.roles
-  unseen = characters.widen(Span { start: added.end, end: added.end }, over: :invisible)
+  last = characters.last_seen_before(added.end)
   word_start = if roles.get(start) == :letter { characters.word_at(start).start } else { start }
-  if unseen.start <= added.start or unseen.end < word_start { return false }
-  last = unseen.start - 1
+  if last < added.start or characters.first_seen_from(added.end) < word_start { return false }
   not (roles[last].is_blank or roles[last] is :opening or characters.needs_no_spaces(last))
 }
 
@@ -232,8 +231,8 @@ fn may_be_possessive(characters: Characters, words: Span) -> Bool {
   require words.size() > 0
 
   words.end < characters.count()
-    and characters.slice(Span { start: words.end - 1, end: words.end }) is "s" | "S"
-    and characters.slice(Span { start: words.end, end: words.end + 1 }) is "'" | "’"
+    and characters.text_at(words.end - 1) is "s" | "S"
+    and characters.text_at(words.end) is "'" | "’"
 }
 
 spec fn are_in_order(words: [Touched]) -> Bool {
