@@ -204,9 +204,24 @@ pub fn change_for(characters: Characters, request: Request) -> Change? {
   Change { kind, span, range, replacement: pieces[0] + pieces[1] + pieces[2] }
 }
 
+// The way that a caret's text goes in. A scribble's replaces just its characters, in any manner.
+pub type Manner = exactly | as_word | as_prefix
+
+// Puts in the text that the caller gave a caret or a scribble, whose extent is `own`. Returns none
+// if it would fuse with a neighboring character.
+pub fn adding_text(characters: Characters, own: Span, text: Str, manner: Manner) -> Change? {
+  require own.end <= characters.count()
+
+  if manner is :as_prefix and own.size() == 0 {
+    prefixing(characters, own.start, text)
+  } else {
+    writing(characters, own, text, as_word: manner is :as_word)
+  }
+}
+
 // Puts the caller's text in place of a span, with no tidying. Returns none if it would fuse with a
 // neighboring character.
-pub fn writing(characters: Characters, span: Span, text: Str, as_word: Bool) -> Change? {
+fn writing(characters: Characters, span: Span, text: Str, as_word: Bool) -> Change? {
   require span.end <= characters.count()
 
   // It replaces just the span, and adds nothing to the text but a word's spaces.
@@ -255,7 +270,7 @@ pub spec fn adds_prefix(
 
 // Puts the caller's text against what follows the spaces at a caret. Returns none if it would fuse
 // with a neighboring character.
-pub fn prefixing(characters: Characters, caret: Size, text: Str) -> Change? {
+fn prefixing(characters: Characters, caret: Size, text: Str) -> Change? {
   require caret <= characters.count()
   claim if result is some(change) {
     adds_prefix(characters, caret, text, change.range, change.replacement)

@@ -1,6 +1,6 @@
 // Makes a markup's marks one at a time, from the end of the text back to the start.
 
-import ./changes { Change, Request }
+import ./changes { Change, Manner, Request }
 import ./characters { Characters, Span }
 import ./draft { Draft, Replacement }
 import ./held { HeldMark, MarkId }
@@ -50,13 +50,7 @@ Refused is Shown {
 }
 
 // One mark, or several scribbles that count as one deletion.
-type Turn {
-  request: Request,
-  marks: List<MarkId>,
-  text: Text = "",
-  as_word: Bool = false,
-  as_prefix: Bool = false,
-}
+type Turn { request: Request, marks: List<MarkId>, text: Text = "", manner: Manner = :exactly }
 
 // `marks` are in the text's order.
 pub fn correct(original: Characters, marks: [HeldMark]) -> Correction fails Refused {
@@ -124,7 +118,7 @@ fn make_turns(original: Characters, turns: [Turn]) -> Attempt {
       continue
     }
 
-    if turn.as_prefix and has_lost_its_spaces(edited, turn, change, deleted_from) {
+    if turn.manner is :as_prefix and has_lost_its_spaces(edited, turn, change, deleted_from) {
       refused.extend(turn.marks)
       continue
     }
@@ -182,8 +176,7 @@ fn turns_of(marks: [HeldMark]) -> List<Turn> {
         request: mark.request,
         marks: [mark.id],
         text: mark.text,
-        as_word: mark.as_word,
-        as_prefix: mark.as_prefix,
+        manner: mark.manner(),
       })
     }
   }
@@ -212,7 +205,8 @@ fn add_deletion(edit deletions: List<Turn>, span: Span, id: MarkId) {
 fn change_in_turn(edited: Draft, turn: Turn) -> Change? {
   claim if result is some(change) {
     change.span.end <= edited.characters.count()
-      and (change.span.start <= edited.untouched or (turn.as_prefix and change.span.size() == 0))
+      and (change.span.start <= edited.untouched
+        or (turn.manner is :as_prefix and change.span.size() == 0))
   }
 
   // It changes no character but its own, the spaces that a deletion tidies and a swapped word's
@@ -228,7 +222,9 @@ fn change_in_turn(edited: Draft, turn: Turn) -> Change? {
 
   // A prefix adds its own text and nothing else. It never lands beyond a word, punctuation, a tab
   // or a line break that's after its caret.
-  claim if turn.as_prefix and turn.request is :point_at(caret) and result is some(change) {
+  claim if turn.manner is :as_prefix
+      and turn.request is :point_at(caret)
+      and result is some(change) {
     change.replacement == turn.text
       and change.span.size() == 0
       and every at in min(caret, edited.untouched)..change.span.start {
@@ -236,7 +232,9 @@ fn change_in_turn(edited: Draft, turn: Turn) -> Change? {
       }
   }
 
-  claim if turn.as_prefix and turn.request is :point_at(caret) and result is some(change) {
+  claim if turn.manner is :as_prefix
+      and turn.request is :point_at(caret)
+      and result is some(change) {
     spacing.is_prefix_place(
       edited.characters.roles,
       min(caret, edited.untouched),
@@ -249,13 +247,12 @@ fn change_in_turn(edited: Draft, turn: Turn) -> Change? {
   if turn.request is :point_at(_) {
     // A deletion may have tidied away the spaces before a caret at the start of a line.
     at = min(own.start, edited.untouched)
-    if turn.as_prefix { return changes.prefixing(characters, at, turn.text) }
-    return changes.writing(characters, Span { start: at, end: at }, turn.text, turn.as_word)
+    return changes.adding_text(characters, Span { start: at, end: at }, turn.text, turn.manner)
   }
 
   if own.end > edited.untouched { return none }
   if turn.text != "" {
-    return changes.writing(characters, own, turn.text, turn.as_word)
+    return changes.adding_text(characters, own, turn.text, turn.manner)
   }
 
   // A word that's grown beyond a direction mark is longer too.

@@ -1,16 +1,13 @@
 // A mark that a markup holds, and the part of the text that it has for itself.
 
 import idmap { Id }
-import ./changes { Kind, Range, Request }
+import ./changes { Kind, Manner, Range, Request }
 import ./geometry { Point, Rect }
 import ./layout { Layout }
 import ./marks { Mark }
 
 // It means something only to the markup that gave it.
 pub type MarkId = Id<()>
-
-// The way that a caret's text goes in.
-pub type Manner = exactly | as_word | as_prefix
 
 // Why a mark can't have some text.
 pub type TextError = not_held | takes_no_text | overlaps_scribble | breaks_character
@@ -91,6 +88,11 @@ internal fn HeldMark.new(id: MarkId, take points: List<Point>, mark: Mark) -> He
   }
 }
 
+// The two flags are only for callers to read, and the package goes by this.
+internal fn HeldMark.manner(self) -> Manner {
+  if @as_prefix { :as_prefix } else if @as_word { :as_word } else { :exactly }
+}
+
 pub fn in_text_order(held: [HeldMark]) -> List<HeldMark> {
   held.sorted_by(mark => mark.request.text_order())
 }
@@ -127,17 +129,14 @@ internal fn HeldMark.set_text(edit self, text: Str, manner: Manner) fails TextEr
 
   if @request is not :delete(_) | :point_at(_) { fail :takes_no_text }
   characters = @layout.characters()
-  as_word = manner is :as_word
-  as_prefix = manner is :as_prefix and @request is :point_at(_) and text != ""
   found = if text == "" {
     changes.change_for(characters, @request)
-  } else if as_prefix {
-    changes.prefixing(characters, @request.extent().start, text)
   } else {
-    changes.writing(characters, @request.extent(), text, as_word)
+    changes.adding_text(characters, @request.extent(), text, manner)
   }
 
   change = found else fail :breaks_character
+  as_prefix = manner is :as_prefix and @request is :point_at(_) and text != ""
   has_moved = as_prefix and change.span != @request.extent()
   @highlights = if has_moved and @layout.leading_edge(change.span.start) is some(edge) {
     [edge]
@@ -148,6 +147,6 @@ internal fn HeldMark.set_text(edit self, text: Str, manner: Manner) fails TextEr
   @range = change.range
   @replacement = change.replacement
   @text = text
-  @as_word = as_word
+  @as_word = manner is :as_word
   @as_prefix = as_prefix
 }

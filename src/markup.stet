@@ -2,9 +2,10 @@
 // it changes.
 
 import idmap { IdMap }
+import ./changes { Manner }
 import ./corrections { Correction, Refused }
 import ./geometry { Point }
-import ./held { HeldMark, Manner, MarkId, TextError }
+import ./held { HeldMark, MarkId, TextError }
 import ./layout { Layout }
 import ./marks { Edit, Mark }
 import ./proofreader { Proofreader }
