@@ -1,10 +1,11 @@
 // Makes a markup's marks one at a time, from the end of the text back to the start.
 
-import ./changes { Change, Manner, Request }
+import ./changes { Change }
 import ./characters { Characters, Span }
 import ./draft { Draft, Replacement }
 import ./held { HeldMark, MarkId }
 import ./spacing
+import ./turns { Progress, Turn, turns_of }
 import ./words
 
 // `changes` count in the old text, and are in order and apart. `text` is the whole new text, and
@@ -49,9 +50,6 @@ Refused is Shown {
   }
 }
 
-// One mark, or several scribbles that count as one deletion.
-type Turn { request: Request, marks: List<MarkId>, text: Text = "", manner: Manner = :exactly }
-
 // `marks` are in the text's order.
 pub fn correct(original: Characters, marks: [HeldMark]) -> Correction fails Refused {
   claim if succeeds { result.follows_from(original) }
@@ -63,8 +61,8 @@ pub fn correct(original: Characters, marks: [HeldMark]) -> Correction fails Refu
     // Text lands on a wave's start after its turn, so the others are tried again without the wave.
     attempt = make_turns(original, turns)
     count = turns.size
-    turns.retain(turn => not turn.marks.any(id => attempt.waves_with_text.has(id)))
-    refused += attempt.waves_with_text
+    turns.retain(turn => not turn.marks.any(id => attempt.waves_with_text_before.has(id)))
+    refused += attempt.waves_with_text_before
     if turns.size < count { continue }
 
     refused += attempt.refused
@@ -76,128 +74,70 @@ pub fn correct(original: Characters, marks: [HeldMark]) -> Correction fails Refu
   }
 }
 
-// `refused` were left out. `waves_with_text` were made, and then had text added to their start.
-type Attempt { edited: Draft, refused: List<MarkId>, waves_with_text: List<MarkId> }
+// `refused` were left out in their own turns. `waves_with_text_before` were made, and only refused
+// once an earlier mark had put text against their start.
+type Attempt { edited: Draft, refused: List<MarkId>, waves_with_text_before: List<MarkId> }
 
-// A wave that's been made, and how many characters there are from its start to the end of the text.
-// Editing what comes before it doesn't change that.
-type Swapped { marks: List<MarkId>, following: Int }
+fn make_turns(original: Characters, turns: [Turn]) -> Attempt {
+  claim identical(result.edited.original, original)
 
-// The characters that carets and scribbles have added, also counted from the end of the text.
-// Blanks are left out, since a deletion may yet tidy them away, or a prefix go in after them.
-type Written { places: Set<Int> = Set() }
+  var progress = Progress.new(original)
+  var refused = List<MarkId>(), waves_with_text_before = List<MarkId>()
+  for turn in reverse turns {
+    change = change_in_turn(progress.edited, turn) else {
+      refused.extend(turn.marks)
+      continue
+    }
 
-fn Written.add(edit self, characters: Characters, added: Span) {
-  require added.end <= characters.count()
+    if turn.manner is :as_prefix and has_lost_its_spaces(progress, turn, change) {
+      refused.extend(turn.marks)
+      continue
+    }
 
-  for at in added.start..added.end {
-    if not characters.roles[at].is_blank { @places.add(characters.count() - at) }
+    // An ending that was added to a wave's second word would be left on its first.
+    if turn.request is :swap(_, _) and has_added_word_from(progress, change.span.end) {
+      refused.extend(turn.marks)
+      continue
+    }
+
+    landed = progress.make(turn, change)
+    if turn.text != ""
+        and progress.nearest_wave is some(wave)
+        and words.is_added_to(
+          progress.edited.characters,
+          landed,
+          progress.edited.position_of(wave.start),
+        ) {
+      waves_with_text_before.extend(wave.marks)
+    }
   }
+
+  Attempt { edited: progress.edited, refused, waves_with_text_before }
 }
 
 // Returns true if added text starts at this position, and has a word before its first blank. That
 // text may come from several marks, and invisible characters are looked past.
-fn Written.has_word_from(self, characters: Characters, start: Size) -> Bool {
+fn has_added_word_from(progress: Progress, start: Size) -> Bool {
+  characters = progress.edited.characters
   for at in start..characters.count() {
     if characters.roles[at] is :invisible { continue }
-    if not @places.has(characters.count() - at) { return false }
+    if not progress.is_added(at) { return false }
     if characters.roles[at].is_word and not characters.needs_no_spaces(at) { return true }
   }
 
   false
 }
 
-fn make_turns(original: Characters, turns: [Turn]) -> Attempt {
-  claim identical(result.edited.original, original)
+// Returns true if deleting a prefix's word would leave it against the word before.
+fn has_lost_its_spaces(progress: Progress, prefix: Turn, change: Change) -> Bool {
+  require change.span.end <= progress.edited.characters.count()
 
-  var edited = Draft.new(original), refused = List<MarkId>(), waves_with_text = List<MarkId>()
-  var nearest: Swapped? = none, deleted_from: Size? = none, written = Written {}
-  for turn in reverse turns {
-    change = change_in_turn(edited, turn) else {
-      refused.extend(turn.marks)
-      continue
-    }
-
-    if turn.manner is :as_prefix and has_lost_its_spaces(edited, turn, change, deleted_from) {
-      refused.extend(turn.marks)
-      continue
-    }
-
-    // An ending that was added to a wave's second word would be left on its first.
-    if turn.request is :swap(_, _) and written.has_word_from(edited.characters, change.span.end) {
-      refused.extend(turn.marks)
-      continue
-    }
-
-    following = edited.characters.count() - change.span.end
-    if change.span.start > edited.untouched {
-      edited.insert(change.span.start, change.replacement)
-    } else {
-      edited.replace(change.span, change.replacement)
-    }
-
-    count = edited.characters.count()
-    if turn.request is :swap(_, _) {
-      nearest = Swapped { marks: turn.marks, following: count - change.span.start }
-    } else if turn.text == "" and turn.request is :delete(marked) {
-      deleted_from = marked.start
-    } else if turn.text != "" {
-      added = Span { start: change.span.start, end: count - following }
-      written.add(edited.characters, added)
-      if nearest is some(wave)
-          and words.is_added_to(edited.characters, added, count - wave.following) {
-        waves_with_text.extend(wave.marks)
-      }
-    }
-  }
-
-  Attempt { edited, refused, waves_with_text }
-}
-
-// Returns true if deleting a prefix's word would leave it against the word before. `deleted_from`
-// is where the nearest deletion after it starts.
-fn has_lost_its_spaces(edited: Draft, prefix: Turn, change: Change, deleted_from: Size?) -> Bool {
-  require change.span.end <= edited.characters.count()
-
+  edited = progress.edited
   caret = min(prefix.request.extent().start, edited.untouched)
-  deleted_from is some(word)
+  progress.deleted_from is some(word)
     and spacing.prefix_place(edited.original, caret) == word
     and spacing.is_parted(edited.original, word)
     and not spacing.is_parted(edited.characters, change.span.start)
-}
-
-fn turns_of(marks: [HeldMark]) -> List<Turn> {
-  var deletions = List<Turn>(), others = List<Turn>()
-  for mark in marks {
-    match mark.request {
-      :delete(span) if mark.text == "" => add_deletion(edit deletions, span, mark.id)
-      :point_at(_) if mark.text == "" => {}
-      else => others.push(Turn {
-        request: mark.request,
-        marks: [mark.id],
-        text: mark.text,
-        manner: mark.manner(),
-      })
-    }
-  }
-
-  // A caret between two scribbles that touch is inside their one deletion, so it goes to the end.
-  for edit turn in others {
-    :point_at(at) = turn.request else continue
-    around = deletions.first_where(deletion => deletion.request.extent().has(at - 1)) else continue
-    turn.request = :point_at(around.request.extent().end)
-  }
-
-  (deletions + others).sorted_by(turn => turn.request.text_order())
-}
-
-fn add_deletion(edit deletions: List<Turn>, span: Span, id: MarkId) {
-  if edit deletions.last() is some(last) and last.request.extent().reaches(span) {
-    last.request = :delete(last.request.extent().union(span))
-    last.marks.push(id)
-  } else {
-    deletions.push(Turn { request: :delete(span), marks: [id] })
-  }
 }
 
 // Returns none if the mark is refused. The marks after it may have changed what's beside it, so

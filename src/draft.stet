@@ -6,6 +6,10 @@ import ./characters { Characters, Span }
 // The bytes of the old text in `range` become `replacement`.
 pub data Replacement { range: Range, replacement: Text }
 
+// A place in a draft, by how many characters follow it. Unlike a position, it stays the same when
+// what comes before it is edited.
+pub data Place { following: Size }
+
 // A run of the original's characters, and how many characters follow it in the draft. Editing what
 // comes before it changes neither.
 type Kept { span: Span, following: Size }
@@ -43,6 +47,14 @@ pub spec fn are_apart(original: Characters, found: [Replacement]) -> Bool {
 pub fn Draft.new(original: Characters) -> Draft {
   Draft { original, characters: original, untouched: original.count() }
 }
+
+pub fn Draft.place_at(self, at: Size) -> Place {
+  require at <= @characters.count()
+
+  Place { following: @characters.count() - at }
+}
+
+pub fn Draft.position_of(self, place: Place) -> Int { @characters.count() - place.following }
 
 // The span may reach into what's been edited already, as when a deletion tidies it.
 pub fn Draft.replace(edit self, span: Span, replacement: Str) {

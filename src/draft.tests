@@ -18,6 +18,13 @@ test "text that's added beyond an edit is a change of its own, unless it touches
   expect with_plus(5) == [change(1, 2, "XY"), change(4, 4, "+")]
 }
 
+test "a place stays with its character when the text before it is edited" {
+  var edited = Draft.new(Characters.new("abcd"))
+  place = edited.place_at(2)
+  edited.replace(Span { start: 0, end: 2 }, each("", "XYZ"))
+  expect edited.characters.text_at(edited.position_of(place)) == "c"
+}
+
 const alphabet = "abcdefghijklmnopqrstuvwxyz"
 
 // Each letter that's left of the alphabet says where it came from, and new text is in capitals.
