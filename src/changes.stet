@@ -70,26 +70,6 @@ pub spec fn is_allowed(characters: Characters, request: Request) -> Bool {
   }
 }
 
-// Returns the request as it stands once the text after it has changed, or none if it no longer
-// meets its conditions.
-pub fn renewed(characters: Characters, request: Request) -> Request? {
-  require request.extent().end <= characters.count()
-  claim if result is some(fresh) { is_allowed(characters, fresh) }
-
-  roles = characters.roles
-  is_possible = match request {
-    :swap(first, second) => return :swap(first, try words.still_to_swap(characters, first, second))
-    :delete(span) | :select(span) => span.size() > 0
-    :split(at) => 0 < at < roles.size and not roles[at - 1..=at].has(:space)
-    :join(spaces) => 0 < spaces.start < spaces.end < roles.size
-      and not (roles[spaces.start - 1].is_blank or roles[spaces.end].is_blank)
-      and roles[spaces.start..spaces.end].all(role => role is :space)
-    :point_at(_) => true
-  }
-
-  if is_possible { request } else { none }
-}
-
 // A change does what a request asks for.
 pub spec fn carries_out(
   characters: Characters,

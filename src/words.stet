@@ -148,43 +148,6 @@ pub fn pair_to_swap(characters: Characters, one: [Size], other: [Size]) -> (Span
   (first, second)
 }
 
-// Reads a swap again, once the text after its second piece has changed. Returns that piece, with
-// any signs that it has gained, or none if the same words can no longer change places.
-pub fn still_to_swap(characters: Characters, first: Span, second: Span) -> Span? {
-  require max(first.end, second.end) <= characters.count()
-
-  (one, other) =
-    try pair_to_swap(characters, visible(characters, first), visible(characters, second))
-  if one != first or other.start != second.start { return none }
-  gained = try characters.roles.slice(second.end, other.end)
-  if gained.all(role => role is :sign | :invisible) { other } else { none }
-}
-
-// Returns true if some new text could be meant as a part of the word or the sign that's at `start`.
-// Invisible characters neither end that text nor part it from the word.
-pub fn is_added_to(characters: Characters, added: Span, start: Int) -> Bool {
-  require added.end <= characters.count()
-
-  roles = characters.roles
-  last = characters.last_seen_before(added.end)
-  word_start = if roles.get(start) == :letter { characters.word_at(start).start } else { start }
-  if last < added.start or characters.first_seen_from(added.end) < word_start { return false }
-  not (roles[last].is_blank or roles[last] is :opening or characters.needs_no_spaces(last))
-}
-
-// What a mark would cover if it were drawn exactly over a span.
-fn visible(characters: Characters, span: Span) -> List<Size> {
-  require span.end <= characters.count()
-  claim is_coverage(characters, result)
-
-  var covered = List<Size>()
-  for at in span.start..span.end {
-    if not characters.roles[at].is_blank { covered.push(at) }
-  }
-
-  covered
-}
-
 // Returns true if swapping two pieces would make one word out of two, where either of them lands.
 fn would_fuse(characters: Characters, first: Span, second: Span) -> Bool {
   require first.end <= second.start and second.end <= characters.count()
