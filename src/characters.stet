@@ -13,8 +13,9 @@ pub fn Span.has(self, at: Int) -> Bool { @start <= at < @end }
 // They share a character, or one is empty and has the other's characters on both sides of it.
 pub fn Span.overlaps(self, other: Span) -> Bool { @start < other.end and other.start < @end }
 
-// They overlap, or one starts where the other ends.
-pub fn Span.reaches(self, other: Span) -> Bool { @start <= other.end and other.start <= @end }
+pub fn Span.overlaps_or_touches(self, other: Span) -> Bool {
+  @start <= other.end and other.start <= @end
+}
 
 pub fn Span.union(self, other: Span) -> Span {
   Span { start: min(@start, other.start), end: max(@end, other.end) }

@@ -105,8 +105,8 @@ internal fn HeldMark.clashes_with(self, request: Request) -> Bool {
   (own, other) = (@request.extent(), request.extent())
   match (@request, request) {
     (:delete(_), :delete(_)) if @text == "" => false
-    (:split(_) | :join(_), :delete(_) | :swap(_, _)) => own.reaches(other)
-    (:delete(_) | :swap(_, _), :split(_) | :join(_)) => own.reaches(other)
+    (:split(_) | :join(_), :delete(_) | :swap(_, _)) => own.overlaps_or_touches(other)
+    (:delete(_) | :swap(_, _), :split(_) | :join(_)) => own.overlaps_or_touches(other)
     else => own.overlaps(other) or own == other
   }
 }

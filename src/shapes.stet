@@ -33,7 +33,7 @@ fn normalized(points: [Point], center: Point, line_height: F64) -> List<Point> {
   path
 }
 
-const fewest_flat_legs = 4
+internal const fewest_flat_legs = 4
 
 // A scribble goes up and down, or from side to side, more often than a letter does: Σ has four legs
 // and m has six. No letter is as flat as a word, though, so four flat ones are enough.
@@ -41,69 +41,6 @@ fn is_scribble(path: [Point], size: Extent) -> Bool {
   fewest_sideways = if size.width >= 2.0 * size.height { fewest_flat_legs } else { 6 }
   is_zigzag(path, point => point.y, point => point.x, 7)
     or is_zigzag(path, point => point.x, point => point.y, fewest_sideways)
-}
-
-// A scribble's legs. Each list has one side of every leg's bounds, in rising order.
-pub type Legs {
-  pub readonly is_sideways: Bool,
-  lefts: List<F64>,
-  rights: List<F64>,
-  tops: List<F64>,
-  bottoms: List<F64>,
-}
-
-// A scribble that slants turns both ways, and goes by the way in which it doubles back further. One
-// stray turn doesn't make it go up and down, however far it strays.
-pub fn Legs.new(points: [Point], line_height: F64) -> Legs {
-  across = turns_along(points, point => point.x / line_height)
-  down = turns_along(points, point => point.y / line_height)
-  (xs, ys) = (across.map(turn => points[turn].x), down.map(turn => points[turn].y))
-  is_sideways = across.size > fewest_flat_legs
-    and (down.size <= fewest_flat_legs or doubling_back(xs) > doubling_back(ys))
-
-  turns = if is_sideways { across } else { down }
-  legs = List.filled_by(max(turns.size - 1, 0), index => {
-    var bounds = points[turns[index]].as_rect()
-    for point in points[turns[index]..=turns[index + 1]] { bounds = bounds.union(point.as_rect()) }
-    bounds
-  })
-
-  Legs {
-    is_sideways,
-    lefts: legs.map(leg => leg.left).sorted(),
-    rights: legs.map(leg => leg.right).sorted(),
-    tops: legs.map(leg => leg.top).sorted(),
-    bottoms: legs.map(leg => leg.bottom).sorted(),
-  }
-}
-
-pub fn Legs.count(self) -> Size { @tops.size }
-
-pub fn Legs.count_passing(self, x: F64) -> Int {
-  @lefts.partition_point(left => left <= x) - @rights.partition_point(right => right < x)
-}
-
-// Counts the legs that get at least this far to the left.
-pub fn Legs.count_reaching_left(self, x: F64) -> Int { @lefts.partition_point(left => left <= x) }
-
-pub fn Legs.count_reaching_right(self, x: F64) -> Int {
-  @rights.size - @rights.partition_point(right => right < x)
-}
-
-// Counts the legs that come within some distance of a height.
-pub fn Legs.count_near(self, y: F64, distance: F64) -> Int {
-  @tops.partition_point(top => top <= y + distance)
-    - @bottoms.partition_point(bottom => bottom < y - distance)
-}
-
-fn doubling_back(places: [F64]) -> F64 {
-  var forth = 0.0, back = 0.0
-  for index in 1..places.size {
-    step = places[index] - places[index - 1]
-    if step > 0.0 { forth += step } else { back -= step }
-  }
-
-  min(forth, back)
 }
 
 // Joined-up writing goes up and down too. But a scribble repeats one motion, in legs that are tall,
@@ -231,8 +168,8 @@ fn chord(path: [Point]) -> F64 {
 }
 
 // Returns the positions at which a path starts, turns back along one axis, and ends. A turn counts
-// once the pen has come back far enough that it can't be a tremor.
-fn turns_along(path: [Point], axis: fn(Point) -> F64) -> List<Size> {
+// once the pen has come back far enough that it can't be a tremor, so `axis` gives line heights.
+internal fn turns_along(path: [Point], axis: fn(Point) -> F64) -> List<Size> {
   claim result.is_sorted() and result.all(turn => turn < path.size)
 
   var turns = List<Size>(), lowest = 0, highest = 0, is_rising: Bool? = none

@@ -5,8 +5,8 @@ import ./characters { Span }
 import ./gaps
 import ./geometry { Point, Rect }
 import ./layout { Layout, Line }
+import ./legs { Legs }
 import ./lobes
-import ./shapes { Legs }
 import ./words
 
 // Why a stroke is ink and not a mark.
@@ -58,81 +58,8 @@ pub fn under_scribble(layout: Layout, points: [Point], bounds: Rect, line_height
 
   (span, highlights) = marked_text(layout, covered, bounds)
   legs = Legs.new(points, line_height)
-  if legs.is_sideways and not has_three_legs_on_each_word(layout, span, legs) { fail :ambiguous }
-  if not reaches_its_lines(layout, span, covered, legs) { fail :ambiguous }
-  if has_a_whole_line(layout, span) and is_beside(legs, highlights) { fail :ambiguous }
+  if not legs.are_enough_for(layout, covered, span, highlights) { fail :ambiguous }
   Target { request: :delete(span), highlights }
-}
-
-// A scribble has to reach each line that it would delete on, except that one on a single line
-// takes the wrapped end of its word along.
-fn reaches_its_lines(layout: Layout, span: Span, covered: [Size], legs: Legs) -> Bool {
-  is_on_several = is_on_several_lines(layout, covered, legs)
-  layout.lines().all(line => {
-    must_reach = line.span.overlaps(span) and (is_on_several or covers_some_of(covered, line))
-    not must_reach or reaches(legs, line)
-  })
-}
-
-// A scribble is on each line that it covers a character of, and on each that it reaches, even
-// beyond that line's end. Lines that are level, as on each side of a tab, count as one.
-fn is_on_several_lines(layout: Layout, covered: [Size], legs: Legs) -> Bool {
-  var first: Rect? = none
-  for line in layout.lines() {
-    if not (covers_some_of(covered, line) or reaches(legs, line)) { continue }
-    if first is some(other) and not other.is_level_with(line.bounds) { return true }
-    first = first else line.bounds
-  }
-
-  false
-}
-
-fn covers_some_of(covered: [Size], line: Line) -> Bool {
-  covered.get(covered.partition_point(at => at < line.span.start)) is some(at) and line.span.has(at)
-}
-
-// Enough legs get to the line that they can't be strays.
-fn reaches(legs: Legs, line: Line) -> Bool {
-  if legs.is_sideways {
-    return legs.count_near(line.middle(), line.height() / 4.0) >= 3
-  }
-
-  legs.count_near(line.middle(), 0.0) > legs.count() / 2
-}
-
-fn has_a_whole_line(layout: Layout, span: Span) -> Bool {
-  layout.lines().any(line => span.start <= line.span.start and line.span.end <= span.end)
-}
-
-// The scribble is all to one side of the text, but for the one or two legs of a stray turn.
-fn is_beside(legs: Legs, text: [Rect]) -> Bool {
-  text.all(rect => legs.count_reaching_left(rect.right) < 3)
-    or text.all(rect => legs.count_reaching_right(rect.left) < 3)
-}
-
-// One swing that runs on too far has two legs.
-fn has_three_legs_on_each_word(layout: Layout, span: Span, legs: Legs) -> Bool {
-  require span.end <= layout.characters().count()
-
-  var is_crossed = List.filled(span.size(), false)
-  for line in layout.lines() {
-    if line.span.end <= span.start or span.end <= line.span.start { continue }
-    for cell in line.cells {
-      if not span.has(cell.at) { continue }
-      is_crossed[cell.at - span.start] = legs.count_passing(cell.rect.center().x) >= 3
-    }
-  }
-
-  characters = layout.characters()
-  var at = span.start
-  while at < span.end {
-    end = min(characters.word_at(at).end, span.end)
-    is_reached = is_crossed[at - span.start..end - span.start].has(true)
-    if characters.roles[at].is_word and not is_reached { return false }
-    at = end
-  }
-
-  true
 }
 
 pub fn inside_loop(layout: Layout, points: [Point], bounds: Rect) -> Target fails Reason {

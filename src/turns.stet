@@ -35,7 +35,7 @@ pub fn turns_of(marks: [HeldMark]) -> List<Turn> {
 }
 
 fn add_deletion(edit deletions: List<Turn>, span: Span, id: MarkId) {
-  if edit deletions.last() is some(last) and last.request.extent().reaches(span) {
+  if edit deletions.last() is some(last) and last.request.extent().overlaps_or_touches(span) {
     last.request = :delete(last.request.extent().union(span))
     last.marks.push(id)
   } else {
