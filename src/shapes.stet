@@ -1,5 +1,6 @@
-// Tells editing marks from handwriting by their turns and closure. Every length here is in line
-// heights, so a mark reads the same at any zoom.
+// Tells editing marks from handwriting by their turns and closure. A `path` and its `size` are in
+// line heights, as the thresholds are, so a mark reads the same at any zoom. `points` are as they
+// were drawn, in the page's units.
 
 import ./geometry { Point, Rect }
 import ./lobes
@@ -15,7 +16,7 @@ pub fn shapes_of(points: [Point], bounds: Rect, line_height: F64) -> List<Shape>
     :loop_around => is_loop(path, size)
     :slash => is_slash(path, size)
     :caret => is_caret(path, size)
-    :wave => is_wave(path, size) and not stays_near_chord(points, line_height / 4.0)
+    :wave => is_wave(path, size, points, line_height)
   })
 }
 
@@ -138,15 +139,18 @@ fn is_caret(path: [Point], size: Extent) -> Bool {
     and is_straight(path[turn..])
 }
 
-// A wave is two arches side by side, one up and one down. That rules out S, N and a ruled line,
-// but not one that wavers.
-fn is_wave(path: [Point], size: Extent) -> Bool {
+// A wave is two arches side by side, one up and one down. That rules out S, N and a ruled line.
+// A sloping line that wavers can pass for arches, so a wave also has to stray from its chord by a
+// quarter of a line's height. That's measured on `points`, since `path` may have dropped the last
+// one or the furthest, and the rule is about the stroke as it was drawn.
+fn is_wave(path: [Point], size: Extent, points: [Point], line_height: F64) -> Bool {
   if not (size.height >= 0.65 and size.width >= size.height) { return false }
   (left, right) = lobes.pair(path, 0.0) else return false
   overlap = left.bounds.right - right.bounds.left
   overlap.abs() <= 0.5
     and [left, right].all(lobe => lobe.is_arched() and lobe.bounds.width() >= 0.35)
     and turns_along(path, point => point.y).size <= 4
+    and not stays_near_chord(points, line_height / 4.0)
 }
 
 // This allows for a slight curve, and for the hook that a pen leaves as it lands or lifts.
@@ -156,9 +160,9 @@ fn is_straight(path: [Point]) -> Bool {
   stays_near_chord(path, 0.05 + 0.06 * chord(path))
 }
 
-// The path never strays further than this from the straight line between its ends.
-fn stays_near_chord(path: [Point], tolerance: F64) -> Bool {
-  path.all(point => point.distance_to_segment(path[0], path[path.size - 1]) <= tolerance)
+// The stroke never strays further than this, in its own units, from the line between its ends.
+fn stays_near_chord(stroke: [Point], tolerance: F64) -> Bool {
+  stroke.all(point => point.distance_to_segment(stroke[0], stroke[stroke.size - 1]) <= tolerance)
 }
 
 fn chord(path: [Point]) -> F64 {
@@ -167,26 +171,27 @@ fn chord(path: [Point]) -> F64 {
   path[0].distance_to(path[path.size - 1])
 }
 
-// Returns the positions at which a path starts, turns back along one axis, and ends. A turn counts
-// once the pen has come back far enough that it can't be a tremor, so `axis` gives line heights.
-internal fn turns_along(path: [Point], axis: fn(Point) -> F64) -> List<Size> {
-  claim result.is_sorted() and result.all(turn => turn < path.size)
+// Returns the positions at which a stroke starts, turns back along one axis, and ends. A turn
+// counts once the pen has come back far enough that it can't be a tremor, so `axis` gives line
+// heights.
+internal fn turns_along(stroke: [Point], axis: fn(Point) -> F64) -> List<Size> {
+  claim result.is_sorted() and result.all(turn => turn < stroke.size)
 
   var turns = List<Size>(), lowest = 0, highest = 0, is_rising: Bool? = none
-  for index, point in path {
+  for index, point in stroke {
     invariant match is_rising {
       none => turns.is_empty()
       some(true) => highest < index and turns.all(turn => turn <= highest)
       some(false) => lowest < index and turns.all(turn => turn <= lowest)
     }
 
-    if axis(point) < axis(path[lowest]) { lowest = index }
-    if axis(point) > axis(path[highest]) { highest = index }
-    if is_rising != true and axis(point) - axis(path[lowest]) >= 0.2 {
+    if axis(point) < axis(stroke[lowest]) { lowest = index }
+    if axis(point) > axis(stroke[highest]) { highest = index }
+    if is_rising != true and axis(point) - axis(stroke[lowest]) >= 0.2 {
       turns.push(lowest)
       is_rising = true
       highest = index
-    } else if is_rising != false and axis(path[highest]) - axis(point) >= 0.2 {
+    } else if is_rising != false and axis(stroke[highest]) - axis(point) >= 0.2 {
       turns.push(highest)
       is_rising = false
       lowest = index
