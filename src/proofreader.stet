@@ -13,7 +13,7 @@ pub type Outcome = edited(Edit) | ink(List<Point>, Reason)
 type Drawing { points: List<Point>, veto: Reason? }
 
 // A finished stroke that hasn't been handed back. If it's a mark, it waits until `due`.
-type Held { points: List<Point>, reading: Reading, due: Duration, trail: Trail? }
+type Waiting { points: List<Point>, reading: Reading, due: Duration, trail: Trail? }
 
 // Where and until when a new stroke would be a continuation of an earlier one.
 type Trail { bounds: Rect, reach: F64, until: Duration }
@@ -31,11 +31,11 @@ pub type Proofreader {
   internal readonly layout: Layout,
   internal readonly is_current: Bool = true,  // False from an edit until the next `set_layout`.
   drawing: Drawing? = none,
-  held: Deque<Held> = Deque(),
+  waiting: Deque<Waiting> = Deque(),
   trails: List<Trail> = [],  // Those of recent strokes, even if they've been handed back.
 }
   // No mark is waiting unless it was made against the layout that's on show.
-  claim every stroke in @held {
+  claim every stroke in @waiting {
     if stroke.reading is :mark(mark) { @is_current and identical(mark.layout, @layout) }
   }
 
@@ -43,7 +43,7 @@ pub type Proofreader {
   claim if @drawing is some(drawing) and drawing.veto is none { @is_current }
 
   // A waiting mark is what its own stroke means.
-  claim every stroke in @held {
+  claim every stroke in @waiting {
     if stroke.reading is :mark(_) and marks.read_stroke(@layout, stroke.points) returns reading {
       identical(stroke.reading, reading)
     }
@@ -68,7 +68,7 @@ pub type Proofreader {
 // The points of each stroke that hasn't been handed back, oldest first. If the pen is down, the
 // last one is still being drawn.
 pub spec fn Proofreader.strokes(self) -> [List<Point>] {
-  finished = @held.items().map(stroke => stroke.points)
+  finished = @waiting.items().map(stroke => stroke.points)
   if @drawing is some(drawing) { finished + [drawing.points] } else { finished }
 }
 
@@ -80,12 +80,12 @@ pub spec fn Proofreader.is_behind(self) -> Bool { not @is_current }
 
 // False if the stroke at this position in `strokes` is sure to come back as ink.
 pub spec fn Proofreader.may_edit(self, index: Int) -> Bool {
-  if @held.items().get(index) is some(stroke) { return stroke.reading is :mark(_) }
-  index == @held.size and @drawing is some(drawing) and drawing.veto is none
+  if @waiting.items().get(index) is some(stroke) { return stroke.reading is :mark(_) }
+  index == @waiting.size and @drawing is some(drawing) and drawing.veto is none
 }
 
-spec fn first_mark(held: [Held]) -> Mark? {
-  if held.first_where(stroke => stroke.reading is :mark(_))?.reading is some(:mark(mark)) {
+spec fn first_mark(waiting: [Waiting]) -> Mark? {
+  if waiting.first_where(stroke => stroke.reading is :mark(_))?.reading is some(:mark(mark)) {
     mark
   } else {
     none
@@ -105,7 +105,7 @@ pub fn Proofreader.set_layout(edit self, shown: Layout) {
   claim @is_current
   claim if shown != old @layout { identical(@layout, shown) and @preview() is none }
   claim if shown == old @layout {
-    identical(@held, old @held) and identical(@drawing, old @drawing)
+    identical(@waiting, old @waiting) and identical(@drawing, old @drawing)
   }
 
   claim if shown != old @layout {
@@ -115,7 +115,7 @@ pub fn Proofreader.set_layout(edit self, shown: Layout) {
   claim identical(@strokes(), (old self).strokes()) and @is_pen_down() == (old self).is_pen_down()
 
   if shown != @layout {
-    outdate(edit @held, edit @drawing)
+    outdate(edit @waiting, edit @drawing)
     @layout = shown
   }
 
@@ -128,19 +128,19 @@ pub fn Proofreader.pen_down(edit self, point: Point, now: Duration) {
 
   // A stroke that comes after a pause, on a current layout, is free to be a mark.
   claim if old @is_current and every trail in old @trails { now >= trail.until } {
-    @may_edit(@held.size)
+    @may_edit(@waiting.size)
   }
 
   // If it continues any earlier stroke, both are ink. Every other waiting stroke is left as it was.
   claim every trail in old @trails {
-    if trail.is_continued_by(point, now) { not @may_edit(@held.size) }
+    if trail.is_continued_by(point, now) { not @may_edit(@waiting.size) }
   }
 
-  claim every index, stroke in (old @held).items() {
+  claim every index, stroke in (old @waiting).items() {
     if stroke.is_continued_by(point, now) {
       not @may_edit(index)
     } else {
-      identical(@held.items()[index], stroke)
+      identical(@waiting.items()[index], stroke)
     }
   }
 
@@ -148,7 +148,7 @@ pub fn Proofreader.pen_down(edit self, point: Point, now: Duration) {
   claim identical(@trails, (old @trails).filter(trail => now < trail.until))
 
   @pen_cancel()
-  demote_continued(edit @held, point, now)
+  demote_continued(edit @waiting, point, now)
   @trails.retain(trail => now < trail.until)
   is_writing = @trails.any(trail => trail.is_continued_by(point, now))
   veto: Reason? = if is_writing { :handwriting } else if @is_current { none } else { :outdated }
@@ -159,7 +159,7 @@ pub fn Proofreader.pen_down(edit self, point: Point, now: Duration) {
 pub fn Proofreader.pen_move(edit self, point: Point) {
   spec before = (old self).strokes()
   spec last = before.size - 1
-  claim identical(@held, old @held) and @drawing?.veto == (old @drawing)?.veto
+  claim identical(@waiting, old @waiting) and @drawing?.veto == (old @drawing)?.veto
   claim @is_pen_down() == (old self).is_pen_down()
   claim identical(
     @strokes(),
@@ -177,12 +177,12 @@ pub fn Proofreader.pen_up(edit self, now: Duration) {
 
   // Unless it's been ruled out, a stroke means what it would by itself, and waits out the pause.
   claim if old @drawing is some(drawing) and drawing.veto is none {
-    @held.last() is some(stroke)
+    @waiting.last() is some(stroke)
       and identical(stroke.reading, marks.read_stroke(@layout, drawing.points))
       and stroke.due == now + @pause
   }
 
-  claim if (old self).is_pen_down() and @held.last()?.trail is some(trail) {
+  claim if (old self).is_pen_down() and @waiting.last()?.trail is some(trail) {
     trail.until == now + @pause and identical(@trails, old @trails + [trail])
   } else {
     identical(@trails, old @trails)
@@ -193,7 +193,7 @@ pub fn Proofreader.pen_up(edit self, now: Duration) {
   due = now + @pause
   trail = trail_of(@layout, drawing.points, due)
   if trail is some(left) { @trails.push(left) }
-  @held.push_back(Held { points: drawing.points, reading, due, trail })
+  @waiting.push_back(Waiting { points: drawing.points, reading, due, trail })
 }
 
 // Ends the stroke as ink, for when the system takes the pen away. No later stroke continues it.
@@ -201,7 +201,7 @@ pub fn Proofreader.pen_cancel(edit self) {
   claim identical(@strokes(), (old self).strokes()) and not @is_pen_down()
 
   drawing = @drawing.take() else return
-  @held.push_back(Held {
+  @waiting.push_back(Waiting {
     points: drawing.points,
     reading: :ink(:interrupted),
     due: 0s,
@@ -214,7 +214,7 @@ pub fn Proofreader.pen_cancel(edit self) {
 pub fn Proofreader.preview(self) -> Mark? {
   claim identical(
     result,
-    if first_mark(@held.items()) is some(mark) {
+    if first_mark(@waiting.items()) is some(mark) {
       mark
     } else if @drawing is some(drawing) and @reading_of(drawing) is :mark(mark) {
       mark
@@ -223,8 +223,8 @@ pub fn Proofreader.preview(self) -> Mark? {
     },
   )
 
-  for index, stroke in @held {
-    invariant first_mark(@held.items()[..index]) is none
+  for index, stroke in @waiting {
+    invariant first_mark(@waiting.items()[..index]) is none
 
     if stroke.reading is :mark(mark) { return mark }
   }
@@ -234,7 +234,7 @@ pub fn Proofreader.preview(self) -> Mark? {
 
 // Returns how long it is until `poll` has something, or none if no stroke is waiting.
 pub fn Proofreader.time_to_next(self, now: Duration) -> Duration? {
-  stroke = try @held.first()
+  stroke = try @waiting.first()
   if stroke.reading is :mark(_) and now < stroke.due { stroke.due - now } else { 0s }
 }
 
@@ -250,7 +250,7 @@ pub fn Proofreader.poll(edit self, now: Duration) -> Outcome? {
 
   // Ink comes back with the points that it had when the pen lifted.
   claim if result is some(:ink(points, _)) {
-    (old @held).first() is some(oldest) and identical(points, oldest.points)
+    (old @waiting).first() is some(oldest) and identical(points, oldest.points)
   }
 
   // An outcome is for the oldest stroke, and no other stroke is touched.
@@ -260,7 +260,7 @@ pub fn Proofreader.poll(edit self, now: Duration) -> Outcome? {
 
   // A finished stroke comes back at once if it's ink, and otherwise exactly when its pause is over.
   claim (result is not none)
-    == ((old @held).first() is some(oldest) and (oldest.reading is :ink(_) or now >= oldest.due))
+    == ((old @waiting).first() is some(oldest) and (oldest.reading is :ink(_) or now >= oldest.due))
 
   // Once the text has changed, no other mark is applied to the old layout.
   claim if result is some(:edited(done)) and done.text != @layout.text() {
@@ -270,7 +270,7 @@ pub fn Proofreader.poll(edit self, now: Duration) -> Outcome? {
   // Any other outcome outdates nothing.
   claim if result is some(outcome)
       and not (outcome is :edited(done) and done.text != @layout.text()) {
-    identical(@held.items(), (old @held).items()[1..])
+    identical(@waiting.items(), (old @waiting).items()[1..])
       and identical(@drawing, old @drawing)
       and @is_current == old @is_current
   }
@@ -297,7 +297,7 @@ pub fn Proofreader.poll(edit self, now: Duration) -> Outcome? {
 // Removes the oldest stroke, once it's settled, and leaves it to the caller to act on.
 internal fn Proofreader.take_settled(edit self, now: Duration) -> (List<Point>, Reading)? {
   claim (result is not none)
-    == ((old @held).first() is some(oldest) and (oldest.reading is :ink(_) or now >= oldest.due))
+    == ((old @waiting).first() is some(oldest) and (oldest.reading is :ink(_) or now >= oldest.due))
 
   claim if result is some((points, reading)) {
     identical(points, (old self).strokes()[0])
@@ -315,7 +315,7 @@ internal fn Proofreader.take_settled(edit self, now: Duration) -> (List<Point>, 
   claim @is_current == old @is_current
 
   if @time_to_next(now) != 0s { return none }
-  stroke = try @held.pop_front()
+  stroke = try @waiting.pop_front()
   (stroke.points, stroke.reading)
 }
 
@@ -329,7 +329,7 @@ internal fn Proofreader.note_edit(edit self, new_text: Str) {
   }
 
   if new_text != @layout.text() {
-    outdate(edit @held, edit @drawing)
+    outdate(edit @waiting, edit @drawing)
     @is_current = false
   }
 }
@@ -345,31 +345,31 @@ fn trail_of(shown: Layout, points: [Point], until: Duration) -> Trail? {
 }
 
 // The marks that a new stroke continues were the start of some writing.
-fn demote_continued(edit held: Deque<Held>, start: Point, now: Duration) {
+fn demote_continued(edit waiting: Deque<Waiting>, start: Point, now: Duration) {
   claim identical(
-    held.items().map(stroke => stroke.points),
-    (old held).items().map(stroke => stroke.points),
+    waiting.items().map(stroke => stroke.points),
+    (old waiting).items().map(stroke => stroke.points),
   )
 
-  claim every index, stroke in (old held).items() {
-    becomes(stroke, held.items()[index], start, now)
+  claim every index, stroke in (old waiting).items() {
+    becomes(stroke, waiting.items()[index], start, now)
   }
 
-  for index in 0..held.size {
-    invariant every at, stroke in (old held).items() {
+  for index in 0..waiting.size {
+    invariant every at, stroke in (old waiting).items() {
       if at < index {
-        becomes(stroke, held.items()[at], start, now)
+        becomes(stroke, waiting.items()[at], start, now)
       } else {
-        identical(held.items()[at], stroke)
+        identical(waiting.items()[at], stroke)
       }
     }
 
-    if held[index].is_continued_by(start, now) { held[index].demote(:handwriting) }
+    if waiting[index].is_continued_by(start, now) { waiting[index].demote(:handwriting) }
   }
 }
 
 // What a new stroke does to one that's waiting.
-spec fn becomes(before: Held, after: Held, start: Point, now: Duration) -> Bool {
+spec fn becomes(before: Waiting, after: Waiting, start: Point, now: Duration) -> Bool {
   if before.is_continued_by(start, now) {
     after.reading is :ink(_) and identical(after.points, before.points)
   } else {
@@ -378,23 +378,23 @@ spec fn becomes(before: Held, after: Held, start: Point, now: Duration) -> Bool 
 }
 
 // This is done at once, and not when a stroke is settled, since the text may scroll away and back.
-fn outdate(edit held: Deque<Held>, edit drawing: Drawing?) {
-  claim every stroke in held { stroke.reading is :ink(_) }
+fn outdate(edit waiting: Deque<Waiting>, edit drawing: Drawing?) {
+  claim every stroke in waiting { stroke.reading is :ink(_) }
   claim if drawing is some(stroke) { stroke.veto is not none }
   claim identical(
-    held.items().map(stroke => stroke.points),
-    (old held).items().map(stroke => stroke.points),
+    waiting.items().map(stroke => stroke.points),
+    (old waiting).items().map(stroke => stroke.points),
   )
   claim identical(drawing?.points, (old drawing)?.points)
 
-  for edit stroke in held { stroke.demote(:outdated) }
+  for edit stroke in waiting { stroke.demote(:outdated) }
   if edit drawing is some(stroke) and stroke.veto is none { stroke.veto = :outdated }
 }
 
-fn Held.is_continued_by(self, start: Point, now: Duration) -> Bool {
+fn Waiting.is_continued_by(self, start: Point, now: Duration) -> Bool {
   @trail is some(trail) and trail.is_continued_by(start, now)
 }
 
-fn Held.demote(edit self, reason: Reason) {
+fn Waiting.demote(edit self, reason: Reason) {
   if @reading is :mark(_) { @reading = :ink(reason) }
 }

@@ -35,7 +35,7 @@ test "a slash clashes with a scribble or a wave that it touches" {
   expect clash("(red green)", slash(1.0), wave(1.0, 4.5, 10.0))
 }
 
-test "other marks may touch" {
+test "a caret may touch any mark, and a wave may touch a scribble or a wave" {
   expect not clash("to day is", slash(2.5), caret(2.5))
   expect not clash("a (big) cat", each(caret(3.0), caret(6.0)), zigzag(3.0, 6.0))
   expect not clash("(red green)", each(zigzag(0.0, 1.0), caret(1.0)), wave(1.0, 4.5, 10.0))

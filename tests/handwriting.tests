@@ -92,6 +92,6 @@ test "a joined-up word that's written over the text is ink" {
   expect vocabulary.words().list().flat_map(word => misreadings(word)) == []
 }
 
-test "so is a run of one letter" {
+test "a run of one letter that's written over the text is ink" {
   expect misreadings(each("mmm", "uuu", "www", "eee", "lll")) == []
 }

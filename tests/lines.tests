@@ -88,7 +88,7 @@ test "a scribble between two lines is ink if one leg strays onto either" {
   expect outcome(shown, up_and_down(0.0, 130.0, heights)) == "ink: ambiguous"
 }
 
-test "so is one above or below all the text" {
+test "a scribble above or below all the text is ink if one leg strays onto it" {
   shown = grid("take 2 tablets")
   (top, turn, y) = each((20.0, 8, 9.0), (-20.0, 9, 11.0))
   var heights = alternating(19, top, top + 20.0)
@@ -97,7 +97,7 @@ test "so is one above or below all the text" {
   expect outcome(shown, up_and_down(0.0, 130.0, alternating(19, 0.0, 20.0))) == "deletion: []"
 }
 
-test "so is one that goes from side to side on an empty line" {
+test "a scribble from side to side on an empty line is ink if one leg strays onto the next" {
   shown = grid("take 2 tablets\n\nnever 4 a day")
   heights = descending(6, 26.0, 34.0)
   expect outcome(shown, side_to_side(0.0, 50.0, heights)) == "ink: off_text"
@@ -298,7 +298,7 @@ test "a scribble in the margin is ink if one leg strays back over a whole line" 
   expect outcome(grid(list), each(stroke, stroke.reversed())) == "ink: ambiguous"
 }
 
-test "so is one from side to side, though the line has no words" {
+test "a scribble from side to side in the margin is ink if one leg strays over a wordless line" {
   stroke = side_to_side(40.0, 12.0, descending(6, 6.0, 14.0))
     + through([Point { x: 40.0, y: 14.0 }, Point { x: 2.0, y: 15.0 }])
   expect outcome(grid("}\nend"), stroke) == "ink: ambiguous"

@@ -95,7 +95,7 @@ test "a sign that touches no word is left as it is, and so is other punctuation"
   expect swapped("see |Dr|. |Jones|") == "see Jones. Dr"
 }
 
-test "other marks treat a sign as a character of its own" {
+test "every mark but the wave treats a sign as a character of its own" {
   expect outcome(grid("pay $500 now"), scratch(5.0, 8.0)) == "deletion: pay $[] now"
   expect outcome(grid("at 200°C now"), oval(3.0, 6.0)) == "selection: at [200]°C now"
   expect outcome(grid("pay $500 now"), caret(5.0)) == "insertion_point: pay $[]500 now"

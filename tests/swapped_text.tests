@@ -38,7 +38,7 @@ test "a wave is refused if a prefix would go against its first word" {
   expect sheet.corrected() == alone
 }
 
-test "so it is for a caret's exact text, and for a scribble's" {
+test "a wave is refused if a caret's exact text or a scribble's would go against its first word" {
   (pattern, stroke, text) =
     each(("(|happy| |very|)", caret(1.0), "un"), ("(|red| |green|)", zigzag(0.0, 1.0), "$"))
   var sheet = with_wave(pattern)
@@ -46,7 +46,7 @@ test "so it is for a caret's exact text, and for a scribble's" {
   expect_only_wave_refused(edit sheet)
 }
 
-test "so it is if a deletion has closed up the way to it" {
+test "a wave is refused if a deletion has closed up the way from a prefix to its first word" {
   var sheet = with_wave("it costs just |50| |only|")
   sheet.hold_with_prefix(caret(8.5), "$")
   expect sheet.corrected() == "it costs $just only 50"
@@ -55,7 +55,7 @@ test "so it is if a deletion has closed up the way to it" {
 }
 
 // Swapping the last two would put a 5 after the point, and so make the first wave's 2 into 2.5.
-test "the other marks are tried as if that wave had been left out" {
+test "if text before a wave refuses it, the other marks are tried as if it had been left out" {
   var sheet = Sheet.new(narrow("a 2;b 5"))
   _ = sheet.hold(wave(0.0, 1.5, 3.0))
   _ = sheet.hold(wave(4.0, 5.5, 7.0))
@@ -174,7 +174,7 @@ test "a direction mark doesn't hide letters that are added to a wave's second wo
   expect sheet.corrected() == "refused: [0]"
 }
 
-test "a word that only a direction mark parted from the second one already is no hindrance" {
+test "a word that only a direction mark parted from a wave's end already doesn't refuse it" {
   expect with_wave("|cat| |dog|\u{200e}ish").corrected() == "dog cat\u{200e}ish"
 }
 
@@ -193,7 +193,7 @@ test "a wave is refused if an ending would go against its second word" {
   expect sheet.corrected() == alone
 }
 
-test "so it is for a scribble's ending, and for one that a deletion has closed up the way to" {
+test "a wave is refused for a scribble's ending, or one that a deletion has closed up the way to" {
   var sheet = with_wave("a |red| |green|.")
   if each(false, true) {
     sheet.hold_with(zigzag(11.0, 12.0), "-ish")
@@ -205,7 +205,7 @@ test "so it is for a scribble's ending, and for one that a deletion has closed u
   expect_only_wave_refused(edit sheet)
 }
 
-test "so it is if two marks make the ending between them" {
+test "a wave is refused if two marks make an ending between them" {
   var sheet = with_wave("a |red| |green|.")
   (first, second) = each(("-", "ish"), ("%", "-ish"))
   sheet.hold_with(caret(11.0), first)
@@ -227,7 +227,7 @@ test "punctuation, an emoji, a whole word or a sign may go after a wave" {
   expect sheet.corrected() == wanted
 }
 
-test "an ending that was there already is no hindrance" {
+test "an ending that was there already doesn't refuse a wave" {
   var sheet = with_wave("a |red| |green|-ish car")
   expect sheet.corrected() == "a green red-ish car"
   sheet.hold_with(zigzag(11.0, 12.0), "/")

@@ -66,7 +66,7 @@ test "a wave on a word that may be a plural possessive is ink" {
   expect swapped("a '|black| |cats|' here") == "ink: ambiguous"
 }
 
-test "other apostrophes and quotation marks don't stop a swap" {
+test "an apostrophe doesn't stop a swap unless it follows the final s of a word that moves" {
   expect swapped("a '|cat| |black|' here") == "a 'black cat' here"
   expect swapped("the |dog's| |big| bowl") == "the big dog's bowl"
   expect swapped("the dogs' |big| |red| bowl") == "the dogs' red big bowl"
@@ -185,7 +185,7 @@ test "a line at any slope is ink, however it wavers within a quarter of a line's
 
 // The ends are 70 apart across and 20 down, and the corners are `strays` from the line between
 // them.
-test "a stroke with two arches is a wave just when it strays more than that" {
+test "two arches are a wave just when they stray over a quarter of a line's height from straight" {
   (strays, wanted) = each((4.95, "ink: handwriting"), (5.05, "swap: the cat big[] sat"))
   run = strays * 70.0.hypot(20.0) / 20.0
   corners = [(40.0, 0.0), (40.0 + run, 0.0), (110.0 - run, 20.0), (110.0, 20.0)]
@@ -193,7 +193,7 @@ test "a stroke with two arches is a wave just when it strays more than that" {
   expect outcome(grid("the big cat sat"), each(stroke, stroke.reversed())) == wanted
 }
 
-test "a wave has to stray as far from straight at any zoom" {
+test "how far a wave has to stray from straight is the same at any zoom" {
   zoom = each(1.0, 100.0, 0.01)
   (run, wanted) = each((18.0, "ink: handwriting"), (18.5, "swap: the cat big[] sat"))
   corners = [(40.0, 0.0), (40.0 + run, 0.0), (110.0 - run, 20.0), (110.0, 20.0)]

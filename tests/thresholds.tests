@@ -1,5 +1,5 @@
 // Each test has a stroke that's a mark, and one much like it that has to be ink. They keep the
-// limits that tell the two apart from being dropped or loosened unnoticed.
+// thresholds that tell the two apart from being dropped or loosened unnoticed.
 
 import proofmarks { Point }
 import ./pen { at, caret, grid, outcome, oval, placed, scratch, slash, through, wave, zigzag }
