@@ -4,7 +4,7 @@
 import ./characters { Span }
 import ./geometry { Point, Rect }
 import ./layout { Layout, Line }
-import ./shapes { fewest_flat_legs, turns_along }
+import ./shapes
 
 // One turn that strays has two legs, so it takes three to show that a place was meant.
 fn are_more_than_strays(count: Int) -> Bool { count >= 3 }
@@ -19,16 +19,8 @@ fn Stretches.count_reaching(self, low: F64, high: F64) -> Int {
 
 pub type Legs { is_sideways: Bool, xs: Stretches, ys: Stretches }
 
-// A scribble that slants turns both ways, and goes by the way in which it doubles back further. One
-// stray turn doesn't make it go up and down, however far it strays.
 pub fn Legs.new(points: [Point], line_height: F64) -> Legs {
-  across = turns_along(points, point => point.x / line_height)
-  down = turns_along(points, point => point.y / line_height)
-  (xs, ys) = (across.map(turn => points[turn].x), down.map(turn => points[turn].y))
-  is_sideways = across.size > fewest_flat_legs
-    and (down.size <= fewest_flat_legs or doubling_back(xs) > doubling_back(ys))
-
-  turns = if is_sideways { across } else { down }
+  (is_sideways, turns) = shapes.scribble_turns(points, line_height)
   legs = List.filled_by(max(turns.size - 1, 0), index => {
     var bounds = points[turns[index]].as_rect()
     for point in points[turns[index]..=turns[index + 1]] { bounds = bounds.union(point.as_rect()) }
@@ -46,16 +38,6 @@ pub fn Legs.new(points: [Point], line_height: F64) -> Legs {
       ends: legs.map(leg => leg.bottom).sorted(),
     },
   }
-}
-
-fn doubling_back(places: [F64]) -> F64 {
-  var forth = 0.0, back = 0.0
-  for index in 1..places.size {
-    step = places[index] - places[index - 1]
-    if step > 0.0 { forth += step } else { back -= step }
-  }
-
-  min(forth, back)
 }
 
 // Returns false if only stray legs get to a part of what a scribble would delete. It's on the

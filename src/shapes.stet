@@ -34,7 +34,7 @@ fn normalized(points: [Point], center: Point, line_height: F64) -> List<Point> {
   path
 }
 
-internal const fewest_flat_legs = 4
+const fewest_flat_legs = 4
 
 // A scribble goes up and down, or from side to side, more often than a letter does: Σ has four legs
 // and m has six. No letter is as flat as a word, though, so four flat ones are enough.
@@ -42,6 +42,29 @@ fn is_scribble(path: [Point], size: Extent) -> Bool {
   fewest_sideways = if size.width >= 2.0 * size.height { fewest_flat_legs } else { 6 }
   is_zigzag(path, point => point.y, point => point.x, 7)
     or is_zigzag(path, point => point.x, point => point.y, fewest_sideways)
+}
+
+// Returns whether a scribble goes from side to side, and the positions at which its legs start and
+// end. One that slants turns both ways, and goes by the way in which it doubles back further. One
+// stray turn doesn't make it go up and down, however far it strays.
+pub fn scribble_turns(points: [Point], line_height: F64) -> (Bool, List<Size>) {
+  across = turns_along(points, point => point.x / line_height)
+  down = turns_along(points, point => point.y / line_height)
+  (xs, ys) = (across.map(turn => points[turn].x), down.map(turn => points[turn].y))
+  is_sideways = across.size > fewest_flat_legs
+    and (down.size <= fewest_flat_legs or doubling_back(xs) > doubling_back(ys))
+
+  (is_sideways, if is_sideways { across } else { down })
+}
+
+fn doubling_back(places: [F64]) -> F64 {
+  var forth = 0.0, back = 0.0
+  for index in 1..places.size {
+    step = places[index] - places[index - 1]
+    if step > 0.0 { forth += step } else { back -= step }
+  }
+
+  min(forth, back)
 }
 
 // Joined-up writing goes up and down too. But a scribble repeats one motion, in legs that are tall,
@@ -174,7 +197,7 @@ fn chord(path: [Point]) -> F64 {
 // Returns the positions at which a stroke starts, turns back along one axis, and ends. A turn
 // counts once the pen has come back far enough that it can't be a tremor, so `axis` gives line
 // heights.
-internal fn turns_along(stroke: [Point], axis: fn(Point) -> F64) -> List<Size> {
+fn turns_along(stroke: [Point], axis: fn(Point) -> F64) -> List<Size> {
   claim result.is_sorted() and result.all(turn => turn < stroke.size)
 
   var turns = List<Size>(), lowest = 0, highest = 0, is_rising: Bool? = none
