@@ -1,25 +1,17 @@
 // README.md gives each of these answers as a limit. If one of them changes, so must that page.
 
 import ./marking { Sheet }
-import ./pen { at, caret, grid, outcome, through, wave, zigzag }
+import ./pen { alternating, caret, evenly, grid, outcome, turning_at, wave, zigzag }
 
 test "one leg from the margin can take the last word of a longer line, but not a whole column" {
-  corners = List.filled_by(8, index => {
-    at(14.0 - 5.5 * F64(index) / 7.0, if index % 2 == 0 { 0.15 } else { 0.85 })
-  })
-
-  stroke = through(corners + [at(5.2, 0.15)])
+  stroke = turning_at(evenly(7, 14.0, 8.5) + [5.2], alternating(8, 0.15, 0.85))
   expect outcome(grid("buy milk\nend"), stroke) == "deletion: buy[]\nend"
   expect outcome(grid("buy\tmilk\nend"), stroke) == "ink: ambiguous"
 }
 
 test "a line that a scribble reaches by its height is deleted, though one leg passes over it" {
-  corners = List.filled_by(19, index => {
-    at(2.5 + 11.5 * F64(index) / 18.0, if index % 2 == 0 { 0.15 } else { 1.85 })
-  })
-
-  expect outcome(grid("take 2 tablets\nno\nend"), through([at(0.0, 1.85)] + corners))
-    == "deletion: []\nend"
+  stroke = turning_at([0.0] + evenly(18, 2.5, 14.0), alternating(19, 1.85, 0.15))
+  expect outcome(grid("take 2 tablets\nno\nend"), stroke) == "deletion: []\nend"
 }
 
 test "text that's added beyond the punctuation after a wave stays in its place" {

@@ -2,78 +2,57 @@
 
 import proofmarks { Point }
 import random
-import ./pen { grid, outcome, placed, spaced, through, wrapped }
+import ./pen {
+  alternating, at, column_width, evenly, grid, line_height, outcome, placed, side_to_side, spaced,
+  through, up_and_down, wrapped,
+}
 
 const doses = "take 2 tablets\nnever 4 a day\nend"
 const list = "milk\neggs\nbread"
 
-// Goes evenly from left to right, and turns at each of these heights.
-fn up_and_down(left: F64, right: F64, heights: [F64]) -> List<Point> {
-  through(List.filled_by(heights.size, index => {
-    Point { x: left + (right - left) * F64(index) / F64(heights.size - 1), y: heights[index] }
-  }))
-}
-
-// Turns at the left and the right by turns, at each of these heights.
-fn side_to_side(left: F64, right: F64, heights: [F64]) -> List<Point> {
-  through(List.filled_by(heights.size, index => {
-    Point { x: if index % 2 == 0 { left } else { right }, y: heights[index] }
-  }))
-}
-
-fn alternating(legs: Size, first: F64, second: F64) -> List<F64> {
-  List.filled_by(legs + 1, index => if index % 2 == 0 { first } else { second })
-}
-
-fn descending(legs: Size, top: F64, bottom: F64) -> List<F64> {
-  List.filled_by(legs + 1, index => top + (bottom - top) * F64(index) / F64(legs))
-}
-
 test "a scribble that goes up and down is ink if one leg strays onto another line" {
-  var heights = alternating(19, 0.0, 21.0)
-  expect outcome(grid(doses), up_and_down(0.0, 140.0, heights))
-    == "deletion: []\nnever 4 a day\nend"
-  heights[19] = 31.0
-  expect outcome(grid(doses), up_and_down(0.0, 140.0, heights)) == "ink: ambiguous"
+  var heights = alternating(19, 0.0, 1.05)
+  expect outcome(grid(doses), up_and_down(0.0, 14.0, heights)) == "deletion: []\nnever 4 a day\nend"
+  heights[19] = 1.55
+  expect outcome(grid(doses), up_and_down(0.0, 14.0, heights)) == "ink: ambiguous"
 
-  heights = alternating(9, 0.0, 21.0)
-  heights[5] = 31.0
-  expect outcome(grid(list), up_and_down(0.0, 40.0, heights)) == "ink: ambiguous"
-  expect outcome(grid(list), up_and_down(0.0, 40.0, alternating(9, 3.0, 37.0)))
+  heights = alternating(9, 0.0, 1.05)
+  heights[5] = 1.55
+  expect outcome(grid(list), up_and_down(0.0, 4.0, heights)) == "ink: ambiguous"
+  expect outcome(grid(list), up_and_down(0.0, 4.0, alternating(9, 0.15, 1.85)))
     == "deletion: []\nbread"
 }
 
 test "a scribble from side to side is ink if one leg strays onto another line" {
-  heights = descending(6, 6.0, 14.0)
-  expect outcome(grid(list), side_to_side(0.0, 40.0, heights)) == "deletion: []\neggs\nbread"
-  expect outcome(grid(list), side_to_side(0.0, 40.0, heights + [31.0])) == "ink: ambiguous"
-  expect outcome(grid(list), side_to_side(0.0, 40.0, descending(10, 4.0, 36.0)))
-    == "deletion: []\nbread"
+  heights = evenly(6, 0.3, 0.7)
+  expect outcome(grid(list), side_to_side(0.0, 4.0, heights)) == "deletion: []\neggs\nbread"
+  expect outcome(grid(list), side_to_side(0.0, 4.0, heights + [1.55])) == "ink: ambiguous"
+  expect outcome(grid(list), side_to_side(0.0, 4.0, evenly(10, 0.2, 1.8))) == "deletion: []\nbread"
 }
 
 test "a narrow scribble from side to side still needs three legs if one turn strays far" {
-  stroke = side_to_side(0.0, 10.0, [8.0, 8.0, 9.0, 48.0, 10.0, 11.0, 12.0, 12.0])
+  stroke = side_to_side(0.0, 1.0, [0.4, 0.4, 0.45, 2.4, 0.5, 0.55, 0.6, 0.6])
   expect outcome(grid("a\nI"), stroke) == "ink: ambiguous"
 }
 
 test "a stray leg deletes nothing from a scribble that's beyond the end of its own line" {
-  stroke = up_and_down(60.0, 130.0, alternating(9, 0.0, 21.0) + [0.0, 31.0])
+  stroke = up_and_down(6.0, 13.0, alternating(9, 0.0, 1.05) + [0.0, 1.55])
   expect outcome(grid("milk\nnever 4 a"), stroke) == "ink: ambiguous"
 }
 
 test "exactly half of the legs are too few, and each line is judged by its height alone" {
   expect outcome(
     grid(list),
-    up_and_down(0.0, 40.0, alternating(4, 3.0, 31.0) + alternating(3, 29.0, 3.0)),
+    up_and_down(0.0, 4.0, alternating(4, 0.15, 1.55) + alternating(3, 1.45, 0.15)),
   ) == "ink: ambiguous"
   expect outcome(
     grid("take 2 tablets\na\nend"),
-    up_and_down(0.0, 140.0, alternating(19, 3.0, 37.0)),
+    up_and_down(0.0, 14.0, alternating(19, 0.15, 1.85)),
   ) == "deletion: []\nend"
 }
 
 test "a line that a stray leg deletes nothing on needn't be reached" {
-  stroke = up_and_down(0.0, 140.0, alternating(18, 0.0, 21.0) + [31.0])
+  stroke = up_and_down(0.0, 14.0, alternating(18, 0.0, 1.05) + [1.55])
   expect outcome(grid("take 2 tablets\n{" ".repeat(15)}no"), stroke)
     == "deletion: []\n{" ".repeat(15)}no"
 }
@@ -81,35 +60,35 @@ test "a line that a stray leg deletes nothing on needn't be reached" {
 test "a scribble between two lines is ink if one leg strays onto either" {
   shown =
     each(grid("take 2 tablets\n\nnever 4 a day"), spaced("take 2 tablets\nnever 4 a day", 2.0))
-  var heights = alternating(19, 20.0, 40.0)
-  expect outcome(shown, up_and_down(0.0, 130.0, heights)) == "ink: off_text"
-  (turn, y) = each((19, 51.0), (8, 9.0))
+  var heights = alternating(19, 1.0, 2.0)
+  expect outcome(shown, up_and_down(0.0, 13.0, heights)) == "ink: off_text"
+  (turn, y) = each((19, 2.55), (8, 0.45))
   heights[turn] = y
-  expect outcome(shown, up_and_down(0.0, 130.0, heights)) == "ink: ambiguous"
+  expect outcome(shown, up_and_down(0.0, 13.0, heights)) == "ink: ambiguous"
 }
 
 test "a scribble above or below all the text is ink if one leg strays onto it" {
   shown = grid("take 2 tablets")
-  (top, turn, y) = each((20.0, 8, 9.0), (-20.0, 9, 11.0))
-  var heights = alternating(19, top, top + 20.0)
+  (top, turn, y) = each((1.0, 8, 0.45), (-1.0, 9, 0.55))
+  var heights = alternating(19, top, top + 1.0)
   heights[turn] = y
-  expect outcome(shown, up_and_down(0.0, 130.0, heights)) == "ink: ambiguous"
-  expect outcome(shown, up_and_down(0.0, 130.0, alternating(19, 0.0, 20.0))) == "deletion: []"
+  expect outcome(shown, up_and_down(0.0, 13.0, heights)) == "ink: ambiguous"
+  expect outcome(shown, up_and_down(0.0, 13.0, alternating(19, 0.0, 1.0))) == "deletion: []"
 }
 
 test "a scribble from side to side on an empty line is ink if one leg strays onto the next" {
   shown = grid("take 2 tablets\n\nnever 4 a day")
-  heights = descending(6, 26.0, 34.0)
-  expect outcome(shown, side_to_side(0.0, 50.0, heights)) == "ink: off_text"
-  expect outcome(shown, side_to_side(0.0, 50.0, heights + [55.0])) == "ink: ambiguous"
+  heights = evenly(6, 1.3, 1.7)
+  expect outcome(shown, side_to_side(0.0, 5.0, heights)) == "ink: off_text"
+  expect outcome(shown, side_to_side(0.0, 5.0, heights + [2.75])) == "ink: ambiguous"
 }
 
 test "a scribble that's too low on its word to reach the line is ink" {
   (stroke, wanted) = each(
-    (up_and_down(40.0, 70.0, alternating(10, 3.0, 17.0)), "deletion: the []cat sat"),
-    (up_and_down(40.0, 70.0, alternating(10, 9.5, 19.5)), "deletion: the []cat sat"),
-    (up_and_down(40.0, 70.0, alternating(10, 10.2, 19.6)), "ink: ambiguous"),
-    (side_to_side(40.0, 70.0, descending(4, 11.0, 14.0)), "deletion: the []cat sat"),
+    (up_and_down(4.0, 7.0, alternating(10, 0.15, 0.85)), "deletion: the []cat sat"),
+    (up_and_down(4.0, 7.0, alternating(10, 0.475, 0.975)), "deletion: the []cat sat"),
+    (up_and_down(4.0, 7.0, alternating(10, 0.51, 0.98)), "ink: ambiguous"),
+    (side_to_side(4.0, 7.0, evenly(4, 0.55, 0.7)), "deletion: the []cat sat"),
   )
 
   expect outcome(grid("the big cat sat"), stroke) == wanted
@@ -117,17 +96,17 @@ test "a scribble that's too low on its word to reach the line is ink" {
 
 test "a scribble on one line has to reach it, even across a tab" {
   (stroke, wanted) = each(
-    (up_and_down(0.0, 70.0, alternating(14, 9.5, 19.5)), "deletion: []\nsat"),
-    (up_and_down(0.0, 70.0, alternating(14, 10.2, 19.6)), "ink: ambiguous"),
-    (side_to_side(0.0, 70.0, descending(5, 19.0, 13.0) + [9.0]), "deletion: []\nsat"),
-    (side_to_side(0.0, 70.0, descending(5, 19.0, 16.0) + [9.0]), "ink: ambiguous"),
+    (up_and_down(0.0, 7.0, alternating(14, 0.475, 0.975)), "deletion: []\nsat"),
+    (up_and_down(0.0, 7.0, alternating(14, 0.51, 0.98)), "ink: ambiguous"),
+    (side_to_side(0.0, 7.0, evenly(5, 0.95, 0.65) + [0.45]), "deletion: []\nsat"),
+    (side_to_side(0.0, 7.0, evenly(5, 0.95, 0.8) + [0.45]), "ink: ambiguous"),
   )
 
   expect outcome(grid("the{each(" ", "\t")}cat\nsat"), stroke) == wanted
 }
 
 test "a scribble on one line still takes the end of a word that wraps" {
-  stroke = up_and_down(20.0, 90.0, alternating(9, 3.0, 17.0))
+  stroke = up_and_down(2.0, 9.0, alternating(9, 0.15, 0.85))
   expect outcome(wrapped("a wonderful day", 9), stroke) == "deletion: a []day"
 }
 
@@ -138,17 +117,17 @@ test "wherever one turn or end of a scribble strays to, it deletes on no other l
   for _ in 0..10_000 {
     lines = List.filled_by(5, _ => rows[rng.below(rows.size)])
     shown = grid(lines.join("\n"))
-    left = 10.0 * F64(rng.below(6))
-    right = left + 10.0 * F64(rng.between(1, 10))
+    left = F64(rng.below(6))
+    right = left + F64(rng.between(1, 10))
     (legs, reach) = (rng.between(6, 20), rng.float())
     is_sideways = rng.chance(0.5)
     var heights = if is_sideways {
-      descending(legs, 48.0 - 10.0 * reach, 52.0 + 10.0 * reach)
+      evenly(legs, 2.4 - 0.5 * reach, 2.6 + 0.5 * reach)
     } else {
-      alternating(legs, 44.0 - 12.0 * reach, 56.0 + 12.0 * reach)
+      alternating(legs, 2.2 - 0.6 * reach, 2.8 + 0.6 * reach)
     }
 
-    heights[rng.below(heights.size)] = 10.0 + 80.0 * rng.float()
+    heights[rng.below(heights.size)] = 0.5 + 4.0 * rng.float()
     stroke = if is_sideways {
       side_to_side(left, right, heights)
     } else {
@@ -179,27 +158,25 @@ test "a scribble over several lines deletes them just when enough of its legs re
   var rng = random.new(22), deletions = 0, refusals = 0
   for _ in 0..2000 {
     last = rng.between(1, 3)
-    (legs, bottom) = (rng.between(7, 16), 20.0 * F64(last) + 10.0)
+    (legs, bottom) = (rng.between(7, 16), F64(last) + 0.5)
     var heights = if is_sideways {
-      descending(legs, 10.0 * rng.float(), bottom + 10.0 * rng.float())
+      evenly(legs, 0.5 * rng.float(), bottom + 0.5 * rng.float())
     } else {
-      alternating(legs, 9.0, bottom + 1.0).map(y => y + 5.0 * (rng.float() - 0.5))
+      alternating(legs, 0.45, bottom + 0.05).map(y => y + 0.25 * (rng.float() - 0.5))
     }
 
-    if not ((heights.min() else never) <= 10.0 and (heights.max() else never) >= bottom) {
-      continue
-    }
+    if not ((heights.min() else never) <= 0.5 and (heights.max() else never) >= bottom) { continue }
 
     if rng.chance(0.5) { heights.reverse() }
     stroke = if is_sideways {
-      side_to_side(0.0, 70.0, heights)
+      side_to_side(0.0, 7.0, heights)
     } else {
-      up_and_down(-5.0, 75.0, heights)
+      up_and_down(-0.5, 7.5, heights)
     }
 
-    is_clear = List.filled_by(last + 1, row => 20.0 * F64(row) + 10.0).all(middle => {
+    is_clear = List.filled_by(last + 1, row => F64(row) + 0.5).all(middle => {
       if is_sideways {
-        legs_within(heights, middle - 5.0, middle + 5.0) >= 3
+        legs_within(heights, middle - 0.25, middle + 0.25) >= 3
       } else {
         2 * legs_within(heights, middle, middle) > legs
       }
@@ -226,19 +203,19 @@ test "wherever a scribble is, one stray turn or end deletes on no line that the 
   for _ in 0..20_000 {
     lines = List.filled_by(rng.between(1, 3), _ => rows[rng.below(rows.size)])
     spacing = [1.0, 1.5, 2.0, 3.0][rng.below(4)]
-    left = 10.0 * F64(rng.below(3))
-    right = left + 10.0 * F64(rng.between(1, 14))
-    top = 20.0 * (spacing * F64(lines.size) + 1.0) * rng.float() - 30.0
+    left = F64(rng.below(3))
+    right = left + F64(rng.between(1, 14))
+    top = (spacing * F64(lines.size) + 1.0) * rng.float() - 1.5
     is_sideways = rng.chance(0.5)
-    bottom = top + 20.0 * rng.float() + if is_sideways { 0.0 } else { 10.0 }
+    bottom = top + rng.float() + if is_sideways { 0.0 } else { 0.5 }
     legs = rng.between(6, 20)
     var heights = if is_sideways {
-      descending(legs, top, bottom)
+      evenly(legs, top, bottom)
     } else {
       alternating(legs, top, bottom)
     }
 
-    heights[rng.below(heights.size)] += 60.0 * (rng.float() - 0.5)
+    heights[rng.below(heights.size)] += 3.0 * (rng.float() - 0.5)
     stroke = if is_sideways {
       side_to_side(left, right, heights)
     } else {
@@ -249,7 +226,9 @@ test "wherever a scribble is, one stray turn or end deletes on no line that the 
     if reading is :ink(:ambiguous) { refusals += 1 }
     :mark(mark) = reading else continue
     if mark.kind is not :deletion { continue }
-    missed = mark.highlights.filter(line => bottom < line.top + 5.0 or line.bottom - 5.0 < top)
+    missed = mark.highlights
+      .map(line => line.center().y / line_height)
+      .filter(middle => bottom < middle - 0.25 or middle + 0.25 < top)
     expect (lines, spacing, heights, missed) == (lines, spacing, heights, [])
     deletions += 1
   }
@@ -265,23 +244,23 @@ test "a scribble on one line deletes it just when enough of its legs reach it" {
   for _ in 0..2000 {
     legs = rng.between(7, 16)
     var heights = if is_sideways {
-      descending(legs - 1, 19.0, 13.0 + 4.0 * rng.float()) + [9.0]
+      evenly(legs - 1, 0.95, 0.65 + 0.2 * rng.float()) + [0.45]
     } else {
-      alternating(legs, 10.0, 19.0).map(y => y + 1.8 * (rng.float() - 0.5) + 0.2 * (y - 10.0))
+      alternating(legs, 0.5, 0.95).map(y => y + 0.09 * (rng.float() - 0.5) + 0.2 * (y - 0.5))
     }
 
-    if (heights.min() else never) > 10.0 { continue }
-    if rng.chance(0.5) { heights = heights.map(y => 20.0 - y) }
+    if (heights.min() else never) > 0.5 { continue }
+    if rng.chance(0.5) { heights = heights.map(y => 1.0 - y) }
     stroke = if is_sideways {
-      side_to_side(0.0, 70.0, heights)
+      side_to_side(0.0, 7.0, heights)
     } else {
-      up_and_down(-5.0, 75.0, heights)
+      up_and_down(-0.5, 7.5, heights)
     }
 
     is_clear = if is_sideways {
-      legs_within(heights, 5.0, 15.0) >= 3
+      legs_within(heights, 0.25, 0.75) >= 3
     } else {
-      2 * legs_within(heights, 10.0, 10.0) > legs
+      2 * legs_within(heights, 0.5, 0.5) > legs
     }
 
     wanted = if is_clear { "deletion: []" } else { "ink: ambiguous" }
@@ -293,14 +272,13 @@ test "a scribble on one line deletes it just when enough of its legs reach it" {
 }
 
 test "a scribble in the margin is ink if one leg strays back over a whole line" {
-  inward = through([Point { x: 45.0, y: 17.0 }, Point { x: 12.0, y: 3.0 }])
-  stroke = up_and_down(100.0, 45.0, alternating(7, 3.0, 17.0)) + inward
+  inward = through([at(4.5, 0.85), at(1.2, 0.15)])
+  stroke = up_and_down(10.0, 4.5, alternating(7, 0.15, 0.85)) + inward
   expect outcome(grid(list), each(stroke, stroke.reversed())) == "ink: ambiguous"
 }
 
 test "a scribble from side to side in the margin is ink if one leg strays over a wordless line" {
-  stroke = side_to_side(40.0, 12.0, descending(6, 6.0, 14.0))
-    + through([Point { x: 40.0, y: 14.0 }, Point { x: 2.0, y: 15.0 }])
+  stroke = side_to_side(4.0, 1.2, evenly(6, 0.3, 0.7)) + through([at(4.0, 0.7), at(0.2, 0.75)])
   expect outcome(grid("}\nend"), stroke) == "ink: ambiguous"
 }
 
@@ -310,18 +288,18 @@ test "however far one turn or end strays in from the margin, no whole line is de
   var rng = random.new(27), deletions = 0, refusals = 0
   for _ in 0..10_000 {
     lines = List.filled_by(2, _ => rows[rng.below(rows.size)])
-    (legs, bottom) = (rng.between(7, 12), if rng.chance(0.7) { 17.0 } else { 37.0 })
-    (gap, width) = (0.5 + 5.0 * rng.float(), 10.0 + 60.0 * rng.float())
-    end = 10.0 * F64(max(lines[0].size, lines[1].size))
+    (legs, bottom) = (rng.between(7, 12), if rng.chance(0.7) { 0.85 } else { 1.85 })
+    (gap, width) = (0.05 + 0.5 * rng.float(), 1.0 + 6.0 * rng.float())
+    end = F64(max(lines[0].size, lines[1].size))
     (near, outward) = if rng.chance(0.5) { (end + gap, 1.0) } else { (-gap, -1.0) }
     (xs, ys) = if rng.chance(0.5) {
-      (alternating(legs, near, near + outward * width), descending(legs, 3.0, bottom))
+      (alternating(legs, near, near + outward * width), evenly(legs, 0.15, bottom))
     } else {
-      (descending(legs, near, near + outward * width), alternating(legs, 3.0, bottom))
+      (evenly(legs, near, near + outward * width), alternating(legs, 0.15, bottom))
     }
 
-    var corners = List.filled_by(legs + 1, index => Point { x: xs[index], y: ys[index] })
-    corners[rng.below(3)].x -= outward * 50.0 * rng.float()
+    var corners = List.filled_by(legs + 1, index => at(xs[index], ys[index]))
+    corners[rng.below(3)].x -= outward * 5.0 * column_width * rng.float()
     if rng.chance(0.5) { corners.reverse() }
     shown = grid(lines.join("\n"))
     reading = proofmarks.read_stroke(shown, through(corners))
@@ -336,10 +314,10 @@ test "however far one turn or end strays in from the margin, no whole line is de
 }
 
 test "a scribble may still run into the margin from a narrow line, or from a line's last stop" {
-  expect outcome(placed("I", [(0.0, 0.3)]), up_and_down(-12.0, 15.0, alternating(7, 3.0, 17.0)))
+  expect outcome(placed("I", [(0.0, 0.3)]), up_and_down(-1.2, 1.5, alternating(7, 0.15, 0.85)))
     == "deletion: []"
-  expect outcome(grid("a\nend"), up_and_down(0.0, 30.0, alternating(7, 3.0, 17.0)))
+  expect outcome(grid("a\nend"), up_and_down(0.0, 3.0, alternating(7, 0.15, 0.85)))
     == "deletion: []\nend"
-  expect outcome(grid("end."), up_and_down(34.0, 70.0, alternating(7, 3.0, 17.0)))
+  expect outcome(grid("end."), up_and_down(3.4, 7.0, alternating(7, 0.15, 0.85)))
     == "deletion: end[]"
 }

@@ -92,7 +92,34 @@ pub fn through(corners: [Point]) -> List<Point> {
   points
 }
 
-// Goes up and down on its way across.
+// Where a stroke with this many legs turns, along an axis that it goes back and forth on.
+pub fn alternating(legs: Size, first: F64, second: F64) -> List<F64> {
+  List.filled_by(legs + 1, index => if index % 2 == 0 { first } else { second })
+}
+
+// Where it turns, along an axis that it advances on.
+pub fn evenly(legs: Size, from: F64, to: F64) -> List<F64> {
+  List.filled_by(legs + 1, index => from + (to - from) * F64(index) / F64(legs))
+}
+
+// Goes straight from each column and row to the next.
+pub fn turning_at(columns: [F64], rows: [F64]) -> List<Point> {
+  require columns.size == rows.size
+
+  through(List.filled_by(rows.size, index => at(columns[index], rows[index])))
+}
+
+// Goes evenly across, and turns at each of these rows.
+pub fn up_and_down(from: F64, to: F64, rows: [F64]) -> List<Point> {
+  turning_at(evenly(rows.size - 1, from, to), rows)
+}
+
+// Goes back and forth between two columns, and turns at each of these rows.
+pub fn side_to_side(from: F64, to: F64, rows: [F64]) -> List<Point> {
+  turning_at(alternating(rows.size - 1, from, to), rows)
+}
+
+// An even scribble that goes up and down.
 pub fn zigzag(
   from: F64,
   to: F64,
@@ -100,12 +127,10 @@ pub fn zigzag(
   bottom: F64 = 0.85,
   legs: Size = 9,
 ) -> List<Point> {
-  through(List.filled_by(legs + 1, index => {
-    at(from + (to - from) * F64(index) / F64(legs), if index % 2 == 0 { bottom } else { top })
-  }))
+  up_and_down(from, to, alternating(legs, bottom, top))
 }
 
-// Goes from side to side on its way down.
+// An even scribble that goes from side to side.
 pub fn scratch(
   from: F64,
   to: F64,
@@ -113,9 +138,7 @@ pub fn scratch(
   bottom: F64 = 0.7,
   legs: Size = 6,
 ) -> List<Point> {
-  through(List.filled_by(legs + 1, index => {
-    at(if index % 2 == 0 { from } else { to }, top + (bottom - top) * F64(index) / F64(legs))
-  }))
+  side_to_side(from, to, evenly(legs, top, bottom))
 }
 
 // Goes around an ellipse, starting from its top.

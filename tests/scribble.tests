@@ -2,8 +2,8 @@ import math { pi }
 import proofmarks { CharRect, Layout, Outdated, Point, Range, Rect }
 import random
 import ./pen {
-  at, by_hand, column_width, grid, highlights, line_height, outcome, right_to_left, scratch,
-  through, zigzag,
+  alternating, at, by_hand, column_width, evenly, grid, highlights, line_height, outcome,
+  right_to_left, scratch, through, turning_at, zigzag,
 }
 
 test "a scribble deletes the words under it, whoever draws it" {
@@ -146,22 +146,16 @@ test "a scribble that trails off along the line is ink" {
   expect outcome(grid("the big cat sat"), each(trailing, trailing.reversed())) == "ink: handwriting"
 }
 
-// Goes from side to side on its way down, turning at each of these columns.
-fn swinging(turns: [F64], top: F64 = 0.3, bottom: F64 = 0.7) -> List<Point> {
-  through(List.filled_by(turns.size, index => {
-    at(turns[index], top + (bottom - top) * F64(index) / F64(turns.size - 1))
-  }))
-}
-
 test "a scribble from side to side is ink if one swing runs on over another word" {
   turns =
     each([4.0, 12.0, 4.0, 16.0, 4.0, 12.0, 4.0, 12.0], [4.0, 12.0, 4.0, 12.0, 4.0, 12.0, 4.0, 16.0])
 
-  expect outcome(grid("the very big cat is here"), swinging(turns)) == "ink: ambiguous"
+  expect outcome(grid("the very big cat is here"), turning_at(turns, evenly(7, 0.3, 0.7)))
+    == "ink: ambiguous"
 }
 
 test "one swing may graze the next word" {
-  stroke = swinging([4.0, 12.0, 4.0, 14.0, 4.0, 12.0, 4.0, 12.0])
+  stroke = turning_at([4.0, 12.0, 4.0, 14.0, 4.0, 12.0, 4.0, 12.0], evenly(7, 0.3, 0.7))
   expect outcome(grid("the very big cat is here"), stroke) == "deletion: the []cat is here"
 }
 
@@ -260,7 +254,7 @@ test "a scribble from side to side deletes its words just when three legs reach 
     (left, right) = (turns.min() else never, turns.max() else never)
     :mark(even) = proofmarks.read_stroke(shown, scratch(left, right)) else continue
     tilt = if rng.chance(0.3) { 0.55 * line_height / (right - left) } else { 0.0 }
-    stroke = swinging(turns, 0.4, 0.6).map(point => {
+    stroke = turning_at(turns, evenly(turns.size - 1, 0.4, 0.6)).map(point => {
       Point { x: point.x, y: point.y + tilt * (point.x / column_width - (left + right) / 2.0) }
     })
 
@@ -283,19 +277,20 @@ test "a scribble from side to side deletes its words just when three legs reach 
 }
 
 test "over several lines, only how far left and right a leg goes counts toward a word's three" {
-  var turns = List.filled_by(16, index => if index % 2 == 0 { 0.0 } else { 9.0 })
-  expect outcome(grid("very big\nwonderful\nold red\nhen"), swinging(turns, 0.0, 3.0))
+  var turns = alternating(15, 0.0, 9.0)
+  rows = evenly(15, 0.0, 3.0)
+  expect outcome(grid("very big\nwonderful\nold red\nhen"), turning_at(turns, rows))
     == "deletion: []\nhen"
 
   shown = grid("very big\nwonderful\nold black hen")
   turns[13] = 13.0
-  expect outcome(shown, swinging(turns, 0.0, 3.0)) == "ink: ambiguous"
+  expect outcome(shown, turning_at(turns, rows)) == "ink: ambiguous"
   turns[1] = 13.0
-  expect outcome(shown, swinging(turns, 0.0, 3.0)) == "deletion: []"
+  expect outcome(shown, turning_at(turns, rows)) == "deletion: []"
 }
 
 test "one swing may still take in the punctuation after a word" {
-  stroke = swinging([4.0, 12.0, 4.0, 13.0, 4.0, 12.0, 4.0, 12.0])
+  stroke = turning_at([4.0, 12.0, 4.0, 13.0, 4.0, 12.0, 4.0, 12.0], evenly(7, 0.3, 0.7))
   expect outcome(grid("the very big, cat"), stroke) == "deletion: the []cat"
 }
 

@@ -2,7 +2,9 @@
 // thresholds that tell the two apart from being dropped or loosened unnoticed.
 
 import proofmarks { Point }
-import ./pen { at, caret, grid, outcome, oval, placed, scratch, slash, through, wave, zigzag }
+import ./pen {
+  at, caret, grid, outcome, oval, placed, scratch, slash, through, up_and_down, wave, zigzag,
+}
 
 // Returns the kind of mark that a stroke is, or why it's ink.
 fn reading(points: [Point], text: Str = "the little cat") -> Text {
@@ -10,13 +12,6 @@ fn reading(points: [Point], text: Str = "the little cat") -> Text {
     :mark(mark) => mark.kind.name
     :ink(reason) => reason.name
   }
-}
-
-// Goes across "little", turning at each of these rows.
-fn swings(rows: [F64]) -> List<Point> {
-  through(List.filled_by(rows.size, index => {
-    at(4.0 + 6.0 * F64(index) / F64(rows.size - 1), rows[index])
-  }))
 }
 
 test "a scribble needs seven legs up and down, six from side to side, or four flat ones" {
@@ -28,12 +23,14 @@ test "a scribble needs seven legs up and down, six from side to side, or four fl
 }
 
 test "a zigzag with a tall stem or many short legs is handwriting" {
-  expect reading(swings([0.8, 0.2, 0.8, 0.2, 0.8, 0.0, 0.8, 0.2, 0.8, 0.2])) == "deletion"
-  expect reading(swings([0.8, 0.2, 0.8, 0.2, 0.8, -0.4, 0.8, 0.2, 0.8, 0.2])) == "handwriting"
+  expect reading(up_and_down(4.0, 10.0, [0.8, 0.2, 0.8, 0.2, 0.8, 0.0, 0.8, 0.2, 0.8, 0.2]))
+    == "deletion"
+  expect reading(up_and_down(4.0, 10.0, [0.8, 0.2, 0.8, 0.2, 0.8, -0.4, 0.8, 0.2, 0.8, 0.2]))
+    == "handwriting"
 
   tall = [0.9, 0.1, 0.9, 0.1, 0.9, 0.1, 0.9, 0.1, 0.9]
-  expect reading(swings(tall + [0.55, 0.9])) == "deletion"
-  expect reading(swings(tall + [0.55, 0.9, 0.55, 0.9])) == "handwriting"
+  expect reading(up_and_down(4.0, 10.0, tall + [0.55, 0.9])) == "deletion"
+  expect reading(up_and_down(4.0, 10.0, tall + [0.55, 0.9, 0.55, 0.9])) == "handwriting"
 }
 
 test "a loop that passes near its center, or goes back on itself, is handwriting" {
