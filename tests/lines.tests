@@ -110,6 +110,22 @@ test "a scribble on one line still takes the end of a word that wraps" {
   expect outcome(wrapped("a wonderful day", 9), stroke) == "deletion: a []day"
 }
 
+// Goes either way. One that goes up and down runs on by `overhang` at each end, so that it covers
+// the outer letters even on a line that its first or last leg doesn't get to.
+fn scribble(
+  is_sideways: Bool,
+  from: F64,
+  to: F64,
+  heights: [F64],
+  overhang: F64 = 0.0,
+) -> List<Point> {
+  if is_sideways {
+    side_to_side(from, to, heights)
+  } else {
+    up_and_down(from - overhang, to + overhang, heights)
+  }
+}
+
 // The lines differ in length, so a scribble may also be partly or wholly beyond the end of its own.
 test "wherever one turn or end of a scribble strays to, it deletes on no other line" {
   rows = ["a", "I a", "be cat", "a dove flew", "so an eagle is"]
@@ -128,12 +144,7 @@ test "wherever one turn or end of a scribble strays to, it deletes on no other l
     }
 
     heights[rng.below(heights.size)] = 0.5 + 4.0 * rng.float()
-    stroke = if is_sideways {
-      side_to_side(left, right, heights)
-    } else {
-      up_and_down(left, right, heights)
-    }
-
+    stroke = scribble(is_sideways, left, right, heights)
     :mark(mark) = proofmarks.read_stroke(shown, stroke) else continue
     if mark.kind is not :deletion { continue }
     expect (lines, heights, mark.highlights.map(rect => rect.top)) == (lines, heights, [40.0])
@@ -148,6 +159,15 @@ fn legs_within(heights: [F64], top: F64, bottom: F64) -> Int {
   List
     .filled_by(heights.size - 1, index => heights[index..=index + 1].sorted())
     .count(leg => leg[0] <= bottom and top <= leg[1])
+}
+
+fn reaches(is_sideways: Bool, heights: [F64], row: Int) -> Bool {
+  middle = F64(row) + 0.5
+  if is_sideways {
+    legs_within(heights, middle - 0.25, middle + 0.25) >= 3
+  } else {
+    2 * legs_within(heights, middle, middle) > heights.size - 1
+  }
 }
 
 // Up and down, the turns fall on either side of a middle, but the legs are even enough for a
@@ -168,20 +188,8 @@ test "a scribble over several lines deletes them just when enough of its legs re
     if not ((heights.min() else never) <= 0.5 and (heights.max() else never) >= bottom) { continue }
 
     if rng.chance(0.5) { heights.reverse() }
-    stroke = if is_sideways {
-      side_to_side(0.0, 7.0, heights)
-    } else {
-      up_and_down(-0.5, 7.5, heights)
-    }
-
-    is_clear = List.filled_by(last + 1, row => F64(row) + 0.5).all(middle => {
-      if is_sideways {
-        legs_within(heights, middle - 0.25, middle + 0.25) >= 3
-      } else {
-        2 * legs_within(heights, middle, middle) > legs
-      }
-    })
-
+    stroke = scribble(is_sideways, 0.0, 7.0, heights, overhang: 0.5)
+    is_clear = List.filled_by(last + 1, row => row).all(row => reaches(is_sideways, heights, row))
     wanted = if is_clear {
       "deletion: []\n" + "the fox\n".repeat(3 - last)
     } else {
@@ -216,12 +224,7 @@ test "wherever a scribble is, one stray turn or end deletes on no line that the 
     }
 
     heights[rng.below(heights.size)] += 3.0 * (rng.float() - 0.5)
-    stroke = if is_sideways {
-      side_to_side(left, right, heights)
-    } else {
-      up_and_down(left, right, heights)
-    }
-
+    stroke = scribble(is_sideways, left, right, heights)
     reading = proofmarks.read_stroke(spaced(lines.join("\n"), spacing), stroke)
     if reading is :ink(:ambiguous) { refusals += 1 }
     :mark(mark) = reading else continue
@@ -251,18 +254,8 @@ test "a scribble on one line deletes it just when enough of its legs reach it" {
 
     if (heights.min() else never) > 0.5 { continue }
     if rng.chance(0.5) { heights = heights.map(y => 1.0 - y) }
-    stroke = if is_sideways {
-      side_to_side(0.0, 7.0, heights)
-    } else {
-      up_and_down(-0.5, 7.5, heights)
-    }
-
-    is_clear = if is_sideways {
-      legs_within(heights, 0.25, 0.75) >= 3
-    } else {
-      2 * legs_within(heights, 0.5, 0.5) > legs
-    }
-
+    stroke = scribble(is_sideways, 0.0, 7.0, heights, overhang: 0.5)
+    is_clear = reaches(is_sideways, heights, 0)
     wanted = if is_clear { "deletion: []" } else { "ink: ambiguous" }
     expect (heights, outcome(shown, stroke)) == (heights, wanted)
     if is_clear { deletions += 1 } else { refusals += 1 }
