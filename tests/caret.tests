@@ -1,5 +1,7 @@
-import proofmarks { CharRect, Layout, Rect }
-import ./pen { at, by_hand, caret, grid, highlights, outcome, right_to_left, through }
+import proofmarks { Rect }
+import ./pen {
+  at, by_hand, caret, cell, grid, highlights, laid_out, outcome, right_to_left, through,
+}
 
 test "a caret under a space points at the end of the word before, whoever draws it" {
   stroke = caret(each(3.1, 3.5, 4.1), tip: each(0.45, 0.7, 1.05))
@@ -44,11 +46,8 @@ test "a caret that misses the text is ink" {
 test "a caret in the middle of a letter, or on two lines at once, is ink" {
   expect outcome(grid("litle"), caret(2.5)) == "ink: ambiguous"
 
-  rects = [(0, 0.0), (1, 12.0)].map(((offset, top)) => {
-    CharRect { offset, rect: Rect { left: 0.0, top, right: 10.0, bottom: top + 20.0 } }
-  })
-
-  expect outcome(Layout.new("ab", rects), caret(1.0, tip: 1.0)) == "ink: ambiguous"
+  overlapping = laid_out("ab", index => cell(0.0, 0.6 * F64(index)))
+  expect outcome(overlapping, caret(1.0, tip: 1.0)) == "ink: ambiguous"
 }
 
 test "a v, a tick, an n and a 7 aren't carets" {

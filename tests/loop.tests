@@ -1,5 +1,4 @@
-import proofmarks { CharRect, Layout, Rect }
-import ./pen { at, by_hand, grid, outcome, oval, through }
+import ./pen { at, by_hand, cell, grid, laid_out, outcome, oval, through }
 
 test "a loop selects the words inside it, whoever draws it" {
   stroke = oval(each(3.5, 4.8, 2.2), 10.5, turns: each(0.95, 1.1, 2.2))
@@ -43,9 +42,11 @@ test "a loop that has no clear range is ink" {
 }
 
 test "a loop doesn't reach across text that's hidden" {
-  rects = [(0, 0.0), (7, 20.0)].map(((offset, left)) => {
-    CharRect { offset, rect: Rect { left, top: 0.0, right: left + 10.0, bottom: 20.0 } }
+  shown = laid_out("a fold b", index => match index {
+    0 => cell(0.0, 0.0)
+    7 => cell(2.0, 0.0)
+    else => none
   })
 
-  expect outcome(Layout.new("a fold b", rects), oval(-0.5, 3.5)) == "ink: ambiguous"
+  expect outcome(shown, oval(-0.5, 3.5)) == "ink: ambiguous"
 }

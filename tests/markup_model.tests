@@ -9,7 +9,7 @@ import /src/characters { Characters, Span }
 import /src/spacing
 import /src/words
 import ./marking { Sheet }
-import ./pen { caret, column_width, narrow, slash, wave, zigzag }
+import ./pen { caret, column_width, graphemes, narrow, slash, wave, zigzag }
 
 const plain_pieces: List<Text> = [" ", " ", " ", " ", " ", "cat", "a", "so", "20", "5", "猫", "é"]
 
@@ -65,8 +65,6 @@ fn any_stroke(
     else => wave(from, from + one + 0.5, from + one + 1.0 + other)
   }
 }
-
-fn graphemes(text: Str) -> List<Text> { unicode.graphemes(text).map(character => copy character) }
 
 data Marked {
   kind: Kind,

@@ -13,65 +13,58 @@ pub fn grid(text: Str) -> Layout {
   Layout.monospace(text, column_width, line_height) catch e { panic("{e}") }
 }
 
-// Lays out one line, with each character in the column and of the width that's given for it.
-pub fn placed(text: Str, columns: [(F64, F64)]) -> Layout {
+// A rectangle that's as tall as a line.
+pub fn cell(column: F64, row: F64, width: F64 = 1.0) -> Rect {
+  (from, to) = (at(column, row), at(column + width, row + 1.0))
+  Rect { left: from.x, top: from.y, right: to.x, bottom: to.y }
+}
+
+// Puts the character at each position in its rectangle, or hides it if that's none.
+pub fn laid_out(text: Str, rect_at: fn(Size) -> Rect?) -> Layout {
   var rects = List<CharRect>(), offset = 0
-  for index, character in unicode.graphemes(text).list() {
-    (column, width) = columns[index]
-    (left, right) = (column * column_width, (column + width) * column_width)
-    rects.push(CharRect { offset, rect: Rect { left, top: 0.0, right, bottom: line_height } })
+  for index, character in graphemes(text) {
+    if rect_at(index) is some(rect) { rects.push(CharRect { offset, rect }) }
     offset += character.size
   }
 
   Layout.new(text, rects) catch e { panic("{e}") }
 }
 
+pub fn graphemes(text: Str) -> List<Text> {
+  unicode.graphemes(text).map(character => copy character)
+}
+
+// Lays out one line, with each character in the column and of the width that's given for it.
+pub fn placed(text: Str, columns: [(F64, F64)]) -> Layout {
+  laid_out(text, index => cell(columns[index].0, 0.0, width: columns[index].1))
+}
+
 // Lays out one line, with every character one column wide.
-pub fn narrow(text: Str) -> Layout {
-  placed(text, List.filled_by(unicode.grapheme_count(text), index => (F64(index), 1.0)))
-}
+pub fn narrow(text: Str) -> Layout { laid_out(text, index => cell(F64(index), 0.0)) }
 
-// Lays out one line of ASCII, a row further down than `grid` does.
-pub fn lowered(text: Str) -> Layout {
-  rects = List.filled_by(text.size, offset => {
-    (from, to) = (at(F64(offset), 1.0), at(F64(offset + 1), 2.0))
-    CharRect { offset, rect: Rect { left: from.x, top: from.y, right: to.x, bottom: to.y } }
-  })
-
-  Layout.new(text, rects) catch e { panic("{e}") }
-}
+// Lays out one line, a row further down than `narrow` does.
+pub fn lowered(text: Str) -> Layout { laid_out(text, index => cell(F64(index), 1.0)) }
 
 // Lays out lines of ASCII, with this many rows from the top of one to the top of the next.
 pub fn spaced(text: Str, spacing: F64) -> Layout {
-  var rects = List<CharRect>(), column = 0.0, row = 0.0
-  for offset, byte in text.bytes {
-    (from, to) = (at(column, row), at(column + 1.0, row + 1.0))
-    rect = Rect { left: from.x, top: from.y, right: to.x, bottom: to.y }
-    rects.push(CharRect { offset, rect })
-    column = if byte == '\n' { 0.0 } else { column + 1.0 }
-    if byte == '\n' { row += spacing }
-  }
-
-  Layout.new(text, rects) catch e { panic("{e}") }
+  laid_out(text, index => {
+    line_start = (text[..index].find_last('\n') else -1) + 1
+    cell(F64(index - line_start), spacing * F64(text[..index].count("\n")))
+  })
 }
 
 // Lays out characters that are one column wide, and wraps once, after this many.
 pub fn wrapped(text: Str, width: Size) -> Layout {
-  var rects = List<CharRect>(), offset = 0
-  for index, character in unicode.graphemes(text).list() {
-    (column, row) = if index < width { (F64(index), 0.0) } else { (F64(index - width), 1.0) }
-    (from, to) = (at(column, row), at(column + 1.0, row + 1.0))
-    rect = Rect { left: from.x, top: from.y, right: to.x, bottom: to.y }
-    rects.push(CharRect { offset, rect })
-    offset += character.size
-  }
-
-  Layout.new(text, rects) catch e { panic("{e}") }
+  laid_out(text, index => if index < width {
+    cell(F64(index), 0.0)
+  } else {
+    cell(F64(index - width), 1.0)
+  })
 }
 
 pub fn right_to_left(text: Str) -> Layout {
   count = unicode.grapheme_count(text)
-  placed(text, List.filled_by(count, index => (F64(count - 1 - index), 1.0)))
+  laid_out(text, index => cell(F64(count - 1 - index), 0.0))
 }
 
 pub fn at(column: F64, row: F64) -> Point {

@@ -1,7 +1,9 @@
-import proofmarks { CharRect, Correction, Layout, Point, Range, Rect, Replacement }
+import proofmarks { Correction, Layout, Point, Range, Rect, Replacement }
 import unicode
 import ./marking { Sheet, orders }
-import ./pen { caret, grid, narrow, placed, right_to_left, slash, wave, wrapped, zigzag }
+import ./pen {
+  caret, cell, grid, laid_out, narrow, placed, right_to_left, slash, wave, wrapped, zigzag,
+}
 
 // Returns the text after a caret at the bar, which isn't part of it, is given a prefix.
 fn with_prefix(pattern: Str, prefix: Str) -> Text {
@@ -15,10 +17,7 @@ fn change(start: Size, end: Size, replacement: Str) -> Replacement {
 }
 
 // The highlight of a place.
-fn edge(column: F64, row: F64 = 0.0) -> List<Rect> {
-  (top, bottom) = (pen.at(column, row), pen.at(column, row + 1.0))
-  [Rect { left: top.x, top: top.y, right: bottom.x, bottom: bottom.y }]
-}
+fn edge(column: F64, row: F64 = 0.0) -> List<Rect> { [cell(column, row, width: 0.0)] }
 
 fn highlights_with_prefix(shown: Layout, points: [Point]) -> List<Rect> {
   var sheet = Sheet.new(shown)
@@ -73,15 +72,8 @@ test "a prefix's highlight is where the next word starts, on any line and in eit
 
 test "a prefix's highlight is on the right of a wrapped line that runs from right to left" {
   (first, rest) = each(("ב", ""), ("ב", "ג"), ("5", "ג"))
-  text = "א {first}{rest}"
-  rects = [(0, 4.0, 0.0), (3, 4.0, 1.0), (3 + first.size, 3.0, 1.0)].map(
-    ((offset, column, row)) => {
-      (from, to) = (pen.at(column, row), pen.at(column + 1.0, row + 1.0))
-      CharRect { offset, rect: Rect { left: from.x, top: from.y, right: to.x, bottom: to.y } }
-    }
-  )
-
-  shown = Layout.new(text, rects.filter(rect => rect.offset < text.size))
+  cells: List<Rect?> = [cell(4.0, 0.0), none, cell(4.0, 1.0), cell(3.0, 1.0)]
+  shown = laid_out("א {first}{rest}", index => cells[index])
   expect highlights_with_prefix(shown, caret(4.0)) == edge(5.0, row: 1.0)
 }
 
@@ -89,8 +81,7 @@ test "a prefix's highlight stays at the caret if the prefix does, or if the next
   expect highlights_with_prefix(grid(each("two \nthree", "two\tthree", "twofold")), caret(3.0))
     == edge(3.0)
 
-  rect = Rect { left: 0.0, top: 0.0, right: 10.0, bottom: 20.0 }
-  var sheet = Sheet.new(Layout.new("a cat", [CharRect { offset: 0, rect }]))
+  var sheet = Sheet.new(laid_out("a cat", index => if index == 0 { cell(0.0, 0.0) } else { none }))
   sheet.hold_with_prefix(caret(1.0), "bob")
   expect sheet.markup.marks()[0].highlights == edge(1.0) and sheet.corrected() == "a bobcat"
 }

@@ -3,7 +3,7 @@
 import proofmarks { CharRect, Edit, Kind, Layout, Point, Proofreader, Rect }
 import random
 import unicode
-import ./pen { by_hand, caret, grid, outcome, oval, scratch, slash, wave, zigzag }
+import ./pen { by_hand, caret, graphemes, grid, outcome, oval, scratch, slash, wave, zigzag }
 
 // Besides words, there are pieces that fuse with their neighbors: accents, halves of flags, Korean
 // jamo, joiners and an Arabic prefix.
@@ -43,8 +43,6 @@ const pieces: List<Text> = [
   "猫",
   "क्षि",
 ]
-
-fn graphemes(text: Str) -> List<Text> { unicode.graphemes(text).map(character => copy character) }
 
 fn without_spaces(text: Str) -> List<Text> {
   graphemes(text)

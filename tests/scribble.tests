@@ -1,9 +1,9 @@
 import math { pi }
-import proofmarks { CharRect, Layout, Outdated, Point, Range, Rect }
+import proofmarks { Outdated, Point, Range, Rect }
 import random
 import ./pen {
-  alternating, at, by_hand, column_width, evenly, grid, highlights, line_height, outcome,
-  right_to_left, scratch, through, turning_at, zigzag,
+  alternating, at, by_hand, cell, column_width, evenly, grid, highlights, laid_out, line_height,
+  outcome, right_to_left, scratch, through, turning_at, zigzag,
 }
 
 test "a scribble deletes the words under it, whoever draws it" {
@@ -112,16 +112,9 @@ test "an emoji is a word of its own, even if it's built on a digit or a letter" 
 }
 
 test "a word that's partly hidden is deleted whole" {
-  rects = List.filled_by(8, offset => {
-    left = F64(offset) * column_width
-    CharRect {
-      offset,
-      rect: Rect { left, top: 0.0, right: left + column_width, bottom: line_height },
-    }
-  })
-
+  shown = laid_out("a wonderful day", index => if index < 8 { cell(F64(index), 0.0) } else { none })
   stroke = each(zigzag(2.0, 8.0), scratch(2.0, 8.0))
-  expect outcome(Layout.new("a wonderful day", rects), stroke) == "deletion: a []day"
+  expect outcome(shown, stroke) == "deletion: a []day"
 }
 
 test "a scribble leaves alone the lines that it only grazes" {

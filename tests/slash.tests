@@ -1,6 +1,6 @@
-import proofmarks { CharRect, Layout, Rect }
+import proofmarks { Rect }
 import ./pen {
-  at, by_hand, caret, grid, highlights, outcome, placed, right_to_left, slash, through,
+  at, by_hand, caret, grid, highlights, outcome, placed, right_to_left, slash, through, wrapped,
 }
 
 test "a slash splits a word and joins across a space, whoever draws it" {
@@ -96,13 +96,7 @@ test "a join never removes a direction mark or a zero-width space" {
 }
 
 test "a join doesn't work where a line wraps" {
-  rects = [(0, 0.0, 0.0), (1, 10.0, 0.0), (2, 20.0, 0.0), (3, 0.0, 20.0)].map(
-    ((offset, left, top)) => {
-      CharRect { offset, rect: Rect { left, top, right: left + 10.0, bottom: top + 20.0 } }
-    }
-  )
-
-  expect outcome(Layout.new("to a", rects), slash(each(1.9, 2.5))) == "ink: off_text"
+  expect outcome(wrapped("to a", 3), slash(each(1.9, 2.5))) == "ink: off_text"
 }
 
 test "a slash beside the text, or in a tab, is ink" {

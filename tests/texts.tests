@@ -1,7 +1,7 @@
-import proofmarks { CharRect, Layout, Range, Rect, Replacement }
+import proofmarks { Range, Replacement }
 import unicode
 import ./marking { Sheet, orders }
-import ./pen { caret, grid, narrow, slash, wave, zigzag }
+import ./pen { caret, grid, narrow, slash, wave, wrapped, zigzag }
 
 // Returns the text after a caret at the bar, which isn't part of it, is given a word.
 fn with_word(pattern: Str, word: Str) -> Text {
@@ -134,12 +134,7 @@ test "a caret between two scribbles that touch keeps its text, whichever is draw
 }
 
 test "a caret at the start of a wrapped line outlasts the space before it" {
-  rects = List.filled_by(12, offset => {
-    (left, top) = (10.0 * F64(offset % 7), 20.0 * F64(offset / 7))
-    CharRect { offset, rect: Rect { left, top, right: left + 10.0, bottom: top + 20.0 } }
-  })
-
-  var sheet = Sheet.new(Layout.new("it sat here.", rects))
+  var sheet = Sheet.new(wrapped("it sat here.", 7))
   _ = sheet.hold(zigzag(0.0, 4.0, 1.15, 1.85))
   sheet.hold_with(caret(0.0, tip: 1.7), "down", as_word: true)
   sheet.hold_with(caret(6.0), "right", as_word: true)

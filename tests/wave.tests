@@ -2,7 +2,7 @@ import math { tau }
 import proofmarks { Layout, Point }
 import random
 import ./pen {
-  placed, at, by_hand, grid, highlights, outcome, right_to_left, swapped, through, wave,
+  at, by_hand, grid, highlights, narrow, outcome, right_to_left, swapped, through, wave,
 }
 
 test "a wave swaps two words, whoever draws it" {
@@ -208,7 +208,7 @@ test "every word that's wholly under a wave moves, or else the wave is ink" {
     var words = ["a", "be", "cat", "dove", "eagle", "falcon"]
     rng.shuffle(edit words)
     text = words.map(word => word + [" ", " ", "\t", "\n"][rng.below(4)]).join("")
-    shown = placed(text, List.filled_by(text.size, index => (F64(index), 1.0)))
+    shown = narrow(text)
     from = 20.0 * rng.float()
     divide = from + 2.0 + 6.0 * rng.float()
     to = divide + 2.0 + 6.0 * rng.float()
