@@ -1,8 +1,5 @@
 import random
-
-fn change(start: Size, end: Size, replacement: Str) -> Replacement {
-  Replacement { range: Range { start, end }, replacement }
-}
+import /tests/marking { change }
 
 // Returns the changes to "abcd" once its b has become XY, and a + has been added.
 fn with_plus(at: Size) -> List<Replacement> {

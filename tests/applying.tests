@@ -1,5 +1,5 @@
-import proofmarks { Correction, Point, Range, Refused, Replacement }
-import ./marking { Sheet, orders }
+import proofmarks { Correction, Point, Refused }
+import ./marking { Sheet, change, orders }
 import ./pen { caret, grid, slash, wave, zigzag }
 
 const sentence = "the big cat sat on the very old mat"
@@ -16,10 +16,6 @@ fn corrected(text: Str, strokes: [List<Point>]) -> Text {
   results[0]
 }
 
-fn removal(start: Size, end: Size) -> Replacement {
-  Replacement { range: Range { start, end }, replacement: "" }
-}
-
 test "applying gives the new text, a cursor and the changes, as previewed, and empties the markup" {
   var sheet = Sheet.new(grid(sentence))
   sheet.trace(zigzag(4.0, 7.0))
@@ -30,7 +26,7 @@ test "applying gives the new text, a cursor and the changes, as previewed, and e
   wanted = Correction {
     text: "the cat sat on the old mat",
     cursor: 19,
-    changes: [removal(4, 8), removal(23, 28)],
+    changes: [change(4, 8, ""), change(23, 28, "")],
   }
 
   expect sheet.markup.preview_all() == wanted and sheet.ids().size == 2
@@ -65,7 +61,7 @@ test "changes that touch come out as one" {
   var sheet = Sheet.new(grid("é sat down here. so"))
   for stroke in [zigzag(6.0, 10.0), zigzag(11.0, 15.0)] { _ = sheet.hold(stroke) }
   expect sheet.markup.apply()
-    == Correction { text: "é sat. so", cursor: 6, changes: [removal(6, 16)] }
+    == Correction { text: "é sat. so", cursor: 6, changes: [change(6, 16, "")] }
 }
 
 test "scribbles that overlap or touch are one deletion, until one is taken back" {

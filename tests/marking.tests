@@ -1,6 +1,8 @@
 // Marks up a page for the tests.
 
-import proofmarks { HeldMark, Layout, Markup, MarkupOutcome, Point }
+import proofmarks { HeldMark, Layout, Markup, MarkupOutcome, Point, Range, Replacement }
+import unicode
+import ./pen { caret, narrow }
 
 pub data Sheet { markup: Markup, now: Duration = 0s }
 
@@ -52,6 +54,27 @@ pub fn Sheet.corrected(self) -> Text {
   @markup.preview_all().text catch refused {
     "refused: {refused.marks.filter_map(id => @ids().find(id))}"
   }
+}
+
+// Returns the text after a caret at the bar, which isn't part of it, is given a word or a prefix.
+fn with_caret(pattern: Str, text: Str, as_prefix: Bool) -> Text {
+  var sheet = Sheet.new(narrow(pattern.replace("|", "")))
+  stroke = caret(F64(unicode.grapheme_count(pattern.cut('|').0)))
+  if as_prefix {
+    sheet.hold_with_prefix(stroke, text)
+  } else {
+    sheet.hold_with(stroke, text, as_word: true)
+  }
+
+  sheet.corrected()
+}
+
+pub fn with_word(pattern: Str, word: Str) -> Text { with_caret(pattern, word, as_prefix: false) }
+
+pub fn with_prefix(pattern: Str, text: Str) -> Text { with_caret(pattern, text, as_prefix: true) }
+
+pub fn change(start: Size, end: Size, replacement: Str) -> Replacement {
+  Replacement { range: Range { start, end }, replacement }
 }
 
 pub fn described(outcome: MarkupOutcome) -> Text {

@@ -1,19 +1,8 @@
-import proofmarks { Correction, Layout, Point, Range, Rect, Replacement }
+import proofmarks { Correction, Layout, Point, Range, Rect }
 import unicode
-import ./marking { Sheet, orders }
+import ./marking { Sheet, change, orders, with_prefix }
 import ./pen {
   caret, cell, grid, laid_out, narrow, placed, right_to_left, slash, wave, wrapped, zigzag,
-}
-
-// Returns the text after a caret at the bar, which isn't part of it, is given a prefix.
-fn with_prefix(pattern: Str, prefix: Str) -> Text {
-  var sheet = Sheet.new(narrow(pattern.replace("|", "")))
-  sheet.hold_with_prefix(caret(F64(unicode.grapheme_count(pattern.cut('|').0))), prefix)
-  sheet.corrected()
-}
-
-fn change(start: Size, end: Size, replacement: Str) -> Replacement {
-  Replacement { range: Range { start, end }, replacement }
 }
 
 // The highlight of a place.

@@ -1,14 +1,6 @@
-import proofmarks { Range, Replacement }
-import unicode
-import ./marking { Sheet, orders }
-import ./pen { caret, grid, narrow, slash, wave, wrapped, zigzag }
-
-// Returns the text after a caret at the bar, which isn't part of it, is given a word.
-fn with_word(pattern: Str, word: Str) -> Text {
-  var sheet = Sheet.new(narrow(pattern.replace("|", "")))
-  sheet.hold_with(caret(F64(unicode.grapheme_count(pattern.cut('|').0))), word, as_word: true)
-  sheet.corrected()
-}
+import proofmarks { Range }
+import ./marking { Sheet, change, orders, with_word }
+import ./pen { caret, grid, slash, wave, wrapped, zigzag }
 
 test "a whole page is corrected alike, in whatever order it's marked" {
   strokes = [wave(2.0, 5.5, 11.0), slash(15.0), slash(22.5), zigzag(30.0, 33.0)]
@@ -68,7 +60,7 @@ test "a scribble's text replaces just its characters, and can be changed or clea
   id = sheet.hold(zigzag(4.0, 7.0))
   sheet.markup.set_text(id, "lay")
   sheet.markup.set_text(id, "fell ", as_word: each(false, true))
-  wanted = Replacement { range: Range { start: 4, end: 7 }, replacement: "fell " }
+  wanted = change(4, 7, "fell ")
   expect sheet.markup.preview_all().changes == [wanted]
   expect sheet.markup.marks() is [mark]
     and (mark.text, mark.range, mark.replacement) == ("fell ", wanted.range, "fell ")
