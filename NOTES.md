@@ -20,7 +20,8 @@
 17. A swap never leaves letters or signs that I added to one word on another.
 
 ## Other rules
-- A character is a Unicode grapheme cluster. A word is a run of letters and digits, and takes in the punctuation in "don't" and "3.14". A hyphen ends it. Each emoji is a word, and so is each character of a script that's written without spaces, such as Chinese or Thai.
+- A character is a Unicode grapheme cluster. A word is a run of letters, digits and underscores, and takes in a soft hyphen and the punctuation in "don't" and "3.14". A hyphen ends it. Each emoji is a word, and so is a symbol such as `℃` or `№`, and each letter or digit of the scripts that README.md lists as written without spaces.
+- Opening punctuation is an opening bracket or quotation mark, `¿` or `¡`. Closing punctuation is a closing bracket or quotation mark, or one of `. , ; : ! ? … ، ؛ ؟ । 。 、 ， ； ： ！ ？`.
 - Covering two thirds of a word marks all of it, even if the rest is hidden. Covering less of a single word scribbles out or selects just those letters.
 - Running a letter or up to a third of the way into the next word is ignored, if that's small beside the marked words. Going further, but not two thirds, is ambiguous.
 - A scribble or a loop may cover several lines, but is ambiguous if it skips a word on the way, even a hidden one, or is far larger than the text that it covers.
@@ -56,10 +57,10 @@
 - A place is inside a mark only if that has the characters on both sides of it, so a caret may be at either end of any other mark that has characters.
 - A caret between two scribbles that touch clashes with neither. They're still one deletion, and the caret counts as being at its end.
 - Marks are listed by where they start, and then by where they end. A markup never uses an identity again.
-- Text is checked against the text on show when it's given, whatever else is held. A word mustn't fuse with the spaces that it gets, either. Only a caret's text can be a word or a prefix.
+- Text is checked against the text on show when it's given, whatever else is held. A word mustn't fuse with the spaces that it gets, either. Only a caret's text goes in as a word or a prefix.
 - A word gets a space on each side that has no blank, except after opening punctuation, before closing punctuation, or at an end of the text. Direction marks and word joiners are looked past, the dot of `.txt` closes nothing, and the second quotation mark of `""` closes. What the word itself starts or ends with doesn't matter.
 - A prefix goes in just as it's given, after the spaces at its caret, even where a line wraps. It goes in at the caret if there are none, or they lead to a tab, a line break or the end of the text. Any kind of space counts, even a zero-width one, and direction marks and word joiners before, among or after them are passed over too.
-- A prefix's highlight is at the edge where the character after it starts, which is on the right in Arabic or Hebrew. It stays at the caret if that character isn't on show.
+- A prefix's highlight is at the edge where the character after it starts, going by the direction from the character before that one, or else to the next. So it's on the right in a line of Arabic or Hebrew. It stays at the caret if that character isn't on show.
 - A caret with a prefix is listed, clashes and has its turn at its own place. The end of a wrapped line and the start of the next are two places, so a prefix at the first goes before any text at the second.
 - In its turn, each mark follows the rules above on the text as it is by then. A caret whose place was tidied away goes to where those spaces were.
 - A prefix is refused in its turn if a deletion has tidied away all the spaces that parted it from the word or punctuation before. So it is if its word is deleted and the spaces that are left, such as a zero-width one, lead nowhere. Indentation parts it from nothing, and a join there still works.

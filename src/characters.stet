@@ -27,7 +27,7 @@ pub table Role | is_blank: Bool | is_word: Bool {
   hard_break   | true           | false  // A line break or a tab, which is never tidied away.
   word_break   | true           | false  // A zero-width space.
   invisible    | true           | false  // A direction mark or a word joiner.
-  letter       | false          | true   // Also a digit, or the apostrophe in "don't".
+  letter       | false          | true   // Also a digit, _, or the apostrophe in "don't".
   standalone   | false          | true   // A word by itself, such as an ideograph or an emoji.
   opening      | false          | false  // Punctuation that leans on the next word.
   closing      | false          | false  // Punctuation that leans on the previous word.
