@@ -40,7 +40,7 @@
 - A slash is also ambiguous if, where it crosses the line's middle, it's in the middle half of a letter or digit that's beside a space and at least 0.4 of a line's height wide. Direction marks and word joiners are looked past.
 - In the middle of a narrower letter beside a space, a slash goes to that space, and so it does on punctuation, an emoji or a character of a script that's written without spaces. A caret goes to the space from the middle of a letter of any width.
 - A wave swaps whole words or phrases on one line, and never letters. Punctuation between or around them stays put unless it's a word's sign, and a phrase with a comma, a bracket or a quotation mark inside it is ambiguous. A wave that takes in words on both sides of a tab, or in two columns, is ink.
-- A swap that would make one word out of two is ambiguous, even if both are numbers. That includes words that an apostrophe, or a point or a comma between digits, would link, and those that only a direction mark or a word joiner would part, unless it had a word on each side already.
+- A swap that would make one word out of two, as with the last two of `hello🙂 world`, is ambiguous, even if both are numbers. That includes words that an apostrophe, or a point or a comma between digits, would link, and those that only a direction mark or a word joiner would part, unless it had a word on each side already.
 - A sign is any currency symbol, or one of `% ‰ ° # @ + −`. So is a hyphen (also U+2010 or U+2011) that has a digit after it, and before it a blank, opening punctuation or the start of the text. For this, a quotation mark opens unless it follows a letter or a digit, or is a `”`, `’`, `»` or `›` that follows a word or closing punctuation.
 - Signs that are written against just one word move with it in a swap, whether or not the wave reaches them, and the preview takes them in. Those that touch both of the things being swapped stay between them only if they're all `+` or all `−`, as in `cat+dog`, and neither has that sign among those at its other end. Otherwise the wave is ambiguous, as in `50%左右`, `+10+20` or `€20+£15`. If signs tie a word that would move to one that wouldn't, as in `20°C`, the wave is ambiguous.
 - A direction mark or a word joiner doesn't part a sign from its word, but a zero-width space does.
@@ -53,17 +53,18 @@
 
 ## Other rules of a markup
 - A mark is held, or found to clash, when `poll` hands it back. Until then its preview shows even if it will clash. A loop never clashes.
+- A new mark clashes with a held one if they share a character or a place, or one is a place inside the other. So it does if they touch, and one is a slash and the other a scribble or a wave. Scribbles without text may overlap or touch, and are then one deletion.
 - A scribble marks what it highlights, with any hidden end of a word. A wave marks its two pieces and what's between, a join its spaces, and a split or a caret one place.
 - A place is inside a mark only if that has the characters on both sides of it, so a caret may be at either end of any other mark that has characters.
 - A caret between two scribbles that touch clashes with neither. They're still one deletion, and the caret counts as being at its end.
 - Marks are listed by where they start, and then by where they end. A markup never uses an identity again.
-- Text is checked against the text on show when it's given, whatever else is held. A word mustn't fuse with the spaces that it gets, either. Only a caret's text goes in as a word or a prefix.
+- Text is checked against the text on show when it's given, whatever else is held. It mustn't fuse with a neighboring character, or a word with the spaces that it gets. A scribble that overlaps another takes no text. Only a caret's text goes in as a word or a prefix, so for a scribble `set_prefix` is the same as `set_text`.
 - A word gets a space on each side that has no blank, except after opening punctuation, before closing punctuation, or at an end of the text. Direction marks and word joiners are looked past, the dot of `.txt` closes nothing, and the second quotation mark of `""` closes. What the word itself starts or ends with doesn't matter.
 - A prefix goes in just as it's given, after the spaces at its caret, even where a line wraps. It goes in at the caret if there are none, or they lead to a tab, a line break or the end of the text. Any kind of space counts, even a zero-width one, and direction marks and word joiners before, among or after them are passed over too.
-- A prefix's highlight is at the edge where the character after it starts, going by the direction from the character before that one, or else to the next. So it's on the right in a line of Arabic or Hebrew. It stays at the caret if that character isn't on show.
+- A caret with a prefix has `as_prefix`, and its `range` and `highlights` are where the text will go, until that's cleared or `set_text` is called. The highlight is at the edge where the character after it starts, going by the direction from the character before that one, or else to the next. So it's on the right in a line of Arabic or Hebrew. It stays at the caret if that character isn't on show.
 - A caret with a prefix is listed, clashes and has its turn at its own place. The end of a wrapped line and the start of the next are two places, so a prefix at the first goes before any text at the second.
-- In its turn, each mark follows the rules above on the text as it is by then. A caret whose place was tidied away goes to where those spaces were.
-- A prefix is refused in its turn if a deletion has tidied away all the spaces that parted it from the word or punctuation before. So it is if its word is deleted and the spaces that are left, such as a zero-width one, lead nowhere. Indentation parts it from nothing, and a join there still works.
+- In its turn, each mark follows the rules above on the text as it is by then, and is refused if it would fuse characters or is a swap that's no longer allowed. A caret whose place was tidied away goes to where those spaces were. Marks whose changes touch give one change.
+- A prefix goes against whatever the marks after it have left, so `un` on a scribbled-out `very` makes `so very happy` into `so unhappy`. It's refused if a deletion has tidied away all the spaces that parted it from the word or punctuation before, as with `sad` in `so sad.` So it is if its word is deleted and the spaces that are left, such as a zero-width one, lead nowhere. Indentation parts it from nothing, and a join there still works.
 - A wave is refused in its turn if a later mark has made its second word longer, as an `s` after `red green` does, even beyond a direction mark or a word joiner. A sign that ends up against that word moves with it.
 - A wave is refused if a caret's or a scribble's text would go straight against the start of its first piece, or into one word with it, as `l` does before `'homme`. That's judged in the text's turn, so a deletion may have closed up the way. The text is allowed if, with any spaces that it gets, it ends in a blank, opening punctuation, an emoji or a character of a script that's written without spaces. Direction marks and word joiners are looked past, and `№` and `℃` are no emoji.
 - A wave is also refused if a caret's or a scribble's text would go straight against the end of its second piece, or of the signs that it has gained, and has a word before its first blank. That takes the text with any spaces that it gets, and a deletion may have closed up the way. Texts that end up against each other count as one. Direction marks and word joiners are looked past. `№` and `℃` are words here, and emoji and characters of a script that's written without spaces aren't.
