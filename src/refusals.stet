@@ -100,17 +100,18 @@ fn renewed(progress: Progress, request: Request) -> Request? {
 fn second_piece(progress: Progress, first: Span, second: Span) -> Span? {
   require max(first.end, second.end) <= progress.edited.untouched
 
-  characters = progress.edited.characters
-  (one, other) =
-    try words.pair_to_swap(characters, visible(characters, first), visible(characters, second))
-  gained = try characters.roles.slice(second.end, other.end)
-  has_same_words =
-    one == first and other.start == second.start and gained.all(role => role is :sign | :invisible)
-
   // A direction mark ends a word, but isn't seen to, so one that's grown beyond it is longer too.
+  characters = progress.edited.characters
   has_grown = characters.run_together(second.end, second.end)
     and not progress.edited.original.run_together(second.end, second.end)
-  if has_same_words and not has_grown and not has_ending(progress, other) { other } else { none }
+  if has_grown { return none }
+
+  (one, other) =
+    try words.pair_to_swap(characters, visible(characters, first), visible(characters, second))
+  if one != first or other.start != second.start { return none }
+  gained = try characters.roles.slice(second.end, other.end)
+  if gained.any(role => role is not :sign | :invisible) { return none }
+  if has_ending(progress, other) { none } else { other }
 }
 
 // Returns true if added text follows a piece, and has a word before its first blank, as "-ish"
